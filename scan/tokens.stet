@@ -1,0 +1,91 @@
+// Finds the marks in a paragraph that matter to its formulas, and passes over escapes and comments.
+// It doesn't know whether it's in a formula, so a broken one can't change how the rest is read.
+
+import ./environments { MathEnvironment }
+
+// Something that's opened by one mark and closed by another.
+pub type Pair =
+  | braces
+  | parentheses  // \( and \)
+  | brackets     // \[ and \]
+  | math(MathEnvironment)
+  | environment(Text)  // Any other, such as `cases` or `theorem`.
+
+pub type Kind =
+  | dollar  // Always a single one, since only its context can tell `$a$$b$` from `$$`.
+  | open(Pair)
+  | close(Pair)
+  | paragraph_break
+
+// A mark, which takes up the bytes `start..end` of its paragraph.
+pub data Token { kind: Kind, start: Size, end: Size } where start < end
+
+// What was read at one position: where to go on from, and the kind of token if it was one.
+data Step { end: Size, kind: Kind? = none }
+
+const special = ascii_set("\\$%\{}")
+const letters = ascii_set_where(c => c is 'a'..='z' | 'A'..='Z')
+const spaces = ascii_set(" \t\r\n")
+const ends_name = ascii_set("\\$%\{}\n")
+
+pub fn tokenize(text: Str) -> List<Token> {
+  var tokens = List<Token>(), at = 0
+  while at < text.size {
+    step = read_step(text, at)
+    if step.kind is some(kind) { tokens.push(Token { kind, start: at, end: step.end }) }
+    at = step.end
+  }
+
+  tokens
+}
+
+fn read_step(text: Str, at: Size) -> Step {
+  require at < text.size
+
+  match text[at] {
+    '$' => Step { end: at + 1, kind: :dollar }
+    '{' => Step { end: at + 1, kind: :open(:braces) }
+    '}' => Step { end: at + 1, kind: :close(:braces) }
+    '%' => Step { end: at + text.bytes[at..].find_or_end('\n') }
+    '\\' => read_command(text, at + 1)
+    else => Step { end: at + text.bytes[at..].find_in_or_end(special) }
+  }
+}
+
+// Reads what follows a backslash: a word, or else one byte, which is how `\$` and `\%` are escaped.
+fn read_command(text: Str, at: Size) -> Step {
+  require at <= text.size
+
+  symbol = text.get(at) else return Step { end: at }
+  if not letters.has(symbol) { return Step { end: at + 1, kind: symbol_kind(symbol) } }
+
+  end = text.bytes.skip(at, letters)
+  match text[at..end] {
+    "begin" => read_environment(text, end, is_opening: true)
+    "end" => read_environment(text, end, is_opening: false)
+    "par" => Step { end, kind: :paragraph_break }
+    else => Step { end }
+  }
+}
+
+table symbol_kind(symbol: u8) -> Kind? {
+  '('  => :open(:parentheses)
+  ')'  => :close(:parentheses)
+  '['  => :open(:brackets)
+  ']'  => :close(:brackets)
+  else => none
+}
+
+// Reads the `{name}` after `\begin` or `\end`. Without one, the command is just another word.
+fn read_environment(text: Str, at: Size, is_opening: Bool) -> Step {
+  require at <= text.size
+
+  brace = text.bytes.skip(at, spaces)
+  if text.get(brace) != '{' { return Step { end: at } }
+  name_end = brace + 1 + text.bytes[brace + 1..].find_in_or_end(ends_name)
+  if text.get(name_end) != '}' { return Step { end: at } }
+
+  name = text[brace + 1..name_end]
+  pair: Pair = if environments.find(name) is some(math) { :math(math) } else { :environment(name) }
+  Step { end: name_end + 1, kind: if is_opening { :open(pair) } else { :close(pair) } }
+}
