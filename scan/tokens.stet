@@ -12,13 +12,23 @@ pub type Pair =
   | environment(Text)  // Any other, such as `cases` or `theorem`.
 
 pub type Kind =
-  | dollar  // Always a single one, since only its context can tell `$a$$b$` from `$$`.
+  | dollar
+  // Pairing makes this from two dollars, since only it can tell `$a$$b$` from `$$`.
+  | double_dollar
   | open(Pair)
   | close(Pair)
   | paragraph_break
 
 // A mark, which takes up the bytes `start..end` of its paragraph.
 pub data Token { kind: Kind, start: Size, end: Size } where start < end
+
+pub fn Token.closes(self, opener: Token) -> Bool {
+  match opener.kind {
+    :dollar | :double_dollar => @kind == opener.kind
+    :open(opened) => @kind is :close(closed) and closed == opened
+    else => false
+  }
+}
 
 // What was read at one position: where to go on from, and the kind of token if it was one.
 data Step { end: Size, kind: Kind? = none }

@@ -1,0 +1,24 @@
+// What a scan finds in a paragraph. Positions are byte offsets from the paragraph's start.
+
+import ./tokens { Token }
+
+// Whether a formula runs in the line of text, or is set apart from it.
+pub type Style = inline | display
+
+// A formula, by its two delimiters.
+pub data Span { open: Token, close: Token, style: Style }
+
+// What's wrong with a broken delimiter.
+pub type Flaw =
+  // It opens something that isn't closed in time.
+  | unclosed
+  // It closes something that isn't open.
+  | unopened
+
+// A broken delimiter.
+pub data Fault { token: Token, flaw: Flaw }
+
+// The fault of a token that has no partner.
+pub fn unmatched(token: Token) -> Fault {
+  Fault { token, flaw: if token.kind is :close(_) { :unopened } else { :unclosed } }
+}

@@ -1,0 +1,80 @@
+// Pairs the delimiters that may stand in running text: `$`, `$$`, `\(` and the `math` environment.
+
+import ./findings { Fault, Span, unmatched }
+import ./groups { Balanced, is_group }
+import ./tokens { Token }
+
+// Returns the outermost formulas in order, and adds the broken delimiters to `faults`.
+//
+// A formula has to close in the group that opened it. Each group inside it starts afresh, which is
+// how `$a \text{ if $b$}$` is one formula, whichever macro it is that holds the prose.
+pub fn find_spans(balanced: Balanced, edit faults: List<Fault>) -> List<Span> {
+  var spans = List<Span>(), at = 0
+  var opener: Token? = none           // The formula that's open in the innermost group.
+  var outer_openers = List<Token?>()  // The same for each group around that one.
+  while at < balanced.tokens.size {
+    token = read_token(balanced.tokens, at, opener)
+    at += if token.kind is :double_dollar { 2 } else { 1 }
+
+    if is_group(token) and token.kind is :open(_) {
+      outer_openers.push(opener.take())
+    } else if is_group(token) {
+      abandon(edit opener, edit faults)
+      opener = outer_openers.pop() else panic("balanced groups close only after they open")
+    } else if opener is some(open) and token.closes(open) {
+      add_outermost(edit spans, open, token)
+      opener = none
+    } else if is_delimiter(token) {
+      // Formulas only nest by way of a group, so any other delimiter shows that this one is broken.
+      abandon(edit opener, edit faults)
+      if token.kind is :close(_) { faults.push(unmatched(token)) } else { opener = token }
+    }
+  }
+
+  abandon(edit opener, edit faults)
+
+  // A group in prose may span paragraphs, so a loose end is only a fault inside a formula.
+  for token in balanced.loose {
+    if is_inside(spans, token) { faults.push(unmatched(token)) }
+  }
+
+  spans
+}
+
+// Two dollar signs that touch are read as one token, unless the first one closes a formula.
+fn read_token(tokens: [Token], at: Size, opener: Token?) -> Token {
+  require at < tokens.size
+
+  token = tokens[at]
+  if token.kind is not :dollar or opener?.kind == :dollar { return token }
+  next = tokens.get(at + 1) else return token
+  if next.kind is not :dollar or next.start != token.end { return token }
+  Token { kind: :double_dollar, start: token.start, end: next.end }
+}
+
+fn is_delimiter(token: Token) -> Bool {
+  match token.kind {
+    :dollar | :double_dollar | :open(:parentheses) | :close(:parentheses) => true
+    :open(:math(environment)) | :close(:math(environment)) => not environment.family.is_display
+    else => false
+  }
+}
+
+fn abandon(edit opener: Token?, edit faults: List<Fault>) {
+  if opener.take() is some(token) { faults.push(unmatched(token)) }
+}
+
+// Adds a formula, in place of any that turn out to be nested in it.
+fn add_outermost(edit spans: List<Span>, open: Token, close: Token) {
+  while spans.last() is some(inner) and inner.open.start > open.start { _ = spans.pop() }
+  spans.push(Span {
+    open,
+    close,
+    style: if open.kind is :double_dollar { :display } else { :inline },
+  })
+}
+
+fn is_inside(spans: [Span], token: Token) -> Bool {
+  next = spans.partition_point(span => span.close.end <= token.start)
+  spans.get(next) is some(span) and span.open.start < token.start
+}
