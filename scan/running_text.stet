@@ -1,19 +1,20 @@
 // Pairs the delimiters that may stand in running text: `$`, `$$`, `\(` and the `math` environment.
 
 import ./findings { Fault, Span, unmatched }
-import ./groups { Balanced, is_group }
+import ./groups { is_group }
 import ./tokens { Token }
 
-// Returns the outermost formulas in order, and adds the broken delimiters to `faults`.
+// Returns the outermost formulas in order, and adds the broken delimiters to `faults`. The
+// groups in `tokens` have to be balanced.
 //
 // A formula has to close in the group that opened it. Each group inside it starts afresh, which is
 // how `$a \text{ if $b$}$` is one formula, whichever macro it is that holds the prose.
-pub fn find_spans(balanced: Balanced, edit faults: List<Fault>) -> List<Span> {
+pub fn find_spans(tokens: [Token], edit faults: List<Fault>) -> List<Span> {
   var spans = List<Span>(), at = 0
   var opener: Token? = none           // The formula that's open in the innermost group.
   var outer_openers = List<Token?>()  // The same for each group around that one.
-  while at < balanced.tokens.size {
-    token = read_token(balanced.tokens, at, opener)
+  while at < tokens.size {
+    token = read_token(tokens, at, opener)
     at += if token.kind is :double_dollar { 2 } else { 1 }
 
     if is_group(token) and token.kind is :open(_) {
@@ -32,12 +33,6 @@ pub fn find_spans(balanced: Balanced, edit faults: List<Fault>) -> List<Span> {
   }
 
   abandon(edit opener, edit faults)
-
-  // A group in prose may span paragraphs, so a loose end is only a fault inside a formula.
-  for token in balanced.loose {
-    if is_inside(spans, token) { faults.push(unmatched(token)) }
-  }
-
   spans
 }
 
@@ -72,9 +67,4 @@ fn add_outermost(edit spans: List<Span>, open: Token, close: Token) {
     close,
     style: if open.kind is :double_dollar { :display } else { :inline },
   })
-}
-
-fn is_inside(spans: [Span], token: Token) -> Bool {
-  next = spans.partition_point(span => span.close.end <= token.start)
-  spans.get(next) is some(span) and span.open.start < token.start
 }

@@ -5,7 +5,7 @@ import ./tokens { tokenize }
 fn check(drawing: Str) {
   text = erase(drawing)
   var faults = List<Fault>()
-  spans = find_spans(balance(tokenize(text)), edit faults)
+  spans = find_spans(balance(tokenize(text)).tokens, edit faults)
   expect draw(text, spans, faults) == drawing
 }
 
@@ -34,10 +34,4 @@ test "an unclosed formula ends at the next delimiter, or with its group" {
   check(`\emph{costs ✗$5} and «$a$»`)
   check(`\begin{lemma}✗$a\end{lemma} «$b$»`)
   check(`✗$a \emph{«$b$»}`)
-}
-
-test "a loose brace is reported in a formula, but not in prose" {
-  check(`«$\frac{a}✗{b$» and «$c$»`)
-  check(`«$a✗}$» and «$✗\begin{cases}$»`)
-  check(`} «$a$» \begin{proof} {`)
 }

@@ -11,6 +11,11 @@ pub type Pair =
   | math(MathEnvironment)
   | environment(Text)  // Any other, such as `cases` or `theorem`.
 
+// Whether this is a display that has different marks for its start and its end, unlike `$$`.
+pub fn Pair.is_display(self) -> Bool {
+  self is :brackets or (self is :math(environment) and environment.family.is_display)
+}
+
 pub type Kind =
   | dollar
   // Pairing makes this from two dollars, since only it can tell `$a$$b$` from `$$`.

@@ -1,0 +1,65 @@
+// Finds the formulas and the broken delimiters of one paragraph.
+
+import ./findings { Fault, Span, unmatched }
+import ./groups { balance }
+import ./running_text
+import ./tokens { Token }
+
+// Both lists are in the order of the text.
+pub data Findings { spans: List<Span> = [], faults: List<Fault> = [] }
+
+// Displays are paired first, with no regard for the dollar signs and braces around them. Otherwise
+// an unclosed inline formula could swallow an equation, and shift every number after it.
+pub fn scan(tokens: [Token]) -> Findings {
+  var found = Findings {}
+  var done = 0              // The tokens before this one have been dealt with.
+  var opener: Size? = none  // The index of the display that's open.
+  for at, token in tokens {
+    if opener is some(open) and token.closes(tokens[open]) {
+      found.add_prose(tokens[done..open])
+      found.add_display(tokens[open], tokens[open + 1..at], token)
+      opener = none
+      done = at + 1
+    } else if token.kind is :close(pair) and pair.is_display() {
+      found.faults.push(unmatched(token))
+    } else if token.kind is :open(pair) and pair.is_display() {
+      if opener is some(open) { found.faults.push(unmatched(tokens[open])) }
+      opener = at
+    } else if token.kind is :paragraph_break {
+      if opener.take() is some(open) { found.faults.push(unmatched(tokens[open])) }
+      found.add_prose(tokens[done..at])
+      done = at + 1
+    }
+  }
+
+  if opener is some(open) { found.faults.push(unmatched(tokens[open])) }
+  found.add_prose(tokens[done..])
+  found.faults.sort_by(fault => fault.token.start)
+  found
+}
+
+fn Findings.add_prose(edit self, tokens: [Token]) {
+  balanced = balance(tokens)
+  spans = running_text.find_spans(balanced.tokens, edit @faults)
+
+  // A group in prose may span paragraphs, so a loose end is only a fault inside a formula.
+  for token in balanced.loose {
+    if is_inside(spans, token) { @faults.push(unmatched(token)) }
+  }
+
+  @spans.append(spans)
+}
+
+fn Findings.add_display(edit self, open: Token, body: [Token], close: Token) {
+  balanced = balance(body)
+
+  // The formulas in a display's nested prose belong to it, so only their faults are of use.
+  _ = running_text.find_spans(balanced.tokens, edit @faults)
+  @faults.append(balanced.loose.map(unmatched))
+  @spans.push(Span { open, close, style: :display })
+}
+
+fn is_inside(spans: [Span], token: Token) -> Bool {
+  next = spans.partition_point(span => span.close.end <= token.start)
+  spans.get(next) is some(span) and span.open.start < token.start
+}

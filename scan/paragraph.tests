@@ -1,0 +1,38 @@
+import ./helpers { draw, erase }
+import ./tokens { tokenize }
+
+fn check(drawing: Str) {
+  text = erase(drawing)
+  found = scan(tokenize(text))
+  expect draw(text, found.spans, found.faults) == drawing
+}
+
+test "displays are found among inline formulas" {
+  check(`«$a$» «\[b\]»«\begin{equation*}c\end{equation*}» «$d$»`)
+  check(`«\begin{align} \begin{split} a \\[2pt] b \end{split} \text{if $c$} \end{align}»`)
+  check(`\footnote{«$a$» «\[b\]» «$c$»}`)
+}
+
+test "a broken inline formula never swallows a display" {
+  check(`✗$a «\begin{equation}b\end{equation}» «$c$»`)
+  check(`✗$a{ «\[b\]» }✗$`)
+  check(`«\[ \text{if ✗$a} \]» «$b$»`)
+}
+
+test "a broken display is left as prose" {
+  check(`✗\[ a «$b$» «\[c\]» ✗\]`)
+  check(`✗\begin{align} a ✗\end{align*} «$b$»`)
+  check(`«\begin{equation} a ✗\] b \end{equation}»`)
+}
+
+test "no formula goes past the command that ends a paragraph" {
+  check(`✗$a \par «$b$»`)
+  check(`✗\[a \par b✗\]`)
+}
+
+test "a loose brace is reported in a formula, but not in prose" {
+  check(`«$\frac{a}✗{b$» and «$c$»`)
+  check(`«$a✗}$» and «$✗\begin{cases}$»`)
+  check(`«\[ ✗} a ✗{ \]»`)
+  check(`} «$a$» \begin{proof} {`)
+}
