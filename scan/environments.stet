@@ -19,3 +19,7 @@ pub fn find(name: Str) -> MathEnvironment? {
   family = try Family.from_name(name.trim_suffix("*"))
   MathEnvironment { family, is_starred: name.ends_with("*") }
 }
+
+pub fn MathEnvironment.name(self) -> Text {
+  if @is_starred { "{@family.name}*" } else { @family.name }
+}
