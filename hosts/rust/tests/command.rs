@@ -1,0 +1,33 @@
+//! Runs the built `publish` command.
+use std::io::Write;
+use std::process::{Command, Stdio};
+
+/// Returns the exit code, the standard output and the standard error.
+fn publish(article: &[u8]) -> (i32, String, String) {
+    let mut child = Command::new(env!("CARGO_BIN_EXE_publish"))
+        .stdin(Stdio::piped())
+        .stdout(Stdio::piped())
+        .stderr(Stdio::piped())
+        .spawn()
+        .unwrap();
+    child.stdin.take().unwrap().write_all(article).unwrap();
+    let output = child.wait_with_output().unwrap();
+    let text = |bytes| String::from_utf8(bytes).unwrap();
+    (output.status.code().unwrap(), text(output.stdout), text(output.stderr))
+}
+
+#[test]
+fn a_sound_article_is_rendered() {
+    let page = "If <span class=\"math\">a&lt;b</span>,\n\n<div class=\"math\">c</div>";
+    assert_eq!(publish(b"If $a<b$,\n\n\\[ c \\]"), (0, page.into(), "".into()));
+}
+
+#[test]
+fn a_broken_article_is_still_written() {
+    assert_eq!(publish(b"a $b\n"), (1, "a $b\n".into(), "1:3: unclosed $\n".into()));
+}
+
+#[test]
+fn source_that_is_not_utf8_is_refused() {
+    assert_eq!(publish(b"\xff").0, 2);
+}
