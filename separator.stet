@@ -1,14 +1,16 @@
-// Separates the formulas in an article's LaTeX source from its prose, hands each to the caller's
-// renderer, and splices the replacements back in.
+// Separates the formulas in an article's LaTeX source from its prose, numbers the equations, hands
+// each formula to the caller's renderer, and splices the replacements back in.
 
 import ./scan/findings { Fault, Span }
 import ./scan/paragraph { scan }
 import ./scan/tokens { tokenize }
 import ./stream/buffer { Buffer }
 import ./stream/locations { Locator }
+import ./stream/numbering { Counter }
 import ./stream/splicing
 
 pub type Location = locations.Location
+pub type Row = numbering.Row
 pub type Style = findings.Style
 pub type Flaw = findings.Flaw
 
@@ -21,6 +23,8 @@ pub data Formula {
   style: Style,
   // The name of the environment that opened it, such as `align*`, if one did.
   environment: Text?,
+  // A display's equations, with their numbers. It has at least one, and an inline formula has none.
+  rows: List<Row>,
   // Where its opening delimiter starts.
   location: Location,
 }
@@ -50,10 +54,11 @@ pub unique type Separator {
   buffer: Buffer,
   // Where that paragraph starts.
   location: Location,
+  counter: Counter,
 }
 
 export fn Separator.new() -> Separator {
-  Separator { buffer: Buffer.new(), location: locations.article_start }
+  Separator { buffer: Buffer.new(), location: locations.article_start, counter: Counter.new() }
 }
 
 // Takes the next chunk of source, which may be cut anywhere, and returns the paragraphs that it
@@ -86,7 +91,8 @@ fn Separator.add_paragraph(edit self, text: Str, render: fn(Formula) -> Text, ed
 
   var replacements = List<Text>(), locator = Locator.new(text, @location)
   for span in found.spans {
-    replacements.push(render(formula_at(text, span, locator.locate(span.open.start))))
+    rows = @counter.number(span.rows, span.open.end)
+    replacements.push(render(formula_at(text, span, rows, locator.locate(span.open.start))))
   }
 
   output.text.add(splicing.splice(text, found.spans, replacements))
@@ -94,7 +100,7 @@ fn Separator.add_paragraph(edit self, text: Str, render: fn(Formula) -> Text, ed
   @location = locator.locate(text.size)
 }
 
-fn formula_at(text: Str, span: Span, location: Location) -> Formula {
+fn formula_at(text: Str, span: Span, take rows: List<Row>, location: Location) -> Formula {
   Formula {
     source: text[span.open.start..span.close.end],
     body: text[span.open.end..span.close.start],
@@ -104,6 +110,7 @@ fn formula_at(text: Str, span: Span, location: Location) -> Formula {
     } else {
       none
     },
+    rows,
     location,
   }
 }

@@ -43,3 +43,59 @@ test "a paragraph comes out as soon as it ends" {
   expect separator.push("$ $b$", in_marks).text == ""
   expect separator.finish(in_marks).text == "\\$ «b»"
 }
+
+// The number of each row in the article, with a dash for a row that has none.
+fn numbers_in(article: Str) -> Text {
+  rows = formulas_of(article).flat_map(formula => formula.rows)
+  rows.map(row => if row.number is some(number) { "{number}" } else { "-" }).join(" ")
+}
+
+fn wrapped(name: Str, body: Str) -> Text { "\\begin\{{name}}{body}\\end\{{name}}" }
+
+test "each environment numbers its rows, itself or nothing" {
+  (name, numbers) = each(
+    ("math", ""),
+    ("displaymath", "-"),
+    ("equation", "1"),
+    ("equation*", "-"),
+    ("multline", "1"),
+    ("align", "1 2"),
+    ("align*", "- -"),
+    ("alignat", "1 2"),
+    ("xalignat", "1 2"),
+    ("flalign", "1 2"),
+    ("gather", "1 2"),
+    ("eqnarray", "1 2"),
+  )
+  expect formulas_of(wrapped(name, `a \\ b`)).size == 1
+  expect numbers_in(wrapped(name, `a \\ b`)) == numbers
+}
+
+test "numbers skip what's marked, and run on across paragraphs" {
+  first = wrapped("align", `a \nonumber \\ b \\ \notag c \\ d \tag*{A} \\ e \tagged`)
+  second =
+    `$a$ \[b \\ c\] $$d$$` + wrapped("equation", `\notag`) + wrapped("equation", "% \\notag\n")
+  expect numbers_in("{first}\n\n{second}") == "- 1 - - 2 - - - 3"
+}
+
+test "a break inside a group starts no row" {
+  body = wrapped("cases", `a \\ b`) + `\substack{i \\ j} \\ \intertext{so $x$ \\ and} c`
+  expect numbers_in(wrapped("gather", body)) == "1 2"
+  expect numbers_in(wrapped("gather", wrapped("split", `a \notag \\ b`) + `\\ c`)) == "- 1"
+}
+
+test "a break at the very end starts a row, as it does in LaTeX" {
+  expect numbers_in(wrapped("align", `a \\ `)) == "1 2"
+}
+
+test "broken source leaves no gap in the numbers" {
+  equation = wrapped("equation", "x")
+  expect numbers_in(`\begin{equation} a` + "\n\n{equation}") == "1"
+  expect numbers_in("$a {equation} $b$\n\n{equation}") == "1 2"
+  expect numbers_in(wrapped("align", `\text{$a} \\ { \\ c`) + equation) == "1 2 3 4"
+}
+
+test "a row says where it is in the body" {
+  [formula] = formulas_of("é " + wrapped("align", `α \\[1ex] b`)) else panic("one formula")
+  expect formula.rows.map(row => formula.body[row.start..row.end]) == ["α ", "[1ex] b"]
+}

@@ -1,16 +1,17 @@
 // The named environments that open mathematics. To support another, add a row to the table.
 
-pub table Family | is_display: Bool {
-  math           | false
-  displaymath    | true
-  equation       | true
-  multline       | true
-  align          | true
-  alignat        | true
-  xalignat       | true
-  flalign        | true
-  gather         | true
-  eqnarray       | true
+// In one that has rows, each `\\` starts another equation.
+pub table Family | is_display: Bool | is_numbered: Bool | has_rows: Bool {
+  math           | false            | false             | false
+  displaymath    | true             | false             | false
+  equation       | true             | true              | false
+  multline       | true             | true              | false
+  align          | true             | true              | true
+  alignat        | true             | true              | true
+  xalignat       | true             | true              | true
+  flalign        | true             | true              | true
+  gather         | true             | true              | true
+  eqnarray       | true             | true              | true
 }
 
 pub data MathEnvironment { family: Family, is_starred: Bool }
@@ -23,3 +24,5 @@ pub fn find(name: Str) -> MathEnvironment? {
 pub fn MathEnvironment.name(self) -> Text {
   if @is_starred { "{@family.name}*" } else { @family.name }
 }
+
+pub fn MathEnvironment.is_numbered(self) -> Bool { @family.is_numbered and not @is_starred }

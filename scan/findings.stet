@@ -5,8 +5,11 @@ import ./tokens { Token }
 // Whether a formula runs in the line of text, or is set apart from it.
 pub type Style = inline | display
 
-// A formula, by its two delimiters.
-pub data Span { open: Token, close: Token, style: Style }
+// One equation of a display.
+pub data RowSpan { start: Size, end: Size, is_numbered: Bool }
+
+// A formula, by its two delimiters. Only a display has rows.
+pub data Span { open: Token, close: Token, style: Style, rows: List<RowSpan> = [] }
 
 // What's wrong with a broken delimiter.
 pub type Flaw =

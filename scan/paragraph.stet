@@ -2,6 +2,7 @@
 
 import ./findings { Fault, Span, unmatched }
 import ./groups { balance }
+import ./rows { find_rows }
 import ./running_text
 import ./tokens { Token }
 
@@ -56,7 +57,7 @@ fn Findings.add_display(edit self, open: Token, body: [Token], close: Token) {
   // The formulas in a display's nested prose belong to it, so only their faults are of use.
   _ = running_text.find_spans(balanced.tokens, edit @faults)
   @faults.append(balanced.loose.map(unmatched))
-  @spans.push(Span { open, close, style: :display })
+  @spans.push(Span { open, close, style: :display, rows: find_rows(open, balanced.tokens, close) })
 }
 
 fn is_inside(spans: [Span], token: Token) -> Bool {

@@ -2,6 +2,7 @@
 
 import ./findings { Fault, Span, unmatched }
 import ./groups { is_group }
+import ./rows { find_rows }
 import ./tokens { Token }
 
 // Returns the outermost formulas in order, and adds the broken delimiters to `faults`. The
@@ -62,9 +63,9 @@ fn abandon(edit opener: Token?, edit faults: List<Fault>) {
 // Adds a formula, in place of any that turn out to be nested in it.
 fn add_outermost(edit spans: List<Span>, open: Token, close: Token) {
   while spans.last() is some(inner) and inner.open.start > open.start { _ = spans.pop() }
-  spans.push(Span {
-    open,
-    close,
-    style: if open.kind is :double_dollar { :display } else { :inline },
-  })
+  if open.kind is :double_dollar {
+    spans.push(Span { open, close, style: :display, rows: find_rows(open, [], close) })
+  } else {
+    spans.push(Span { open, close, style: :inline })
+  }
 }

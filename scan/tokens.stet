@@ -23,6 +23,8 @@ pub type Kind =
   | open(Pair)
   | close(Pair)
   | paragraph_break
+  | row_break
+  | no_number  // A command that keeps its equation from getting an automatic number.
 
 // A mark, which takes up the bytes `start..end` of its paragraph.
 pub data Token { kind: Kind, start: Size, end: Size } where start < end
@@ -78,6 +80,7 @@ fn read_command(text: Str, at: Size) -> Step {
   match text[at..end] {
     "begin" => read_environment(text, end, is_opening: true)
     "end" => read_environment(text, end, is_opening: false)
+    "nonumber" | "notag" | "tag" => Step { end, kind: :no_number }
     "par" => Step { end, kind: :paragraph_break }
     else => Step { end }
   }
@@ -88,6 +91,7 @@ table symbol_kind(symbol: u8) -> Kind? {
   ')'  => :close(:parentheses)
   '['  => :open(:brackets)
   ']'  => :close(:brackets)
+  '\\' => :row_break
   else => none
 }
 

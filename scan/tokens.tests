@@ -15,15 +15,15 @@ test marks {
 
 test "a backslash escapes the one character after it" {
   expect marks(`\$ \% \{ \} \é $`) == "$"
-  expect marks(`\\$`) == "$"
-  expect marks(`\\\$`) == ""
-  expect marks(`a \\[2pt] b`) == ""
+  expect marks(`\\$`) == `\\ $`
+  expect marks(`\\\$`) == `\\`
+  expect marks(`a \\[2pt] b`) == `\\`
   expect marks(`\`) == ""
 }
 
 test "a comment hides the rest of its line" {
   expect marks("a % $ \\[ \\\n$") == "$"
-  expect marks(`\\% $`) == ""
+  expect marks(`\\% $`) == `\\`
 }
 
 test "an environment is known by its whole name" {

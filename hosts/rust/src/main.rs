@@ -12,7 +12,9 @@ fn render(formula: &Formula) -> String {
         Style::Display => "div",
     };
     let body = formula.body.trim().replace('&', "&amp;").replace('<', "&lt;");
-    format!("<{tag} class=\"math\">{body}</{tag}>")
+    let numbers = formula.rows.iter().filter_map(|row| row.number);
+    let labels: String = numbers.map(|number| format!(" ({number})")).collect();
+    format!("<{tag} class=\"math\">{body}{labels}</{tag}>")
 }
 
 /// Writes what the separator has finished, and returns how many problems it had.

@@ -31,3 +31,9 @@ fn a_broken_article_is_still_written() {
 fn source_that_is_not_utf8_is_refused() {
     assert_eq!(publish(b"\xff").0, 2);
 }
+
+#[test]
+fn equations_are_shown_with_their_numbers() {
+    let (_, page, _) = publish(br"\begin{align}a \\ b \notag \\ c\end{align}");
+    assert_eq!(page, r#"<div class="math">a \\ b \notag \\ c (1) (2)</div>"#);
+}

@@ -1,0 +1,28 @@
+// Hands out an article's equation numbers.
+
+import /scan/findings { RowSpan }
+
+// One equation of a display.
+pub data Row {
+  // The row is the bytes `start..end` of the formula's body, which leave out the `\\` after it.
+  start: Size,
+  end: Size,
+  // Its automatic number, unless it's marked as unnumbered or has a `\tag` of its own.
+  number: Int?,
+}
+
+pub type Counter { pub readonly last_number: Size = 0 }
+
+pub fn Counter.new() -> Counter { Counter {} }
+
+// Numbers the rows of a formula whose body is at `body_start` in its paragraph.
+pub fn Counter.number(edit self, spans: [RowSpan], body_start: Size) -> List<Row> {
+  var rows = List<Row>()
+  for span in spans {
+    if span.is_numbered { @last_number += 1 }
+    number: Int? = if span.is_numbered { @last_number } else { none }
+    rows.push(Row { start: span.start - body_start, end: span.end - body_start, number })
+  }
+
+  rows
+}
