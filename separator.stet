@@ -1,9 +1,10 @@
 // Separates the formulas in an article's LaTeX source from its prose, numbers the equations, hands
 // each formula to the caller's renderer, and splices the replacements back in.
 
-import ./scan/findings { Fault, Span }
+import ./scan/findings { Fault, Span, unmatched }
 import ./scan/paragraph { scan }
-import ./scan/tokens { tokenize }
+import ./scan/tokens { Token, tokenize }
+import ./scan/verbatim
 import ./stream/buffer { Buffer }
 import ./stream/locations { Locator }
 import ./stream/numbering { Counter }
@@ -55,7 +56,11 @@ pub unique type Separator {
   // Where that paragraph starts.
   location: Location,
   counter: Counter,
+  open_block: OpenBlock? = none,
 }
+
+// A verbatim block that began in an earlier paragraph, and what to report if it never ends.
+data OpenBlock { name: Text, problem: Problem }
 
 export fn Separator.new() -> Separator {
   Separator { buffer: Buffer.new(), location: locations.article_start, counter: Counter.new() }
@@ -73,6 +78,7 @@ export fn Separator.push(edit self, chunk: Str, render: fn(Formula) -> Text) -> 
 export fn Separator.finish(take self, render: fn(Formula) -> Text) -> Output {
   var output = Output {}
   @add_paragraph(@buffer.pending, render, edit output)
+  if @open_block is some(block) { output.problems.push(block.problem) }
   output
 }
 
@@ -87,7 +93,7 @@ export fn separate(article: Str, render: fn(Formula) -> Text) -> Output {
 }
 
 fn Separator.add_paragraph(edit self, text: Str, render: fn(Formula) -> Text, edit output: Output) {
-  found = scan(tokenize(text))
+  found = scan(@tokens_of(text))
 
   var replacements = List<Text>(), locator = Locator.new(text, @location)
   for span in found.spans {
@@ -98,6 +104,23 @@ fn Separator.add_paragraph(edit self, text: Str, render: fn(Formula) -> Text, ed
   output.text.add(splicing.splice(text, found.spans, replacements))
   output.problems.append(problems_in(text, found.faults, @location))
   @location = locator.locate(text.size)
+}
+
+// The paragraph's tokens, after any verbatim text that it starts with.
+fn Separator.tokens_of(edit self, text: Str) -> List<Token> {
+  var start = 0
+  if @open_block is some(block) {
+    start = verbatim.block_end(text, 0, block.name) else return []
+    @open_block = none
+  }
+
+  tokens = tokenize(text, start)
+  if tokens.last() is some(token) and token.kind is :unfinished_block(name) {
+    location = @location.after(text[..token.start])
+    @open_block = OpenBlock { name, problem: problem_at(text, unmatched(token), location) }
+  }
+
+  tokens
 }
 
 fn formula_at(text: Str, span: Span, take rows: List<Row>, location: Location) -> Formula {
@@ -117,9 +140,9 @@ fn formula_at(text: Str, span: Span, take rows: List<Row>, location: Location) -
 
 fn problems_in(text: Str, faults: [Fault], start: Location) -> List<Problem> {
   var locator = Locator.new(text, start)
-  faults.map(fault => Problem {
-    flaw: fault.flaw,
-    delimiter: text[fault.token.start..fault.token.end],
-    location: locator.locate(fault.token.start),
-  })
+  faults.map(fault => problem_at(text, fault, locator.locate(fault.token.start)))
+}
+
+fn problem_at(text: Str, fault: Fault, location: Location) -> Problem {
+  Problem { flaw: fault.flaw, delimiter: text[fault.token.start..fault.token.end], location }
 }

@@ -99,3 +99,15 @@ test "a row says where it is in the body" {
   [formula] = formulas_of("é " + wrapped("align", `α \\[1ex] b`)) else panic("one formula")
   expect formula.rows.map(row => formula.body[row.start..row.end]) == ["α ", "[1ex] b"]
 }
+
+test "a verbatim block may hold blank lines" {
+  name = each("verbatim", "verbatim*", "Verbatim", "lstlisting", "minted", "comment")
+  block = wrapped(name, "\n$a$\n\n$b$ \\end\{other}\n\n$c % \\")
+  expect separate("{block} $d$\n\n$e$", in_marks) == Output { text: "{block} «d»\n\n«e»" }
+}
+
+test "a verbatim block that never ends is reported" {
+  article = "\\begin\{verbatim}\n\n\\end\{verbatim} $a \\begin\{comment}\n\n$b$"
+  expect separate(article, in_marks).text == article
+  expect problems_of(article) == ["3:16: unclosed $", `3:19: unclosed \begin{comment}`]
+}

@@ -26,7 +26,9 @@ pub fn scan(tokens: [Token]) -> Findings {
     } else if token.kind is :open(pair) and pair.is_display() {
       if opener is some(open) { found.faults.push(unmatched(tokens[open])) }
       opener = at
-    } else if token.kind is :paragraph_break {
+    } else if token.kind is :unclosed_verb {
+      found.faults.push(unmatched(token))
+    } else if token.kind is :paragraph_break | :unfinished_block(_) {
       if opener.take() is some(open) { found.faults.push(unmatched(tokens[open])) }
       found.add_prose(tokens[done..at])
       done = at + 1

@@ -36,3 +36,11 @@ test "a loose brace is reported in a formula, but not in prose" {
   check(`«\[ ✗} a ✗{ \]»`)
   check(`} «$a$» \begin{proof} {`)
 }
+
+test "verbatim text holds no formulas or comments" {
+  check(`\verb|$%\| «$a$» \verb*$\[$ \verbose «$b$»`)
+  check(`\url{a%20$b} «$c$» \href{a%20b}{«$d$»}`)
+  check(`✗$a \begin{verbatim} $ % \end{verbatim} «$b$»`)
+}
+
+test "a verb command has to end on its line" { check("✗\\verb|a «$b$»\n| ✗\\verb") }

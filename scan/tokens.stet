@@ -1,7 +1,9 @@
-// Finds the marks in a paragraph that matter to its formulas, and passes over escapes and comments.
-// It doesn't know whether it's in a formula, so a broken one can't change how the rest is read.
+// Finds the marks in a paragraph that matter to its formulas, and passes over escapes, comments and
+// verbatim text. It doesn't know whether it's in a formula, so a broken one can't change how the
+// rest is read.
 
 import ./environments { MathEnvironment }
+import ./verbatim
 
 // Something that's opened by one mark and closed by another.
 pub type Pair =
@@ -22,7 +24,10 @@ pub type Kind =
   | double_dollar
   | open(Pair)
   | close(Pair)
-  | paragraph_break
+  | paragraph_break  // `\par`, or a whole verbatim block.
+  // Opens a verbatim block that outlasts the paragraph. No token follows it.
+  | unfinished_block(Text)
+  | unclosed_verb
   | row_break
   | no_number  // A command that keeps its equation from getting an automatic number.
 
@@ -45,11 +50,12 @@ const letters = ascii_set_where(c => c is 'a'..='z' | 'A'..='Z')
 const spaces = ascii_set(" \t\r\n")
 const ends_name = ascii_set("\\$%\{}\n")
 
-pub fn tokenize(text: Str) -> List<Token> {
-  var tokens = List<Token>(), at = 0
+pub fn tokenize(text: Str, start: Size = 0) -> List<Token> {
+  var tokens = List<Token>(), at = start
   while at < text.size {
     step = read_step(text, at)
     if step.kind is some(kind) { tokens.push(Token { kind, start: at, end: step.end }) }
+    if step.kind is some(:unfinished_block(_)) { break }
     at = step.end
   }
 
@@ -82,6 +88,11 @@ fn read_command(text: Str, at: Size) -> Step {
     "end" => read_environment(text, end, is_opening: false)
     "nonumber" | "notag" | "tag" => Step { end, kind: :no_number }
     "par" => Step { end, kind: :paragraph_break }
+    "url" | "href" => Step { end: verbatim.url_end(text, end) else end }
+    "verb" => {
+      after = verbatim.verb_end(text, end) else return Step { end, kind: :unclosed_verb }
+      Step { end: after }
+    }
     else => Step { end }
   }
 }
@@ -105,6 +116,13 @@ fn read_environment(text: Str, at: Size, is_opening: Bool) -> Step {
   if text.get(name_end) != '}' { return Step { end: at } }
 
   name = text[brace + 1..name_end]
+  end = name_end + 1
+  if is_opening and verbatim.is_block(name) {
+    after = verbatim.block_end(text, end, name)
+      else return Step { end, kind: :unfinished_block(name) }
+    return Step { end: after, kind: :paragraph_break }
+  }
+
   pair: Pair = if environments.find(name) is some(math) { :math(math) } else { :environment(name) }
-  Step { end: name_end + 1, kind: if is_opening { :open(pair) } else { :close(pair) } }
+  Step { end, kind: if is_opening { :open(pair) } else { :close(pair) } }
 }
