@@ -1,0 +1,136 @@
+// The rules that hold for any source at all, tried on fragments that are joined at random.
+
+import /separator { Formula, Output, Separator, separate }
+
+table Fragment      | source: Str {
+  word              | "aé"
+  space             | " "
+  newline           | "\n"
+  crlf              | "\r\n"
+  blank_line        | "\n\n"
+  dollar            | "$"
+  two_dollars       | "$$"
+  inline            | "$x$"
+  backslash         | `\`
+  percent           | "%"
+  open_brace        | `{`
+  close_brace       | `}`
+  prose             | `\text{`
+  open_parenthesis  | `\(`
+  close_parenthesis | `\)`
+  open_bracket      | `\[`
+  close_bracket     | `\]`
+  equation          | `\begin{equation}x\end{equation}`
+  rows              | `\begin{gather}x\\y\notag\\z\end{gather}`
+  begin_align       | `\begin{align}`
+  end_align         | `\end{align}`
+  begin_cases       | `\begin{cases}`
+  end_cases         | `\end{cases}`
+  begin_verbatim    | `\begin{verbatim}`
+  end_verbatim      | `\end{verbatim}`
+  begin             | `\begin`
+  verb              | `\verb|`
+  bar               | "|"
+  url               | `\url{`
+  row_break         | `\\`
+  notag             | `\notag `
+  par               | `\par `
+}
+
+fn joined(fragments: [Fragment]) -> Text { fragments.map(fragment => fragment.source).join("") }
+
+// Shows everything that the renderer is told.
+fn in_full(formula: Formula) -> Text {
+  numbers = formula.rows.map(row => row.number else 0)
+  "«{formula.source} {formula.style} {formula.location.offset} {formula.location} {numbers}»"
+}
+
+fn formulas_of(article: Str) -> List<Formula> {
+  var formulas = List<Formula>()
+  _ = separate(article, formula => {
+    formulas.push(formula)
+    ""
+  })
+
+  formulas
+}
+
+test "only formulas are replaced, each where it stood" (fragments: List<Fragment>) {
+  article = joined(fragments)
+  expect separate(article, formula => formula.source).text == article
+
+  var expected = article
+  for formula in reverse formulas_of(article) {
+    start = formula.location.offset
+    expected = expected[..start] + in_full(formula) + expected[start + formula.source.size..]
+  }
+
+  expect separate(article, in_full).text == expected
+}
+
+test "any text at all survives" (article: Text) {
+  expect separate(article, formula => formula.source).text == article
+}
+
+test "no formula opens at an escaped character, or holds a blank line" (fragments: List<Fragment>) {
+  article = joined(fragments)
+  for formula in formulas_of(article) {
+    before = article[..formula.location.offset]
+    expect (before.size - before.trim_end_chars("\\").size) % 2 == 0
+    expect not formula.source.lines().any(line => line.is_blank())
+  }
+}
+
+test "an inline delimiter changes nothing outside its paragraph" (
+  before: List<Fragment>,
+  after: List<Fragment>,
+  later: List<Fragment>,
+) {
+  delimiter = each("$", "$$", `\(`, `\begin{math}`)
+  head = joined(before)
+  tail = joined(after) + "\n\n"
+  rest = joined(later) + `\begin{equation}x\end{equation}`
+
+  // What the delimiter's paragraph is followed by, when `middle` stands in the delimiter's place.
+  outputs = [delimiter, "x".repeat(delimiter.size)].map(middle => {
+    var separator = Separator.new()
+    _ = separator.push("{head} {middle} {tail}", in_full)
+    (separator.push(rest, in_full), separator.finish(in_full))
+  })
+
+  expect outputs[0] == outputs[1]
+}
+
+test "numbers have no gaps" (fragments: List<Fragment>) {
+  rows = formulas_of(joined(fragments)).flat_map(formula => formula.rows)
+  for index, number in rows.filter_map(row => row.number) { expect number == index + 1 }
+}
+
+test "problems are in order, and point at their delimiters" (fragments: List<Fragment>) {
+  article = joined(fragments)
+  var previous = -1
+  for problem in separate(article, in_full).problems {
+    location = problem.location
+    expect location.offset > previous
+    previous = location.offset
+
+    lines = article[..location.offset].split('\n').list()
+    expect article[location.offset..].starts_with(problem.delimiter)
+    expect (location.line, location.column) == (lines.size, lines[lines.size - 1].char_count() + 1)
+  }
+}
+
+test "the cuts between chunks make no difference" (fragments: List<Fragment>, size: u8) {
+  article = joined(fragments)
+  var separator = Separator.new(), outputs = List<Output>(), rest: Str = article
+  while not rest.is_empty() {
+    chunk = rest.first_chars(Int(size) % 7 + 1)
+    outputs.push(separator.push(chunk, in_full))
+    rest = rest[chunk.size..]
+  }
+
+  outputs.push(separator.finish(in_full))
+  whole = separate(article, in_full)
+  expect outputs.map(output => output.text).join("") == whole.text
+  expect outputs.flat_map(output => output.problems) == whole.problems
+}
