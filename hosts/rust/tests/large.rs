@@ -1,0 +1,75 @@
+//! Large and hostile articles. Each takes about a second at most, and would take many minutes if
+//! the work grew with the square of its size.
+use std::time::{Duration, Instant};
+use stet_separator::{Formula, Output, Separator};
+
+const COPIES: usize = 500_000;
+
+/// Streams an ASCII article, and returns how many formulas and problems it had, and its last number.
+fn survey(article: &str) -> (usize, usize, i64) {
+    let started = Instant::now();
+    let (mut formulas, mut last_number) = (0, 0);
+    let mut keep = |formula: Formula| {
+        formulas += 1;
+        last_number = formula.rows.iter().rev().find_map(|row| row.number).unwrap_or(last_number);
+        Ok(formula.source)
+    };
+
+    let (mut page, mut problems) = (String::new(), 0);
+    let mut emit = |output: Output| {
+        page += &output.text;
+        problems += output.problems.len();
+    };
+
+    let mut separator = Separator::new().unwrap();
+    for chunk in article.as_bytes().chunks(61) {
+        emit(separator.push(std::str::from_utf8(chunk).unwrap(), &mut keep).unwrap());
+    }
+    emit(separator.finish(&mut keep).unwrap());
+
+    assert!(page == article, "the article came back changed");
+    assert!(started.elapsed() < Duration::from_secs(30), "it took {:?}", started.elapsed());
+    (formulas, problems, last_number)
+}
+
+#[test]
+fn a_long_article() {
+    let paragraph = "Let $x$ be odd. Then\n\\begin{equation} x^{2} \\end{equation}\n\n";
+    assert_eq!(survey(&paragraph.repeat(COPIES)), (2 * COPIES, 0, COPIES as i64));
+}
+
+#[test]
+fn one_long_line() {
+    assert_eq!(survey(&"$x$ ".repeat(COPIES)), (COPIES, 0, 0));
+    assert_eq!(survey(&" ".repeat(40 * COPIES)), (0, 0, 0));
+    assert_eq!(survey(&r"\url{\begin{\verb|a|".repeat(COPIES)), (0, 0, 0));
+}
+
+#[test]
+fn a_display_with_many_rows() {
+    let article = format!(r"\begin{{align}}{}x\end{{align}}", r"x\\".repeat(COPIES));
+    assert_eq!(survey(&article), (1, 0, COPIES as i64 + 1));
+}
+
+#[test]
+fn nothing_but_broken_delimiters() {
+    for delimiter in [r"\(", r"\)", r"\[", r"\]", r"\begin{align}", r"{$}", "\\verb|\n"] {
+        assert_eq!(survey(&delimiter.repeat(COPIES)), (0, COPIES, 0), "{delimiter}");
+    }
+    assert_eq!(survey(&"${$ ".repeat(COPIES)), (COPIES, COPIES, 0));
+    assert_eq!(survey(&r"\begin{verbatim}".repeat(COPIES)), (0, 1, 0));
+}
+
+#[test]
+fn deep_nesting() {
+    assert_eq!(survey(&(r"$\text{".repeat(COPIES) + &"}$".repeat(COPIES))), (1, 0, 0));
+    assert_eq!(survey(&("${".repeat(COPIES) + &"}".repeat(COPIES))), (0, COPIES, 0));
+    assert_eq!(survey(&(r"\begin{a}{".repeat(COPIES) + &r"\end{b}".repeat(COPIES))), (0, 0, 0));
+}
+
+#[test]
+fn something_that_stays_open_a_long_time() {
+    let opener = format!(r"\begin{{{}}}", "a".repeat(4 * COPIES));
+    assert_eq!(survey(&(opener + &r"\end{b}".repeat(COPIES))), (0, 0, 0));
+    assert_eq!(survey(&(r"\begin{comment}".to_owned() + &"$\n\n".repeat(COPIES))), (0, 1, 0));
+}
