@@ -17,6 +17,14 @@ pub fn Counter.new() -> Counter { Counter {} }
 
 // Numbers the rows of a formula whose body is at `body_start` in its paragraph.
 pub fn Counter.number(edit self, spans: [RowSpan], body_start: Size) -> List<Row> {
+  // The numbers carry on from the last one, with no gap or repeat.
+  claim @last_number == old @last_number + spans.count(span => span.is_numbered)
+  claim result.filter_map(row => row.number) == range_list(old @last_number + 1, @last_number + 1)
+
+  // They go to just the rows that should have one.
+  claim result.size == spans.size
+  claim every at in 0..spans.size { (result[at].number is not none) == spans[at].is_numbered }
+
   var rows = List<Row>()
   for span in spans {
     if span.is_numbered { @last_number += 1 }

@@ -5,6 +5,15 @@ import /scan/findings { Span }
 // The spans have to be in order, and each has the replacement with the same index.
 pub fn splice(paragraph: Str, spans: [Span], replacements: [Text]) -> Text {
   require replacements.size == spans.size
+  claim result.bytes
+    == woven(paragraph.bytes, spans, replacements) + paragraph.bytes[end_of(spans)..]
+
+  // A renderer that changes no formula changes nothing at all.
+  claim if every i in 0..spans.size {
+    is_source(replacements[i].bytes, paragraph.bytes, spans[i])
+  } {
+    result == paragraph
+  }
 
   var spliced = "", at = 0
   for index, span in spans {
@@ -15,4 +24,23 @@ pub fn splice(paragraph: Str, spans: [Span], replacements: [Text]) -> Text {
 
   spliced.add(paragraph[at..])
   spliced
+}
+
+spec fn end_of(spans: [Span]) -> Int {
+  if spans.last() is some(span) { span.close.end } else { 0 }
+}
+
+// The prose before each span and then its replacement, up to the end of the last one.
+spec fn woven(paragraph: [u8], spans: [Span], replacements: [Text]) -> [u8] {
+  require replacements.size >= spans.size
+
+  last = spans.last() else return []
+  earlier = spans[..spans.size - 1]
+  prose = paragraph.slice(end_of(earlier), last.open.start) else []
+  woven(paragraph, earlier, replacements) + prose + replacements[earlier.size].bytes
+}
+
+spec fn is_source(replacement: [u8], paragraph: [u8], span: Span) -> Bool {
+  span.open.start <= span.close.end <= paragraph.size
+    and replacement == paragraph[span.open.start..span.close.end]
 }
