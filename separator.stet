@@ -2,8 +2,8 @@
 // each formula to the caller's renderer, and splices the replacements back in.
 
 import ./scan/findings { Fault, Span, unmatched }
-import ./scan/paragraph { scan }
-import ./scan/tokens { Token, tokenize }
+import ./scan/paragraph { Findings, scan }
+import ./scan/tokens { is_escaped, tokenize }
 import ./scan/verbatim
 import ./stream/buffer { Buffer }
 import ./stream/locations { Locator }
@@ -93,7 +93,7 @@ export fn separate(article: Str, render: fn(Formula) -> Text) -> Output {
 }
 
 fn Separator.add_paragraph(edit self, text: Str, render: fn(Formula) -> Text, edit output: Output) {
-  found = scan(@tokens_of(text))
+  found = @scan_paragraph(text)
 
   var replacements = List<Text>(), locator = Locator.new(text, @location)
   for span in found.spans {
@@ -106,11 +106,14 @@ fn Separator.add_paragraph(edit self, text: Str, render: fn(Formula) -> Text, ed
   @location = locator.locate(text.size)
 }
 
-// The paragraph's tokens, after any verbatim text that it starts with.
-fn Separator.tokens_of(edit self, text: Str) -> List<Token> {
+// Scans what follows any verbatim text that the paragraph starts with.
+fn Separator.scan_paragraph(edit self, text: Str) -> Findings {
+  // An escaped character never opens a formula.
+  claim every span in result.spans { not is_escaped(text.bytes, span.open.start) }
+
   var start = 0
   if @open_block is some(block) {
-    start = verbatim.block_end(text, 0, block.name) else return []
+    start = verbatim.block_end(text, 0, block.name) else return Findings {}
     @open_block = none
   }
 
@@ -120,7 +123,7 @@ fn Separator.tokens_of(edit self, text: Str) -> List<Token> {
     @open_block = OpenBlock { name, problem: problem_at(text, unmatched(token), location) }
   }
 
-  tokens
+  scan(tokens)
 }
 
 fn formula_at(text: Str, span: Span, take rows: List<Row>, location: Location) -> Formula {

@@ -1,6 +1,6 @@
 // Matches up groups: braces, and environments that don't open mathematics.
 
-import ./tokens { Token }
+import ./tokens { Token, starts_a_token }
 
 pub data Balanced {
   // All the other tokens, in order. The groups among them nest properly.
@@ -16,6 +16,8 @@ pub fn is_group(token: Token) -> Bool {
 // Sets aside the loose ends of groups, so that one missing brace can't hide the delimiters after
 // it.
 pub fn balance(tokens: [Token]) -> Balanced {
+  claim every token in result.tokens { starts_a_token(tokens, token.start) }
+
   has_partner = find_partners(tokens)
   var balanced = Balanced { tokens: [], loose: [] }
   for at, token in tokens {

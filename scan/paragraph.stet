@@ -4,7 +4,7 @@ import ./findings { Fault, Span, unmatched }
 import ./groups { balance }
 import ./rows { find_rows }
 import ./running_text
-import ./tokens { Token }
+import ./tokens { Token, starts_a_token }
 
 // Both lists are in the order of the text.
 pub data Findings { spans: List<Span> = [], faults: List<Fault> = [] }
@@ -12,10 +12,14 @@ pub data Findings { spans: List<Span> = [], faults: List<Fault> = [] }
 // Displays are paired first, with no regard for the dollar signs and braces around them. Otherwise
 // an unclosed inline formula could swallow an equation, and shift every number after it.
 pub fn scan(tokens: [Token]) -> Findings {
+  claim every span in result.spans { starts_a_token(tokens, span.open.start) }
+
   var found = Findings {}
   var done = 0              // The tokens before this one have been dealt with.
   var opener: Size? = none  // The index of the display that's open.
   for at, token in tokens {
+    invariant every span in found.spans { starts_a_token(tokens, span.open.start) }
+
     if opener is some(open) and token.closes(tokens[open]) {
       found.add_prose(tokens[done..open])
       found.add_display(tokens[open], tokens[open + 1..at], token)
@@ -42,6 +46,10 @@ pub fn scan(tokens: [Token]) -> Findings {
 }
 
 fn Findings.add_prose(edit self, tokens: [Token]) {
+  claim every span in @spans {
+    (old @spans).has(span) or starts_a_token(tokens, span.open.start)
+  }
+
   balanced = balance(tokens)
   spans = running_text.find_spans(balanced.tokens, edit @faults)
 

@@ -3,7 +3,7 @@
 import ./findings { Fault, Span, unmatched }
 import ./groups { is_group }
 import ./rows { find_rows }
-import ./tokens { Token }
+import ./tokens { Token, starts_a_token }
 
 // Returns the outermost formulas in order, and adds the broken delimiters to `faults`. The
 // groups in `tokens` have to be balanced.
@@ -11,10 +11,18 @@ import ./tokens { Token }
 // A formula has to close in the group that opened it. Each group inside it starts afresh, which is
 // how `$a \text{ if $b$}$` is one formula, whichever macro it is that holds the prose.
 pub fn find_spans(tokens: [Token], edit faults: List<Fault>) -> List<Span> {
+  claim every span in result { starts_a_token(tokens, span.open.start) }
+
   var spans = List<Span>(), at = 0
   var opener: Token? = none           // The formula that's open in the innermost group.
   var outer_openers = List<Token?>()  // The same for each group around that one.
   while at < tokens.size {
+    invariant every span in spans { starts_a_token(tokens, span.open.start) }
+    invariant if opener is some(open) { starts_a_token(tokens, open.start) }
+    invariant every outer in outer_openers {
+      if outer is some(open) { starts_a_token(tokens, open.start) }
+    }
+
     token = read_token(tokens, at, opener)
     at += if token.kind is :double_dollar { 2 } else { 1 }
 

@@ -51,8 +51,14 @@ const spaces = ascii_set(" \t\r\n")
 const ends_name = ascii_set("\\$%\{}\n")
 
 pub fn tokenize(text: Str, start: Size = 0) -> List<Token> {
+  proved require not is_escaped(text.bytes, start)
+  claim every token in result { not is_escaped(text.bytes, token.start) }
+
   var tokens = List<Token>(), at = start
   while at < text.size {
+    invariant not is_escaped(text.bytes, at)
+    invariant every token in tokens { not is_escaped(text.bytes, token.start) }
+
     step = read_step(text, at)
     if step.kind is some(kind) { tokens.push(Token { kind, start: at, end: step.end }) }
     if step.kind is some(:unfinished_block(_)) { break }
@@ -64,12 +70,13 @@ pub fn tokenize(text: Str, start: Size = 0) -> List<Token> {
 
 fn read_step(text: Str, at: Size) -> Step {
   require at < text.size
+  claim if not is_escaped(text.bytes, at) { not is_escaped(text.bytes, result.end) }
 
   match text[at] {
     '$' => Step { end: at + 1, kind: :dollar }
     '{' => Step { end: at + 1, kind: :open(:braces) }
     '}' => Step { end: at + 1, kind: :close(:braces) }
-    '%' => Step { end: at + text.bytes[at..].find_or_end('\n') }
+    '%' => Step { end: if text.bytes[at..].find('\n') is some(n) { at + n + 1 } else { text.size } }
     '\\' => read_command(text, at + 1)
     else => Step { end: at + text.bytes[at..].find_in_or_end(special) }
   }
@@ -125,4 +132,13 @@ fn read_environment(text: Str, at: Size, is_opening: Bool) -> Step {
 
   pair: Pair = if environments.find(name) is some(math) { :math(math) } else { :environment(name) }
   Step { end, kind: if is_opening { :open(pair) } else { :close(pair) } }
+}
+
+// Whether the byte at `at` comes straight after an odd number of backslashes.
+pub spec fn is_escaped(text: [u8], at: Int) -> Bool {
+  0 < at < text.size and text[at - 1] == '\\' and not is_escaped(text, at - 1)
+}
+
+pub spec fn starts_a_token(tokens: [Token], at: Int) -> Bool {
+  any token in tokens { token.start == at }
 }
