@@ -69,13 +69,28 @@ export fn Separator.new() -> Separator {
 // Takes the next chunk of source, which may be cut anywhere, and returns the paragraphs that it
 // completes. `render` is called once for each of their formulas, in order.
 export fn Separator.push(edit self, chunk: Str, render: fn(Formula) -> Text) -> Output {
+  // No prose is lost or changed: what hasn't come out yet is still waiting.
+  claim if keeps_formulas(render) {
+    result.text.bytes + @buffer.pending.bytes == (old @buffer.pending).bytes + chunk.bytes
+  }
+
   var output = Output {}
-  for paragraph in @buffer.push(chunk) { @add_paragraph(paragraph, render, edit output) }
+  paragraphs = @buffer.push(chunk)
+  spec pending = @buffer.pending
+  for index, paragraph in paragraphs {
+    invariant @buffer.pending == pending
+    invariant if keeps_formulas(render) { output.text.bytes == buffer.joined(paragraphs[..index]) }
+
+    @add_paragraph(paragraph, render, edit output)
+  }
+
   output
 }
 
 // Ends the article, and returns its last paragraph.
 export fn Separator.finish(take self, render: fn(Formula) -> Text) -> Output {
+  claim if keeps_formulas(render) { result.text == old @buffer.pending }
+
   var output = Output {}
   @add_paragraph(@buffer.pending, render, edit output)
   if @open_block is some(block) { output.problems.push(block.problem) }
@@ -84,6 +99,8 @@ export fn Separator.finish(take self, render: fn(Formula) -> Text) -> Output {
 
 // Does a whole article in one call.
 export fn separate(article: Str, render: fn(Formula) -> Text) -> Output {
+  claim if keeps_formulas(render) { result.text == article }
+
   var separator = Separator.new()
   var output = separator.push(article, render)
   last = separator.finish(render)
@@ -93,10 +110,19 @@ export fn separate(article: Str, render: fn(Formula) -> Text) -> Output {
 }
 
 fn Separator.add_paragraph(edit self, text: Str, render: fn(Formula) -> Text, edit output: Output) {
+  claim if keeps_formulas(render) { output.text.bytes == (old output.text).bytes + text.bytes }
+
   found = @scan_paragraph(text)
 
   var replacements = List<Text>(), locator = Locator.new(text, @location)
-  for span in found.spans {
+  for index, span in found.spans {
+    invariant replacements.size == index
+    invariant if keeps_formulas(render) {
+      every i in 0..index {
+        splicing.is_source(replacements[i].bytes, text.bytes, found.spans[i])
+      }
+    }
+
     rows = @counter.number(span.rows, span.open.end)
     replacements.push(render(formula_at(text, span, rows, locator.locate(span.open.start))))
   }
@@ -148,4 +174,9 @@ fn problems_in(text: Str, faults: [Fault], start: Location) -> List<Problem> {
 
 fn problem_at(text: Str, fault: Fault, location: Location) -> Problem {
   Problem { flaw: fault.flaw, delimiter: text[fault.token.start..fault.token.end], location }
+}
+
+// Whether the renderer returns every formula as it was written.
+spec fn keeps_formulas(render: fn(Formula) -> Text) -> Bool {
+  every formula: Formula { render(formula) == formula.source }
 }

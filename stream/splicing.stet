@@ -40,7 +40,7 @@ spec fn woven(paragraph: [u8], spans: [Span], replacements: [Text]) -> [u8] {
   woven(paragraph, earlier, replacements) + prose + replacements[earlier.size].bytes
 }
 
-spec fn is_source(replacement: [u8], paragraph: [u8], span: Span) -> Bool {
+pub spec fn is_source(replacement: [u8], paragraph: [u8], span: Span) -> Bool {
   span.open.start <= span.close.end <= paragraph.size
     and replacement == paragraph[span.open.start..span.close.end]
 }
