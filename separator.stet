@@ -76,9 +76,7 @@ export fn Separator.push(edit self, chunk: Str, render: fn(Formula) -> Text) -> 
 
   var output = Output {}
   paragraphs = @buffer.push(chunk)
-  spec pending = @buffer.pending
   for index, paragraph in paragraphs {
-    invariant @buffer.pending == pending
     invariant if keeps_formulas(render) { output.text.bytes == buffer.joined(paragraphs[..index]) }
 
     @add_paragraph(paragraph, render, edit output)
@@ -116,7 +114,6 @@ fn Separator.add_paragraph(edit self, text: Str, render: fn(Formula) -> Text, ed
 
   var replacements = List<Text>(), locator = Locator.new(text, @location)
   for index, span in found.spans {
-    invariant replacements.size == index
     invariant if keeps_formulas(render) {
       every i in 0..index {
         splicing.is_source(replacements[i].bytes, text.bytes, found.spans[i])

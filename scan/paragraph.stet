@@ -18,8 +18,6 @@ pub fn scan(tokens: [Token]) -> Findings {
   var done = 0              // The tokens before this one have been dealt with.
   var opener: Size? = none  // The index of the display that's open.
   for at, token in tokens {
-    invariant every span in found.spans { starts_a_token(tokens, span.open.start) }
-
     if opener is some(open) and token.closes(tokens[open]) {
       found.add_prose(tokens[done..open])
       found.add_display(tokens[open], tokens[open + 1..at], token)

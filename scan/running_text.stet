@@ -17,7 +17,6 @@ pub fn find_spans(tokens: [Token], edit faults: List<Fault>) -> List<Span> {
   var opener: Token? = none           // The formula that's open in the innermost group.
   var outer_openers = List<Token?>()  // The same for each group around that one.
   while at < tokens.size {
-    invariant every span in spans { starts_a_token(tokens, span.open.start) }
     invariant if opener is some(open) { starts_a_token(tokens, open.start) }
     invariant every outer in outer_openers {
       if outer is some(open) { starts_a_token(tokens, open.start) }

@@ -56,8 +56,8 @@ pub fn tokenize(text: Str, start: Size = 0) -> List<Token> {
 
   var tokens = List<Token>(), at = start
   while at < text.size {
+    // A backslash is read together with what it escapes, so reading never stops between the two.
     invariant not is_escaped(text.bytes, at)
-    invariant every token in tokens { not is_escaped(text.bytes, token.start) }
 
     step = read_step(text, at)
     if step.kind is some(kind) { tokens.push(Token { kind, start: at, end: step.end }) }

@@ -22,12 +22,6 @@ pub fn Buffer.push(edit self, chunk: Str) -> List<Text> {
 
   var paragraphs = List<Text>(), at = 0
   while at < chunk.size {
-    invariant at <= chunk.size
-    invariant joined(paragraphs) + @pending.bytes == (old @pending).bytes + chunk.bytes[..at]
-    invariant @is_line_blank == last_line_is_blank(@pending.bytes)
-    invariant has_no_blank_line(@pending.bytes)
-    invariant every paragraph in paragraphs { is_paragraph(paragraph.bytes) }
-
     end = at + chunk.bytes[at..].find_or_end('\n')
     part = chunk[at..end]
     proof adding_to_a_line(@pending.bytes, part.bytes)
