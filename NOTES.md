@@ -14,3 +14,16 @@ SPEC.md names no dialect, so the source is read as LaTeX with amsmath. These cho
 5. I'm told where each broken delimiter is, and a sound article has none.
 6. How the article was cut into chunks makes no difference.
 7. No article, however broken, crashes or stalls the server.
+
+## Other rules
+- A paragraph ends at a line that has only spaces and tabs, at `\par`, and at a verbatim block. A line with a comment isn't blank. Lines end with LF or CR LF, and not with a lone CR.
+- Output is held back until a blank line or the end of the article.
+- Dollar signs pair as in TeX, whatever the spacing, so `$5 and $6` has a formula. A missing one can mispair the others in its paragraph, and the one that's reported is the one that's left over.
+- A formula in running text has to close in the braces or the environment that it opened in, and before the next `\[` display or display environment.
+- Displays don't nest. In `$$\begin{align}…\end{align}$$`, the `align` is the formula, and each `$$` is reported.
+- A formula whose own delimiters pair is rendered and numbered even if something in it is broken, such as a brace. That is reported too. Loose braces and other environments in prose aren't reported.
+- Dollar signs in a column's description, as in `>{$}c<{$}`, are reported as unclosed, and its cells aren't taken for formulas.
+- A `\\` at the very end of an `align` starts one more numbered row, as in LaTeX.
+- `\verb`, the address in `\url` or `\href`, and the environments `verbatim`, `verbatim*`, `Verbatim`, `lstlisting`, `minted` and `comment` are literal text.
+- A `\verb` that its line doesn't close is reported, and the line is read as usual. A verbatim block that never ends takes the rest of the article, and `finish` reports it.
+- Macros aren't expanded or run, so push the article's body without its preamble. A macro that stands for a delimiter isn't seen, and `subequations`, `\numberwithin` and `\setcounter` don't affect the numbers.
