@@ -25,5 +25,5 @@ SPEC.md names no dialect, so the source is read as LaTeX with amsmath. These cho
 - Dollar signs in a column's description, as in `>{$}c<{$}`, are reported as unclosed, and its cells aren't taken for formulas.
 - A `\\` at the very end of an `align` starts one more numbered row, as in LaTeX.
 - `\verb`, the address in `\url` or `\href`, and the environments `verbatim`, `verbatim*`, `Verbatim`, `lstlisting`, `minted` and `comment` are literal text.
-- A `\verb` that its line doesn't close is reported, and the line is read as usual. A verbatim block that never ends takes the rest of the article, and `finish` reports it.
+- A `\verb` that its line doesn't close, or whose fence is a backslash or isn't ASCII, is reported, and the line is read as usual. A verbatim block that never ends takes the rest of the article, and `finish` reports it.
 - Macros aren't expanded or run, so push the article's body without its preamble. A macro that stands for a delimiter isn't seen, and `subequations`, `\numberwithin` and `\setcounter` don't affect the numbers.

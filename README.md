@@ -13,8 +13,8 @@ printf '%s\n' 'Pay \$5 if $x<1$.' '\begin{equation} y \end{equation} Let $z be o
 ```text
 Pay \$5 if <span class="math">x&lt;1</span>.
 <div class="math">y (1)</div> Let $z be odd.
-2:39: unclosed $
 ```
+It also prints `2:39: unclosed $` to standard error, and exits with 1.
 
 ## Call it
 Add `stet_separator = { path = "dist/rust" }` to your dependencies, and use one `Separator` for each article.
@@ -63,13 +63,13 @@ fn main() -> Result<(), Box<dyn std::error::Error>> {
 
 ## What's proved
 These hold for every call that returns.
-- Each paragraph comes out as its prose, unchanged, with each replacement where its formula was. If the renderer only hands back each formula's source, the whole article comes back byte for byte.
+- Splicing leaves a paragraph's prose unchanged, and puts the replacements, in order, where the formulas were found. If the renderer only hands back each formula's source, the whole article comes back byte for byte.
 - An escaped dollar sign, or any other delimiter after an odd number of backslashes, never opens a formula.
 - The source is cut into paragraphs at just its blank lines, however it was chunked.
 - The counter gives consecutive numbers to just the rows that were found to need one.
 
 ## What's only tested
-- Finding the formulas, their rows and their marks, passing over comments and verbatim text, and that the counter's numbers are the ones that reach the renderer. These are compared with generated articles whose answers are known.
+- Finding the formulas, their rows and their marks, passing over comments and verbatim text, and that the counter's numbers reach the renderer and its answers reach the splicing. These are compared with generated articles whose answers are known.
 - That an unclosed inline formula changes nothing in another paragraph, that chunking changes no output, and that problems are reported in the right places.
-- That no article causes a panic or a stall, with hostile ones of up to 30 MB. Some indexes and slices are checked at run time, and a failed check would come back as an error.
+- That no article causes a panic or a stall, with random, hostile and large ones, of up to 30 MB. Some indexes and slices are checked at run time, and a failed check would come back as an error.
 - The Rust caller. test/hosts.sh builds it and runs its tests.

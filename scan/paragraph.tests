@@ -44,3 +44,8 @@ test "verbatim text holds no formulas or comments" {
 }
 
 test "a verb command has to end on its line" { check("✗\\verb|a «$b$»\n| ✗\\verb") }
+
+test "a verb command needs an ASCII fence, and an address needs braces" {
+  check(`✗\verb§a§ ✗\verb«\(a\)»`)
+  check(`\url «$a$»}`)
+}
