@@ -34,6 +34,12 @@ table Fragment      | source: Str {
   url               | `\url{`
   row_break         | `\\`
   notag             | `\notag `
+  begin_alignat     | `\begin{alignat}`
+  end_alignat       | `\end{alignat}`
+  open_spacing      | `\\*[`
+  close_spacing     | "]"
+  intertext         | `\intertext{so}`
+  bare_intertext    | `\intertext `
   par               | `\par `
 }
 
@@ -99,6 +105,18 @@ test "an inline delimiter changes nothing outside its paragraph" (
   })
 
   expect outputs[0] == outputs[1]
+}
+
+test "a break before prose changes no number" (before: List<Fragment>, after: List<Fragment>) {
+  command = each(`\intertext`, `\shortintertext`)
+  numbers = ["", `\\`, `\\*[2pt] `].map(row_break => {
+    body = "{joined(before)} x {row_break}{command}\{so}{joined(after)}"
+    formulas = formulas_of(`\begin{align}` + body + `\end{align}`)
+    formulas.flat_map(formula => formula.rows).map(row => row.number)
+  })
+
+  expect numbers[0] == numbers[1]
+  expect numbers[0] == numbers[2]
 }
 
 test "numbers have no gaps" (fragments: List<Fragment>) {

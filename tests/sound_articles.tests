@@ -35,6 +35,60 @@ table Mark | source: Str {
 
 type Math = filler(Filler) | matrix(List<Math>) | nested_prose(Delimiters, List<Math>)
 
+// The environments that have rows.
+table Rowed | has_column_count: Bool {
+  align     | false
+  alignat   | true
+  xalignat  | true
+  flalign   | false
+  gather    | false
+  eqnarray  | false
+}
+
+table ColumnCount | source: Str {
+  braced          | `{2}`
+  digit           | "2"
+  command         | `\columns `
+}
+
+// Source that holds nothing.
+table Gap  | source: Str {
+  tight    | ""
+  spaces   | " \t"
+  comment  | "% x \\intertext\{y} ]\n"
+  comments | " %\r\n %}\n "
+}
+
+// What may follow a `\\` as a part of it.
+table Spacing | source: Str {
+  usual       | ""
+  starred     | "*"
+  wide        | "[2pt]"
+  both        | "*[2pt]"
+  intricate   | "[\\heightof\{$[a]$} % ]\n]"
+}
+
+type Command = intertext | shortintertext
+
+// Prose between equations.
+data Interlude { command: Command, gap: Gap, words: List<Filler> }
+
+data Equation {
+  // The `\\` before it. If this is none and there's prose, the `\\` is left out.
+  spacing: Spacing?,
+  gap: Gap,
+  prose_before: List<Interlude>,
+  parts: List<Math>,
+  mark: Mark,
+}
+
+data Display {
+  environment: Rowed,
+  is_starred: Bool,
+  columns: ColumnCount,
+  equations: List<Equation>,
+}
+
 type Item =
   | filler(Filler)
   | blank_line
@@ -43,7 +97,7 @@ type Item =
   | inline(Delimiters, List<Math>)
   | unnumbered(Unnumbered, List<Math>)
   | equation(List<Math>, Mark)
-  | align(List<(List<Math>, Mark)>)
+  | rows(Display)
 
 fn math_source(parts: [Math]) -> Text {
   sources = parts.map(part => match part {
@@ -55,6 +109,16 @@ fn math_source(parts: [Math]) -> Text {
   "x" + sources.join("")
 }
 
+fn Interlude.source(self) -> Text {
+  words = @words.map(word => word.source).join("")
+  "\\{@command.name}{@gap.source}" + `{so $x^{2}$ \\ ` + words + `}` + @gap.source
+}
+
+fn Equation.source(self) -> Text {
+  prose = @prose_before.map(interlude => interlude.source()).join("")
+  prose + math_source(@parts) + @mark.source + @gap.source
+}
+
 type Draft { source: Text = "", expected: Text = "", last_number: Int = 0 }
 
 fn Draft.add_prose(edit self, prose: Str) {
@@ -62,20 +126,49 @@ fn Draft.add_prose(edit self, prose: Str) {
   @expected.add(prose)
 }
 
-fn Draft.add_formula(edit self, open: Str, body: Str, close: Str, numbers: Str) {
+fn Draft.add_formula(edit self, open: Str, body: Str, close: Str, rows: Str) {
   @source.add(open + body + close)
-  @expected.add("«{body}»{numbers}")
+  @expected.add("«{body}»{rows}")
 }
 
-fn Draft.add_rows(edit self, name: Str, rows: [(List<Math>, Mark)]) {
-  var numbers = ""
-  for (_, mark) in rows {
-    if mark is :unmarked { @last_number += 1 }
-    numbers.add(if mark is :unmarked { "({@last_number})" } else { "()" })
+fn show_row(source: Str, number: Int?) -> Text {
+  if number is some(n) { "‹{source}›({n})" } else { "‹{source}›()" }
+}
+
+fn Draft.next_row(edit self, source: Str, is_numbered: Bool) -> Text {
+  if not is_numbered { return show_row(source, none) }
+  @last_number += 1
+  show_row(source, @last_number)
+}
+
+fn Draft.add_one_row(edit self, open: Str, body: Str, close: Str, is_numbered: Bool) {
+  row = @next_row(body, is_numbered)
+  @add_formula(open, body, close, row)
+}
+
+// Each equation is one row, whichever way it's parted from the one before it.
+fn Draft.add_rows(edit self, display: Display) {
+  var body = "", rows = ""
+  for index, equation in display.equations {
+    var row = ""
+    if index == 0 {
+      if display.environment.has_column_count {
+        row.add(equation.gap.source + display.columns.source)
+      }
+
+      row.add(equation.gap.source)
+    } else if equation.spacing is not none or equation.prose_before.is_empty() {
+      body.add(`\\`)
+      row.add((equation.spacing else Spacing.usual).source + equation.gap.source)
+    }
+
+    row.add(equation.source())
+    body.add(row)
+    rows.add(@next_row(row, equation.mark is :unmarked and not display.is_starred))
   }
 
-  body = rows.map(((parts, mark)) => math_source(parts) + mark.source).join(`\\`)
-  @add_formula("\\begin\{{name}}", body, "\\end\{{name}}", numbers)
+  name = display.environment.name + if display.is_starred { "*" } else { "" }
+  @add_formula("\\begin\{{name}}", body, "\\end\{{name}}", rows)
 }
 
 fn Draft.add(edit self, item: Item) {
@@ -89,20 +182,29 @@ fn Draft.add(edit self, item: Item) {
       @add_prose(`}`)
     }
     :inline(pair, parts) => @add_formula(pair.open, math_source(parts), pair.close, "")
-    :unnumbered(pair, parts) => @add_formula(pair.open, math_source(parts), pair.close, "()")
-    :equation(parts, mark) => @add_rows("equation", [(parts, mark)])
-    :align(rows) => if not rows.is_empty() { @add_rows("align", rows) }
+    :unnumbered(pair, parts) => @add_one_row(pair.open, math_source(parts), pair.close, false)
+    :equation(parts, mark) => {
+      body = math_source(parts) + mark.source
+      @add_one_row(`\begin{equation}`, body, `\end{equation}`, mark is :unmarked)
+    }
+    :rows(display) => if not display.equations.is_empty() { @add_rows(display) }
   }
 }
 
 fn with_numbers(formula: Formula) -> Text {
-  numbers = formula.rows.map(row => if row.number is some(number) { "({number})" } else { "()" })
-  "«{formula.body}»{numbers.join("")}"
+  rows = formula.rows.map(row => show_row(formula.body[row.start..row.end], row.number))
+  "«{formula.body}»{rows.join("")}"
 }
 
 test "a sound article has just the formulas and numbers of its outline" (outline: List<Item>) {
   var draft = Draft {}
   for item in outline { draft.add(item) }
+  expect separate(draft.source, with_numbers) == Output { text: draft.expected }
+}
+
+test "each equation has its own row and number, however they're parted" (displays: List<Display>) {
+  var draft = Draft {}
+  for display in displays { draft.add(:rows(display)) }
   expect separate(draft.source, with_numbers) == Output { text: draft.expected }
 }
 
