@@ -10,10 +10,11 @@ SPEC.md names no dialect, so the source is read as LaTeX with amsmath. These cho
 1. My prose comes out byte for byte as I wrote it, and each replacement stands exactly where its formula stood.
 2. A dollar sign that I escaped or commented out never opens a formula.
 3. If I leave an inline formula unclosed, no other paragraph changes, not even in its equation numbers.
-4. Automatic numbers run 1, 2, 3 without a gap or a repeat, and an equation that I marked as unnumbered gets none.
+4. Automatic numbers run 1, 2, 3 without a gap or a repeat, and skip just the equations that I marked.
 5. I'm told where each broken delimiter is, and a sound article has none.
 6. How the article was cut into chunks makes no difference.
 7. No article, however broken, crashes or stalls the server.
+8. My equations get the same numbers whether or not I write `\\` between an equation and the `\intertext` or `\shortintertext` after it.
 
 ## Other rules
 - A paragraph ends at a line that has only spaces and tabs, at `\par`, and at a verbatim block. A line with a comment isn't blank. Lines end with LF or CR LF, and not with a lone CR.
@@ -24,6 +25,10 @@ SPEC.md names no dialect, so the source is read as LaTeX with amsmath. These cho
 - A formula whose own delimiters pair is rendered and numbered even if something in it is broken, such as a brace. That is reported too. Loose braces and other environments in prose aren't reported.
 - Dollar signs in a column's description, as in `>{$}c<{$}`, are reported as unclosed, and its cells aren't taken for formulas.
 - A `\\` at the very end of an `align` starts one more numbered row, as in LaTeX.
+- `\intertext` and `\shortintertext` end the row before them wherever a `\\` would, unless it's still empty. The next row starts at the command's backslash. Anywhere else they're ordinary text.
+- A row is still empty if it holds only white space, comments, earlier such commands with any braced prose, the `*` and `[…]` straight after the `\\` before it, or the column count of `alignat` or `xalignat`. Anything else counts as an equation, even a lone `\notag` or `\label`, or a `*` or `[…]` after a space or a comment.
+- A column count is a group in braces, one digit or one command.
+- `\notag`, `\nonumber` and `\tag` mark only the row that they stand in, even from inside a group or its prose.
 - `\verb`, the address in `\url` or `\href`, and the environments `verbatim`, `verbatim*`, `Verbatim`, `lstlisting`, `minted` and `comment` are literal text.
 - A `\verb` that its line doesn't close, or whose fence is a backslash or isn't ASCII, is reported, and the line is read as usual. A verbatim block that never ends takes the rest of the article, and `finish` reports it.
 - Macros aren't expanded or run, so push the article's body without its preamble. A macro that stands for a delimiter isn't seen, and `subequations`, `\numberwithin` and `\setcounter` don't affect the numbers.

@@ -59,7 +59,7 @@ fn main() -> Result<(), Box<dyn std::error::Error>> {
 | `equation`, `multline` | display | one |
 | `align`, `alignat`, `xalignat`, `flalign`, `gather`, `eqnarray` | display | one for each row |
 
-`\nonumber`, `\notag` and `\tag` keep a row from getting an automatic number. A formula in nested prose, as in `$a \text{ if $b$}$`, is part of the outer one. A formula has to close in its paragraph, or it's reported and left as prose. NOTES.md has the finer rules, and the open questions.
+A row ends at `\\`, or at an `\intertext` or `\shortintertext` that follows an equation. That command and its prose are part of the next row. `\nonumber`, `\notag` and `\tag` keep their own row from getting an automatic number. A formula in nested prose, as in `$a \text{ if $b$}$`, is part of the outer one. A formula has to close in its paragraph, or it's reported and left as prose. NOTES.md has the finer rules, and the open questions.
 
 ## What's proved
 These hold for every call that returns.

@@ -146,7 +146,7 @@ fn Separator.scan_paragraph(edit self, text: Str) -> Findings {
     @open_block = OpenBlock { name, problem: problem_at(text, unmatched(token), location) }
   }
 
-  scan(tokens)
+  scan(text, tokens)
 }
 
 fn formula_at(text: Str, span: Span, take rows: List<Row>, location: Location) -> Formula {

@@ -1,17 +1,17 @@
 // The named environments that open mathematics. To support another, add a row to the table.
 
-// In one that has rows, each `\\` starts another equation.
-pub table Family | is_display: Bool | is_numbered: Bool | has_rows: Bool {
-  math           | false            | false             | false
-  displaymath    | true             | false             | false
-  equation       | true             | true              | false
-  multline       | true             | true              | false
-  align          | true             | true              | true
-  alignat        | true             | true              | true
-  xalignat       | true             | true              | true
-  flalign        | true             | true              | true
-  gather         | true             | true              | true
-  eqnarray       | true             | true              | true
+// In one that has rows, `\\` starts another equation, and so does prose that follows one.
+pub table Family | is_display: Bool | is_numbered: Bool | has_rows: Bool | has_column_count: Bool {
+  math           | false            | false             | false          | false
+  displaymath    | true             | false             | false          | false
+  equation       | true             | true              | false          | false
+  multline       | true             | true              | false          | false
+  align          | true             | true              | true           | false
+  alignat        | true             | true              | true           | true
+  xalignat       | true             | true              | true           | true
+  flalign        | true             | true              | true           | false
+  gather         | true             | true              | true           | false
+  eqnarray       | true             | true              | true           | false
 }
 
 pub data MathEnvironment { family: Family, is_starred: Bool }

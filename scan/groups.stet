@@ -13,6 +13,11 @@ pub fn is_group(token: Token) -> Bool {
   token.kind is :open(:braces | :environment(_)) | :close(:braces | :environment(_))
 }
 
+// How many more groups are open after this token than before it.
+pub fn depth_change(token: Token) -> Int {
+  if not is_group(token) { 0 } else if token.kind is :open(_) { 1 } else { -1 }
+}
+
 // Sets aside the loose ends of groups, so that one missing brace can't hide the delimiters after
 // it.
 pub fn balance(tokens: [Token]) -> Balanced {

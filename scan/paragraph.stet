@@ -11,7 +11,7 @@ pub data Findings { spans: List<Span> = [], faults: List<Fault> = [] }
 
 // Displays are paired first, with no regard for the dollar signs and braces around them. Otherwise
 // an unclosed inline formula could swallow an equation, and shift every number after it.
-pub fn scan(tokens: [Token]) -> Findings {
+pub fn scan(text: Str, tokens: [Token]) -> Findings {
   claim every span in result.spans { starts_a_token(tokens, span.open.start) }
 
   var found = Findings {}
@@ -20,7 +20,7 @@ pub fn scan(tokens: [Token]) -> Findings {
   for at, token in tokens {
     if opener is some(open) and token.closes(tokens[open]) {
       found.add_prose(tokens[done..open])
-      found.add_display(tokens[open], tokens[open + 1..at], token)
+      found.add_display(text, tokens[open], tokens[open + 1..at], token)
       opener = none
       done = at + 1
     } else if token.kind is :close(pair) and pair.is_display() {
@@ -59,13 +59,14 @@ fn Findings.add_prose(edit self, tokens: [Token]) {
   @spans.append(spans)
 }
 
-fn Findings.add_display(edit self, open: Token, body: [Token], close: Token) {
+fn Findings.add_display(edit self, text: Str, open: Token, body: [Token], close: Token) {
   balanced = balance(body)
 
   // The formulas in a display's nested prose belong to it, so only their faults are of use.
   _ = running_text.find_spans(balanced.tokens, edit @faults)
   @faults.append(balanced.loose.map(unmatched))
-  @spans.push(Span { open, close, style: :display, rows: find_rows(open, balanced.tokens, close) })
+  row_spans = find_rows(text, open, balanced.tokens, close)
+  @spans.push(Span { open, close, style: :display, rows: row_spans })
 }
 
 fn is_inside(spans: [Span], token: Token) -> Bool {

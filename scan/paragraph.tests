@@ -3,7 +3,7 @@ import ./tokens { tokenize }
 
 fn check(drawing: Str) {
   text = erase(drawing)
-  found = scan(tokenize(text))
+  found = scan(text, tokenize(text))
   expect draw(text, found.spans, found.faults) == drawing
 }
 

@@ -1,8 +1,7 @@
 // Pairs the delimiters that may stand in running text: `$`, `$$`, `\(` and the `math` environment.
 
-import ./findings { Fault, Span, unmatched }
+import ./findings { Fault, RowSpan, Span, unmatched }
 import ./groups { is_group }
-import ./rows { find_rows }
 import ./tokens { Token, starts_a_token }
 
 // Returns the outermost formulas in order, and adds the broken delimiters to `faults`. The
@@ -71,7 +70,8 @@ fn abandon(edit opener: Token?, edit faults: List<Fault>) {
 fn add_outermost(edit spans: List<Span>, open: Token, close: Token) {
   while spans.last() is some(inner) and inner.open.start > open.start { _ = spans.pop() }
   if open.kind is :double_dollar {
-    spans.push(Span { open, close, style: :display, rows: find_rows(open, [], close) })
+    row = RowSpan { start: open.end, end: close.start, is_numbered: false }
+    spans.push(Span { open, close, style: :display, rows: [row] })
   } else {
     spans.push(Span { open, close, style: :inline })
   }

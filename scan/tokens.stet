@@ -29,6 +29,7 @@ pub type Kind =
   | unfinished_block(Text)
   | unclosed_verb
   | row_break
+  | intertext  // `\intertext` or `\shortintertext`, without the prose that follows it.
   | no_number  // A command that keeps its equation from getting an automatic number.
 
 // A mark, which takes up the bytes `start..end` of its paragraph.
@@ -46,7 +47,7 @@ pub fn Token.closes(self, opener: Token) -> Bool {
 data Step { end: Size, kind: Kind? = none }
 
 const special = ascii_set("\\$%\{}")
-const letters = ascii_set_where(c => c is 'a'..='z' | 'A'..='Z')
+pub const letters = ascii_set_where(c => c is 'a'..='z' | 'A'..='Z')
 const spaces = ascii_set(" \t\r\n")
 const ends_name = ascii_set("\\$%\{}\n")
 
@@ -76,10 +77,26 @@ fn read_step(text: Str, at: Size) -> Step {
     '$' => Step { end: at + 1, kind: :dollar }
     '{' => Step { end: at + 1, kind: :open(:braces) }
     '}' => Step { end: at + 1, kind: :close(:braces) }
-    '%' => Step { end: if text.bytes[at..].find('\n') is some(n) { at + n + 1 } else { text.size } }
+    '%' => Step { end: comment_end(text, at) }
     '\\' => read_command(text, at + 1)
     else => Step { end: at + text.bytes[at..].find_in_or_end(special) }
   }
+}
+
+fn comment_end(text: Str, at: Size) -> Size {
+  require at < text.size
+
+  if text.bytes[at..].find('\n') is some(n) { at + n + 1 } else { text.size }
+}
+
+// Passes over white space and comments.
+pub fn skip_blanks(text: Str, start: Size) -> Size {
+  var at = start
+  while text.get(at) is some(byte) and (byte == '%' or spaces.has(byte)) {
+    at = if byte == '%' { comment_end(text, at) } else { at + 1 }
+  }
+
+  at
 }
 
 // Reads what follows a backslash: a word, or else one byte, which is how `\$` and `\%` are escaped.
@@ -94,6 +111,7 @@ fn read_command(text: Str, at: Size) -> Step {
     "begin" => read_environment(text, end, is_opening: true)
     "end" => read_environment(text, end, is_opening: false)
     "nonumber" | "notag" | "tag" => Step { end, kind: :no_number }
+    "intertext" | "shortintertext" => Step { end, kind: :intertext }
     "par" => Step { end, kind: :paragraph_break }
     "url" | "href" => Step { end: verbatim.url_end(text, end) else end }
     "verb" => {

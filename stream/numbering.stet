@@ -4,7 +4,8 @@ import /scan/findings { RowSpan }
 
 // One equation of a display.
 pub data Row {
-  // The row is the bytes `start..end` of the formula's body, which leave out the `\\` after it.
+  // The row is the bytes `start..end` of the formula's body, which leave out any `\\` after it.
+  // An `\intertext` and its prose are part of the row that they lead into.
   start: Size,
   end: Size,
   // Its automatic number, unless it's marked as unnumbered or has a `\tag` of its own.

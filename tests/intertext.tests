@@ -31,6 +31,8 @@ test "a mark counts on just its own side of the prose" {
   expect rows_of("align", ` a \notag \intertext{if $x>0$} b `)
     == `« a \notag »«\intertext{if $x>0$} b »1`
   expect rows_of("gather", `a\shortintertext{or}b\tag{A}`) == `«a»1«\shortintertext{or}b\tag{A}»`
+  expect rows_of("flalign", `a\tag{A}\intertext {or}b\notag`)
+    == `«a\tag{A}»«\intertext {or}b\notag»`
 }
 
 test "prose ends a row in a starred environment too" {
@@ -49,4 +51,67 @@ test "prose ends no row that's still empty" {
 test "a comment or a longer command ends no row" {
   body = ` a % \intertext{no}` + "\n" + ` \intertextual b `
   expect rows_of("align", body) == "«{body}»1"
+}
+
+test "anything else in a row keeps it from being empty" {
+  row = each(
+    " [0,1]",
+    " *",
+    "**",
+    "* [2pt]",
+    "[2pt]*",
+    "[2pt][0,1]",
+    "[[0,1]]",
+    "[0,1)",
+    `[\%]x`,
+    `{}`,
+    `{2}`,
+    "2",
+    "&",
+    "é",
+    `\%`,
+    `\ `,
+    `\label{a}`,
+    `\verb|%|`,
+    `\intertext{so}{x}`,
+    `\intertext x{y}`,
+    `\intertext\begin{cases}\end{cases}`,
+  )
+  expect rows_of("alignat", `{1}a\\` + row + `\intertext{or}b]`)
+    == `«{1}a»1«` + row + `»2«\intertext{or}b]»3`
+}
+
+test "a loose brace in the spacing wastes no number" {
+  article = wrapped("align", `a\\[` + each(`{`, `}`) + `2pt]\intertext{or}b`)
+  expect separate(article, formula => "{formula.rows.size}").text == "2"
+}
+
+test "a row that holds just a mark isn't empty" {
+  expect rows_of("align", `a\\\notag\intertext{or}b`) == `«a»1«\notag»«\intertext{or}b»2`
+}
+
+test "a mark in the prose counts for the row that the prose leads into" {
+  expect rows_of("align", `a\intertext{\notag}\intertext{or}b`)
+    == `«a»1«\intertext{\notag}\intertext{or}b»`
+}
+
+test "only the first argument of an alignat or xalignat is a column count" {
+  (name, row) = each(
+    ("align", `{2}`),
+    ("gather", "2"),
+    ("alignat", `{2}{x}`),
+    ("xalignat", "22"),
+    ("alignat", "x"),
+  )
+  expect rows_of(name, row + `\intertext{or}b`) == "«{row}»1" + `«\intertext{or}b»2`
+}
+
+test "anywhere else the commands are ordinary text" {
+  text = each(`a\intertext{or}b`, `a\shortintertext{or}b`)
+  for name in ["equation", "multline"] { expect rows_of(name, text) == "«{text}»1" }
+  for group in ["\{{text}}", wrapped("aligned", text)] {
+    expect rows_of("align", group) == "«{group}»1"
+  }
+
+  expect rows_in("{text} \\[{text}\\] $${text}$$ ${text}$") == "{text} «{text}» «{text}» "
 }

@@ -52,6 +52,14 @@ fn a_display_with_many_rows() {
 }
 
 #[test]
+fn a_display_with_much_prose() {
+    let align = |body: String| survey(&format!(r"\begin{{align}}{body}x\end{{align}}"));
+    assert_eq!(align(r"x\intertext{so}".repeat(COPIES)), (1, 0, COPIES as i64 + 1));
+    assert_eq!(align("\\intertext{so} %\n".repeat(COPIES)), (1, 0, 1));
+    assert_eq!(align(r"\\[\intertext{so}".repeat(COPIES)), (1, 0, 2 * COPIES as i64 + 1));
+}
+
+#[test]
 fn nothing_but_broken_delimiters() {
     for delimiter in [r"\(", r"\)", r"\[", r"\]", r"\begin{align}", r"{$}", "\\verb|\n"] {
         assert_eq!(survey(&delimiter.repeat(COPIES)), (0, COPIES, 0), "{delimiter}");

@@ -1,0 +1,67 @@
+// Decides whether a row of a display is still empty.
+
+import ./groups { depth_change }
+import ./tokens { Token, letters, skip_blanks }
+
+// Whether `text` has nothing after `mark` but that mark's own arguments, white space and comments.
+// `tokens` are the ones in that stretch, and their groups have to be balanced.
+pub fn is_empty_after(text: Str, mark: Token, tokens: [Token]) -> Bool {
+  arguments_end = match mark.kind {
+    :row_break => spacing_end(text, tokens, mark.end)
+    :intertext => braces_end(tokens, skip_blanks(text, mark.end)) else mark.end
+    :open(:math(environment)) if environment.family.has_column_count => {
+      column_count_end(text, tokens, skip_blanks(text, mark.end)) else mark.end
+    }
+    else => mark.end
+  }
+
+  skip_blanks(text, arguments_end) == text.size
+}
+
+// Passes over any `*` and `[…]` straight after a `\\`. After a space, they're mathematics.
+fn spacing_end(text: Str, tokens: [Token], start: Size) -> Size {
+  at = if text.get(start) == '*' { start + 1 } else { start }
+  brackets_end(text, tokens, at) else at
+}
+
+// As in TeX, a count that's one digit or one command needs no braces.
+fn column_count_end(text: Str, tokens: [Token], start: Size) -> Size? {
+  match try text.get(start) {
+    '0'..='9' => start + 1
+    '\\' => text.bytes.skip(start + 1, letters)
+    else => braces_end(tokens, start)
+  }
+}
+
+// The position after the `{…}` at `start`, which would be the first of `tokens`.
+fn braces_end(tokens: [Token], start: Size) -> Size? {
+  first = try tokens.first()
+  if first.kind is not :open(:braces) or first.start != start { return none }
+
+  var depth = 0
+  for token in tokens {
+    depth += depth_change(token)
+    if depth == 0 { return token.end }
+  }
+
+  none
+}
+
+// The position after the `[…]` at `start`. A `]` that's escaped, in a group or in a comment doesn't
+// close it.
+fn brackets_end(text: Str, tokens: [Token], start: Size) -> Size? {
+  if text.get(start) != '[' { return none }
+
+  var at = start, depth = 0, tokens_passed = 0
+  while at < text.size {
+    while tokens.get(tokens_passed) is some(token) and token.start < at {
+      depth += depth_change(token)
+      tokens_passed += 1
+    }
+
+    if text[at] == ']' and depth == 0 { return at + 1 }
+    at = skip_blanks(text, if text[at] == '\\' { at + 2 } else { at + 1 })
+  }
+
+  none
+}
