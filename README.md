@@ -66,10 +66,13 @@ These hold for every call that returns.
 - Splicing leaves a paragraph's prose unchanged, and puts the replacements, in order, where the formulas were found. If the renderer only hands back each formula's source, the whole article comes back byte for byte.
 - An escaped dollar sign, or any other delimiter after an odd number of backslashes, never opens a formula.
 - The source is cut into paragraphs at just its blank lines, however it was chunked.
+- A display environment's rows run from the start of its body to the end. One gives way to the next only across a `\\` that was found, or at the backslash of an `\intertext` or `\shortintertext` that was found.
+- In a numbered environment, a row needs a number unless a `\notag`, `\nonumber` or `\tag` was found in that same row. This assumes that the commands were found in the order of the source.
 - The counter gives consecutive numbers to just the rows that were found to need one.
 
 ## What's only tested
 - Finding the formulas, their rows and their marks, passing over comments and verbatim text, and that the counter's numbers reach the renderer and its answers reach the splicing. These are compared with generated articles whose answers are known.
+- Which breaks and prose end a row, and that a `\\` between an equation and its `\intertext` or `\shortintertext` changes no number.
 - That an unclosed inline formula changes nothing in another paragraph, that chunking changes no output, and that problems are reported in the right places.
 - That no article causes a panic or a stall, with random, hostile and large ones, of up to 30 MB. Some indexes and slices are checked at run time, and a failed check would come back as an error.
 - The Rust caller. test/hosts.sh builds it and runs its tests.

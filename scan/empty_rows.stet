@@ -3,16 +3,16 @@
 import ./groups { depth_change }
 import ./tokens { Token, letters, skip_blanks }
 
-// Whether `text` has nothing after `mark` but that mark's own arguments, white space and comments.
+// Whether `text` has nothing after `command` but its own arguments, white space and comments.
 // `tokens` are the ones in that stretch, and their groups have to be balanced.
-pub fn is_empty_after(text: Str, mark: Token, tokens: [Token]) -> Bool {
-  arguments_end = match mark.kind {
-    :row_break => spacing_end(text, tokens, mark.end)
-    :intertext => braces_end(tokens, skip_blanks(text, mark.end)) else mark.end
+pub fn is_empty_after(text: Str, command: Token, tokens: [Token]) -> Bool {
+  arguments_end = match command.kind {
+    :row_break => spacing_end(text, tokens, command.end)
+    :intertext => braces_end(tokens, skip_blanks(text, command.end)) else command.end
     :open(:math(environment)) if environment.family.has_column_count => {
-      column_count_end(text, tokens, skip_blanks(text, mark.end)) else mark.end
+      column_count_end(text, tokens, skip_blanks(text, command.end)) else command.end
     }
-    else => mark.end
+    else => command.end
   }
 
   skip_blanks(text, arguments_end) == text.size

@@ -7,6 +7,22 @@ import ./tokens { Token }
 
 // The groups in `body`, which is the tokens between `open` and `close`, have to be balanced.
 pub fn find_rows(text: Str, open: Token, body: [Token], close: Token) -> List<RowSpan> {
+  spec is_ordered = is_in_order(open, body, close)
+
+  // The rows cover the whole body, apart from each `\\` between them.
+  claim result.first()?.start == open.end and result.last()?.end == close.start
+  claim every i in 1..result.size { is_boundary(body, result[i - 1].end, result[i].start) }
+
+  // A numbered environment skips just the rows that a mark stands in.
+  claim if is_ordered {
+    every row in result {
+      row.is_numbered
+        == (open.kind is :open(:math(math))
+          and math.is_numbered()
+          and not has_mark(body, row.start, row.end))
+    }
+  }
+
   (is_numbered, has_rows) = match open.kind {
     :open(:math(environment)) => (environment.is_numbered(), environment.family.has_rows)
     else => (false, false)
@@ -15,25 +31,65 @@ pub fn find_rows(text: Str, open: Token, body: [Token], close: Token) -> List<Ro
   var rows = List<RowSpan>(), start = open.end, is_exempt = false, depth = 0
 
   // A row is always empty up to its latest `\intertext`, so only what follows that has to be read.
-  var after_mark = 0  // The index after the latest `\\` or `\intertext`.
+  var after_previous = 0  // The index after the latest `\\` or `\intertext`.
   for at, token in body {
+    invariant (rows.first()?.start else start) == open.end
+    invariant if rows.last() is some(row) { is_boundary(body, row.end, start) }
+    invariant every i in 1..rows.size { is_boundary(body, rows[i - 1].end, rows[i].start) }
+    invariant if is_ordered {
+      every i in at..body.size { start <= body[i].start }
+    }
+
+    invariant if is_ordered {
+      is_exempt == any i in 0..at { body[i].kind is :no_number and start <= body[i].start }
+    }
+
+    invariant if is_ordered {
+      every row in rows {
+        row.is_numbered == (is_numbered and not has_mark(body, row.start, row.end))
+      }
+    }
+
     depth += depth_change(token)
     if token.kind is :no_number { is_exempt = true }
 
     // A break inside a group belongs to that group, such as a matrix or a `\substack`.
     if not (token.kind is :row_break | :intertext and has_rows and depth == 0) { continue }
 
-    mark = if after_mark == 0 { open } else { body[after_mark - 1] }
+    previous = if after_previous == 0 { open } else { body[after_previous - 1] }
     if token.kind is :row_break
-        or not is_empty_after(text[..token.start], mark, body[after_mark..at]) {
+        or not is_empty_after(text[..token.start], previous, body[after_previous..at]) {
       rows.push(RowSpan { start, end: token.start, is_numbered: is_numbered and not is_exempt })
       start = if token.kind is :row_break { token.end } else { token.start }
       is_exempt = false
     }
 
-    after_mark = at + 1
+    after_previous = at + 1
   }
 
   rows.push(RowSpan { start, end: close.start, is_numbered: is_numbered and not is_exempt })
   rows
+}
+
+// Whether one row may stop at `end` and the next begin at `start`.
+spec fn is_boundary(tokens: [Token], end: Int, start: Int) -> Bool {
+  any token in tokens {
+    end == token.start and match token.kind {
+      :row_break => start == token.end
+      :intertext => start == token.start
+      else => false
+    }
+  }
+}
+
+spec fn has_mark(tokens: [Token], start: Int, end: Int) -> Bool {
+  any token in tokens { token.kind is :no_number and start <= token.start < end }
+}
+
+spec fn is_in_order(open: Token, body: [Token], close: Token) -> Bool {
+  every i in 0..body.size {
+    open.end <= body[i].start
+      and body[i].end <= close.start
+      and every j in 0..i { body[j].end <= body[i].start }
+  }
 }
