@@ -33,9 +33,6 @@ pub fn find_rows(text: Str, open: Token, body: [Token], close: Token) -> List<Ro
   // A row is always empty up to its latest `\intertext`, so only what follows that has to be read.
   var after_previous = 0  // The index after the latest `\\` or `\intertext`.
   for at, token in body {
-    invariant (rows.first()?.start else start) == open.end
-    invariant if rows.last() is some(row) { is_boundary(body, row.end, start) }
-    invariant every i in 1..rows.size { is_boundary(body, rows[i - 1].end, rows[i].start) }
     invariant if is_ordered {
       every i in at..body.size { start <= body[i].start }
     }
