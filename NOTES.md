@@ -1,10 +1,7 @@
 # Notes
 
 ## Open questions
-SPEC.md names no dialect, so the source is read as LaTeX with amsmath. These choices follow from that, and the owner should confirm them.
-- **Are `\[ … \]` and `$$ … $$` numbered?** Not here. They count as marked unnumbered, as in LaTeX, so that the numbers match the author's own PDF.
-- **May a display hold a blank line?** Not here. LaTeX refuses it too, and so an unclosed display is contained in its paragraph, just as an inline formula is.
-- **Does a display that's never closed use up a number?** No, since readers would see a gap. So later numbers move when the author mends it.
+- **Should `\noalign{…}` leave a row empty?** Not here, since it isn't in the owner's list below. So `a \\ \noalign{\smallskip} \intertext{so} b` uses three numbers, where LaTeX probably uses two.
 
 ## Rules that always hold
 1. My prose comes out byte for byte as I wrote it, and each replacement stands exactly where its formula stood.
@@ -17,6 +14,10 @@ SPEC.md names no dialect, so the source is read as LaTeX with amsmath. These cho
 8. My equations get the same numbers whether or not I write `\\` between an equation and the `\intertext` or `\shortintertext` after it.
 
 ## Other rules
+- The source is read as LaTeX with amsmath.
+- `\[ … \]` and `$$ … $$` get no number. They count as marked unnumbered.
+- A display can't hold a blank line, so an unclosed one is contained in its paragraph, just as an inline formula is.
+- A display that's never closed uses up no number, so later numbers move when the author mends it.
 - A paragraph ends at a line that has only spaces and tabs, at `\par`, and at a verbatim block. A line with a comment isn't blank. Lines end with LF or CR LF, and not with a lone CR.
 - Output is held back until a blank line or the end of the article.
 - Dollar signs pair as in TeX, whatever the spacing, so `$5 and $6` has a formula. A missing one can mispair the others in its paragraph, and the one that's reported is the one that's left over.
