@@ -1,6 +1,6 @@
 // Matches up groups: braces, and environments that don't open mathematics.
 
-import ./tokens { Token, starts_a_token }
+import ./tokens { Token, is_in_order }
 
 pub data Balanced {
   // All the other tokens, in order. The groups among them nest properly.
@@ -21,7 +21,12 @@ pub fn depth_change(token: Token) -> Int {
 // Sets aside the loose ends of groups, so that one missing brace can't hide the delimiters after
 // it.
 pub fn balance(tokens: [Token]) -> Balanced {
-  claim every token in result.tokens { starts_a_token(tokens, token.start) }
+  proved require is_in_order(tokens)
+  claim is_in_order(result.tokens)
+
+  // No token is made up, and only a group's are set aside.
+  claim every token in result.tokens { tokens.has(token) }
+  claim every token in tokens { is_group(token) or result.tokens.has(token) }
 
   has_partner = find_partners(tokens)
   var balanced = Balanced { tokens: [], loose: [] }

@@ -2,9 +2,9 @@
 
 import ./findings { Fault, Span, unmatched }
 import ./groups { balance }
-import ./rows { find_rows }
+import ./rows { find_rows, needs_number }
 import ./running_text
-import ./tokens { Token, starts_a_token }
+import ./tokens { Token, is_in_order, starts_a_token }
 
 // Both lists are in the order of the text.
 pub data Findings { spans: List<Span> = [], faults: List<Fault> = [] }
@@ -12,15 +12,22 @@ pub data Findings { spans: List<Span> = [], faults: List<Fault> = [] }
 // Displays are paired first, with no regard for the dollar signs and braces around them. Otherwise
 // an unclosed inline formula could swallow an equation, and shift every number after it.
 pub fn scan(text: Str, tokens: [Token]) -> Findings {
+  proved require is_in_order(tokens)
   claim every span in result.spans { starts_a_token(tokens, span.open.start) }
+
+  // Just the marked rows go without a number.
+  claim every span in result.spans { skips_just_the_marked(span, tokens) }
 
   var found = Findings {}
   var done = 0              // The tokens before this one have been dealt with.
   var opener: Size? = none  // The index of the display that's open.
   for at, token in tokens {
+    invariant every span in found.spans { skips_just_the_marked(span, tokens) }
+
     if opener is some(open) and token.closes(tokens[open]) {
       found.add_prose(tokens[done..open])
-      found.add_display(text, tokens[open], tokens[open + 1..at], token)
+      display = read_display(text, tokens[open], tokens[open + 1..at], token, edit found.faults)
+      found.spans.push(display)
       opener = none
       done = at + 1
     } else if token.kind is :close(pair) and pair.is_display() {
@@ -44,8 +51,10 @@ pub fn scan(text: Str, tokens: [Token]) -> Findings {
 }
 
 fn Findings.add_prose(edit self, tokens: [Token]) {
+  proved require is_in_order(tokens)
   claim every span in @spans {
-    (old @spans).has(span) or starts_a_token(tokens, span.open.start)
+    (old @spans).has(span)
+      or (starts_a_token(tokens, span.open.start) and running_text.is_unnumbered(span))
   }
 
   balanced = balance(tokens)
@@ -59,17 +68,32 @@ fn Findings.add_prose(edit self, tokens: [Token]) {
   @spans.append(spans)
 }
 
-fn Findings.add_display(edit self, text: Str, open: Token, body: [Token], close: Token) {
+fn read_display(
+  text: Str,
+  open: Token,
+  body: [Token],
+  close: Token,
+  edit faults: List<Fault>,
+) -> Span {
+  proved require is_in_order(body)
+  proved require every token in body { open.end <= token.start and token.end <= close.start }
+  claim result.open == open and result.close == close
+  claim every row in result.rows { open.end <= row.start and row.end <= close.start }
+  claim skips_just_the_marked(result, body)
+
   balanced = balance(body)
 
   // The formulas in a display's nested prose belong to it, so only their faults are of use.
-  _ = running_text.find_spans(balanced.tokens, edit @faults)
-  @faults.append(balanced.loose.map(unmatched))
-  row_spans = find_rows(text, open, balanced.tokens, close)
-  @spans.push(Span { open, close, style: :display, rows: row_spans })
+  _ = running_text.find_spans(balanced.tokens, edit faults)
+  faults.append(balanced.loose.map(unmatched))
+  Span { open, close, style: :display, rows: find_rows(text, open, balanced.tokens, close) }
 }
 
 fn is_inside(spans: [Span], token: Token) -> Bool {
   next = spans.partition_point(span => span.close.end <= token.start)
   spans.get(next) is some(span) and span.open.start < token.start
+}
+
+pub spec fn skips_just_the_marked(span: Span, tokens: [Token]) -> Bool {
+  every row in span.rows { row.is_numbered == needs_number(row, span.open, tokens) }
 }

@@ -3,25 +3,19 @@
 import ./empty_rows { is_empty_after }
 import ./findings { RowSpan }
 import ./groups { depth_change }
-import ./tokens { Token }
+import ./tokens { Token, is_in_order }
 
 // The groups in `body`, which is the tokens between `open` and `close`, have to be balanced.
 pub fn find_rows(text: Str, open: Token, body: [Token], close: Token) -> List<RowSpan> {
-  spec is_ordered = is_in_order(open, body, close)
+  proved require is_in_order(body)
+  proved require every token in body { open.end <= token.start and token.end <= close.start }
 
   // The rows cover the whole body, apart from each `\\` between them.
   claim result.first()?.start == open.end and result.last()?.end == close.start
   claim every i in 1..result.size { is_boundary(body, result[i - 1].end, result[i].start) }
+  claim every row in result { open.end <= row.start and row.end <= close.start }
 
-  // A numbered environment skips just the rows that a mark stands in.
-  claim if is_ordered {
-    every row in result {
-      row.is_numbered
-        == (open.kind is :open(:math(math))
-          and math.is_numbered()
-          and not has_mark(body, row.start, row.end))
-    }
-  }
+  claim every row in result { row.is_numbered == needs_number(row, open, body) }
 
   (is_numbered, has_rows) = match open.kind {
     :open(:math(environment)) => (environment.is_numbered(), environment.family.has_rows)
@@ -33,18 +27,10 @@ pub fn find_rows(text: Str, open: Token, body: [Token], close: Token) -> List<Ro
   // A row is always empty up to its latest `\intertext`, so only what follows that has to be read.
   var after_previous = 0  // The index after the latest `\\` or `\intertext`.
   for at, token in body {
-    invariant if is_ordered {
-      every i in at..body.size { start <= body[i].start }
-    }
-
-    invariant if is_ordered {
-      is_exempt == any i in 0..at { body[i].kind is :no_number and start <= body[i].start }
-    }
-
-    invariant if is_ordered {
-      every row in rows {
-        row.is_numbered == (is_numbered and not has_mark(body, row.start, row.end))
-      }
+    invariant every i in at..body.size { start <= body[i].start }
+    invariant is_exempt == any i in 0..at { body[i].kind is :no_number and start <= body[i].start }
+    invariant every row in rows {
+      row.is_numbered == (is_numbered and not has_mark(body, row.start, row.end))
     }
 
     depth += depth_change(token)
@@ -79,14 +65,14 @@ spec fn is_boundary(tokens: [Token], end: Int, start: Int) -> Bool {
   }
 }
 
-spec fn has_mark(tokens: [Token], start: Int, end: Int) -> Bool {
-  any token in tokens { token.kind is :no_number and start <= token.start < end }
+// A numbered environment skips just the rows that a mark stands in.
+pub spec fn needs_number(row: RowSpan, open: Token, tokens: [Token]) -> Bool {
+  open.kind is :open(:math(math))
+    and math.family is not :math | :displaymath
+    and not math.is_starred
+    and not has_mark(tokens, row.start, row.end)
 }
 
-spec fn is_in_order(open: Token, body: [Token], close: Token) -> Bool {
-  every i in 0..body.size {
-    open.end <= body[i].start
-      and body[i].end <= close.start
-      and every j in 0..i { body[j].end <= body[i].start }
-  }
+spec fn has_mark(tokens: [Token], start: Int, end: Int) -> Bool {
+  any token in tokens { token.kind is :no_number and start <= token.start < end }
 }

@@ -11,14 +11,15 @@ import ./tokens { Token, starts_a_token }
 // how `$a \text{ if $b$}$` is one formula, whichever macro it is that holds the prose.
 pub fn find_spans(tokens: [Token], edit faults: List<Fault>) -> List<Span> {
   claim every span in result { starts_a_token(tokens, span.open.start) }
+  claim every span in result { is_unnumbered(span) }
 
   var spans = List<Span>(), at = 0
   var opener: Token? = none           // The formula that's open in the innermost group.
   var outer_openers = List<Token?>()  // The same for each group around that one.
   while at < tokens.size {
-    invariant if opener is some(open) { starts_a_token(tokens, open.start) }
+    invariant if opener is some(open) { starts_a_token(tokens, open.start) and is_delimiter(open) }
     invariant every outer in outer_openers {
-      if outer is some(open) { starts_a_token(tokens, open.start) }
+      if outer is some(open) { starts_a_token(tokens, open.start) and is_delimiter(open) }
     }
 
     token = read_token(tokens, at, opener)
@@ -75,4 +76,8 @@ fn add_outermost(edit spans: List<Span>, open: Token, close: Token) {
   } else {
     spans.push(Span { open, close, style: :inline })
   }
+}
+
+pub spec fn is_unnumbered(span: Span) -> Bool {
+  is_delimiter(span.open) and every row in span.rows { not row.is_numbered }
 }

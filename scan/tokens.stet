@@ -53,6 +53,7 @@ const ends_name = ascii_set("\\$%\{}\n")
 
 pub fn tokenize(text: Str, start: Size = 0) -> List<Token> {
   proved require not is_escaped(text.bytes, start)
+  claim is_in_order(result)
   claim every token in result { not is_escaped(text.bytes, token.start) }
 
   var tokens = List<Token>(), at = start
@@ -159,4 +160,11 @@ pub spec fn is_escaped(text: [u8], at: Int) -> Bool {
 
 pub spec fn starts_a_token(tokens: [Token], at: Int) -> Bool {
   any token in tokens { token.start == at }
+}
+
+// Whether each token ends before any later one starts.
+pub spec fn is_in_order(tokens: [Token]) -> Bool {
+  every i in 0..tokens.size {
+    every j in 0..i { tokens[j].end <= tokens[i].start }
+  }
 }
