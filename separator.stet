@@ -3,6 +3,7 @@
 
 import ./scan/findings { Fault, Span, unmatched }
 import ./scan/paragraph { Findings, scan }
+import ./scan/reading
 import ./scan/tokens { is_escaped, tokenize }
 import ./scan/verbatim
 import ./stream/buffer { Buffer }
@@ -134,6 +135,12 @@ fn Separator.scan_paragraph(edit self, text: Str) -> Findings {
   // An escaped character never opens a formula.
   claim every span in result.spans { not is_escaped(text.bytes, span.open.start) }
 
+  // Nor does one in a comment or in literal text.
+  claim every span in result.spans {
+    first_live(text.bytes, old @open_block) is some(first)
+      and reading.is_live(text.bytes, first, span.open.start)
+  }
+
   var start = 0
   if @open_block is some(block) {
     start = verbatim.block_end(text, 0, block.name) else return Findings {}
@@ -176,4 +183,9 @@ fn problem_at(text: Str, fault: Fault, location: Location) -> Problem {
 // Whether the renderer returns every formula as it was written.
 spec fn keeps_formulas(render: fn(Formula) -> Text) -> Bool {
   every formula: Formula { render(formula) == formula.source }
+}
+
+spec fn first_live(text: [u8], open_block: OpenBlock?) -> Int? {
+  block = open_block else return 0
+  reading.ending_of(text, 0, block.name.bytes)
 }

@@ -3,6 +3,7 @@
 // rest is read.
 
 import ./environments { MathEnvironment }
+import ./reading { is_live, is_plain, is_read_as, is_sign, sign_at }
 import ./verbatim
 
 // Something that's opened by one mark and closed by another.
@@ -56,12 +57,33 @@ pub fn tokenize(text: Str, start: Size = 0) -> List<Token> {
   claim is_in_order(result)
   claim every token in result { not is_escaped(text.bytes, token.start) }
 
+  // Nothing that's escaped, in a comment or in literal text is a token, and every other sign is.
+  claim every token in result {
+    is_live(text.bytes, start, token.start) and is_read_as(text.bytes, token.start, token.kind)
+  }
+
+  claim every at in 0..text.size {
+    if is_live(text.bytes, start, at) and sign_at(text.bytes, at) is not none {
+      starts_a_token(result, at) or is_in_unfinished_block(result, at)
+    }
+  }
+
   var tokens = List<Token>(), at = start
   while at < text.size {
     // A backslash is read together with what it escapes, so reading never stops between the two.
     invariant not is_escaped(text.bytes, at)
+    invariant every later in at..=text.size {
+      is_live(text.bytes, start, later) == is_live(text.bytes, at, later)
+    }
+
+    invariant every earlier in 0..at {
+      if is_live(text.bytes, start, earlier) and sign_at(text.bytes, earlier) is not none {
+        starts_a_token(tokens, earlier)
+      }
+    }
 
     step = read_step(text, at)
+    proof reading.one_step(text.bytes, at, step.end)
     if step.kind is some(kind) { tokens.push(Token { kind, start: at, end: step.end }) }
     if step.kind is some(:unfinished_block(_)) { break }
     at = step.end
@@ -73,6 +95,9 @@ pub fn tokenize(text: Str, start: Size = 0) -> List<Token> {
 fn read_step(text: Str, at: Size) -> Step {
   require at < text.size
   claim if not is_escaped(text.bytes, at) { not is_escaped(text.bytes, result.end) }
+  claim at < result.end <= text.size
+  claim is_read_as(text.bytes, at, result.kind)
+  claim is_plain(text.bytes, reading.next_stop(text.bytes, at), result.end)
 
   match text[at] {
     '$' => Step { end: at + 1, kind: :dollar }
@@ -103,6 +128,10 @@ pub fn skip_blanks(text: Str, start: Size) -> Size {
 // Reads what follows a backslash: a word, or else one byte, which is how `\$` and `\%` are escaped.
 fn read_command(text: Str, at: Size) -> Step {
   require at <= text.size
+  proved require at > 0 and text[at - 1] == '\\'
+  claim at <= result.end <= text.size
+  claim is_read_as(text.bytes, at - 1, result.kind)
+  claim is_plain(text.bytes, reading.next_stop(text.bytes, at - 1), result.end)
 
   symbol = text.get(at) else return Step { end: at }
   if not letters.has(symbol) { return Step { end: at + 1, kind: symbol_kind(symbol) } }
@@ -135,6 +164,13 @@ table symbol_kind(symbol: u8) -> Kind? {
 // Reads the `{name}` after `\begin` or `\end`. Without one, the command is just another word.
 fn read_environment(text: Str, at: Size, is_opening: Bool) -> Step {
   require at <= text.size
+  claim at <= result.end <= text.size
+  claim if result.kind is some(kind) { not is_sign(kind) }
+  claim if is_opening and reading.verbatim_end(text.bytes, at) is some(end) {
+    result.end == end
+  } else {
+    is_plain(text.bytes, at, result.end)
+  }
 
   brace = text.bytes.skip(at, spaces)
   if text.get(brace) != '{' { return Step { end: at } }
@@ -167,4 +203,9 @@ pub spec fn is_in_order(tokens: [Token]) -> Bool {
   every i in 0..tokens.size {
     every j in 0..i { tokens[j].end <= tokens[i].start }
   }
+}
+
+// Whether `at` is in a verbatim block that outlasts the paragraph.
+pub spec fn is_in_unfinished_block(tokens: [Token], at: Int) -> Bool {
+  tokens.last() is some(last) and last.kind is :unfinished_block(_) and last.end <= at
 }

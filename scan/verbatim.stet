@@ -1,12 +1,19 @@
 // Finds where literal text ends. In such text, `$`, `%` and `\` are ordinary characters.
 
+import ./reading
+
 const block_names = ["verbatim", "verbatim*", "Verbatim", "lstlisting", "minted", "comment"]
 
-pub fn is_block(name: Str) -> Bool { block_names.any(block => block == name) }
+pub fn is_block(name: Str) -> Bool {
+  claim result == reading.is_verbatim(name.bytes)
+
+  block_names.any(block => block == name)
+}
 
 // The position after the block's `\end`, or none if the block goes on past this text.
 pub fn block_end(text: Str, at: Size, name: Str) -> Size? {
   require at <= text.size
+  claim result == reading.ending_of(text.bytes, at, name.bytes)
 
   ending = "\\end\{{name}}"
   at + (try text.bytes[at..].find_bytes(ending)) + ending.size
