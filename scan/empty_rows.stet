@@ -40,7 +40,7 @@ fn braces_end(tokens: [Token], start: Size) -> Size? {
 
   var depth = 0
   for token in tokens {
-    depth += depth_change(token)
+    depth += depth_change(token.kind)
     if depth == 0 { return token.end }
   }
 
@@ -55,7 +55,7 @@ fn brackets_end(text: Str, tokens: [Token], start: Size) -> Size? {
   var at = start, depth = 0, tokens_passed = 0
   while at < text.size {
     while tokens.get(tokens_passed) is some(token) and token.start < at {
-      depth += depth_change(token)
+      depth += depth_change(token.kind)
       tokens_passed += 1
     }
 

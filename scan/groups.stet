@@ -1,6 +1,6 @@
 // Matches up groups: braces, and environments that don't open mathematics.
 
-import ./tokens { Token, is_in_order }
+import ./tokens { Kind, Token, is_in_order }
 
 pub data Balanced {
   // All the other tokens, in order. The groups among them nest properly.
@@ -9,13 +9,13 @@ pub data Balanced {
   loose: List<Token>,
 }
 
-pub fn is_group(token: Token) -> Bool {
-  token.kind is :open(:braces | :environment(_)) | :close(:braces | :environment(_))
+pub fn is_group(kind: Kind) -> Bool {
+  kind is :open(:braces | :environment(_)) | :close(:braces | :environment(_))
 }
 
-// How many more groups are open after this token than before it.
-pub fn depth_change(token: Token) -> Int {
-  if not is_group(token) { 0 } else if token.kind is :open(_) { 1 } else { -1 }
+// How many more groups are open after such a token than before it.
+pub fn depth_change(kind: Kind) -> Int {
+  if not is_group(kind) { 0 } else if kind is :open(_) { 1 } else { -1 }
 }
 
 // Sets aside the loose ends of groups, so that one missing brace can't hide the delimiters after
@@ -26,39 +26,83 @@ pub fn balance(tokens: [Token]) -> Balanced {
 
   // No token is made up, and only a group's are set aside.
   claim every token in result.tokens { tokens.has(token) }
-  claim every token in tokens { is_group(token) or result.tokens.has(token) }
+  claim every token in tokens { is_group(token.kind) or result.tokens.has(token) }
 
-  has_partner = find_partners(tokens)
-  var balanced = Balanced { tokens: [], loose: [] }
+  claim is_balanced(result.tokens)
+
+  var groups = List<read Kind>()
+  groups.reserve(tokens.size)
   for at, token in tokens {
-    is_loose = is_group(token) and not has_partner[at]
+    invariant groups == groups_in(tokens[..at])
+
+    if is_group(token.kind) { groups.push(token.kind) }
+  }
+
+  has_partner = find_partners(groups)
+  var balanced = Balanced { tokens: [], loose: [] }, groups_passed = 0
+  balanced.tokens.reserve(tokens.size)
+  for at, token in tokens {
+    invariant groups_passed <= groups.size and groups[..groups_passed] == groups_in(tokens[..at])
+    invariant groups[groups_passed..] == groups_in(tokens[at..])
+    invariant depth_after(balanced.tokens) == depth_at(groups, has_partner, groups_passed)
+    invariant never_closes_first(balanced.tokens)
+    invariant is_in_order(balanced.tokens)
+    invariant every kept in balanced.tokens { tokens[..at].has(kept) }
+    invariant every seen in tokens[..at] { is_group(seen.kind) or balanced.tokens.has(seen) }
+
+    prove if is_group(token.kind) {
+      groups_passed < groups.size and groups[groups_passed] == token.kind
+    }
+
+    prove if is_group(token.kind) { depth_at(groups, has_partner, groups_passed + 1) >= 0 }
+    is_loose = is_group(token.kind) and not has_partner[groups_passed]
     if is_loose { balanced.loose.push(token) } else { balanced.tokens.push(token) }
+    if is_group(token.kind) { groups_passed += 1 }
   }
 
   balanced
 }
 
 // An environment is stronger than a brace. Its end gives up on the braces that are open inside it,
-// and a brace inside it can't close one from outside.
-fn find_partners(tokens: [Token]) -> List<Bool> {
-  var has_partner = List.filled(tokens.size, false)
+// and a brace inside it can't close one from outside. This sees only the starts and ends of groups,
+// so no formula's delimiter can change how they match.
+fn find_partners(groups: [read Kind]) -> List<Bool> {
+  claim result.size == groups.size
+  claim nests(groups, result)
+
+  var has_partner = List.filled(groups.size, false)
   var braces = List<Size>(), environments = List<Size>()  // The indexes of those that are open.
-  for at, token in tokens {
-    match token.kind {
+  for at, kind in groups {
+    invariant has_partner.size == groups.size
+    invariant every i in at..groups.size { not has_partner[i] }
+    invariant every i in braces {
+      i < at and not has_partner[i] and groups[i] is :open(:braces)
+    }
+
+    invariant every i in environments {
+      i < at and not has_partner[i] and groups[i] is :open(:environment(_))
+    }
+
+    invariant is_rising(braces) and is_rising(environments)
+    invariant nests(groups, has_partner)
+
+    match kind {
       :open(:braces) => braces.push(at)
       :open(:environment(_)) => environments.push(at)
       :close(:braces) => {
         start = braces.last() else continue
         if environments.last() is some(environment) and environment > start { continue }
         _ = braces.pop()
+        proof adding_a_pair(groups, has_partner, start, at)
         has_partner[start] = true
         has_partner[at] = true
       }
       :close(:environment(name)) => {
         start = environments.last() else continue
-        if not (tokens[start].kind is :open(:environment(opened)) and opened == name) { continue }
+        if not (groups[start] is :open(:environment(opened)) and opened == name) { continue }
         _ = environments.pop()
         braces.truncate(braces.partition_point(brace => brace < start))
+        proof adding_a_pair(groups, has_partner, start, at)
         has_partner[start] = true
         has_partner[at] = true
       }
@@ -67,4 +111,58 @@ fn find_partners(tokens: [Token]) -> List<Bool> {
   }
 
   has_partner
+}
+
+// Whether no group closes before it opens, and none is left open.
+pub spec fn is_balanced(tokens: [Token]) -> Bool {
+  depth_after(tokens) == 0 and never_closes_first(tokens)
+}
+
+pub spec fn never_closes_first(tokens: [Token]) -> Bool {
+  claim if result {
+    every n in 0..=tokens.size { depth_after(tokens[..n]) >= 0 }
+  }
+
+  tokens.is_empty() or (depth_after(tokens) >= 0 and never_closes_first(tokens[..tokens.size - 1]))
+}
+
+pub spec fn depth_after(tokens: [Token]) -> Int { tokens.sum(token => depth_change(token.kind)) }
+
+spec fn groups_in(tokens: [Token]) -> [Kind] {
+  tokens.filter_map(token => if is_group(token.kind) { some(token.kind) } else { none })
+}
+
+// How many of the groups that have both ends are open after `count` starts and ends.
+spec fn depth_at(groups: [Kind], has_partner: [Bool], count: Int) -> Int {
+  require 0 <= count <= groups.size and has_partner.size == groups.size
+
+  if count == 0 { return 0 }
+  change = if has_partner[count - 1] { depth_change(groups[count - 1]) } else { 0 }
+  depth_at(groups, has_partner, count - 1) + change
+}
+
+spec fn nests(groups: [Kind], has_partner: [Bool]) -> Bool {
+  has_partner.size == groups.size
+    and depth_at(groups, has_partner, groups.size) == 0
+    and every count in 0..=groups.size { depth_at(groups, has_partner, count) >= 0 }
+}
+
+spec fn is_rising(indexes: [Size]) -> Bool {
+  every i in 0..indexes.size {
+    every j in 0..i { indexes[j] < indexes[i] }
+  }
+}
+
+proof fn adding_a_pair(groups: [Kind], has_partner: [Bool], start: Int, end: Int) {
+  require nests(groups, has_partner) and 0 <= start < end < groups.size
+  require not has_partner[start] and depth_change(groups[start]) == 1
+  require not has_partner[end] and depth_change(groups[end]) == -1
+
+  spec paired = has_partner.with_item_at(start, true).with_item_at(end, true)
+  claim nests(groups, paired)
+
+  prove every count in 0..groups.size + 1 {
+    depth_at(groups, paired, count)
+      == depth_at(groups, has_partner, count) + if start < count <= end { 1 } else { 0 }
+  }
 }

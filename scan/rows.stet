@@ -33,7 +33,7 @@ pub fn find_rows(text: Str, open: Token, body: [Token], close: Token) -> List<Ro
       row.is_numbered == (is_numbered and not has_mark(body, row.start, row.end))
     }
 
-    depth += depth_change(token)
+    depth += depth_change(token.kind)
     if token.kind is :no_number { is_exempt = true }
 
     // A break inside a group belongs to that group, such as a matrix or a `\substack`.

@@ -25,9 +25,9 @@ pub fn find_spans(tokens: [Token], edit faults: List<Fault>) -> List<Span> {
     token = read_token(tokens, at, opener)
     at += if token.kind is :double_dollar { 2 } else { 1 }
 
-    if is_group(token) and token.kind is :open(_) {
+    if is_group(token.kind) and token.kind is :open(_) {
       outer_openers.push(opener.take())
-    } else if is_group(token) {
+    } else if is_group(token.kind) {
       abandon(edit opener, edit faults)
       opener = outer_openers.pop() else panic("balanced groups close only after they open")
     } else if opener is some(open) and token.closes(open) {
