@@ -25,3 +25,16 @@ pub data Fault { token: Token, flaw: Flaw }
 pub fn unmatched(token: Token) -> Fault {
   Fault { token, flaw: if token.kind is :close(_) { :unopened } else { :unclosed } }
 }
+
+pub spec fn is_in_a_formula(spans: [Span], token: Token) -> Bool {
+  any span in spans {
+    span.open.start <= token.start and token.end <= span.close.end
+  }
+}
+
+// A dollar sign may be reported as half of a `$$`.
+pub spec fn is_reported(faults: [Fault], token: Token) -> Bool {
+  any fault in faults {
+    fault.token.start <= token.start and token.end <= fault.token.end
+  }
+}

@@ -1,10 +1,10 @@
 // Finds the formulas and the broken delimiters of one paragraph.
 
-import ./findings { Fault, Span, unmatched }
+import ./findings { Fault, Span, is_in_a_formula, is_reported, unmatched }
 import ./groups { balance }
 import ./rows { find_rows, needs_number }
-import ./running_text
-import ./tokens { Token, is_in_order, starts_a_token }
+import ./running_text { is_closed_at_once, is_delimiter }
+import ./tokens { Token, is_as_read, starts_a_token }
 
 // Both lists are in the order of the text.
 pub data Findings { spans: List<Span> = [], faults: List<Fault> = [] }
@@ -12,17 +12,26 @@ pub data Findings { spans: List<Span> = [], faults: List<Fault> = [] }
 // Displays are paired first, with no regard for the dollar signs and braces around them. Otherwise
 // an unclosed inline formula could swallow an equation, and shift every number after it.
 pub fn scan(text: Str, tokens: [Token]) -> Findings {
-  proved require is_in_order(tokens)
+  proved require is_as_read(tokens)
   claim every span in result.spans { starts_a_token(tokens, span.open.start) }
 
   // Just the marked rows go without a number.
   claim every span in result.spans { skips_just_the_marked(span, tokens) }
+
+  // Each delimiter in running text is part of a formula or is reported, and a plain formula is
+  // found.
+  claim every token in tokens { result.accounts_for(token, tokens) }
 
   var found = Findings {}
   var done = 0              // The tokens before this one have been dealt with.
   var opener: Size? = none  // The index of the display that's open.
   for at, token in tokens {
     invariant every span in found.spans { skips_just_the_marked(span, tokens) }
+    invariant every i in 0..done { found.accounts_for(tokens[i], tokens) }
+    invariant done <= at
+      and if opener is some(open) {
+        done <= open < at and tokens[open].kind is :open(pair) and pair.is_display()
+      }
 
     if opener is some(open) and token.closes(tokens[open]) {
       found.add_prose(tokens[done..open])
@@ -51,11 +60,15 @@ pub fn scan(text: Str, tokens: [Token]) -> Findings {
 }
 
 fn Findings.add_prose(edit self, tokens: [Token]) {
-  proved require is_in_order(tokens)
+  proved require is_as_read(tokens)
   claim every span in @spans {
     (old @spans).has(span)
       or (starts_a_token(tokens, span.open.start) and running_text.is_unnumbered(span))
   }
+
+  claim every span in old @spans { @spans.has(span) }
+  claim every fault in old @faults { @faults.has(fault) }
+  claim every token in tokens { @accounts_for(token, tokens) }
 
   balanced = balance(tokens)
   spans = running_text.find_spans(balanced.tokens, edit @faults)
@@ -75,11 +88,12 @@ fn read_display(
   close: Token,
   edit faults: List<Fault>,
 ) -> Span {
-  proved require is_in_order(body)
+  proved require is_as_read(body)
   proved require every token in body { open.end <= token.start and token.end <= close.start }
   claim result.open == open and result.close == close
   claim every row in result.rows { open.end <= row.start and row.end <= close.start }
   claim skips_just_the_marked(result, body)
+  claim every fault in old faults { faults.has(fault) }
 
   balanced = balance(body)
 
@@ -96,4 +110,10 @@ fn is_inside(spans: [Span], token: Token) -> Bool {
 
 pub spec fn skips_just_the_marked(span: Span, tokens: [Token]) -> Bool {
   every row in span.rows { row.is_numbered == needs_number(row, span.open, tokens) }
+}
+
+pub spec fn Findings.accounts_for(self, token: Token, tokens: [Token]) -> Bool {
+  not is_delimiter(token.kind)
+    or is_in_a_formula(@spans, token)
+    or (is_reported(@faults, token) and not is_closed_at_once(tokens, token))
 }

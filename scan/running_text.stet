@@ -1,8 +1,8 @@
 // Pairs the delimiters that may stand in running text: `$`, `$$`, `\(` and the `math` environment.
 
-import ./findings { Fault, RowSpan, Span, unmatched }
-import ./groups { is_group }
-import ./tokens { Token, starts_a_token }
+import ./findings { Fault, RowSpan, Span, is_in_a_formula, is_reported, unmatched }
+import ./groups { depth_after, is_balanced, is_group }
+import ./tokens { Kind, Token, is_as_read, starts_a_token }
 
 // Returns the outermost formulas in order, and adds the broken delimiters to `faults`. The
 // groups in `tokens` have to be balanced.
@@ -10,20 +10,68 @@ import ./tokens { Token, starts_a_token }
 // A formula has to close in the group that opened it. Each group inside it starts afresh, which is
 // how `$a \text{ if $b$}$` is one formula, whichever macro it is that holds the prose.
 pub fn find_spans(tokens: [Token], edit faults: List<Fault>) -> List<Span> {
+  proved require is_as_read(tokens) and is_balanced(tokens)
   claim every span in result { starts_a_token(tokens, span.open.start) }
   claim every span in result { is_unnumbered(span) }
+
+  // No delimiter is dropped in silence.
+  claim every fault in old faults { faults.has(fault) }
+  claim every token in tokens {
+    if is_delimiter(token.kind) { is_in_a_formula(result, token) or is_reported(faults, token) }
+  }
+
+  // Nor is a plain formula taken for a broken one.
+  claim every token in tokens {
+    if is_closed_at_once(tokens, token) { is_in_a_formula(result, token) }
+  }
 
   var spans = List<Span>(), at = 0
   var opener: Token? = none           // The formula that's open in the innermost group.
   var outer_openers = List<Token?>()  // The same for each group around that one.
   while at < tokens.size {
-    invariant if opener is some(open) { starts_a_token(tokens, open.start) and is_delimiter(open) }
+    invariant if opener is some(open) { is_earlier_delimiter(tokens, at, open) }
     invariant every outer in outer_openers {
-      if outer is some(open) { starts_a_token(tokens, open.start) and is_delimiter(open) }
+      if outer is some(open) { is_earlier_delimiter(tokens, at, open) }
     }
 
+    invariant every i in 0..at {
+      if is_delimiter(tokens[i].kind) {
+        is_in_a_formula(spans, tokens[i])
+          or is_reported(faults, tokens[i])
+          or is_part_of(opener, tokens[i])
+          or any outer in outer_openers { is_part_of(outer, tokens[i]) }
+      }
+    }
+
+    invariant outer_openers.size == depth_after(tokens[..at])
+    invariant every i in 0..at {
+      if is_closed_at_once(tokens, tokens[i]) {
+        is_in_a_formula(spans, tokens[i]) or (i == at - 1 and opener == tokens[i])
+      }
+    }
+
+    invariant every span in spans { at > 0 and span.close.end <= tokens[at - 1].end }
+
     token = read_token(tokens, at, opener)
+    spec was_at = at
+    spec earlier_faults = faults
+    spec earlier_spans = spans
+    prove if is_closed_at_once(tokens, tokens[at]) {
+      token == tokens[at] and is_delimiter(token.kind) and token.kind is not :close(_)
+    }
+
+    prove if at > 0 and is_closed_at_once(tokens, tokens[at - 1]) {
+      tokens[at].closes(tokens[at - 1])
+    }
+
+    prove if token.kind is :double_dollar {
+      not is_closed_at_once(tokens, tokens[at]) and not is_closed_at_once(tokens, tokens[at + 1])
+    }
+
     at += if token.kind is :double_dollar { 2 } else { 1 }
+    prove every i in was_at..at {
+      is_part_of(token, tokens[i]) and is_delimiter(token.kind) == is_delimiter(tokens[i].kind)
+    }
 
     if is_group(token.kind) and token.kind is :open(_) {
       outer_openers.push(opener.take())
@@ -33,10 +81,26 @@ pub fn find_spans(tokens: [Token], edit faults: List<Fault>) -> List<Span> {
     } else if opener is some(open) and token.closes(open) {
       add_outermost(edit spans, open, token)
       opener = none
-    } else if is_delimiter(token) {
+    } else if is_delimiter(token.kind) {
       // Formulas only nest by way of a group, so any other delimiter shows that this one is broken.
       abandon(edit opener, edit faults)
       if token.kind is :close(_) { faults.push(unmatched(token)) } else { opener = token }
+    }
+
+    prove if was_at > 0 and is_closed_at_once(tokens, tokens[was_at - 1]) {
+      is_in_a_formula(spans, tokens[was_at - 1])
+    }
+
+    prove if is_closed_at_once(tokens, tokens[was_at]) {
+      is_in_a_formula(spans, tokens[was_at]) or opener == tokens[was_at]
+    }
+
+    prove every other in tokens {
+      if is_reported(earlier_faults, other) { is_reported(faults, other) }
+    }
+
+    prove every other in tokens {
+      if is_in_a_formula(earlier_spans, other) { is_in_a_formula(spans, other) }
     }
   }
 
@@ -55,8 +119,8 @@ fn read_token(tokens: [Token], at: Size, opener: Token?) -> Token {
   Token { kind: :double_dollar, start: token.start, end: next.end }
 }
 
-fn is_delimiter(token: Token) -> Bool {
-  match token.kind {
+pub fn is_delimiter(kind: Kind) -> Bool {
+  match kind {
     :dollar | :double_dollar | :open(:parentheses) | :close(:parentheses) => true
     :open(:math(environment)) | :close(:math(environment)) => not environment.family.is_display
     else => false
@@ -69,6 +133,16 @@ fn abandon(edit opener: Token?, edit faults: List<Fault>) {
 
 // Adds a formula, in place of any that turn out to be nested in it.
 fn add_outermost(edit spans: List<Span>, open: Token, close: Token) {
+  proved require every span in spans { span.close.end <= close.end }
+  claim spans.last() is some(added)
+    and added.open == open
+    and added.close == close
+    and every row in added.rows { not row.is_numbered }
+  claim every i in 0..spans.size - 1 { (old spans).get(i) == spans[i] }
+  claim every token: Token {
+    if is_in_a_formula(old spans, token) { is_in_a_formula(spans, token) }
+  }
+
   while spans.last() is some(inner) and inner.open.start > open.start { _ = spans.pop() }
   if open.kind is :double_dollar {
     row = RowSpan { start: open.end, end: close.start, is_numbered: false }
@@ -79,5 +153,28 @@ fn add_outermost(edit spans: List<Span>, open: Token, close: Token) {
 }
 
 pub spec fn is_unnumbered(span: Span) -> Bool {
-  is_delimiter(span.open) and every row in span.rows { not row.is_numbered }
+  is_delimiter(span.open.kind) and every row in span.rows { not row.is_numbered }
+}
+
+spec fn is_part_of(opener: Token?, token: Token) -> Bool {
+  opener is some(open) and open.start <= token.start and token.end <= open.end
+}
+
+// Whether the next token closes this one, with some text between them, as in `$a + \pi$` or
+// `\(a\)`, and no dollar sign comes straight before it.
+pub spec fn is_closed_at_once(tokens: [Token], open: Token) -> Bool {
+  is_delimiter(open.kind)
+    and (every other in tokens { other.kind is not :dollar or other.end != open.start })
+    and any close in tokens {
+      close.closes(open)
+        and open.end < close.start
+        and every other in tokens { not (open.start < other.start < close.start) }
+    }
+}
+
+spec fn is_earlier_delimiter(tokens: [Token], at: Int, open: Token) -> Bool {
+  starts_a_token(tokens, open.start)
+    and is_delimiter(open.kind)
+    and tokens.get(at - 1) is some(latest)
+    and open.end <= latest.end
 }

@@ -54,7 +54,7 @@ const ends_name = ascii_set("\\$%\{}\n")
 
 pub fn tokenize(text: Str, start: Size = 0) -> List<Token> {
   proved require not is_escaped(text.bytes, start)
-  claim is_in_order(result)
+  claim is_as_read(result)
   claim every token in result { not is_escaped(text.bytes, token.start) }
 
   // Nothing that's escaped, in a comment or in literal text is a token, and every other sign is.
@@ -196,6 +196,11 @@ pub spec fn is_escaped(text: [u8], at: Int) -> Bool {
 
 pub spec fn starts_a_token(tokens: [Token], at: Int) -> Bool {
   any token in tokens { token.start == at }
+}
+
+// Whether the tokens are in order, and none was made by pairing.
+pub spec fn is_as_read(tokens: [Token]) -> Bool {
+  is_in_order(tokens) and every token in tokens { token.kind is not :double_dollar }
 }
 
 // Whether each token ends before any later one starts.
