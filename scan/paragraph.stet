@@ -4,7 +4,7 @@ import ./findings { Fault, Span, is_in_a_formula, is_reported, unmatched }
 import ./groups { balance }
 import ./rows { find_rows, needs_number }
 import ./running_text { is_closed_at_once, is_delimiter }
-import ./tokens { Token, is_as_read, starts_a_token }
+import ./tokens { Kind, Token, is_as_read, starts_a_token }
 
 // Both lists are in the order of the text.
 pub data Findings { spans: List<Span> = [], faults: List<Fault> = [] }
@@ -22,6 +22,18 @@ pub fn scan(text: Str, tokens: [Token]) -> Findings {
   // found.
   claim every token in tokens { result.accounts_for(token, tokens) }
 
+  // Each display that's closed is found, whatever inline delimiters are in it or around it. Any
+  // other delimiter of a display is reported.
+  claim every close in 0..tokens.size {
+    every open in 0..close {
+      if is_closed_display(tokens, open, close) {
+        found_at(result.spans, tokens[open], tokens[close])
+      }
+    }
+  }
+
+  claim every token in tokens { result.pairs_or_reports(token) }
+
   var found = Findings {}
   var done = 0              // The tokens before this one have been dealt with.
   var opener: Size? = none  // The index of the display that's open.
@@ -32,6 +44,17 @@ pub fn scan(text: Str, tokens: [Token]) -> Findings {
       and if opener is some(open) {
         done <= open < at and tokens[open].kind is :open(pair) and pair.is_display()
       }
+
+    invariant every open in 0..at { is_open_display(tokens, open, at) == (opener == open) }
+    invariant every close in 0..at {
+      every open in 0..close {
+        if is_closed_display(tokens, open, close) {
+          found_at(found.spans, tokens[open], tokens[close])
+        }
+      }
+    }
+
+    invariant every i in 0..at { opener == i or found.pairs_or_reports(tokens[i]) }
 
     if opener is some(open) and token.closes(tokens[open]) {
       found.add_prose(tokens[done..open])
@@ -116,4 +139,40 @@ pub spec fn Findings.accounts_for(self, token: Token, tokens: [Token]) -> Bool {
   not is_delimiter(token.kind)
     or is_in_a_formula(@spans, token)
     or (is_reported(@faults, token) and not is_closed_at_once(tokens, token))
+}
+
+spec fn Findings.pairs_or_reports(self, token: Token) -> Bool {
+  not delimits_a_display(token.kind)
+    or (any span in @spans { span.open == token or span.close == token })
+    or @faults.has(unmatched(token))
+}
+
+spec fn found_at(spans: [Span], open: Token, close: Token) -> Bool {
+  any span in spans { span.open == open and span.close == close }
+}
+
+spec fn is_closed_display(tokens: [Token], open: Int, close: Int) -> Bool {
+  require 0 <= open < close < tokens.size
+
+  is_open_display(tokens, open, close) and tokens[close].closes(tokens[open])
+}
+
+// Whether a display starts at the index `open`, and nothing before the index `at` has ended it.
+spec fn is_open_display(tokens: [Token], open: Int, at: Int) -> Bool {
+  require 0 <= open < at <= tokens.size
+
+  tokens[open].kind is :open(pair) and pair.is_display() and every i in open + 1..at {
+    not tokens[i].closes(tokens[open]) and not cuts_off_a_display(tokens[i].kind)
+  }
+}
+
+spec fn delimits_a_display(kind: Kind) -> Bool {
+  match kind {
+    :open(pair) | :close(pair) => pair.is_display()
+    else => false
+  }
+}
+
+pub spec fn cuts_off_a_display(kind: Kind) -> Bool {
+  kind is :paragraph_break | :unfinished_block(_) or (kind is :open(pair) and pair.is_display())
 }
