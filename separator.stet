@@ -121,7 +121,7 @@ fn Separator.add_paragraph(edit self, text: Str, render: fn(Formula) -> Text, ed
       }
     }
 
-    rows = @counter.number(span.rows, span.open.end)
+    rows = @counter.number(span.rows)
     replacements.push(render(formula_at(text, span, rows, locator.locate(span.open.start))))
   }
 

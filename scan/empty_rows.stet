@@ -1,34 +1,35 @@
 // Decides whether a row of a display is still empty.
 
 import ./groups { depth_change }
-import ./tokens { Token, letters, skip_blanks }
+import ./tokens { Kind, Token, letters, skip_blanks }
 
-// Whether `text` has nothing after `command` but its own arguments, white space and comments.
-// `tokens` are the ones in that stretch, and their groups have to be balanced.
-pub fn is_empty_after(text: Str, command: Token, tokens: [Token]) -> Bool {
-  arguments_end = match command.kind {
-    :row_break => spacing_end(text, tokens, command.end)
-    :intertext => braces_end(tokens, skip_blanks(text, command.end)) else command.end
+// Whether `text` has nothing from `start` on but white space, comments and the arguments of the
+// command that ends there. `tokens` are the ones in that stretch, and their groups have to be
+// balanced.
+pub fn is_empty_after(text: [u8], command: Kind, start: Size, tokens: [Token]) -> Bool {
+  arguments_end = match command {
+    :row_break => spacing_end(text, tokens, start)
+    :intertext => braces_end(tokens, skip_blanks(text, start)) else start
     :open(:math(environment)) if environment.family.has_column_count => {
-      column_count_end(text, tokens, skip_blanks(text, command.end)) else command.end
+      column_count_end(text, tokens, skip_blanks(text, start)) else start
     }
-    else => command.end
+    else => start
   }
 
   skip_blanks(text, arguments_end) == text.size
 }
 
 // Passes over any `*` and `[…]` straight after a `\\`. After a space, they're mathematics.
-fn spacing_end(text: Str, tokens: [Token], start: Size) -> Size {
+fn spacing_end(text: [u8], tokens: [Token], start: Size) -> Size {
   at = if text.get(start) == '*' { start + 1 } else { start }
   brackets_end(text, tokens, at) else at
 }
 
 // As in TeX, a count that's one digit or one command needs no braces.
-fn column_count_end(text: Str, tokens: [Token], start: Size) -> Size? {
+fn column_count_end(text: [u8], tokens: [Token], start: Size) -> Size? {
   match try text.get(start) {
     '0'..='9' => start + 1
-    '\\' => text.bytes.skip(start + 1, letters)
+    '\\' => text.skip(start + 1, letters)
     else => braces_end(tokens, start)
   }
 }
@@ -49,7 +50,7 @@ fn braces_end(tokens: [Token], start: Size) -> Size? {
 
 // The position after the `[…]` at `start`. A `]` that's escaped, in a group or in a comment doesn't
 // close it.
-fn brackets_end(text: Str, tokens: [Token], start: Size) -> Size? {
+fn brackets_end(text: [u8], tokens: [Token], start: Size) -> Size? {
   if text.get(start) != '[' { return none }
 
   var at = start, depth = 0, tokens_passed = 0

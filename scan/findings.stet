@@ -5,7 +5,7 @@ import ./tokens { Token }
 // Whether a formula runs in the line of text, or is set apart from it.
 pub type Style = inline | display
 
-// One equation of a display.
+// One equation of a display. Its positions count from the start of the display's body.
 pub data RowSpan { start: Size, end: Size, is_numbered: Bool }
 
 // A formula, by its two delimiters. Only a display has rows.

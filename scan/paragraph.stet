@@ -2,9 +2,9 @@
 
 import ./findings { Fault, Span, is_in_a_formula, is_reported, unmatched }
 import ./groups { balance }
-import ./rows { find_rows, needs_number }
+import ./rows { find_rows, has_mark, numbers_its_rows }
 import ./running_text { is_closed_at_once, is_delimiter }
-import ./tokens { Kind, Token, is_as_read, starts_a_token }
+import ./tokens { Kind, Token, is_as_read, move_origin, starts_a_token }
 
 // Both lists are in the order of the text.
 pub data Findings { spans: List<Span> = [], faults: List<Fault> = [] }
@@ -114,16 +114,19 @@ fn read_display(
   proved require is_as_read(body)
   proved require every token in body { open.end <= token.start and token.end <= close.start }
   claim result.open == open and result.close == close
-  claim every row in result.rows { open.end <= row.start and row.end <= close.start }
+  claim every row in result.rows { open.end + row.end <= close.start }
   claim skips_just_the_marked(result, body)
   claim every fault in old faults { faults.has(fault) }
 
-  balanced = balance(body)
+  var balanced = balance(body)
 
   // The formulas in a display's nested prose belong to it, so only their faults are of use.
   _ = running_text.find_spans(balanced.tokens, edit faults)
   faults.append(balanced.loose.map(unmatched))
-  Span { open, close, style: :display, rows: find_rows(text, open, balanced.tokens, close) }
+
+  move_origin(edit balanced.tokens, open.end)
+  row_spans = find_rows(open.kind, text.bytes[open.end..close.start], balanced.tokens)
+  Span { open, close, style: :display, rows: row_spans }
 }
 
 fn is_inside(spans: [Span], token: Token) -> Bool {
@@ -132,7 +135,11 @@ fn is_inside(spans: [Span], token: Token) -> Bool {
 }
 
 pub spec fn skips_just_the_marked(span: Span, tokens: [Token]) -> Bool {
-  every row in span.rows { row.is_numbered == needs_number(row, span.open, tokens) }
+  every row in span.rows {
+    row.is_numbered
+      == (numbers_its_rows(span.open.kind)
+        and not has_mark(tokens, span.open.end + row.start, span.open.end + row.end))
+  }
 }
 
 pub spec fn Findings.accounts_for(self, token: Token, tokens: [Token]) -> Bool {

@@ -3,34 +3,38 @@
 import ./empty_rows { is_empty_after }
 import ./findings { RowSpan }
 import ./groups { depth_change }
-import ./tokens { Token, is_in_order }
+import ./tokens { Kind, Token, is_in_order }
 
-// The groups in `body`, which is the tokens between `open` and `close`, have to be balanced.
-pub fn find_rows(text: Str, open: Token, body: [Token], close: Token) -> List<RowSpan> {
-  proved require is_in_order(body)
-  proved require every token in body { open.end <= token.start and token.end <= close.start }
+// `tokens` are those of `body`, with positions from its start, and their groups have to be
+// balanced. So nothing outside a display can affect its rows.
+pub fn find_rows(opener: Kind, body: [u8], tokens: [Token]) -> List<RowSpan> {
+  proved require is_in_order(tokens) and every token in tokens { token.end <= body.size }
 
   // The rows cover the whole body, apart from each `\\` between them.
-  claim result.first()?.start == open.end and result.last()?.end == close.start
-  claim every i in 1..result.size { is_boundary(body, result[i - 1].end, result[i].start) }
-  claim every row in result { open.end <= row.start and row.end <= close.start }
+  claim result.first()?.start == 0 and result.last()?.end == body.size
+  claim every i in 1..result.size { is_boundary(tokens, result[i - 1].end, result[i].start) }
+  claim every row in result { row.start <= row.end <= body.size }
 
-  claim every row in result { row.is_numbered == needs_number(row, open, body) }
+  // A numbered environment skips just the rows that a mark stands in.
+  claim every row in result {
+    row.is_numbered == (numbers_its_rows(opener) and not has_mark(tokens, row.start, row.end))
+  }
 
-  (is_numbered, has_rows) = match open.kind {
+  (is_numbered, has_rows) = match opener {
     :open(:math(environment)) => (environment.is_numbered(), environment.family.has_rows)
     else => (false, false)
   }
 
-  var rows = List<RowSpan>(), start = open.end, is_exempt = false, depth = 0
+  var rows = List<RowSpan>(), start = 0, is_exempt = false, depth = 0
 
   // A row is always empty up to its latest `\intertext`, so only what follows that has to be read.
   var after_previous = 0  // The index after the latest `\\` or `\intertext`.
-  for at, token in body {
-    invariant every i in at..body.size { start <= body[i].start }
-    invariant is_exempt == any i in 0..at { body[i].kind is :no_number and start <= body[i].start }
+  for at, token in tokens {
+    invariant start <= body.size and every i in at..tokens.size { start <= tokens[i].start }
+    invariant is_exempt
+      == any i in 0..at { tokens[i].kind is :no_number and start <= tokens[i].start }
     invariant every row in rows {
-      row.is_numbered == (is_numbered and not has_mark(body, row.start, row.end))
+      row.is_numbered == (is_numbered and not has_mark(tokens, row.start, row.end))
     }
 
     depth += depth_change(token.kind)
@@ -39,9 +43,19 @@ pub fn find_rows(text: Str, open: Token, body: [Token], close: Token) -> List<Ro
     // A break inside a group belongs to that group, such as a matrix or a `\substack`.
     if not (token.kind is :row_break | :intertext and has_rows and depth == 0) { continue }
 
-    previous = if after_previous == 0 { open } else { body[after_previous - 1] }
+    (command, command_end) = if tokens.get(after_previous - 1) is some(previous) {
+      (previous.kind, previous.end)
+    } else {
+      (opener, 0)
+    }
+
     if token.kind is :row_break
-        or not is_empty_after(text[..token.start], previous, body[after_previous..at]) {
+        or not is_empty_after(
+          body[..token.start],
+          command,
+          command_end,
+          tokens[after_previous..at],
+        ) {
       rows.push(RowSpan { start, end: token.start, is_numbered: is_numbered and not is_exempt })
       start = if token.kind is :row_break { token.end } else { token.start }
       is_exempt = false
@@ -50,7 +64,7 @@ pub fn find_rows(text: Str, open: Token, body: [Token], close: Token) -> List<Ro
     after_previous = at + 1
   }
 
-  rows.push(RowSpan { start, end: close.start, is_numbered: is_numbered and not is_exempt })
+  rows.push(RowSpan { start, end: body.size, is_numbered: is_numbered and not is_exempt })
   rows
 }
 
@@ -65,14 +79,10 @@ spec fn is_boundary(tokens: [Token], end: Int, start: Int) -> Bool {
   }
 }
 
-// A numbered environment skips just the rows that a mark stands in.
-pub spec fn needs_number(row: RowSpan, open: Token, tokens: [Token]) -> Bool {
-  open.kind is :open(:math(math))
-    and math.family is not :math | :displaymath
-    and not math.is_starred
-    and not has_mark(tokens, row.start, row.end)
+pub spec fn numbers_its_rows(opener: Kind) -> Bool {
+  opener is :open(:math(math)) and math.family is not :math | :displaymath and not math.is_starred
 }
 
-spec fn has_mark(tokens: [Token], start: Int, end: Int) -> Bool {
+pub spec fn has_mark(tokens: [Token], start: Int, end: Int) -> Bool {
   any token in tokens { token.kind is :no_number and start <= token.start < end }
 }

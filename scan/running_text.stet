@@ -145,7 +145,7 @@ fn add_outermost(edit spans: List<Span>, open: Token, close: Token) {
 
   while spans.last() is some(inner) and inner.open.start > open.start { _ = spans.pop() }
   if open.kind is :double_dollar {
-    row = RowSpan { start: open.end, end: close.start, is_numbered: false }
+    row = RowSpan { start: 0, end: close.start - open.end, is_numbered: false }
     spans.push(Span { open, close, style: :display, rows: [row] })
   } else {
     spans.push(Span { open, close, style: :inline })

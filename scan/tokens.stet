@@ -44,6 +44,16 @@ pub fn Token.closes(self, opener: Token) -> Bool {
   }
 }
 
+// Makes the tokens' positions count from `origin`, which can't be after any of them.
+pub fn move_origin(edit tokens: [Token], origin: Size) {
+  claim tokens == relative_to(old tokens, origin)
+
+  for edit token in tokens {
+    token.start -= origin
+    token.end -= origin
+  }
+}
+
 // What was read at one position: where to go on from, and the kind of token if it was one.
 data Step { end: Size, kind: Kind? = none }
 
@@ -103,20 +113,20 @@ fn read_step(text: Str, at: Size) -> Step {
     '$' => Step { end: at + 1, kind: :dollar }
     '{' => Step { end: at + 1, kind: :open(:braces) }
     '}' => Step { end: at + 1, kind: :close(:braces) }
-    '%' => Step { end: comment_end(text, at) }
+    '%' => Step { end: comment_end(text.bytes, at) }
     '\\' => read_command(text, at + 1)
     else => Step { end: at + text.bytes[at..].find_in_or_end(special) }
   }
 }
 
-fn comment_end(text: Str, at: Size) -> Size {
+fn comment_end(text: [u8], at: Size) -> Size {
   require at < text.size
 
-  if text.bytes[at..].find('\n') is some(n) { at + n + 1 } else { text.size }
+  if text[at..].find('\n') is some(n) { at + n + 1 } else { text.size }
 }
 
 // Passes over white space and comments.
-pub fn skip_blanks(text: Str, start: Size) -> Size {
+pub fn skip_blanks(text: [u8], start: Size) -> Size {
   var at = start
   while text.get(at) is some(byte) and (byte == '%' or spaces.has(byte)) {
     at = if byte == '%' { comment_end(text, at) } else { at + 1 }
@@ -213,4 +223,12 @@ pub spec fn is_in_order(tokens: [Token]) -> Bool {
 // Whether `at` is in a verbatim block that outlasts the paragraph.
 pub spec fn is_in_unfinished_block(tokens: [Token], at: Int) -> Bool {
   tokens.last() is some(last) and last.kind is :unfinished_block(_) and last.end <= at
+}
+
+pub spec fn relative_to(tokens: [Token], origin: Size) -> [Token] {
+  tokens.map(token => if token.start < origin {
+    token
+  } else {
+    Token { ..token, start: token.start - origin, end: token.end - origin }
+  })
 }

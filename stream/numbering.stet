@@ -16,8 +16,8 @@ pub type Counter { pub readonly last_number: Size = 0 }
 
 pub fn Counter.new() -> Counter { Counter {} }
 
-// Numbers the rows of a formula whose body is at `body_start` in its paragraph.
-pub fn Counter.number(edit self, spans: [RowSpan], body_start: Size) -> List<Row> {
+// Numbers the rows of the next formula.
+pub fn Counter.number(edit self, spans: [RowSpan]) -> List<Row> {
   // The numbers carry on from the last one, with no gap or repeat.
   claim @last_number == old @last_number + spans.count(span => span.is_numbered)
   claim result.filter_map(row => row.number) == range_list(old @last_number + 1, @last_number + 1)
@@ -30,7 +30,7 @@ pub fn Counter.number(edit self, spans: [RowSpan], body_start: Size) -> List<Row
   for span in spans {
     if span.is_numbered { @last_number += 1 }
     number: Int? = if span.is_numbered { @last_number } else { none }
-    rows.push(Row { start: span.start - body_start, end: span.end - body_start, number })
+    rows.push(Row { start: span.start, end: span.end, number })
   }
 
   rows
