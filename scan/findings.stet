@@ -38,3 +38,7 @@ pub spec fn is_reported(faults: [Fault], token: Token) -> Bool {
     fault.token.start <= token.start and token.end <= fault.token.end
   }
 }
+
+pub spec fn numbered_rows(spans: [Span]) -> Int {
+  spans.sum(span => span.rows.count(row => row.is_numbered))
+}

@@ -28,6 +28,8 @@ pub fn balance(tokens: [Token]) -> Balanced {
   claim every token in result.tokens { tokens.has(token) }
   claim every token in tokens { is_group(token.kind) or result.tokens.has(token) }
 
+  // What's kept depends on the groups alone.
+  claim result.tokens == kept(tokens, partners_of(groups_in(tokens)))
   claim is_balanced(result.tokens)
 
   var groups = List<read Kind>()
@@ -47,7 +49,8 @@ pub fn balance(tokens: [Token]) -> Balanced {
     invariant depth_after(balanced.tokens) == depth_at(groups, has_partner, groups_passed)
     invariant never_closes_first(balanced.tokens)
     invariant is_in_order(balanced.tokens)
-    invariant every kept in balanced.tokens { tokens[..at].has(kept) }
+    invariant every seen in balanced.tokens { tokens[..at].has(seen) }
+    invariant balanced.tokens == kept(tokens[..at], has_partner)
     invariant every seen in tokens[..at] { is_group(seen.kind) or balanced.tokens.has(seen) }
 
     prove if is_group(token.kind) {
@@ -128,7 +131,23 @@ pub spec fn never_closes_first(tokens: [Token]) -> Bool {
 
 pub spec fn depth_after(tokens: [Token]) -> Int { tokens.sum(token => depth_change(token.kind)) }
 
-spec fn groups_in(tokens: [Token]) -> [Kind] {
+// The tokens without the loose ends of groups. `has_partner` has an item for each start or end.
+pub spec fn kept(tokens: [Token], has_partner: [Bool]) -> [Token] {
+  token = tokens.last() else return []
+  earlier = tokens[..tokens.size - 1]
+  is_loose = is_group(token.kind) and has_partner.get(groups_in(earlier).size) != true
+  kept(earlier, has_partner) + if is_loose { [] } else { [token] }
+}
+
+pub spec fn partners_of(groups: [Kind]) -> [Bool] {
+  if groups.size > 1 << 48 { return [] }  // No real list is this long.
+  known_partners(groups) else []
+}
+
+// To a proof, this is none if the call wouldn't return.
+fn known_partners(groups: [read Kind]) -> List<Bool>? { find_partners(groups) }
+
+pub spec fn groups_in(tokens: [Token]) -> [Kind] {
   tokens.filter_map(token => if is_group(token.kind) { some(token.kind) } else { none })
 }
 

@@ -1,6 +1,7 @@
 // Finds the formulas and the broken delimiters of one paragraph.
 
-import ./findings { Fault, Span, is_in_a_formula, is_reported, unmatched }
+import ./containment
+import ./findings { Fault, Span, is_in_a_formula, is_reported, numbered_rows, unmatched }
 import ./groups { balance }
 import ./rows { find_rows, has_mark, numbers_its_rows }
 import ./running_text { is_closed_at_once, is_delimiter }
@@ -34,6 +35,9 @@ pub fn scan(text: Str, tokens: [Token]) -> Findings {
 
   claim every token in tokens { result.pairs_or_reports(token) }
 
+  // How many numbers the paragraph uses doesn't depend on its inline delimiters.
+  claim numbered_rows(result.spans) == containment.numbers_used(text.bytes, tokens)
+
   var found = Findings {}
   var done = 0              // The tokens before this one have been dealt with.
   var opener: Size? = none  // The index of the display that's open.
@@ -56,6 +60,10 @@ pub fn scan(text: Str, tokens: [Token]) -> Findings {
 
     invariant every i in 0..at { opener == i or found.pairs_or_reports(tokens[i]) }
 
+    invariant numbered_rows(found.spans) == containment.numbers_used(text.bytes, tokens[..at])
+    invariant containment.open_display(tokens[..at]) == opener
+
+    proof containment.one_more_token(text.bytes, tokens, at)
     if opener is some(open) and token.closes(tokens[open]) {
       found.add_prose(tokens[done..open])
       display = read_display(text, tokens[open], tokens[open + 1..at], token, edit found.faults)
@@ -89,6 +97,7 @@ fn Findings.add_prose(edit self, tokens: [Token]) {
       or (starts_a_token(tokens, span.open.start) and running_text.is_unnumbered(span))
   }
 
+  claim numbered_rows(@spans) == numbered_rows(old @spans)
   claim every span in old @spans { @spans.has(span) }
   claim every fault in old @faults { @faults.has(fault) }
   claim every token in tokens { @accounts_for(token, tokens) }
@@ -117,7 +126,12 @@ fn read_display(
   claim every row in result.rows { open.end + row.end <= close.start }
   claim skips_just_the_marked(result, body)
   claim every fault in old faults { faults.has(fault) }
+  claim result.rows.count(row => row.is_numbered)
+    == containment.numbers_of(text.bytes, open, body, close)
 
+  spec has_partner = groups.partners_of(groups.groups_in(body))
+  proof containment.balancing_ignores_delimiters(body, has_partner)
+  proof containment.balancing_ignores_positions(body, has_partner, open.end)
   var balanced = balance(body)
 
   // The formulas in a display's nested prose belong to it, so only their faults are of use.

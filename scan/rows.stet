@@ -1,5 +1,6 @@
 // Splits a display into its equations, and decides which of them get an automatic number.
 
+import ./containment { RowCount, count_rows, outline, unmarked_rows }
 import ./empty_rows { is_empty_after }
 import ./findings { RowSpan }
 import ./groups { depth_change }
@@ -8,7 +9,7 @@ import ./tokens { Kind, Token, is_in_order }
 // `tokens` are those of `body`, with positions from its start, and their groups have to be
 // balanced. So nothing outside a display can affect its rows.
 pub fn find_rows(opener: Kind, body: [u8], tokens: [Token]) -> List<RowSpan> {
-  proved require is_in_order(tokens) and every token in tokens { token.end <= body.size }
+  proved require are_tokens_of(body, tokens)
 
   // The rows cover the whole body, apart from each `\\` between them.
   claim result.first()?.start == 0 and result.last()?.end == body.size
@@ -18,6 +19,11 @@ pub fn find_rows(opener: Kind, body: [u8], tokens: [Token]) -> List<RowSpan> {
   // A numbered environment skips just the rows that a mark stands in.
   claim every row in result {
     row.is_numbered == (numbers_its_rows(opener) and not has_mark(tokens, row.start, row.end))
+  }
+
+  // Every `\\` outside a group counts, and no inline delimiter does.
+  claim if not outline(tokens).has(:intertext) {
+    result.count(row => row.is_numbered) == unmarked_rows(opener, outline(tokens))
   }
 
   (is_numbered, has_rows) = match opener {
@@ -35,6 +41,11 @@ pub fn find_rows(opener: Kind, body: [u8], tokens: [Token]) -> List<RowSpan> {
       == any i in 0..at { tokens[i].kind is :no_number and start <= tokens[i].start }
     invariant every row in rows {
       row.is_numbered == (is_numbered and not has_mark(tokens, row.start, row.end))
+    }
+
+    invariant if is_numbered and not outline(tokens[..at]).has(:intertext) {
+      count_rows(opener, outline(tokens[..at]))
+        == RowCount { unmarked: rows.count(row => row.is_numbered), is_marked: is_exempt, depth }
     }
 
     depth += depth_change(token.kind)
@@ -66,6 +77,10 @@ pub fn find_rows(opener: Kind, body: [u8], tokens: [Token]) -> List<RowSpan> {
 
   rows.push(RowSpan { start, end: body.size, is_numbered: is_numbered and not is_exempt })
   rows
+}
+
+pub spec fn are_tokens_of(body: [u8], tokens: [Token]) -> Bool {
+  is_in_order(tokens) and every token in tokens { token.end <= body.size }
 }
 
 // Whether one row may stop at `end` and the next begin at `start`.

@@ -1,0 +1,191 @@
+// Says for the claims how many equation numbers a paragraph uses up, in a way that can't see its
+// inline delimiters. A scan is proved to agree, so an unclosed formula shifts no later number.
+
+import ./findings { RowSpan }
+import ./groups { depth_change, groups_in, is_group, kept, partners_of }
+import ./paragraph { cuts_off_a_display }
+import ./rows { are_tokens_of, find_rows, numbers_its_rows }
+import ./running_text { is_delimiter }
+import ./tokens { Kind, Token, relative_to }
+
+pub spec fn numbers_used(text: [u8], tokens: [Token]) -> Int {
+  opaque
+
+  tally(outline(tokens)).used + intertext_displays(text, tokens).sum(numbers_in_display)
+}
+
+// The kinds of the tokens, without `$`, `$$`, `\(`, `\)` and the ends of a `math` environment.
+pub spec fn outline(tokens: [Token]) -> [Kind] {
+  tokens.filter_map(token => if is_delimiter(token.kind) { none } else { some(token.kind) })
+}
+
+// The numbers used by the displays that have no `\intertext`, and the display that's still open.
+pub spec data Tally { used: Int, opener: Kind? = none, body: List<Kind> = [] }
+
+pub spec fn tally(kinds: [Kind]) -> Tally {
+  kind = kinds.last() else return Tally { used: 0 }
+  earlier = tally(kinds[..kinds.size - 1])
+  if earlier.opener is some(:open(opened)) and kind is :close(closed) and closed == opened {
+    Tally { used: earlier.used + numbers_in_outline(:open(opened), earlier.body) }
+  } else if cuts_off_a_display(kind) {
+    Tally { used: earlier.used, opener: if kind is :open(_) { kind } else { none } }
+  } else {
+    Tally { ..earlier, body: earlier.body + [kind] }
+  }
+}
+
+pub spec fn numbers_in_outline(opener: Kind, body: [Kind]) -> Int {
+  if body.has(:intertext) { return 0 }
+  unmarked_rows(opener, kept_kinds(body, partners_of(body.filter(is_group))))
+}
+
+// How many rows get a number, if the groups are balanced and each `\\` outside them ends a row.
+pub spec fn unmarked_rows(opener: Kind, body: [Kind]) -> Int {
+  if not numbers_its_rows(opener) { return 0 }
+  count = count_rows(opener, body)
+  count.unmarked + if count.is_marked { 0 } else { 1 }
+}
+
+// The unmarked rows that have ended, and the state of the one that hasn't.
+pub spec data RowCount { unmarked: Int = 0, is_marked: Bool = false, depth: Int = 0 }
+
+pub spec fn count_rows(opener: Kind, body: [Kind]) -> RowCount {
+  kind = body.last() else return RowCount {}
+  earlier = count_rows(opener, body[..body.size - 1])
+  has_rows = opener is :open(:math(math)) and math.family is not :equation | :multline
+  if kind is :row_break and has_rows and earlier.depth == 0 {
+    return RowCount { unmarked: earlier.unmarked + if earlier.is_marked { 0 } else { 1 } }
+  }
+
+  RowCount {
+    unmarked: earlier.unmarked,
+    is_marked: earlier.is_marked or kind is :no_number,
+    depth: earlier.depth + depth_change(kind),
+  }
+}
+
+spec fn kept_kinds(kinds: [Kind], has_partner: [Bool]) -> [Kind] {
+  kind = kinds.last() else return []
+  earlier = kinds[..kinds.size - 1]
+  is_loose = is_group(kind) and has_partner.get(earlier.filter(is_group).size) != true
+  kept_kinds(earlier, has_partner) + if is_loose { [] } else { [kind] }
+}
+
+// Whether an `\intertext` ends a row depends on the very text before it. So a display that has one
+// is described in full, though without its place in the paragraph.
+pub spec data Display { opener: Kind, body: List<u8>, tokens: List<Token> }
+
+pub spec fn intertext_displays(text: [u8], tokens: [Token]) -> [Display] {
+  close = tokens.last() else return []
+  earlier = tokens[..tokens.size - 1]
+  displays = intertext_displays(text, earlier)
+  open = open_display(earlier) else return displays
+  body = earlier[open + 1..]
+  if not (close.closes(earlier[open]) and outline(body).has(:intertext)) { return displays }
+  displays + [display_of(text, earlier[open], body, close)]
+}
+
+// The index of the display that's open after these tokens.
+pub spec fn open_display(tokens: [Token]) -> Int? {
+  claim if result is some(open) { 0 <= open < tokens.size }
+
+  token = try tokens.last()
+  earlier = tokens[..tokens.size - 1]
+  if cuts_off_a_display(token.kind) {
+    return if token.kind is :open(_) { earlier.size } else { none }
+  }
+
+  open = try open_display(earlier)
+  if token.closes(earlier[open]) { none } else { open }
+}
+
+pub spec fn display_of(text: [u8], open: Token, body: [Token], close: Token) -> Display {
+  Display {
+    opener: open.kind,
+    body: text.slice(open.end, close.start) else [],
+    tokens: relative_to(body, open.end),
+  }
+}
+
+pub spec fn numbers_in_display(display: Display) -> Int {
+  opaque
+
+  balanced = kept(display.tokens, partners_of(groups_in(display.tokens)))
+  could_be_real =
+    max(display.body.size, balanced.size) <= 1 << 48 and are_tokens_of(display.body, balanced)
+  if not could_be_real { return 0 }
+  (known_rows(display.opener, display.body, balanced) else []).count(row => row.is_numbered)
+}
+
+// To a proof, this is none if the call wouldn't return.
+pub fn known_rows(opener: Kind, body: [u8], tokens: [Token]) -> List<RowSpan>? {
+  proved require are_tokens_of(body, tokens)
+
+  find_rows(opener, body, tokens)
+}
+
+// The numbers that one display adds to `numbers_used`.
+pub spec fn numbers_of(text: [u8], open: Token, body: [Token], close: Token) -> Int {
+  opaque
+
+  if outline(body).has(:intertext) {
+    return numbers_in_display(display_of(text, open, body, close))
+  }
+
+  numbers_in_outline(open.kind, outline(body))
+}
+
+// Only the token that closes a display adds to the numbers.
+pub proof fn one_more_token(text: [u8], tokens: [Token], at: Int) {
+  require 0 <= at < tokens.size
+
+  spec added = if open_display(tokens[..at]) is some(open) and tokens[at].closes(tokens[open]) {
+    numbers_of(text, tokens[open], tokens[open + 1..at], tokens[at])
+  } else {
+    0
+  }
+
+  claim numbers_used(text, tokens[..at + 1]) == numbers_used(text, tokens[..at]) + added
+
+  the_same_display_is_open(tokens[..at])
+  prove outline(tokens[..at + 1])
+    == outline(tokens[..at]) + if is_delimiter(tokens[at].kind) { [] } else { [tokens[at].kind] }
+}
+
+// The same ends of groups are loose, with or without the inline delimiters.
+pub proof fn balancing_ignores_delimiters(tokens: [Token], has_partner: [Bool]) {
+  claim groups_in(tokens) == outline(tokens).filter(is_group)
+  claim outline(kept(tokens, has_partner)).has(:intertext) == outline(tokens).has(:intertext)
+  claim outline(kept(tokens, has_partner)) == kept_kinds(outline(tokens), has_partner)
+
+  if tokens.size > 0 {
+    balancing_ignores_delimiters(tokens[..tokens.size - 1], has_partner)
+  }
+}
+
+// And wherever they stand in the paragraph.
+pub proof fn balancing_ignores_positions(tokens: [Token], has_partner: [Bool], origin: Size) {
+  claim groups_in(relative_to(tokens, origin)) == groups_in(tokens)
+  claim outline(relative_to(kept(tokens, has_partner), origin))
+    == outline(kept(tokens, has_partner))
+  claim kept(relative_to(tokens, origin), has_partner)
+    == relative_to(kept(tokens, has_partner), origin)
+
+  if tokens.size > 0 {
+    balancing_ignores_positions(tokens[..tokens.size - 1], has_partner, origin)
+  }
+}
+
+proof fn the_same_display_is_open(tokens: [Token]) {
+  spec counted = tally(outline(tokens))
+  claim if open_display(tokens) is some(open) {
+    counted.opener == tokens[open].kind
+      and tokens[open].kind is :open(pair)
+      and pair.is_display()
+      and counted.body == outline(tokens[open + 1..])
+  } else {
+    counted.opener is none
+  }
+
+  if tokens.size > 0 { the_same_display_is_open(tokens[..tokens.size - 1]) }
+}
