@@ -2,10 +2,8 @@
 // each formula to the caller's renderer, and splices the replacements back in.
 
 import ./scan/findings { Fault, Span, unmatched }
-import ./scan/paragraph { Findings, scan }
-import ./scan/reading
-import ./scan/tokens { is_escaped, tokenize }
-import ./scan/verbatim
+import ./scan/paragraph { Findings }
+import ./scan/source { scan_source }
 import ./stream/buffer { Buffer }
 import ./stream/locations { Locator }
 import ./stream/numbering { Counter }
@@ -111,7 +109,7 @@ export fn separate(article: Str, render: fn(Formula) -> Text) -> Output {
 fn Separator.add_paragraph(edit self, text: Str, render: fn(Formula) -> Text, edit output: Output) {
   claim if keeps_formulas(render) { output.text.bytes == (old output.text).bytes + text.bytes }
 
-  found = @scan_paragraph(text)
+  found = scan_paragraph(text, @location, edit @open_block)
 
   var replacements = List<Text>(), locator = Locator.new(text, @location)
   for index, span in found.spans {
@@ -131,29 +129,15 @@ fn Separator.add_paragraph(edit self, text: Str, render: fn(Formula) -> Text, ed
 }
 
 // Scans what follows any verbatim text that the paragraph starts with.
-fn Separator.scan_paragraph(edit self, text: Str) -> Findings {
-  // An escaped character never opens a formula.
-  claim every span in result.spans { not is_escaped(text.bytes, span.open.start) }
-
-  // Nor does one in a comment or in literal text.
-  claim every span in result.spans {
-    first_live(text.bytes, old @open_block) is some(first)
-      and reading.is_live(text.bytes, first, span.open.start)
+fn scan_paragraph(text: Str, start: Location, edit open_block: OpenBlock?) -> Findings {
+  scanned = scan_source(text, open_block?.name) else return Findings {}
+  open_block = none
+  if scanned.unfinished_block is some(token) and token.kind is :unfinished_block(name) {
+    location = start.after(text[..token.start])
+    open_block = OpenBlock { name, problem: problem_at(text, unmatched(token), location) }
   }
 
-  var start = 0
-  if @open_block is some(block) {
-    start = verbatim.block_end(text, 0, block.name) else return Findings {}
-    @open_block = none
-  }
-
-  tokens = tokenize(text, start)
-  if tokens.last() is some(token) and token.kind is :unfinished_block(name) {
-    location = @location.after(text[..token.start])
-    @open_block = OpenBlock { name, problem: problem_at(text, unmatched(token), location) }
-  }
-
-  scan(text, tokens)
+  scanned.found
 }
 
 fn formula_at(text: Str, span: Span, take rows: List<Row>, location: Location) -> Formula {
@@ -183,9 +167,4 @@ fn problem_at(text: Str, fault: Fault, location: Location) -> Problem {
 // Whether the renderer returns every formula as it was written.
 spec fn keeps_formulas(render: fn(Formula) -> Text) -> Bool {
   every formula: Formula { render(formula) == formula.source }
-}
-
-spec fn first_live(text: [u8], open_block: OpenBlock?) -> Int? {
-  block = open_block else return 0
-  reading.ending_of(text, 0, block.name.bytes)
 }

@@ -164,7 +164,9 @@ pub spec fn Findings.accounts_for(self, token: Token, tokens: [Token]) -> Bool {
 
 spec fn Findings.pairs_or_reports(self, token: Token) -> Bool {
   not delimits_a_display(token.kind)
-    or (any span in @spans { span.open == token or span.close == token })
+    or (any span in @spans {
+      span.open.end <= span.close.start and (span.open == token or span.close == token)
+    })
     or @faults.has(unmatched(token))
 }
 

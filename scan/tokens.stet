@@ -65,6 +65,11 @@ const ends_name = ascii_set("\\$%\{}\n")
 pub fn tokenize(text: Str, start: Size = 0) -> List<Token> {
   proved require not is_escaped(text.bytes, start)
   claim is_as_read(result)
+  claim every token in result {
+    text.get(token.start) is some('$' | '\\' | '{' | '}')
+      and if token.kind is :dollar { token.end == token.start + 1 }
+  }
+
   claim every token in result { not is_escaped(text.bytes, token.start) }
 
   // Nothing that's escaped, in a comment or in literal text is a token, and every other sign is.
