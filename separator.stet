@@ -5,6 +5,7 @@ import ./scan/findings { Fault, Span, unmatched }
 import ./scan/paragraph { Findings }
 import ./scan/source { scan_source }
 import ./stream/buffer { Buffer }
+import ./stream/history { Paragraph }
 import ./stream/locations { Locator }
 import ./stream/numbering { Counter }
 import ./stream/splicing
@@ -56,7 +57,13 @@ pub unique type Separator {
   location: Location,
   counter: Counter,
   open_block: OpenBlock? = none,
+  done: ProofOnly<List<Paragraph>> = proof_only([]),
 }
+  // Over all the calls so far, the renderer was given just the formulas that a scan finds, and
+  // everything else is prose.
+  claim history.is_faithful(@done)
+  claim @open_block?.name == history.open_block(@done)
+  claim @location.offset == buffer.joined(history.sources(@done)).size
 
 // A verbatim block that began in an earlier paragraph, and what to report if it never ends.
 data OpenBlock { name: Text, problem: Problem }
@@ -73,10 +80,21 @@ export fn Separator.push(edit self, chunk: Str, render: fn(Formula) -> Text) -> 
     result.text.bytes + @buffer.pending.bytes == (old @buffer.pending).bytes + chunk.bytes
   }
 
+  // The same holds whatever the renderer returns, and its answers stand in place of the formulas.
+  claim (old @done).is_prefix_of(@done)
+  claim buffer.joined(history.sources(@done[(old @done).size..])) + @buffer.pending.bytes
+    == (old @buffer.pending).bytes + chunk.bytes
+  claim result.is_made_from(@done[(old @done).size..])
+  claim history.was_rendered_by(@done[(old @done).size..], render)
+
   var output = Output {}
   paragraphs = @buffer.push(chunk)
   for index, paragraph in paragraphs {
     invariant if keeps_formulas(render) { output.text.bytes == buffer.joined(paragraphs[..index]) }
+    invariant (old @done).is_prefix_of(@done)
+    invariant history.sources(@done[(old @done).size..]) == paragraphs[..index]
+    invariant output.is_made_from(@done[(old @done).size..])
+    invariant history.was_rendered_by(@done[(old @done).size..], render)
 
     @add_paragraph(paragraph, render, edit output)
   }
@@ -88,9 +106,16 @@ export fn Separator.push(edit self, chunk: Str, render: fn(Formula) -> Text) -> 
 export fn Separator.finish(take self, render: fn(Formula) -> Text) -> Output {
   claim if keeps_formulas(render) { result.text == old @buffer.pending }
 
+  // The last paragraph is treated like the others.
+  claim any last: Paragraph {
+    @ends_with(last, result) and history.was_rendered_by([last], render)
+  }
+
   var output = Output {}
   @add_paragraph(@buffer.pending, render, edit output)
   if @open_block is some(block) { output.problems.push(block.problem) }
+  spec last = @done[@done.size - 1]
+  prove (old self).ends_with(last, output) and history.was_rendered_by([last], render)
   output
 }
 
@@ -98,38 +123,82 @@ export fn Separator.finish(take self, render: fn(Formula) -> Text) -> Output {
 export fn separate(article: Str, render: fn(Formula) -> Text) -> Output {
   claim if keeps_formulas(render) { result.text == article }
 
+  // The prose is kept whatever the renderer returns, and its answers stand in place of the
+  // formulas.
+  claim any whole: history.Article {
+    whole.turns(article, result.text) and history.was_rendered_by(whole.paragraphs, render)
+  }
+
   var separator = Separator.new()
   var output = separator.push(article, render)
+  spec pushed = separator
   last = separator.finish(render)
   output.text.add(last.text)
   output.problems.extend(last.problems)
+  prove every paragraph: Paragraph {
+    if pushed.ends_with(paragraph, last) and history.was_rendered_by([paragraph], render) {
+      history.Article { paragraphs: pushed.done + [paragraph] }.turns(article, output.text)
+        and history.was_rendered_by(pushed.done + [paragraph], render)
+    }
+  }
+
   output
 }
 
 fn Separator.add_paragraph(edit self, text: Str, render: fn(Formula) -> Text, edit output: Output) {
   claim if keeps_formulas(render) { output.text.bytes == (old output.text).bytes + text.bytes }
+  claim @done.last() is some(last)
+    and @done == old @done + [last]
+    and last.source == text
+    and output.text.bytes == (old output.text).bytes + history.page([last])
+    and output.problems == old output.problems + last.problems
+  claim history.was_rendered_by(@done[(old @done).size..], render)
 
   found = scan_paragraph(text, @location, edit @open_block)
 
   var replacements = List<Text>(), locator = Locator.new(text, @location)
+  spec var formulas: List<Formula> = []
   for index, span in found.spans {
-    invariant if keeps_formulas(render) {
-      every i in 0..index {
-        splicing.is_source(replacements[i].bytes, text.bytes, found.spans[i])
-      }
+    invariant formulas.size == index and replacements.size == index
+    invariant every i in 0..index {
+      history.describes(formulas[i], found.spans[i], text.bytes, @location.offset)
     }
 
-    rows = @counter.number(span.rows)
-    replacements.push(render(formula_at(text, span, rows, locator.locate(span.open.start))))
+    invariant every i in 0..index { replacements[i] == render(formulas[i]) }
+    invariant locator.origin() == @location.offset
+
+    formula = formula_at(text, span, @counter.number(span.rows), locator.locate(span.open.start))
+    spec formulas += [formula]
+    replacements.push(render(formula))
   }
 
   output.text.add(splicing.splice(text, found.spans, replacements))
-  output.problems.append(problems_in(text, found.faults, @location))
+  proof splicing.only_formulas_are_cut(
+    text.bytes,
+    found.spans,
+    formulas.map(formula => formula.source),
+  )
+  problems = problems_in(text, found.faults, @location)
+  spec record = Paragraph {
+    source: text,
+    block_before: (old @open_block)?.name,
+    block_after: @open_block?.name,
+    found,
+    formulas,
+    replacements,
+    problems,
+  }
+
+  @done = proof_only(@done + [record])
+  output.problems.append(problems)
   @location = locator.locate(text.size)
 }
 
 // Scans what follows any verbatim text that the paragraph starts with.
 fn scan_paragraph(text: Str, start: Location, edit open_block: OpenBlock?) -> Findings {
+  claim result == history.findings_in(text, (old open_block)?.name)
+  claim open_block?.name == history.block_left_by(text, (old open_block)?.name)
+
   scanned = scan_source(text, open_block?.name) else return Findings {}
   open_block = none
   if scanned.unfinished_block is some(token) and token.kind is :unfinished_block(name) {
@@ -141,6 +210,9 @@ fn scan_paragraph(text: Str, start: Location, edit open_block: OpenBlock?) -> Fi
 }
 
 fn formula_at(text: Str, span: Span, take rows: List<Row>, location: Location) -> Formula {
+  claim history.describes(result, span, text.bytes, location.offset - span.open.start)
+  claim result.rows == rows
+
   Formula {
     source: text[span.open.start..span.close.end],
     body: text[span.open.end..span.close.start],
@@ -156,8 +228,21 @@ fn formula_at(text: Str, span: Span, take rows: List<Row>, location: Location) -
 }
 
 fn problems_in(text: Str, faults: [Fault], start: Location) -> List<Problem> {
-  var locator = Locator.new(text, start)
-  faults.map(fault => problem_at(text, fault, locator.locate(fault.token.start)))
+  claim result.size == faults.size
+  claim every i, fault in faults { history.reports(result[i], fault, text.bytes, start.offset) }
+
+  var problems = List<Problem>(), locator = Locator.new(text, start)
+  problems.reserve(faults.size)
+  for index, fault in faults {
+    invariant locator.origin() == start.offset and problems.size == index
+    invariant every i in 0..index {
+      history.reports(problems[i], faults[i], text.bytes, start.offset)
+    }
+
+    problems.push(problem_at(text, fault, locator.locate(fault.token.start)))
+  }
+
+  problems
 }
 
 fn problem_at(text: Str, fault: Fault, location: Location) -> Problem {
@@ -167,4 +252,15 @@ fn problem_at(text: Str, fault: Fault, location: Location) -> Problem {
 // Whether the renderer returns every formula as it was written.
 spec fn keeps_formulas(render: fn(Formula) -> Text) -> Bool {
   every formula: Formula { render(formula) == formula.source }
+}
+
+spec fn Output.is_made_from(self, paragraphs: [Paragraph]) -> Bool {
+  @text.bytes == history.page(paragraphs) and @problems == history.problems(paragraphs)
+}
+
+spec fn Separator.ends_with(self, last: Paragraph, output: Output) -> Bool {
+  last.source == @buffer.pending
+    and history.is_faithful(@done + [last])
+    and output.text.bytes == history.page([last])
+    and last.problems.is_prefix_of(output.problems)
 }

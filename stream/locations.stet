@@ -35,7 +35,12 @@ pub fn Locator.new(paragraph: Str, start: Location) -> Locator {
 
 // `at` can't be less than it was in the last call.
 pub fn Locator.locate(edit self, at: Size) -> Location {
+  claim @origin() == (old self).origin() and result.offset == @origin() + at
+
   @location = @location.after(@paragraph[@at..at])
   @at = at
   @location
 }
+
+// The offset of the paragraph's start in the article.
+pub spec fn Locator.origin(self) -> Int { @location.offset - @at }

@@ -1,0 +1,100 @@
+// What a Separator has done so far, for its claims. None of this is kept at run time.
+
+import /scan/findings { Fault, Span }
+import /scan/paragraph { Findings }
+import /scan/source { scan_source }
+import /separator { Formula, Problem }
+import ./buffer
+import ./splicing { spliced }
+
+// A paragraph that has come out.
+pub data Paragraph {
+  source: Text,
+  // The names of the verbatim blocks that are open at its start and at its end.
+  block_before: Text?,
+  block_after: Text?,
+  found: Findings,
+  // What the renderer was given for each span, and what it returned.
+  formulas: List<Formula>,
+  replacements: List<Text>,
+  problems: List<Problem>,
+}
+
+pub spec fn sources(history: [Paragraph]) -> [Text] { history.map(paragraph => paragraph.source) }
+
+// The prose, with a replacement in place of each formula.
+pub spec fn page(history: [Paragraph]) -> [u8] {
+  history.flat_map(
+    paragraph => spliced(paragraph.source.bytes, paragraph.found.spans, paragraph.replacements)
+  )
+}
+
+pub spec fn problems(history: [Paragraph]) -> [Problem] {
+  history.flat_map(paragraph => paragraph.problems)
+}
+
+pub spec fn was_rendered_by(history: [Paragraph], render: fn(Formula) -> Text) -> Bool {
+  every paragraph in history {
+    every i, formula in paragraph.formulas { paragraph.replacements.get(i) == render(formula) }
+  }
+}
+
+// Whether the caller was told just what a scan finds in each paragraph.
+pub spec fn is_faithful(history: [Paragraph]) -> Bool {
+  paragraph = history.last() else return true
+  earlier = history[..history.size - 1]
+  is_faithful(earlier)
+    and paragraph.block_before == open_block(earlier)
+    and paragraph.found == findings_in(paragraph.source, paragraph.block_before)
+    and paragraph.block_after == block_left_by(paragraph.source, paragraph.block_before)
+    and paragraph.tells_what_was_found(buffer.joined(sources(earlier)).size)
+}
+
+// `offset` is where the paragraph starts in the article.
+pub spec fn Paragraph.tells_what_was_found(self, offset: Int) -> Bool {
+  @formulas.size == @found.spans.size
+    and @replacements.size == @found.spans.size
+    and @problems.size == @found.faults.size
+    and (every i, span in @found.spans { describes(@formulas[i], span, @source.bytes, offset) })
+    and (every i, fault in @found.faults { reports(@problems[i], fault, @source.bytes, offset) })
+    // The same prose, around the formulas as they were written, is the whole paragraph.
+    and spliced(@source.bytes, @found.spans, @formulas.map(formula => formula.source))
+      == @source.bytes
+}
+
+pub spec fn describes(formula: Formula, span: Span, text: [u8], offset: Int) -> Bool {
+  text.slice(span.open.start, span.close.end) == formula.source.bytes
+    and text.slice(span.open.end, span.close.start) == formula.body.bytes
+    and formula.style == span.style
+    and formula.location.offset == offset + span.open.start
+}
+
+pub spec fn reports(problem: Problem, fault: Fault, text: [u8], offset: Int) -> Bool {
+  text.slice(fault.token.start, fault.token.end) == problem.delimiter.bytes
+    and problem.flaw == fault.flaw
+    and problem.location.offset == offset + fault.token.start
+}
+
+pub spec fn findings_in(text: Str, block: Str?) -> Findings {
+  opaque
+
+  if scan_source(text, block) is some(scanned) { scanned.found } else { Findings {} }
+}
+
+// The verbatim block that's open after these paragraphs.
+pub spec fn open_block(history: [Paragraph]) -> Text? { (try history.last()).block_after }
+
+pub spec fn block_left_by(text: Str, block: Str?) -> Text? {
+  opaque
+
+  scanned = scan_source(text, block) else return block
+  if scanned.unfinished_block?.kind is some(:unfinished_block(name)) { name } else { none }
+}
+
+pub spec data Article { paragraphs: List<Paragraph> }
+
+pub spec fn Article.turns(self, source: Str, output: Str) -> Bool {
+  is_faithful(@paragraphs)
+    and buffer.joined(sources(@paragraphs)) == source.bytes
+    and page(@paragraphs) == output.bytes
+}
