@@ -62,6 +62,9 @@ pub unique type Separator {
   // Over all the calls so far, the renderer was given just the formulas that a scan finds, and
   // everything else is prose.
   claim history.is_faithful(@done)
+  claim history.has_no_gaps(@done)
+  // Nothing else carries over from one paragraph to the next.
+  claim @counter.last_number == history.last_number(@done)
   claim @open_block?.name == history.open_block(@done)
   claim @location.offset == buffer.joined(history.sources(@done)).size
 
@@ -166,6 +169,11 @@ fn Separator.add_paragraph(edit self, text: Str, render: fn(Formula) -> Text, ed
 
     invariant every i in 0..index { replacements[i] == render(formulas[i]) }
     invariant locator.origin() == @location.offset
+    invariant @counter.last_number
+      == old @counter.last_number + findings.numbered_rows(found.spans[..index])
+    invariant history.has_its_rows(formulas, found.spans, old @counter.last_number)
+    invariant history.numbers_in(formulas)
+      == range_list(old @counter.last_number + 1, @counter.last_number + 1)
 
     formula = formula_at(text, span, @counter.number(span.rows), locator.locate(span.open.start))
     spec formulas += [formula]
@@ -261,6 +269,7 @@ spec fn Output.is_made_from(self, paragraphs: [Paragraph]) -> Bool {
 spec fn Separator.ends_with(self, last: Paragraph, output: Output) -> Bool {
   last.source == @buffer.pending
     and history.is_faithful(@done + [last])
+    and history.has_no_gaps(@done + [last])
     and output.text.bytes == history.page([last])
     and last.problems.is_prefix_of(output.problems)
 }

@@ -1,10 +1,11 @@
 // What a Separator has done so far, for its claims. None of this is kept at run time.
 
-import /scan/findings { Fault, Span }
+import /scan/findings { Fault, Span, numbered_rows }
 import /scan/paragraph { Findings }
 import /scan/source { scan_source }
 import /separator { Formula, Problem }
 import ./buffer
+import ./numbering { are_numbered_after }
 import ./splicing { spliced }
 
 // A paragraph that has come out.
@@ -48,6 +49,28 @@ pub spec fn is_faithful(history: [Paragraph]) -> Bool {
     and paragraph.found == findings_in(paragraph.source, paragraph.block_before)
     and paragraph.block_after == block_left_by(paragraph.source, paragraph.block_before)
     and paragraph.tells_what_was_found(buffer.joined(sources(earlier)).size)
+    and has_its_rows(paragraph.formulas, paragraph.found.spans, last_number(earlier))
+}
+
+// Whether the numbers that the renderer was given run 1, 2, 3, with no gap or repeat.
+pub spec fn has_no_gaps(history: [Paragraph]) -> Bool {
+  history.flat_map(paragraph => numbers_in(paragraph.formulas))
+    == range_list(1, last_number(history) + 1)
+}
+
+pub spec fn numbers_in(formulas: [Formula]) -> [Int] {
+  formulas.flat_map(formula => formula.rows.filter_map(row => row.number))
+}
+
+pub spec fn last_number(history: [Paragraph]) -> Int {
+  history.sum(paragraph => numbered_rows(paragraph.found.spans))
+}
+
+// Whether each formula has its span's rows, with numbers on just those that need one.
+pub spec fn has_its_rows(formulas: [Formula], spans: [Span], number_before: Int) -> Bool {
+  formulas.size <= spans.size and every i, formula in formulas {
+    are_numbered_after(number_before + numbered_rows(spans[..i]), formula.rows, spans[i].rows)
+  }
 }
 
 // `offset` is where the paragraph starts in the article.
@@ -95,6 +118,7 @@ pub spec data Article { paragraphs: List<Paragraph> }
 
 pub spec fn Article.turns(self, source: Str, output: Str) -> Bool {
   is_faithful(@paragraphs)
+    and has_no_gaps(@paragraphs)
     and buffer.joined(sources(@paragraphs)) == source.bytes
     and page(@paragraphs) == output.bytes
 }

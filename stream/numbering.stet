@@ -25,6 +25,7 @@ pub fn Counter.number(edit self, spans: [RowSpan]) -> List<Row> {
   // They go to just the rows that should have one.
   claim result.size == spans.size
   claim every at in 0..spans.size { (result[at].number is not none) == spans[at].is_numbered }
+  claim are_numbered_after(old @last_number, result, spans)
 
   var rows = List<Row>()
   for span in spans {
@@ -34,4 +35,15 @@ pub fn Counter.number(edit self, spans: [RowSpan]) -> List<Row> {
   }
 
   rows
+}
+
+// Whether these are the spans' rows, with numbers that carry on from `last_number`.
+pub spec fn are_numbered_after(last_number: Int, rows: [Row], spans: [RowSpan]) -> Bool {
+  rows.size == spans.size and every at, span in spans {
+    rows[at].start == span.start and rows[at].end == span.end and match rows[at].number {
+      some(number) => span.is_numbered
+        and number == last_number + spans[..at].count(earlier => earlier.is_numbered) + 1
+      none => not span.is_numbered
+    }
+  }
 }
