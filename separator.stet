@@ -206,6 +206,7 @@ fn Separator.add_paragraph(edit self, text: Str, render: fn(Formula) -> Text, ed
 fn scan_paragraph(text: Str, start: Location, edit open_block: OpenBlock?) -> Findings {
   claim result == history.findings_in(text, (old open_block)?.name)
   claim open_block?.name == history.block_left_by(text, (old open_block)?.name)
+  claim history.follows_its_outline(text, (old open_block)?.name, result, open_block?.name)
 
   scanned = scan_source(text, open_block?.name) else return Findings {}
   open_block = none
@@ -225,11 +226,7 @@ fn formula_at(text: Str, span: Span, take rows: List<Row>, location: Location) -
     source: text[span.open.start..span.close.end],
     body: text[span.open.end..span.close.start],
     style: span.style,
-    environment: if span.open.kind is :open(:math(environment)) {
-      environment.name()
-    } else {
-      none
-    },
+    environment: span.environment(),
     rows,
     location,
   }

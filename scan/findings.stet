@@ -11,6 +11,11 @@ pub data RowSpan { start: Size, end: Size, is_numbered: Bool }
 // A formula, by its two delimiters. Only a display has rows.
 pub data Span { open: Token, close: Token, style: Style, rows: List<RowSpan> = [] }
 
+// The name of the environment that opened it, if one did.
+pub fn Span.environment(self) -> Text? {
+  if @open.kind is :open(:math(environment)) { environment.name() } else { none }
+}
+
 // What's wrong with a broken delimiter.
 pub type Flaw =
   // It opens something that isn't closed in time.

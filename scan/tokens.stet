@@ -65,6 +65,7 @@ const ends_name = ascii_set("\\$%\{}\n")
 pub fn tokenize(text: Str, start: Size = 0) -> List<Token> {
   proved require not is_escaped(text.bytes, start)
   claim is_as_read(result)
+  claim every i in 0..result.size - 1 { result[i].kind is not :unfinished_block(_) }
   claim every token in result {
     text.get(token.start) is some('$' | '\\' | '{' | '}')
       and if token.kind is :dollar { token.end == token.start + 1 }

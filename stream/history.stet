@@ -1,8 +1,9 @@
 // What a Separator has done so far, for its claims. None of this is kept at run time.
 
+import /scan/containment { numbers_used, outline }
 import /scan/findings { Fault, Span, numbered_rows }
 import /scan/paragraph { Findings }
-import /scan/source { scan_source }
+import /scan/source { scan_source, tokens_after }
 import /separator { Formula, Problem }
 import ./buffer
 import ./numbering { are_numbered_after }
@@ -49,6 +50,9 @@ pub spec fn is_faithful(history: [Paragraph]) -> Bool {
     and paragraph.found == findings_in(paragraph.source, paragraph.block_before)
     and paragraph.block_after == block_left_by(paragraph.source, paragraph.block_before)
     and paragraph.tells_what_was_found(buffer.joined(sources(earlier)).size)
+    and follows_its_outline(
+      paragraph.source, paragraph.block_before, paragraph.found, paragraph.block_after,
+    )
     and has_its_rows(paragraph.formulas, paragraph.found.spans, last_number(earlier))
 }
 
@@ -89,6 +93,7 @@ pub spec fn describes(formula: Formula, span: Span, text: [u8], offset: Int) -> 
   text.slice(span.open.start, span.close.end) == formula.source.bytes
     and text.slice(span.open.end, span.close.start) == formula.body.bytes
     and formula.style == span.style
+    and formula.environment == span.environment()
     and formula.location.offset == offset + span.open.start
 }
 
@@ -121,4 +126,15 @@ pub spec fn Article.turns(self, source: Str, output: Str) -> Bool {
     and has_no_gaps(@paragraphs)
     and buffer.joined(sources(@paragraphs)) == source.bytes
     and page(@paragraphs) == output.bytes
+}
+
+// Whether the numbers that a paragraph uses, and the block that it leaves open, are those of its
+// outline.
+pub spec fn follows_its_outline(text: Str, before: Str?, found: Findings, after: Text?) -> Bool {
+  opaque
+
+  tokens = tokens_after(text, before) else return true
+  numbered_rows(found.spans) == numbers_used(text.bytes, tokens)
+    and after
+      == if outline(tokens).last() is some(:unfinished_block(name)) { some(name) } else { none }
 }
