@@ -5,6 +5,7 @@ import ./scan/containment { intertext_displays, outline }
 import ./scan/findings { numbered_rows }
 import ./scan/source { tokens_after }
 import ./separator { Formula }
+import ./stream/buffer { has_no_blank_line, is_paragraph, joined }
 import ./stream/history { Paragraph, is_faithful, last_number, open_block }
 
 // Adding or leaving out inline delimiters in one paragraph changes nothing in any other, not even a
@@ -27,6 +28,36 @@ pub proof fn an_unclosed_formula_is_contained(
       }
     }
   }
+}
+
+// However an article is chunked, `push` cuts it into the same paragraphs.
+pub proof fn there_is_one_way_to_cut(a: [Text], a_pending: Str, b: [Text], b_pending: Str) {
+  require is_cut(a, a_pending) and is_cut(b, b_pending)
+  require joined(a) + a_pending.bytes == joined(b) + b_pending.bytes
+  claim a == b and a_pending == b_pending
+
+  prove if a.size > 0 { joined(a) == a[0].bytes + joined(a[1..]) }
+  prove if b.size > 0 { joined(b) == b[0].bytes + joined(b[1..]) }
+
+  a_first = if a.size > 0 { a[0].bytes } else { a_pending.bytes }
+  b_first = if b.size > 0 { b[0].bytes } else { b_pending.bytes }
+  ends_at_its_first_blank_line(a_first, b_first)
+  ends_at_its_first_blank_line(b_first, a_first)
+  if a.size > 0 and b.size > 0 {
+    there_is_one_way_to_cut(a[1..], a_pending, b[1..], b_pending)
+  }
+}
+
+// And the same paragraphs give the renderer the same formulas and numbers.
+pub proof fn only_the_paragraphs_matter(a: [Paragraph], b: [Paragraph]) {
+  require is_faithful(a) and is_faithful(b) and history.sources(a) == history.sources(b)
+  claim every i in 0..a.size { reads_the_same(a[i], b[i]) }
+
+  an_unclosed_formula_is_contained(a, b, a.size)
+}
+
+spec fn is_cut(paragraphs: [Text], pending: Str) -> Bool {
+  has_no_blank_line(pending.bytes) and every text in paragraphs { is_paragraph(text.bytes) }
 }
 
 spec fn are_alike(sound: [Paragraph], broken: [Paragraph], changed: Int) -> Bool {
@@ -52,4 +83,13 @@ spec fn reads_the_same(a: Paragraph, b: Paragraph) -> Bool {
   a.found == b.found and a.formulas.size == b.formulas.size and every i, formula in a.formulas {
     formula == Formula { ..b.formulas[i], location: formula.location }
   }
+}
+
+proof fn ends_at_its_first_blank_line(text: [u8], start: [u8]) {
+  require is_paragraph(text) or has_no_blank_line(text)
+  claim if is_paragraph(start) and start.is_prefix_of(text) {
+    start == text and not has_no_blank_line(text)
+  }
+
+  if text.size > start.size { ends_at_its_first_blank_line(text[..text.size - 1], start) }
 }

@@ -87,6 +87,7 @@ export fn Separator.push(edit self, chunk: Str, render: fn(Formula) -> Text) -> 
   claim (old @done).is_prefix_of(@done)
   claim buffer.joined(history.sources(@done[(old @done).size..])) + @buffer.pending.bytes
     == (old @buffer.pending).bytes + chunk.bytes
+  claim every text in history.sources(@done[(old @done).size..]) { buffer.is_paragraph(text.bytes) }
   claim result.is_made_from(@done[(old @done).size..])
   claim history.was_rendered_by(@done[(old @done).size..], render)
 
