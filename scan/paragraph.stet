@@ -13,7 +13,8 @@ pub data Findings { spans: List<Span> = [], faults: List<Fault> = [] }
 // Displays are paired first, with no regard for the dollar signs and braces around them. Otherwise
 // an unclosed inline formula could swallow an equation, and shift every number after it.
 pub fn scan(text: Str, tokens: [Token]) -> Findings {
-  proved require is_as_read(tokens)
+  proved require is_as_read(tokens) and every token in tokens { token.end <= text.size }
+  claim never panics
   claim every span in result.spans { starts_a_token(tokens, span.open.start) }
 
   // Just the marked rows go without a number.
@@ -120,7 +121,7 @@ fn read_display(
   close: Token,
   edit faults: List<Fault>,
 ) -> Span {
-  proved require is_as_read(body)
+  proved require is_as_read(body) and open.end <= close.start <= text.size
   proved require every token in body { open.end <= token.start and token.end <= close.start }
   claim result.open == open and result.close == close
   claim every row in result.rows { open.end + row.end <= close.start }

@@ -17,6 +17,9 @@ pub data Scanned {
 // Scans what follows the verbatim block that's open, if one is. Returns none if that block goes on
 // past this paragraph.
 pub fn scan_source(text: Str, open_block: Str?) -> Scanned? {
+  claim terminates
+  claim never panics
+
   spec first = first_live(text.bytes, open_block)
   claim (result is none) == (first is none)
 

@@ -44,8 +44,10 @@ pub fn Token.closes(self, opener: Token) -> Bool {
   }
 }
 
-// Makes the tokens' positions count from `origin`, which can't be after any of them.
+// Makes the tokens' positions count from `origin`.
 pub fn move_origin(edit tokens: [Token], origin: Size) {
+  proved require every token in tokens { origin <= token.start }
+  claim never panics
   claim tokens == relative_to(old tokens, origin)
 
   for edit token in tokens {
@@ -64,7 +66,7 @@ const ends_name = ascii_set("\\$%\{}\n")
 
 pub fn tokenize(text: Str, start: Size = 0) -> List<Token> {
   proved require not is_escaped(text.bytes, start)
-  claim is_as_read(result)
+  claim is_as_read(result) and every token in result { token.end <= text.size }
   claim every i in 0..result.size - 1 { result[i].kind is not :unfinished_block(_) }
   claim every token in result {
     text.get(token.start) is some('$' | '\\' | '{' | '}')
