@@ -13,6 +13,7 @@ pub data Findings { spans: List<Span> = [], faults: List<Fault> = [] }
 // Displays are paired first, with no regard for the dollar signs and braces around them. Otherwise
 // an unclosed inline formula could swallow an equation, and shift every number after it.
 pub fn scan(text: Str, tokens: [Token]) -> Findings {
+  require (tokens.last()?.end else 0) <= text.size
   proved require is_as_read(tokens) and every token in tokens { token.end <= text.size }
   claim never panics
   claim every span in result.spans { starts_a_token(tokens, span.open.start) }
