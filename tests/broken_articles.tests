@@ -61,6 +61,11 @@ fn formulas_of(article: Str) -> List<Formula> {
   formulas
 }
 
+fn count_call(formula: Formula, edit given: List<Formula>) -> Text {
+  given.push(formula)
+  "«{given.size}»"
+}
+
 test "only formulas are replaced, each where it stood" (fragments: List<Fragment>) {
   article = joined(fragments)
   expect separate(article, formula => formula.source).text == article
@@ -72,6 +77,46 @@ test "only formulas are replaced, each where it stood" (fragments: List<Fragment
   }
 
   expect separate(article, in_full).text == expected
+}
+
+// The proofs don't cover a renderer that remembers its calls.
+test "a renderer with state is called once for each formula, in order" (
+  chunks: List<List<Fragment>>,
+) {
+  var separator = Separator.new(), given = List<Formula>(), page = ""
+  for chunk in chunks {
+    page.add(separator.push(joined(chunk), formula => count_call(formula, edit given)).text)
+  }
+
+  page.add(separator.finish(formula => count_call(formula, edit given)).text)
+
+  var expected = chunks.map(chunk => joined(chunk)).join("")
+  for index, formula in reverse given {
+    start = formula.location.offset
+    expected = expected[..start] + "«{index + 1}»" + expected[start + formula.source.size..]
+  }
+
+  expect page == expected
+}
+
+test "nothing in a comment has any effect" (
+  before: List<Fragment>,
+  hidden: List<Fragment>,
+  after: List<Fragment>,
+) {
+  // This ends any verbatim block and `\verb`, in which a `%` would be just a character.
+  head = joined(before) + "\n" + `\end{verbatim}%`
+  comment = joined(hidden).replace("\n", " ")
+  tail = "\n" + joined(after)
+  articles = [comment[..], " ".repeat(comment.size)].map(text => head + text + tail)
+
+  // A formula's source includes its comments, so only its size is compared.
+  found = articles.map(article => {
+    formulas_of(article).map(formula => (formula.location, formula.source.size, formula.rows))
+  })
+
+  expect found[0] == found[1]
+  expect separate(articles[0], in_full).problems == separate(articles[1], in_full).problems
 }
 
 test "any text at all survives" (article: Text) {

@@ -1,0 +1,57 @@
+// Leaves the closing delimiter off a formula, and compares what follows with the sound article.
+// This covers what the proof assumes: that the other tokens stay as they were, and that the formula
+// isn't in a display with an `\intertext`.
+
+import /separator { Formula, separate }
+
+// Where an inline formula may stand, and how many numbers that uses.
+table Place        | before: Str                   | after: Str                     | numbers: Int {
+  prose            | ""                            | ""                             | 0
+  emphasis         | `\emph{`                      | `}`                            | 0
+  theorem          | `\begin{theorem}`             | `\end{theorem}`                | 0
+  before_a_display | ""                            | `\begin{align}a\intertext{so}b\end{align} $c$` | 2
+  equation         | `\begin{equation}\text{`      | `}\end{equation}`              | 1
+  tag              | `\begin{gather}a\tag{`        | `}\\b\end{gather}`             | 1
+  before_a_mark    | `\begin{align}\text{`         | `}\notag\\b\\c\end{align}`     | 2
+  bare_in_a_row    | `\begin{align}`               | `\\b\\c\end{align}`            | 3
+  cases            | `\begin{align}\begin{cases}`  | `\\b\end{cases}\\c\end{align}` | 2
+  intertext        | `\begin{align}a\intertext{`   | `}\intertext{or}b\end{align}`  | 2
+  before_intertext | `\begin{align}a\\\text{`      | `}\intertext{or}b\end{align}`  | 3
+  spacing          | `\begin{align}a\\[\heightof{` | `}]\intertext{or}b\end{align}` | 2
+}
+
+table Delimiters | open: Str      | close: Str {
+  dollars        | "$"            | "$"
+  parentheses    | `\(`           | `\)`
+  math           | `\begin{math}` | `\end{math}`
+}
+
+data Inline { place: Place, delimiters: Delimiters, is_closed: Bool }
+
+fn Inline.source(self) -> Text {
+  close = if @is_closed { @delimiters.close } else { "" }
+  @place.before + @delimiters.open + `x^{2}` + close + @place.after
+}
+
+fn as_numbers(formula: Formula) -> Text { "{formula.rows.filter_map(row => row.number)}" }
+
+fn check_next_paragraph(inlines: [Inline]) {
+  paragraph = inlines.map(formula => formula.source()).join(" and ")
+  output = separate(paragraph + "\n\n" + `So $y$, \begin{equation}z\end{equation}.`, as_numbers)
+  next_number = inlines.sum(formula => formula.place.numbers) + 1
+  expect output.text.ends_with("\n\nSo [], [{next_number}].")
+  expect output.problems.all(problem => problem.location.line == 1)
+}
+
+test "an unclosed formula is reported and shifts no number, wherever it stands" {
+  unclosed = Inline { place: each(Place.all), delimiters: each(Delimiters.all), is_closed: false }
+  check_next_paragraph([unclosed])
+  expect separate(unclosed.source(), as_numbers).problems.map(problem => "{problem}")
+    == ["1:{unclosed.place.before.size + 1}: unclosed {unclosed.delimiters.open}"]
+}
+
+test "any mix of closed and unclosed formulas leaves the next paragraph alone" (
+  inlines: List<Inline>,
+) {
+  check_next_paragraph(inlines)
+}
