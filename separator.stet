@@ -118,8 +118,6 @@ export fn Separator.finish(take self, render: fn(Formula) -> Text) -> Output {
   var output = Output {}
   @add_paragraph(@buffer.pending, render, edit output)
   if @open_block is some(block) { output.problems.push(block.problem) }
-  spec last = @done[@done.size - 1]
-  prove (old self).ends_with(last, output) and history.was_rendered_by([last], render)
   output
 }
 
@@ -239,12 +237,7 @@ fn problems_in(text: Str, faults: [Fault], start: Location) -> List<Problem> {
 
   var problems = List<Problem>(), locator = Locator.new(text, start)
   problems.reserve(faults.size)
-  for index, fault in faults {
-    invariant locator.origin() == start.offset and problems.size == index
-    invariant every i in 0..index {
-      history.reports(problems[i], faults[i], text.bytes, start.offset)
-    }
-
+  for fault in faults {
     problems.push(problem_at(text, fault, locator.locate(fault.token.start)))
   }
 

@@ -47,8 +47,6 @@ pub fn balance(tokens: [Token]) -> Balanced {
     invariant groups_passed <= groups.size and groups[..groups_passed] == groups_in(tokens[..at])
     invariant groups[groups_passed..] == groups_in(tokens[at..])
     invariant depth_after(balanced.tokens) == depth_at(groups, has_partner, groups_passed)
-    invariant never_closes_first(balanced.tokens)
-    invariant is_in_order(balanced.tokens)
     invariant every seen in balanced.tokens { tokens[..at].has(seen) }
     invariant balanced.tokens == kept(tokens[..at], has_partner)
     invariant every seen in tokens[..at] { is_group(seen.kind) or balanced.tokens.has(seen) }
@@ -76,7 +74,6 @@ fn find_partners(groups: [read Kind]) -> List<Bool> {
   var has_partner = List.filled(groups.size, false)
   var braces = List<Size>(), environments = List<Size>()  // The indexes of those that are open.
   for at, kind in groups {
-    invariant has_partner.size == groups.size
     invariant every i in at..groups.size { not has_partner[i] }
     invariant every i in braces {
       i < at and not has_partner[i] and groups[i] is :open(:braces)
@@ -87,7 +84,6 @@ fn find_partners(groups: [read Kind]) -> List<Bool> {
     }
 
     invariant is_rising(braces) and is_rising(environments)
-    invariant nests(groups, has_partner)
 
     match kind {
       :open(:braces) => braces.push(at)
@@ -105,7 +101,6 @@ fn find_partners(groups: [read Kind]) -> List<Bool> {
         if not (groups[start] is :open(:environment(opened)) and opened == name) { continue }
         _ = environments.pop()
         braces.truncate(braces.partition_point(brace => brace < start))
-        proof adding_a_pair(groups, has_partner, start, at)
         has_partner[start] = true
         has_partner[at] = true
       }
@@ -180,6 +175,7 @@ proof fn adding_a_pair(groups: [Kind], has_partner: [Bool], start: Int, end: Int
   spec paired = has_partner.with_item_at(start, true).with_item_at(end, true)
   claim nests(groups, paired)
 
+  // The new pair deepens what's between its ends, and nothing else.
   prove every count in 0..groups.size + 1 {
     depth_at(groups, paired, count)
       == depth_at(groups, has_partner, count) + if start < count <= end { 1 } else { 0 }

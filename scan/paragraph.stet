@@ -62,6 +62,7 @@ pub fn scan(text: Str, tokens: [Token]) -> Findings {
 
     invariant every i in 0..at { opener == i or found.pairs_or_reports(tokens[i]) }
 
+    // A display uses its numbers when it closes, so they're up to date even if the prose isn't.
     invariant numbered_rows(found.spans) == containment.numbers_used(text.bytes, tokens[..at])
     invariant containment.open_display(tokens[..at]) == opener
 
@@ -140,6 +141,7 @@ fn read_display(
   _ = running_text.find_spans(balanced.tokens, edit faults)
   faults.append(balanced.loose.map(unmatched))
 
+  proof rows.marks_move_with_the_origin(body, balanced.tokens, open.end)
   move_origin(edit balanced.tokens, open.end)
   row_spans = find_rows(open.kind, text.bytes[open.end..close.start], balanced.tokens)
   Span { open, close, style: :display, rows: row_spans }

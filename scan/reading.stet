@@ -131,16 +131,6 @@ pub proof fn one_step(text: [u8], start: Int, end: Int) {
   claim every at in start + 1..end {
     if is_live(text, start, at) { sign_at(text, at) is none }
   }
-
-  over_plain_text(text, next_stop(text, start), end)
-}
-
-proof fn over_plain_text(text: [u8], start: Int, end: Int) {
-  require is_plain(text, start, end)
-  decreases end - start
-  claim every at in end..=text.size { is_live(text, start, at) == is_live(text, end, at) }
-
-  if start < end { over_plain_text(text, start + 1, end) }
 }
 
 // The two rules below say what `is_live` means to an author, who looks back along the line.

@@ -4,7 +4,7 @@ import ./containment { RowCount, count_rows, outline, unmarked_rows }
 import ./empty_rows { is_empty_after }
 import ./findings { RowSpan }
 import ./groups { depth_change }
-import ./tokens { Kind, Token, is_in_order }
+import ./tokens { Kind, Token, is_in_order, relative_to }
 
 // `tokens` are those of `body`, with positions from its start, and their groups have to be
 // balanced. So nothing outside a display can affect its rows.
@@ -39,9 +39,6 @@ pub fn find_rows(opener: Kind, body: [u8], tokens: [Token]) -> List<RowSpan> {
     invariant start <= body.size and every i in at..tokens.size { start <= tokens[i].start }
     invariant is_exempt
       == any i in 0..at { tokens[i].kind is :no_number and start <= tokens[i].start }
-    invariant every row in rows {
-      row.is_numbered == (is_numbered and not has_mark(tokens, row.start, row.end))
-    }
 
     invariant if is_numbered and not outline(tokens[..at]).has(:intertext) {
       count_rows(opener, outline(tokens[..at]))
@@ -100,4 +97,13 @@ pub spec fn numbers_its_rows(opener: Kind) -> Bool {
 
 pub spec fn has_mark(tokens: [Token], start: Int, end: Int) -> Bool {
   any token in tokens { token.kind is :no_number and start <= token.start < end }
+}
+
+pub proof fn marks_move_with_the_origin(tokens: [Token], kept: [Token], origin: Size) {
+  require every token in kept { tokens.has(token) and origin <= token.start }
+  require every token in tokens { token.kind is not :no_number or kept.has(token) }
+  claim every row: RowSpan {
+    has_mark(relative_to(kept, origin), row.start, row.end)
+      == has_mark(tokens, origin + row.start, origin + row.end)
+  }
 }

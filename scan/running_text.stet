@@ -53,25 +53,12 @@ pub fn find_spans(tokens: [Token], edit faults: List<Fault>) -> List<Span> {
     invariant every span in spans { at > 0 and span.close.end <= tokens[at - 1].end }
 
     token = read_token(tokens, at, opener)
-    spec was_at = at
-    spec earlier_faults = faults
-    spec earlier_spans = spans
-    prove if is_closed_at_once(tokens, tokens[at]) {
-      token == tokens[at] and is_delimiter(token.kind) and token.kind is not :close(_)
-    }
-
-    prove if at > 0 and is_closed_at_once(tokens, tokens[at - 1]) {
-      tokens[at].closes(tokens[at - 1])
-    }
 
     prove if token.kind is :double_dollar {
       not is_closed_at_once(tokens, tokens[at]) and not is_closed_at_once(tokens, tokens[at + 1])
     }
 
     at += if token.kind is :double_dollar { 2 } else { 1 }
-    prove every i in was_at..at {
-      is_part_of(token, tokens[i]) and is_delimiter(token.kind) == is_delimiter(tokens[i].kind)
-    }
 
     if is_group(token.kind) and token.kind is :open(_) {
       outer_openers.push(opener.take())
@@ -85,22 +72,6 @@ pub fn find_spans(tokens: [Token], edit faults: List<Fault>) -> List<Span> {
       // Formulas only nest by way of a group, so any other delimiter shows that this one is broken.
       abandon(edit opener, edit faults)
       if token.kind is :close(_) { faults.push(unmatched(token)) } else { opener = token }
-    }
-
-    prove if was_at > 0 and is_closed_at_once(tokens, tokens[was_at - 1]) {
-      is_in_a_formula(spans, tokens[was_at - 1])
-    }
-
-    prove if is_closed_at_once(tokens, tokens[was_at]) {
-      is_in_a_formula(spans, tokens[was_at]) or opener == tokens[was_at]
-    }
-
-    prove every other in tokens {
-      if is_reported(earlier_faults, other) { is_reported(faults, other) }
-    }
-
-    prove every other in tokens {
-      if is_in_a_formula(earlier_spans, other) { is_in_a_formula(spans, other) }
     }
   }
 

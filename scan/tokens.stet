@@ -94,12 +94,6 @@ pub fn tokenize(text: Str, start: Size = 0) -> List<Token> {
       is_live(text.bytes, start, later) == is_live(text.bytes, at, later)
     }
 
-    invariant every earlier in 0..at {
-      if is_live(text.bytes, start, earlier) and sign_at(text.bytes, earlier) is not none {
-        starts_a_token(tokens, earlier)
-      }
-    }
-
     step = read_step(text, at)
     proof reading.one_step(text.bytes, at, step.end)
     if step.kind is some(kind) { tokens.push(Token { kind, start: at, end: step.end }) }
