@@ -57,13 +57,15 @@ pub unique type Separator {
   location: Location,
   counter: Counter,
   open_block: OpenBlock? = none,
+  // The paragraphs that have come out, with what the renderer was given for each.
   done: ProofOnly<List<Paragraph>> = proof_only([]),
 }
   // Over all the calls so far, the renderer was given just the formulas that a scan finds, and
   // everything else is prose.
   claim history.is_faithful(@done)
+  // Its numbers run on from one call to the next.
   claim history.has_no_gaps(@done)
-  // Nothing else carries over from one paragraph to the next.
+  // These three are all that one paragraph passes on to the next.
   claim @counter.last_number == history.last_number(@done)
   claim @open_block?.name == history.open_block(@done)
   claim @location.offset == buffer.joined(history.sources(@done)).size
@@ -85,20 +87,20 @@ export fn Separator.push(edit self, chunk: Str, render: fn(Formula) -> Text) -> 
 
   // The same holds whatever the renderer returns, and its answers stand in place of the formulas.
   claim (old @done).is_prefix_of(@done)
-  claim buffer.joined(history.sources(@done[(old @done).size..])) + @buffer.pending.bytes
+  claim buffer.joined(history.sources(@done_since(old self))) + @buffer.pending.bytes
     == (old @buffer.pending).bytes + chunk.bytes
-  claim every text in history.sources(@done[(old @done).size..]) { buffer.is_paragraph(text.bytes) }
-  claim result.is_made_from(@done[(old @done).size..])
-  claim history.was_rendered_by(@done[(old @done).size..], render)
+  claim every text in history.sources(@done_since(old self)) { buffer.is_paragraph(text.bytes) }
+  claim result.is_made_from(@done_since(old self))
+  claim history.was_rendered_by(@done_since(old self), render)
 
   var output = Output {}
   paragraphs = @buffer.push(chunk)
   for index, paragraph in paragraphs {
     invariant if keeps_formulas(render) { output.text.bytes == buffer.joined(paragraphs[..index]) }
     invariant (old @done).is_prefix_of(@done)
-    invariant history.sources(@done[(old @done).size..]) == paragraphs[..index]
-    invariant output.is_made_from(@done[(old @done).size..])
-    invariant history.was_rendered_by(@done[(old @done).size..], render)
+    invariant history.sources(@done_since(old self)) == paragraphs[..index]
+    invariant output.is_made_from(@done_since(old self))
+    invariant history.was_rendered_by(@done_since(old self), render)
 
     @add_paragraph(paragraph, render, edit output)
   }
@@ -154,7 +156,7 @@ fn Separator.add_paragraph(edit self, text: Str, render: fn(Formula) -> Text, ed
     and last.source == text
     and output.text.bytes == (old output.text).bytes + history.page([last])
     and output.problems == old output.problems + last.problems
-  claim history.was_rendered_by(@done[(old @done).size..], render)
+  claim history.was_rendered_by(@done_since(old self), render)
 
   found = scan_paragraph(text, @location, edit @open_block)
 
@@ -253,10 +255,15 @@ spec fn keeps_formulas(render: fn(Formula) -> Text) -> Bool {
   every formula: Formula { render(formula) == formula.source }
 }
 
+spec fn Separator.done_since(self, earlier: Separator) -> [Paragraph] {
+  @done[min(earlier.done.size, @done.size)..]
+}
+
 spec fn Output.is_made_from(self, paragraphs: [Paragraph]) -> Bool {
   @text.bytes == history.page(paragraphs) and @problems == history.problems(paragraphs)
 }
 
+// Whether `last` is a right reading of what's pending, and `output` is made from it.
 spec fn Separator.ends_with(self, last: Paragraph, output: Output) -> Bool {
   last.source == @buffer.pending
     and history.is_faithful(@done + [last])
