@@ -2,6 +2,7 @@
 
 ## Open questions
 - **Should `\noalign{…}` leave a row empty?** Not here, since it isn't in the owner's list below. So `a \\ \noalign{\smallskip} \intertext{so} b` uses three numbers, where LaTeX probably uses two.
+- **Should a `]` inside an inline formula close the `[…]` after a `\\`?** It does here, as in LaTeX, which would then reject the source. That's the one known exception to rule 3: `a \\[$x]$\intertext{so} b` uses three numbers, but two without its second `$`, since that `$` is all that its row holds.
 
 ## Rules that always hold
 1. My prose comes out byte for byte as I wrote it, and each replacement stands exactly where its formula stood.

@@ -62,17 +62,32 @@ fn main() -> Result<(), Box<dyn std::error::Error>> {
 A row ends at `\\`, or at an `\intertext` or `\shortintertext` that follows an equation. That command and its prose are part of the next row. `\nonumber`, `\notag` and `\tag` keep their own row from getting an automatic number. A formula in nested prose, as in `$a \text{ if $b$}$`, is part of the outer one. A formula has to close in its paragraph, or it's reported and left as prose. NOTES.md has the finer rules, and the open questions.
 
 ## What's proved
-These hold for every call that returns.
-- Splicing leaves a paragraph's prose unchanged, and puts the replacements, in order, where the formulas were found. If the renderer only hands back each formula's source, the whole article comes back byte for byte.
-- An escaped dollar sign, or any other delimiter after an odd number of backslashes, never opens a formula.
-- The source is cut into paragraphs at just its blank lines, however it was chunked.
-- A display environment's rows run from the start of its body to the end. One gives way to the next only across a `\\` that was found, or at the backslash of an `\intertext` or `\shortintertext` that was found.
-- In a numbered environment, a row needs a number unless a `\notag`, `\nonumber` or `\tag` was found in that same row. This assumes that the commands were found in the order of the source.
-- The counter gives consecutive numbers to just the rows that were found to need one.
+These hold for every call that returns. What they say of the renderer is proved for one that always gives the same answer for the same formula.
+
+**Prose and numbers,** for `separate`, and for any series of `push` calls and their `finish` (separator.stet):
+- The output is the source, byte for byte, with the renderer's answer in place of each formula that was found. The renderer is given that formula's source, body, rows and byte offset.
+- The numbers that the renderer is given run 1, 2, 3 through the whole article, with no gap or repeat.
+- A row gets a number just when its environment is a numbered one, and no `\notag`, `\nonumber` or `\tag` stands in that row.
+- The source is cut into paragraphs at just its blank lines, and chunking changes no formula or number.
+
+**Delimiters,** within a paragraph (scan/source.stet and scan/paragraph.stet):
+- A delimiter that's escaped, in a comment or in literal text never opens a formula. scan/reading.stet defines those three, apart from the code.
+- Every other `$`, `\(`, `\)`, `\[` and `\]` is part of a formula, or is reported.
+- A formula with no braces or commands, such as `$a + b$`, is never left as prose, unless another `$` comes straight before it. So code that found no formulas wouldn't pass.
+- A `\[` or a display environment is found whenever it's closed before the next one opens or its paragraph ends. Recognizing an environment's name is only tested.
+- Its rows run from the start of its body to the end. One gives way to the next only across a `\\`, or at the backslash of an `\intertext` or `\shortintertext` that was found.
+- Scanning a paragraph always ends, and never panics.
+
+**An unclosed inline formula** (proved.stet):
+- Adding or leaving out inline delimiters in one paragraph changes no formula, number or broken delimiter in any other, apart from their locations. That covers those in a display's nested prose too.
+- This assumes that the edit leaves the blank lines as they were, and the paragraph's other marks, such as its braces and environments. It also assumes that it isn't inside a display that has an `\intertext` or `\shortintertext`. NOTES.md has an odd case there that does shift a number.
 
 ## What's only tested
-- Finding the formulas, their rows and their marks, passing over comments and verbatim text, and that the counter's numbers reach the renderer and its answers reach the splicing. These are compared with generated articles whose answers are known.
-- Which breaks and prose end a row, and that a `\\` between an equation and its `\intertext` or `\shortintertext` changes no number.
-- That an unclosed inline formula changes nothing in another paragraph, that chunking changes no output, and that problems are reported in the right places.
-- That no article causes a panic or a stall, with random, hostile and large ones, of up to 30 MB. Some indexes and slices are checked at run time, and a failed check would come back as an error.
+- Which delimiters pair in an inline formula with braces or nested prose, and that a sound article has no problems. These, the rows and the environments' names are compared with generated articles whose answers are known.
+- Which ends of groups match, and so which breaks are inside a group.
+- Which prose ends a row, and that a `\\` between an equation and its `\intertext` or `\shortintertext` changes no number.
+- That dropping a closing delimiter from real source shifts no number, even in a display with an `\intertext`.
+- That a renderer with state of its own is called once for each formula, in order.
+- Lines and columns, the order of the problems, and the reports of loose braces and of literal text that never ends.
+- That no article causes a panic outside the scan, or takes long, with random, hostile and large ones, of up to 30 MB. Slices and counts outside the scan are checked at run time, which includes that formulas don't overlap. A failed check would come back as an error.
 - The Rust caller. test/hosts.sh builds it and runs its tests.
