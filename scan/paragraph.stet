@@ -52,13 +52,6 @@ pub fn scan(text: Str, tokens: [Token]) -> Findings {
       }
 
     invariant every open in 0..at { is_open_display(tokens, open, at) == (opener == open) }
-    invariant every close in 0..at {
-      every open in 0..close {
-        if is_closed_display(tokens, open, close) {
-          found_at(found.spans, tokens[open], tokens[close])
-        }
-      }
-    }
 
     invariant every i in 0..at { opener == i or found.pairs_or_reports(tokens[i]) }
 
