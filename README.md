@@ -71,7 +71,7 @@ These hold for every call that returns. What they say of the renderer is proved 
 - The source is cut into paragraphs at just its blank lines, and chunking changes no formula or number.
 
 **Delimiters,** within a paragraph (scan/source.stet and scan/paragraph.stet):
-- A delimiter that's escaped, in a comment or in literal text never opens a formula. scan/reading.stet defines those three, apart from the code.
+- A delimiter that's escaped, in a comment or in literal text never opens a formula. scan/reading.stet defines those three, apart from the code. Recognizing a verbatim block that runs past a blank line is only tested.
 - Every other `$`, `\(`, `\)`, `\[` and `\]` is part of a formula, or is reported.
 - A formula with no braces or commands, such as `$a + b$`, is never left as prose, unless another `$` comes straight before it. So code that found no formulas wouldn't pass.
 - A `\[` or a display environment is found whenever it's closed before the next one opens or its paragraph ends. Recognizing an environment's name is only tested.
@@ -85,7 +85,7 @@ These hold for every call that returns. What they say of the renderer is proved 
 ## What's only tested
 - Which delimiters pair in an inline formula with braces or nested prose, and that a sound article has no problems. These, the rows and the environments' names are compared with generated articles whose answers are known.
 - Which ends of groups match, and so which breaks are inside a group.
-- Which prose ends a row, and that a `\\` between an equation and its `\intertext` or `\shortintertext` changes no number.
+- Which breaks and prose end a row, and that a `\\` between an equation and its `\intertext` or `\shortintertext` changes no number.
 - That dropping a closing delimiter from real source shifts no number, even in a display with an `\intertext`.
 - That a renderer with state of its own is called once for each formula, in order.
 - Lines and columns, the order of the problems, and the reports of loose braces and of literal text that never ends.
