@@ -111,3 +111,15 @@ test "a verbatim block that never ends is reported" {
   expect separate(article, in_marks).text == article
   expect problems_of(article) == ["3:16: unclosed $", `3:19: unclosed \begin{comment}`]
 }
+
+test "an address with a backslash in it hides nothing that follows it" {
+  link = `\href{https://example.org/G%C3%B6del\#Life}{Gödel} has `
+  article = link + "$x$ and " + wrapped("equation", "a") + "\n\n" + wrapped("equation", "b")
+  expect separate(article, in_marks) == Output { text: link + "«x» and «a»\n\n«b»" }
+  expect numbers_in(article) == "1 2"
+}
+
+test "an address with braces in it holds no formula" {
+  article = `\url{https://example.org/\~{}ann/data?$top=1&$skip=2}`
+  expect separate(article, in_marks) == Output { text: article }
+}
