@@ -54,7 +54,7 @@ pub spec fn literal_end(text: [u8], at: Int) -> Int? {
 
   word = word_after(text, at)
   end = at + 1 + word.size
-  if word == "url" or word == "href" { return address_end(text, end) }
+  if takes_an_address(word) { return address_end(text, end) }
   if word == "verb" {
     return fence_end(text, if text.get(end) == '*' { end + 1 } else { end })
   }
@@ -64,7 +64,7 @@ pub spec fn literal_end(text: [u8], at: Int) -> Int? {
 
 const letters = ascii_set("abcdefghijklmnopqrstuvwxyzABCDEFGHIJKLMNOPQRSTUVWXYZ")
 const white_space = ascii_set(" \t\r\n")
-const not_in_an_address = ascii_set("\{}\\\n")
+const not_in_options = ascii_set("]\\$%")
 const not_in_a_name = ascii_set("\{}\\\n$%")
 
 pub spec fn word_after(text: [u8], at: Int) -> [u8] {
@@ -73,10 +73,40 @@ pub spec fn word_after(text: [u8], at: Int) -> [u8] {
   text[at + 1..text.skip(at + 1, letters)]
 }
 
+pub spec fn takes_an_address(word: [u8]) -> Bool { word == "url" or word == "href" }
+
+// An address is the command's argument: a group in braces, after any white space and options.
 pub spec fn address_end(text: [u8], at: Int) -> Int? {
-  if text.get(at) != '{' { return none }
-  end = at + 1 + text[at + 1..].find_in_or_end(not_in_an_address)
-  if text.get(end) == '}' { end + 1 } else { none }
+  require 0 <= at <= text.size
+
+  brace = text.skip(options_end(text, text.skip(at, white_space)), white_space)
+  if text.get(brace) == '{' { group_end(text, brace + 1, 1) } else { none }
+}
+
+spec fn options_end(text: [u8], at: Int) -> Int {
+  require 0 <= at <= text.size
+
+  if text.get(at) != '[' { return at }
+  end = at + text[at..].find_in_or_end(not_in_options)
+  if text.get(end) == ']' { end + 1 } else { at }
+}
+
+// The position after the brace that closes the last of `depth` open ones, unless another link comes
+// first.
+pub spec fn group_end(text: [u8], at: Int, depth: Int) -> Int? {
+  decreases max(text.size - at, 0)
+  claim if result is some(end) { at < end <= text.size and text[end - 1] == '}' }
+
+  match try text.get(at) {
+    '{' => group_end(text, at + 1, depth + 1)
+    '}' => if depth == 1 { at + 1 } else { group_end(text, at + 1, depth - 1) }
+    '\\' => if takes_an_address(word_after(text, at)) {
+      none
+    } else {
+      group_end(text, at + 2, depth)
+    }
+    else => group_end(text, at + 1, depth)
+  }
 }
 
 pub spec fn fence_end(text: [u8], at: Int) -> Int? {

@@ -34,6 +34,9 @@ const ends_url = ascii_set("\{}\\\n")
 
 // The position after the `{…}` that follows `\url` or `\href`, or none if it isn't a plain address.
 pub fn url_end(text: Str, at: Size) -> Size? {
+  require at <= text.size
+  claim result == reading.address_end(text.bytes, at)
+
   if text.get(at) != '{' { return none }
   end = at + 1 + text.bytes[at + 1..].find_in_or_end(ends_url)
   if text.get(end) == '}' { end + 1 } else { none }
