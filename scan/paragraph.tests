@@ -49,3 +49,11 @@ test "a verb command needs an ASCII fence, and an address needs braces" {
   check(`✗\verb§a§ ✗\verb«\(a\)»`)
   check(`\url «$a$»}`)
 }
+
+test "an address that isn't closed in time is read as usual" {
+  check(`\url{a «$b$» \href{$c$}{«$d$»}}`)
+  check(`\footnote{\url{a «$b$» «\begin{equation}c\end{equation}»}`)
+  check(`{\begin{quote}\url{a «$b$» \end{quote}} {\url{a \par «$c$»}`)
+  check(`\url{a\} «$b$» \url{\`)
+  check(`\href[a «$b$»]{«$c$»} \href[`)
+}

@@ -54,7 +54,7 @@ pub spec fn literal_end(text: [u8], at: Int) -> Int? {
 
   word = word_after(text, at)
   end = at + 1 + word.size
-  if takes_an_address(word) { return address_end(text, end) }
+  if word == "url" or word == "href" { return address_end(text, end) }
   if word == "verb" {
     return fence_end(text, if text.get(end) == '*' { end + 1 } else { end })
   }
@@ -73,8 +73,6 @@ pub spec fn word_after(text: [u8], at: Int) -> [u8] {
   text[at + 1..text.skip(at + 1, letters)]
 }
 
-pub spec fn takes_an_address(word: [u8]) -> Bool { word == "url" or word == "href" }
-
 // An address is the command's argument: a group in braces, after any white space and options.
 pub spec fn address_end(text: [u8], at: Int) -> Int? {
   require 0 <= at <= text.size
@@ -91,8 +89,7 @@ spec fn options_end(text: [u8], at: Int) -> Int {
   if text.get(end) == ']' { end + 1 } else { at }
 }
 
-// The position after the brace that closes the last of `depth` open ones, unless another link comes
-// first.
+// The position after the brace that closes the last of `depth` open ones in an address.
 pub spec fn group_end(text: [u8], at: Int, depth: Int) -> Int? {
   decreases max(text.size - at, 0)
   claim if result is some(end) { at < end <= text.size and text[end - 1] == '}' }
@@ -100,13 +97,17 @@ pub spec fn group_end(text: [u8], at: Int, depth: Int) -> Int? {
   match try text.get(at) {
     '{' => group_end(text, at + 1, depth + 1)
     '}' => if depth == 1 { at + 1 } else { group_end(text, at + 1, depth - 1) }
-    '\\' => if takes_an_address(word_after(text, at)) {
+    '\\' => if is_never_in_an_address(word_after(text, at)) {
       none
     } else {
       group_end(text, at + 2, depth)
     }
     else => group_end(text, at + 1, depth)
   }
+}
+
+spec fn is_never_in_an_address(word: [u8]) -> Bool {
+  word == "url" or word == "href" or word == "begin" or word == "end" or word == "par"
 }
 
 pub spec fn fence_end(text: [u8], at: Int) -> Int? {

@@ -61,7 +61,7 @@ data Step { end: Size, kind: Kind? = none }
 
 const special = ascii_set("\\$%\{}")
 pub const letters = ascii_set_where(c => c is 'a'..='z' | 'A'..='Z')
-const spaces = ascii_set(" \t\r\n")
+pub const spaces = ascii_set(" \t\r\n")
 const ends_name = ascii_set("\\$%\{}\n")
 
 pub fn tokenize(text: Str, start: Size = 0) -> List<Token> {

@@ -1,6 +1,7 @@
 // Finds where literal text ends. In such text, `$`, `%` and `\` are ordinary characters.
 
 import ./reading
+import ./tokens { letters, spaces }
 
 const block_names = ["verbatim", "verbatim*", "Verbatim", "lstlisting", "minted", "comment"]
 
@@ -30,14 +31,44 @@ pub fn verb_end(text: Str, at: Size) -> Size? {
   if text[end] == fence { end + 1 } else { none }
 }
 
-const ends_url = ascii_set("\{}\\\n")
-
-// The position after the `{…}` that follows `\url` or `\href`, or none if it isn't a plain address.
+// The position after the `{…}` that follows `\url` or `\href`, or none if there's no such address.
 pub fn url_end(text: Str, at: Size) -> Size? {
   require at <= text.size
   claim result == reading.address_end(text.bytes, at)
 
-  if text.get(at) != '{' { return none }
-  end = at + 1 + text.bytes[at + 1..].find_in_or_end(ends_url)
-  if text.get(end) == '}' { end + 1 } else { none }
+  brace = text.bytes.skip(skip_options(text, text.bytes.skip(at, spaces)), spaces)
+  if text.get(brace) != '{' { return none }
+
+  var end = brace + 1, depth = 1
+  while text.get(end) is some(byte) {
+    invariant reading.group_end(text.bytes, end, depth)
+      == reading.group_end(text.bytes, brace + 1, 1)
+
+    end += 1
+    match byte {
+      '{' => depth += 1
+      '}' => if depth == 1 { return end } else { depth -= 1 }
+      '\\' => {
+        // These show that the address wasn't closed. Stopping at them keeps it from swallowing a
+        // numbered equation, and keeps many such links from each reading the whole paragraph.
+        word = text.bytes[end..text.bytes.skip(end, letters)]
+        if word is "begin" | "end" | "par" | "url" | "href" { return none }
+        end += 1
+      }
+      else => {}
+    }
+  }
+
+  none
+}
+
+const ends_options = ascii_set("]\\$%")
+
+// Passes over any `[…]` at `at`, as in `\href[page=2]{…}`.
+fn skip_options(text: Str, at: Size) -> Size {
+  require at <= text.size
+
+  if text.get(at) != '[' { return at }
+  end = at + text.bytes[at..].find_in_or_end(ends_options)
+  if text.get(end) == ']' { end + 1 } else { at }
 }

@@ -8,7 +8,7 @@ table Command  | source: Str {
   url          | `\url`
   href         | `\href`
   with_options | `\href[page=2, pdfremotestartview={Fit}]`
-  spaced       | "\\href [page=2]\n"
+  spaced       | "\\href\n[page=2]"
 }
 
 table Gap | source: Str {

@@ -104,7 +104,7 @@ test "nothing in a comment has any effect" (
   hidden: List<Fragment>,
   after: List<Fragment>,
 ) {
-  // This ends any verbatim block and `\verb`, in which a `%` would be just a character.
+  // This ends any verbatim block, `\verb` and address, in which a `%` would be just a character.
   head = joined(before) + "\n" + `\end{verbatim}%`
   comment = joined(hidden).replace("\n", " ")
   tail = "\n" + joined(after)

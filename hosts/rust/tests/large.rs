@@ -46,6 +46,13 @@ fn one_long_line() {
 }
 
 #[test]
+fn links_that_are_never_closed() {
+    for link in [r"\url{", "\\href {{a}\n", r"\href[", r"\href[a]{\\"] {
+        assert_eq!(survey(&link.repeat(COPIES)), (0, 0, 0), "{link}");
+    }
+}
+
+#[test]
 fn a_display_with_many_rows() {
     let article = format!(r"\begin{{align}}{}x\end{{align}}", r"x\\".repeat(COPIES));
     assert_eq!(survey(&article), (1, 0, COPIES as i64 + 1));
