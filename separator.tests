@@ -123,3 +123,9 @@ test "an address with braces in it holds no formula" {
   article = `\url{https://example.org/\~{}ann/data?$top=1&$skip=2}`
   expect separate(article, in_marks) == Output { text: article }
 }
+
+test "a comment may stand between a command and its environment's name" {
+  article = "\\begin% was align\n\{equation}a\\end\{equation} " + wrapped("equation", "b")
+  expect separate(article, in_marks) == Output { text: "«a» «b»" }
+  expect numbers_in(article) == "1 2"
+}
