@@ -117,11 +117,24 @@ pub spec fn fence_end(text: [u8], at: Int) -> Int? {
   if text[at + 1..end].has('\n') { none } else { end + 1 }
 }
 
+// The position after any white space and comments at `at`.
+pub spec fn blanks_end(text: [u8], at: Int) -> Int {
+  decreases max(text.size - at, 0)
+  claim at <= result and if at <= text.size { result <= text.size }
+
+  byte = text.get(at) else return at
+  if byte == '%' {
+    return blanks_end(text, min(at + text[at..].find_or_end('\n') + 1, text.size))
+  }
+
+  if white_space.has(byte) { blanks_end(text, at + 1) } else { at }
+}
+
 // `at` is just after a `\begin`.
 pub spec fn verbatim_end(text: [u8], at: Int) -> Int? {
   require 0 <= at <= text.size
 
-  brace = text.skip(at, white_space)
+  brace = blanks_end(text, at)
   if text.get(brace) != '{' { return none }
   end = brace + 1 + text[brace + 1..].find_in_or_end(not_in_a_name)
   name = text[brace + 1..end]

@@ -208,6 +208,18 @@ test "each equation has its own row and number, however they're parted" (display
   expect separate(draft.source, with_numbers) == Output { text: draft.expected }
 }
 
+fn with_gaps(text: Str, gap: Gap) -> Text {
+  text.replace(`\begin{`, `\begin` + gap.source + `{`).replace(`\end{`, `\end` + gap.source + `{`)
+}
+
+test "white space and comments may come before any environment's name" (outline: List<Item>) {
+  gap = each(Gap.all)
+  var draft = Draft {}
+  for item in outline { draft.add(item) }
+  expect separate(with_gaps(draft.source, gap), with_numbers)
+    == Output { text: with_gaps(draft.expected, gap) }
+}
+
 test "one more opener is reported, wherever it goes" (before: List<Item>, after: List<Item>) {
   var draft = Draft {}
   for item in before { draft.add(item) }
