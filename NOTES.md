@@ -22,6 +22,7 @@
 - A paragraph ends at a line that has only spaces and tabs, at `\par`, and at a verbatim block. A line with a comment isn't blank. Lines end with LF or CR LF, and not with a lone CR.
 - Output is held back until a blank line or the end of the article.
 - Dollar signs pair as in TeX, whatever the spacing, so `$5 and $6` has a formula. A missing one can mispair the others in its paragraph, and the one that's reported is the one that's left over.
+- White space and comments may stand between `\begin` or `\end` and its `{name}`, except at the end of a verbatim block. A comment can't split the name itself, or a `$$`.
 - A formula in running text has to close in the braces or the environment that it opened in, and before the next `\[` display or display environment.
 - Displays don't nest. In `$$\begin{align}…\end{align}$$`, the `align` is the formula, and each `$$` is reported.
 - A formula whose own delimiters pair is rendered and numbered even if something in it is broken, such as a brace. That is reported too. Loose braces and other environments in prose aren't reported.

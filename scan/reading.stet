@@ -168,9 +168,28 @@ pub spec fn is_plain(text: [u8], start: Int, end: Int) -> Bool {
   0 <= start <= end <= text.size and every at in start..end { text[at] is not '$' | '\\' | '%' }
 }
 
-// A step that goes on over plain text stays on course, and misses no sign.
+// Whether `start..end` holds just plain text and whole comments.
+pub spec fn is_skippable(text: [u8], start: Int, end: Int) -> Bool {
+  decreases max(text.size - start, 0)
+
+  is_plain(text, start, end)
+    or (0 <= start < end <= text.size
+      and text[start] is not '$' | '\\'
+      and is_skippable(text, next_stop(text, start), end))
+}
+
+// That includes the white space and comments at `start`, with any plain text after them.
+pub proof fn blanks_are_skippable(text: [u8], start: Int, end: Int) {
+  require 0 <= start and is_plain(text, blanks_end(text, start), end)
+  decreases text.size - start
+  claim is_skippable(text, start, end)
+
+  if start < blanks_end(text, start) { blanks_are_skippable(text, next_stop(text, start), end) }
+}
+
+// A step that goes on over such text stays on course, and misses no sign.
 pub proof fn one_step(text: [u8], start: Int, end: Int) {
-  require 0 <= start < text.size and is_plain(text, next_stop(text, start), end)
+  require 0 <= start < text.size and is_skippable(text, next_stop(text, start), end)
   claim every at in end..=text.size { is_live(text, start, at) == is_live(text, end, at) }
   claim every at in start + 1..end {
     if is_live(text, start, at) { sign_at(text, at) is none }

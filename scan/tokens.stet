@@ -3,7 +3,7 @@
 // rest is read.
 
 import ./environments { MathEnvironment }
-import ./reading { is_live, is_plain, is_read_as, is_sign, sign_at }
+import ./reading { is_live, is_skippable, is_read_as, is_sign, sign_at }
 import ./verbatim
 
 // Something that's opened by one mark and closed by another.
@@ -109,7 +109,7 @@ fn read_step(text: Str, at: Size) -> Step {
   claim if not is_escaped(text.bytes, at) { not is_escaped(text.bytes, result.end) }
   claim at < result.end <= text.size
   claim is_read_as(text.bytes, at, result.kind)
-  claim is_plain(text.bytes, reading.next_stop(text.bytes, at), result.end)
+  claim is_skippable(text.bytes, reading.next_stop(text.bytes, at), result.end)
 
   match text[at] {
     '$' => Step { end: at + 1, kind: :dollar }
@@ -129,6 +129,8 @@ fn comment_end(text: [u8], at: Size) -> Size {
 
 // Passes over white space and comments.
 pub fn skip_blanks(text: [u8], start: Size) -> Size {
+  claim result == reading.blanks_end(text, start)
+
   var at = start
   while text.get(at) is some(byte) and (byte == '%' or spaces.has(byte)) {
     at = if byte == '%' { comment_end(text, at) } else { at + 1 }
@@ -143,7 +145,7 @@ fn read_command(text: Str, at: Size) -> Step {
   proved require at > 0 and text[at - 1] == '\\'
   claim at <= result.end <= text.size
   claim is_read_as(text.bytes, at - 1, result.kind)
-  claim is_plain(text.bytes, reading.next_stop(text.bytes, at - 1), result.end)
+  claim is_skippable(text.bytes, reading.next_stop(text.bytes, at - 1), result.end)
 
   symbol = text.get(at) else return Step { end: at }
   if not letters.has(symbol) { return Step { end: at + 1, kind: symbol_kind(symbol) } }
@@ -181,16 +183,17 @@ fn read_environment(text: Str, at: Size, is_opening: Bool) -> Step {
   claim if is_opening and reading.verbatim_end(text.bytes, at) is some(end) {
     result.end == end
   } else {
-    is_plain(text.bytes, at, result.end)
+    is_skippable(text.bytes, at, result.end)
   }
 
-  brace = text.bytes.skip(at, spaces)
+  brace = skip_blanks(text.bytes, at)
   if text.get(brace) != '{' { return Step { end: at } }
   name_end = brace + 1 + text.bytes[brace + 1..].find_in_or_end(ends_name)
   if text.get(name_end) != '}' { return Step { end: at } }
 
   name = text[brace + 1..name_end]
   end = name_end + 1
+  proof reading.blanks_are_skippable(text.bytes, at, end)
   if is_opening and verbatim.is_block(name) {
     after = verbatim.block_end(text, end, name)
       else return Step { end, kind: :unfinished_block(name) }

@@ -53,6 +53,12 @@ fn links_that_are_never_closed() {
 }
 
 #[test]
+fn environments_that_are_never_named() {
+    assert_eq!(survey(&"\\begin %\\begin\n".repeat(COPIES)), (0, 0, 0));
+    assert_eq!(survey(&(r"\end".to_owned() + &"%\\end\n".repeat(COPIES))), (0, 0, 0));
+}
+
+#[test]
 fn a_display_with_many_rows() {
     let article = format!(r"\begin{{align}}{}x\end{{align}}", r"x\\".repeat(COPIES));
     assert_eq!(survey(&article), (1, 0, COPIES as i64 + 1));
