@@ -49,7 +49,7 @@ fn main() -> Result<(), Box<dyn std::error::Error>> {
 - A `Formula` has its `source`, `body`, `style`, `environment`, `rows` and `location`. A location is a byte offset, a line and a column.
 - If your renderer returns an error, the article ends there. To carry on, return `formula.source` or a placeholder.
 - Prose isn't escaped for HTML, or changed in any other way.
-- Memory grows with the longest paragraph, by about 120 bytes for each byte if it's nothing but delimiters. There's no limit on that, so limit the size of an article that you don't trust. Ordinary source goes through at about 40 MB a second.
+- Memory grows with the longest paragraph, by up to about 210 bytes for each byte if it's nothing but broken delimiters. There's no limit on that, so limit the size of an article that you don't trust. Ordinary source goes through at about 40 MB a second.
 
 ## What it reads
 | Source | Style | Numbers |
@@ -59,10 +59,12 @@ fn main() -> Result<(), Box<dyn std::error::Error>> {
 | `equation`, `multline` | display | one |
 | `align`, `alignat`, `xalignat`, `flalign`, `gather`, `eqnarray` | display | one for each row |
 
-A row ends at `\\`, or at an `\intertext` or `\shortintertext` that follows an equation. That command and its prose are part of the next row. `\nonumber`, `\notag` and `\tag` keep their own row from getting an automatic number. A formula in nested prose, as in `$a \text{ if $b$}$`, is part of the outer one. A formula has to close in its paragraph, or it's reported and left as prose. NOTES.md has the finer rules, and the open questions.
+A row ends at `\\`, or at an `\intertext` or `\shortintertext` that follows an equation. That command and its prose are part of the next row. `\nonumber`, `\notag` and `\tag` keep their own row from getting an automatic number. An inline formula in nested prose, as in `$a \text{ if $b$}$`, is part of the outer one. A formula has to close in its paragraph, or it's reported and left as prose. NOTES.md has the finer rules, and the open questions.
 
 ## What's proved
-These hold for every call that returns. What they say of the renderer is proved for one that always gives the same answer for the same formula.
+These hold for every call that returns. Here a paragraph is the text between blank lines.
+
+What they say of the renderer is proved for one in Stet that always gives the same answer for the same formula. For a renderer in Rust, the prose is still proved to be kept, but passing it each formula and putting its answer in place is only tested.
 
 **Prose and numbers,** for `separate`, and for any series of `push` calls and their `finish` (separator.stet):
 - The output is the source, byte for byte, with the renderer's answer in place of each formula that was found. The renderer is given that formula's source, body, rows and byte offset.
@@ -73,17 +75,17 @@ These hold for every call that returns. What they say of the renderer is proved 
 **Delimiters,** within a paragraph (scan/source.stet and scan/paragraph.stet):
 - A delimiter that's escaped, in a comment or in literal text never opens a formula. scan/reading.stet defines those three, apart from the code. Recognizing a verbatim block that runs past a blank line is only tested.
 - Every other `$`, `\(`, `\)`, `\[` and `\]` is part of a formula, or is reported.
-- A formula with no braces or commands, such as `$a + b$`, is never left as prose, unless another `$` comes straight before it. So code that found no formulas wouldn't pass.
+- In text like `$a + b$`, with no braces or commands inside and no `$` straight before it, the first `$` is always part of a formula. So code that found no formulas wouldn't pass. But it may close an earlier formula: in `Let $x be odd and $a + b$`, it's `a + b` that's left as prose, and the last `$` is reported.
 - A `\[` or a display environment is found whenever it's closed before the next one opens or its paragraph ends. Recognizing an environment's name is only tested.
 - Its rows run from the start of its body to the end. One gives way to the next only across a `\\`, or at the backslash of an `\intertext` or `\shortintertext` that was found.
 - Scanning a paragraph always ends, and never panics.
 
 **An unclosed inline formula** (proved.stet):
 - Adding or leaving out inline delimiters in one paragraph changes no formula, number or broken delimiter in any other, apart from their locations. That covers those in a display's nested prose too.
-- This assumes that the edit leaves the blank lines as they were, and the paragraph's other marks, such as its braces and environments. It also assumes that it isn't inside a display that has an `\intertext` or `\shortintertext`. NOTES.md has an odd case there that does shift a number.
+- This assumes that the edit leaves the blank lines as they were, and the paragraph's other marks, such as its braces and environments. It also assumes that it isn't inside a display that has an `\intertext` or `\shortintertext`. NOTES.md has odd cases there that do shift a number.
 
 ## What's only tested
-- Which delimiters pair in an inline formula with braces or nested prose, and that a sound article has no problems. These, the rows and the environments' names are compared with generated articles whose answers are known.
+- Which delimiters pair to make an inline formula or a `$$` display, even a plain one, and that a sound article has no problems. These, the rows and the environments' names are compared with generated articles whose answers are known.
 - Which ends of groups match, and so which breaks are inside a group.
 - Which breaks and prose end a row, and that a `\\` between an equation and its `\intertext` or `\shortintertext` changes no number.
 - That dropping a closing delimiter from real source shifts no number, even in a display with an `\intertext`.
