@@ -2,7 +2,13 @@
 
 ## Open questions
 - **Should `\noalign{…}` leave a row empty?** Not here, since it isn't in the owner's list below. So `a \\ \noalign{\smallskip} \intertext{so} b` uses three numbers, where LaTeX probably uses two.
-- **Should a `]` inside an inline formula close the `[…]` after a `\\`?** It does here, as in LaTeX, which would then reject the source. That's the one known exception to rule 3: `a \\[$x]$\intertext{so} b` uses three numbers, but two without its second `$`, since that `$` is all that its row holds.
+- **Should a row that holds just a stray `$` count as an equation?** It does, by the owner's rule on empty rows, but that makes exceptions to rule 3, in source that LaTeX would reject. `a \\ $ \intertext{so} b` uses three numbers, and two without its `$`. `a \\[$x]$\intertext{so} b` uses three, and two without its second `$`. The unclosed `$` is reported. Treating inline delimiters as blank in a row would end both.
+- **Should more commands be literal text?** `\nolinkurl`, `\path`, `\lstinline`, `\url|…|`, `Verbatim*` and `alltt` aren't. So a `%` in one hides the rest of its line, and two `$` make a formula, with no report. And in `\verb |a b|` the fence is the space.
+- **Should a display be able to hold another, or a paragraph break?** LaTeX allows `align` in `gather`, and `\[…\]` or `\par` in a `\parbox` in an equation. Here the outer display is reported and left as prose, so later numbers are lower than in LaTeX. The same goes for one that holds a `comment` environment.
+- **Should more environments be formulas?** amsmath's `xxalignat` and other packages' displays, such as `IEEEeqnarray` and `empheq`, are left as prose with no number and no report.
+- **Should what LaTeX would number or skip differently be reported?** `subequations`, `\numberwithin`, `\setcounter` and `\iffalse` are ignored, so the numbers differ from the author's PDF with no report.
+- **Should `$$` be an empty formula in a table cell or an `\mbox`,** as it is in TeX? Here it opens a display, so two such cells make one formula of what's between them, with no report.
+- **Should a lone CR end a line?** It doesn't, so in a file with only those, the first `%` hides the rest of the article, with no report.
 
 ## Rules that always hold
 1. My prose comes out byte for byte as I wrote it, and each replacement stands exactly where its formula stood.
