@@ -55,3 +55,10 @@ test "any mix of closed and unclosed formulas leaves the next paragraph alone" (
 ) {
   check_next_paragraph(inlines)
 }
+
+test "an inline delimiter in a link shifts no number" {
+  opener = each(Delimiters.all).open
+  link = each(`\url{` + opener + `%}`, `\href[` + opener + `]{%}`)
+  equation = `\begin{equation}z\end{equation}`
+  expect separate("{link}{equation}\n\n{equation}", as_numbers).text == "{link}[1]\n\n[2]"
+}
