@@ -64,7 +64,6 @@ pub spec fn literal_end(text: [u8], at: Int) -> Int? {
 
 const letters = ascii_set("abcdefghijklmnopqrstuvwxyzABCDEFGHIJKLMNOPQRSTUVWXYZ")
 const white_space = ascii_set(" \t\r\n")
-const not_in_options = ascii_set("]\\$%")
 const not_in_a_name = ascii_set("\{}\\\n$%")
 
 pub spec fn word_after(text: [u8], at: Int) -> [u8] {
@@ -77,37 +76,35 @@ pub spec fn word_after(text: [u8], at: Int) -> [u8] {
 pub spec fn address_end(text: [u8], at: Int) -> Int? {
   require 0 <= at <= text.size
 
-  brace = text.skip(options_end(text, text.skip(at, white_space)), white_space)
-  if text.get(brace) == '{' { group_end(text, brace + 1, 1) } else { none }
+  first = text.skip(at, white_space)
+  options_end = if text.get(first) == '[' {
+    try argument_end(text, first + 1, ']', 0)
+  } else {
+    first
+  }
+
+  brace = text.skip(options_end, white_space)
+  if text.get(brace) == '{' { argument_end(text, brace + 1, '}', 0) } else { none }
 }
 
-spec fn options_end(text: [u8], at: Int) -> Int {
-  require 0 <= at <= text.size
-
-  if text.get(at) != '[' { return at }
-  end = at + text[at..].find_in_or_end(not_in_options)
-  if text.get(end) == ']' { end + 1 } else { at }
-}
-
-// The position after the brace that closes the last of `depth` open ones in an address.
-pub spec fn group_end(text: [u8], at: Int, depth: Int) -> Int? {
+// The position after the `closer` that ends a link's argument, in which `depth` braces are open.
+pub spec fn argument_end(text: [u8], at: Int, closer: u8, depth: Int) -> Int? {
   decreases max(text.size - at, 0)
-  claim if result is some(end) { at < end <= text.size and text[end - 1] == '}' }
+  claim if result is some(end) { 0 <= at < end <= text.size and text[end - 1] == closer }
 
-  match try text.get(at) {
-    '{' => group_end(text, at + 1, depth + 1)
-    '}' => if depth == 1 { at + 1 } else { group_end(text, at + 1, depth - 1) }
-    '\\' => if is_never_in_an_address(word_after(text, at)) {
-      none
-    } else {
-      group_end(text, at + 2, depth)
-    }
-    else => group_end(text, at + 1, depth)
+  byte = try text.get(at)
+  if byte == closer and depth == 0 { return at + 1 }
+  if byte == '\\' and is_never_in_a_link(word_after(text, at)) { return none }
+  match byte {
+    '{' => argument_end(text, at + 1, closer, depth + 1)
+    '}' => if depth == 0 { none } else { argument_end(text, at + 1, closer, depth - 1) }
+    '\\' => argument_end(text, at + 2, closer, depth)
+    else => argument_end(text, at + 1, closer, depth)
   }
 }
 
-spec fn is_never_in_an_address(word: [u8]) -> Bool {
-  word == "url" or word == "href" or word == "begin" or word == "end" or word == "par"
+spec fn is_never_in_a_link(word: [u8]) -> Bool {
+  word == "url" or word == "href" or word == "end" or word == "par"
 }
 
 pub spec fn fence_end(text: [u8], at: Int) -> Int? {

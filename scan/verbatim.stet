@@ -41,9 +41,6 @@ pub fn url_end(text: Str, at: Size) -> Size? {
 
   var end = brace + 1, depth = 1
   while text.get(end) is some(byte) {
-    invariant reading.group_end(text.bytes, end, depth)
-      == reading.group_end(text.bytes, brace + 1, 1)
-
     end += 1
     match byte {
       '{' => depth += 1

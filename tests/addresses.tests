@@ -3,13 +3,7 @@
 
 import /separator { Formula, Output, separate }
 
-// What may come before an address.
-table Command  | source: Str {
-  url          | `\url`
-  href         | `\href`
-  with_options | `\href[page=2, pdfremotestartview={Fit}]`
-  spaced       | "\\href\n[page=2]"
-}
+type Command = url | href
 
 table Gap | source: Str {
   tight   | ""
@@ -21,12 +15,15 @@ table Piece     | source: Str {
   path          | "/é a"
   encoded       | "%20"
   dollar        | "$"
+  parenthesis   | `\(`
+  math          | `\begin{math}`
   anchor        | `\#`
   macro         | `\urlbase `
   opening_brace | `\{`
   closing_brace | `\}`
   backslash     | `\\`
-  bracket       | `\[`
+  display       | `\[\]`
+  bracket       | `{]}`
   mark          | `\notag `
   wrapped       | "%\n/"
   newline       | "\r\n/"
@@ -34,18 +31,21 @@ table Piece     | source: Str {
 
 type Part = piece(Piece) | braced(List<Part>)
 
-data Link { command: Command, gap: Gap, address: List<Part> }
+data Link { command: Command, gap: Gap, options: List<Part>?, address: List<Part> }
 
-fn in_braces(parts: [Part]) -> Text {
+fn joined(parts: [Part]) -> Text {
   sources = parts.map(part => match part {
     :piece(piece) => "{piece.source}"
-    :braced(inner) => in_braces(inner)
+    :braced(inner) => `{` + joined(inner) + `}`
   })
 
-  `{` + sources.join("") + `}`
+  sources.join("")
 }
 
-fn Link.source(self) -> Text { @command.source + @gap.source + in_braces(@address) }
+fn Link.source(self) -> Text {
+  options = if @options is some(parts) { "[{joined(parts)}]{@gap.source}" } else { "" }
+  "\\{@command.name}{@gap.source}{options}" + `{` + joined(@address) + `}`
+}
 
 fn with_numbers(formula: Formula) -> Text {
   "«{formula.body}»{formula.rows.filter_map(row => row.number)}"
