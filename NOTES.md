@@ -39,6 +39,6 @@
 - A column count is a group in braces, one digit or one command.
 - `\notag`, `\nonumber` and `\tag` mark only the row that they stand in, even from inside a group or its prose.
 - `\verb`, the address in `\url` or `\href`, and the environments `verbatim`, `verbatim*`, `Verbatim`, `lstlisting`, `minted` and `comment` are literal text.
-- An address is the group in braces after its command, and after any white space and `[options]`. It runs to the matching brace, and `\{` and `\}` don't count. If the paragraph ends first, or a `\begin`, `\end`, `\url` or `\href` comes first, it's read as usual and isn't reported. So is one whose options hold a `\`, `$` or `%`.
+- An address is the group in braces after its command, and after any white space and `[options]`. It runs to the matching brace, and `\{` and `\}` don't count. If the paragraph ends first, or an `\end` (even `\end{math}`), `\url` or `\href` comes first, it's read as usual and isn't reported. Options are read the same way, up to their `]`.
 - A `\verb` that its line doesn't close, or whose fence is a backslash or isn't ASCII, is reported, and the line is read as usual. A verbatim block that never ends takes the rest of the article, and `finish` reports it.
 - Macros aren't expanded or run, so push the article's body without its preamble. A macro that stands for a delimiter isn't seen, and `subequations`, `\numberwithin` and `\setcounter` don't affect the numbers.

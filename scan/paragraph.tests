@@ -55,5 +55,5 @@ test "an address that isn't closed in time is read as usual" {
   check(`\footnote{\url{a «$b$» «\begin{equation}c\end{equation}»}`)
   check(`{\begin{quote}\url{a «$b$» \end{quote}} {\url{a \par «$c$»}`)
   check(`\url{a\} «$b$» \url{\`)
-  check(`\href[a «$b$»]{«$c$»} \href[`)
+  check(`{\href[a «$b$»} ]{«$c$»} \href[a] «$d$» \href[`)
 }

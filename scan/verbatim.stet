@@ -36,36 +36,37 @@ pub fn url_end(text: Str, at: Size) -> Size? {
   require at <= text.size
   claim result == reading.address_end(text.bytes, at)
 
-  brace = text.bytes.skip(skip_options(text, text.bytes.skip(at, spaces)), spaces)
-  if text.get(brace) != '{' { return none }
+  var next = text.bytes.skip(at, spaces)
+  if text.get(next) == '[' {  // As in `\href[page=2]{…}`.
+    next = text.bytes.skip(try argument_end(text.bytes, next + 1, ']'), spaces)
+  }
 
-  var end = brace + 1, depth = 1
-  while text.get(end) is some(byte) {
-    end += 1
+  if text.get(next) == '{' { argument_end(text.bytes, next + 1, '}') } else { none }
+}
+
+// The position after the first `closer` from `start` on that isn't escaped or in braces.
+fn argument_end(text: [u8], start: Size, closer: u8) -> Size? {
+  claim result == reading.argument_end(text, start, closer, 0)
+
+  var at = start, depth = 0
+  while text.get(at) is some(byte) {
+    invariant reading.argument_end(text, at, closer, depth)
+      == reading.argument_end(text, start, closer, 0)
+
+    at += 1
+    if byte == closer and depth == 0 { return at }
     match byte {
       '{' => depth += 1
-      '}' => if depth == 1 { return end } else { depth -= 1 }
+      '}' => if depth == 0 { return none } else { depth -= 1 }
       '\\' => {
-        // These show that the address wasn't closed. Stopping at them keeps it from swallowing a
+        // These show that the link wasn't closed. Stopping at them keeps it from swallowing a
         // numbered equation, and keeps many such links from each reading the whole paragraph.
-        word = text.bytes[end..text.bytes.skip(end, letters)]
-        if word is "begin" | "end" | "par" | "url" | "href" { return none }
-        end += 1
+        if text[at..text.skip(at, letters)] is "end" | "par" | "url" | "href" { return none }
+        at += 1
       }
       else => {}
     }
   }
 
   none
-}
-
-const ends_options = ascii_set("]\\$%")
-
-// Passes over any `[…]` at `at`, as in `\href[page=2]{…}`.
-fn skip_options(text: Str, at: Size) -> Size {
-  require at <= text.size
-
-  if text.get(at) != '[' { return at }
-  end = at + text.bytes[at..].find_in_or_end(ends_options)
-  if text.get(end) == ']' { end + 1 } else { at }
 }
