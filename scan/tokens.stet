@@ -90,6 +90,8 @@ pub fn tokenize(text: Str, start: Size = 0) -> List<Token> {
   while at < text.size {
     // A backslash is read together with what it escapes, so reading never stops between the two.
     invariant not is_escaped(text.bytes, at)
+
+    // What's read from here on is just what reading from the start would reach.
     invariant every later in at..=text.size {
       is_live(text.bytes, start, later) == is_live(text.bytes, at, later)
     }
