@@ -129,3 +129,29 @@ test "a comment may stand between a command and its environment's name" {
   expect separate(article, in_marks) == Output { text: "«a» «b»" }
   expect numbers_in(article) == "1 2"
 }
+
+test "the links of a bibliography hide no formula" {
+  links = `\nolinkurl{a.org/b%20c} \path{doi:10/a%3Cb$} has `
+  article = links + `$x$ \begin{equation}a\end{equation}`
+  expect separate(article, in_marks) == Output { text: links + "«x» «a»" }
+  expect numbers_in(article) == "1"
+}
+
+test "code and fenced links hold no formula" {
+  literal = each(
+    `\lstinline|$HOME| \lstinline[language=sh]!a%b! \lstinline{$1} \url|a%b| \path|c$d| `,
+    `\begin{Verbatim*}$a$ 5%\end{Verbatim*} `,
+  )
+  expect separate(literal + "$x$", in_marks) == Output { text: literal + "«x»" }
+}
+
+test "the nodes of a TikZ path hold formulas" {
+  expect separate(`\path (0,0) node {$x$}; \path[draw] {node {$y$}};`, in_marks)
+    == Output { text: `\path (0,0) node {«x»}; \path[draw] {node {«y»}};` }
+}
+
+test "a fence that its line doesn't close is reported" {
+  article = `\lstinline|a $x$`
+  expect separate(article, in_marks).text == `\lstinline|a «x»`
+  expect problems_of(article) == [`1:1: unclosed \lstinline`]
+}
