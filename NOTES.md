@@ -3,7 +3,6 @@
 ## Open questions
 - **Should `\noalign{…}` leave a row empty?** Not here, since it isn't in the owner's list below. So `a \\ \noalign{\smallskip} \intertext{so} b` uses three numbers, where LaTeX probably uses two.
 - **Should a row that holds just a stray `$` count as an equation?** It does, by the owner's rule on empty rows, but that makes exceptions to rule 3, in source that LaTeX would reject. `a \\ $ \intertext{so} b` uses three numbers, and two without its `$`. `a \\[$x]$\intertext{so} b` uses three, and two without its second `$`. The unclosed `$` is reported. Treating inline delimiters as blank in a row would end both.
-- **Should more commands be literal text?** `\nolinkurl`, `\path`, `\lstinline`, `\url|…|`, `Verbatim*` and `alltt` aren't. So a `%` in one hides the rest of its line, and two `$` make a formula, with no report. And in `\verb |a b|` the fence is the space.
 - **Should a display be able to hold another, or a paragraph break?** LaTeX allows `align` in `gather`, and `\[…\]` or `\par` in a `\parbox` in an equation. Here the outer display is reported and left as prose, so later numbers are lower than in LaTeX. The same goes for one that holds a `comment` environment.
 - **Should more environments be formulas?** amsmath's `xxalignat` and other packages' displays, such as `IEEEeqnarray` and `empheq`, are left as prose with no number and no report.
 - **Should what LaTeX would number or skip differently be reported?** `subequations`, `\numberwithin`, `\setcounter` and `\iffalse` are ignored, so the numbers differ from the author's PDF with no report.
@@ -19,6 +18,7 @@
 6. How the article was cut into chunks makes no difference.
 7. No article, however broken, crashes or stalls the server.
 8. My equations get the same numbers whether or not I write `\\` between an equation and the `\intertext` or `\shortintertext` after it.
+9. Nothing in literal text opens a formula, or hides one that follows it.
 
 ## Other rules
 - The source is read as LaTeX with amsmath.
@@ -38,7 +38,9 @@
 - A row is still empty if it holds only white space, comments, earlier such commands with any braced prose, the `*` and `[…]` straight after the `\\` before it, or the column count of `alignat` or `xalignat`. Anything else counts as an equation, even a lone `\notag` or `\label`, or a `*` or `[…]` after a space or a comment.
 - A column count is a group in braces, one digit or one command.
 - `\notag`, `\nonumber` and `\tag` mark only the row that they stand in, even from inside a group or its prose.
-- `\verb`, the address in `\url` or `\href`, and the environments `verbatim`, `verbatim*`, `Verbatim`, `lstlisting`, `minted` and `comment` are literal text.
-- An address is the group in braces after its command, and after any white space and `[options]`. It runs to the matching brace, and `\{` and `\}` don't count. If the paragraph ends first, or an `\end` (even `\end{math}`), `\url` or `\href` comes first, it's read as usual and isn't reported. Options are read the same way, up to their `]`.
+- `\verb`, addresses, fenced text, and the environments `verbatim`, `verbatim*`, `Verbatim`, `Verbatim*`, `lstlisting`, `minted` and `comment` are literal text.
+- An address is the group in braces after `\url`, `\href`, `\nolinkurl` or `\lstinline`, and after any white space and `[options]`. `\path` has one only if the `{` comes straight after it, since TikZ's `\path` holds real formulas.
+- An address runs to the matching brace, and `\{` and `\}` don't count. It's read as usual, and isn't reported, if one of these comes first: the end of the paragraph, an `\end` (even `\end{math}`), a `\url`, an `\href`, or its own command again with a `{` or `[` after it. Options are read the same way, up to their `]`.
+- Fenced text stands between two `|` or two `!`. The first comes straight after `\url`, `\path`, `\lstinline` or the options of `\lstinline`. If its line doesn't close it, the command is reported, and the line is read as usual.
 - A `\verb` that its line doesn't close, or whose fence is a backslash or isn't ASCII, is reported, and the line is read as usual. A verbatim block that never ends takes the rest of the article, and `finish` reports it.
 - Macros aren't expanded or run, so push the article's body without its preamble. A macro that stands for a delimiter isn't seen, and `subequations`, `\numberwithin` and `\setcounter` don't affect the numbers.

@@ -101,7 +101,7 @@ test "a row says where it is in the body" {
 }
 
 test "a verbatim block may hold blank lines" {
-  name = each("verbatim", "verbatim*", "Verbatim", "lstlisting", "minted", "comment")
+  name = each("verbatim", "verbatim*", "Verbatim", "Verbatim*", "lstlisting", "minted", "comment")
   block = wrapped(name, "\n$a$\n\n$b$ \\end\{other}\n\n$c % \\")
   expect separate("{block} $d$\n\n$e$", in_marks) == Output { text: "{block} «d»\n\n«e»" }
 }

@@ -54,10 +54,17 @@ pub spec fn literal_end(text: [u8], at: Int) -> Int? {
 
   word = word_after(text, at)
   end = at + 1 + word.size
-  if word == "url" or word == "href" { return address_end(text, end) }
   if word == "verb" {
     return fence_end(text, if text.get(end) == '*' { end + 1 } else { end })
   }
+
+  if opening_fence(text, end, word) is some(fence) { return fence_end(text, fence) }
+  takes_an_address = word == "url"
+    or word == "href"
+    or word == "nolinkurl"
+    or word == "lstinline"
+    or (word == "path" and text.get(end) == '{')
+  if takes_an_address { return address_end(text, end, word) }
 
   if word == "begin" { verbatim_end(text, end) } else { none }
 }
@@ -72,39 +79,63 @@ pub spec fn word_after(text: [u8], at: Int) -> [u8] {
   text[at + 1..text.skip(at + 1, letters)]
 }
 
+// Where a `|` or `!` opens the literal text of the `command` that ends at `at`, if one does.
+pub spec fn opening_fence(text: [u8], at: Int, command: [u8]) -> Int? {
+  require 0 <= at <= text.size
+
+  if command != "url" and command != "path" and command != "lstinline" { return none }
+  first = text.skip(at, white_space)
+  fence = if command == "lstinline" and text.get(first) == '[' {
+    try argument_end(text, first + 1, ']', 0, command)
+  } else {
+    at
+  }
+
+  if text.get(fence) is some('|' | '!') { fence } else { none }
+}
+
 // An address is the command's argument: a group in braces, after any white space and options.
-pub spec fn address_end(text: [u8], at: Int) -> Int? {
+pub spec fn address_end(text: [u8], at: Int, command: [u8]) -> Int? {
   require 0 <= at <= text.size
 
   first = text.skip(at, white_space)
   options_end = if text.get(first) == '[' {
-    try argument_end(text, first + 1, ']', 0)
+    try argument_end(text, first + 1, ']', 0, command)
   } else {
     first
   }
 
   brace = text.skip(options_end, white_space)
-  if text.get(brace) == '{' { argument_end(text, brace + 1, '}', 0) } else { none }
+  if text.get(brace) == '{' { argument_end(text, brace + 1, '}', 0, command) } else { none }
 }
 
 // The position after the `closer` that ends a link's argument, in which `depth` braces are open.
-pub spec fn argument_end(text: [u8], at: Int, closer: u8, depth: Int) -> Int? {
+pub spec fn argument_end(text: [u8], at: Int, closer: u8, depth: Int, command: [u8]) -> Int? {
   decreases max(text.size - at, 0)
   claim if result is some(end) { 0 <= at < end <= text.size and text[end - 1] == closer }
 
   byte = try text.get(at)
   if byte == closer and depth == 0 { return at + 1 }
-  if byte == '\\' and is_never_in_a_link(word_after(text, at)) { return none }
+  if byte == '\\' and is_never_in_a_link(text, at, command) { return none }
   match byte {
-    '{' => argument_end(text, at + 1, closer, depth + 1)
-    '}' => if depth == 0 { none } else { argument_end(text, at + 1, closer, depth - 1) }
-    '\\' => argument_end(text, at + 2, closer, depth)
-    else => argument_end(text, at + 1, closer, depth)
+    '{' => argument_end(text, at + 1, closer, depth + 1, command)
+    '}' => if depth == 0 { none } else { argument_end(text, at + 1, closer, depth - 1, command) }
+    '\\' => argument_end(text, at + 2, closer, depth, command)
+    else => argument_end(text, at + 1, closer, depth, command)
   }
 }
 
-spec fn is_never_in_a_link(word: [u8]) -> Bool {
-  word == "url" or word == "href" or word == "end" or word == "par"
+// Whether the command at `at` shows that an argument of `command` wasn't closed.
+pub spec fn is_never_in_a_link(text: [u8], at: Int, command: [u8]) -> Bool {
+  require 0 <= at < text.size
+
+  word = word_after(text, at)
+  has_argument = text.get(text.skip(at + 1 + word.size, white_space)) is some('{' | '[')
+  word == "url"
+    or word == "href"
+    or word == "end"
+    or word == "par"
+    or (word == command and has_argument)
 }
 
 pub spec fn fence_end(text: [u8], at: Int) -> Int? {
@@ -142,6 +173,7 @@ pub spec fn is_verbatim(name: [u8]) -> Bool {
   name == "verbatim"
     or name == "verbatim*"
     or name == "Verbatim"
+    or name == "Verbatim*"
     or name == "lstlisting"
     or name == "minted"
     or name == "comment"
@@ -223,7 +255,7 @@ pub spec fn comments_out(text: [u8], percent: Int, at: Int) -> Bool {
   text[percent] == '%' and not is_escaped(text, percent) and not text[percent..at].has('\n')
 }
 
-// Whether `at` is inside what looks like a `\verb`, an address or a verbatim block.
+// Whether `at` is inside what looks like fenced text, an address or a verbatim block.
 pub spec fn may_be_literal(text: [u8], at: Int) -> Bool {
   require at <= text.size
 

@@ -34,7 +34,7 @@ pub fn verb_end(text: Str, at: Size) -> Size? {
 // The position after the `{…}` that follows `\url` or `\href`, or none if there's no such address.
 pub fn url_end(text: Str, at: Size) -> Size? {
   require at <= text.size
-  claim result == reading.address_end(text.bytes, at)
+  claim result == reading.address_end(text.bytes, at, "url")
 
   var next = text.bytes.skip(at, spaces)
   if text.get(next) == '[' {  // As in `\href[page=2]{…}`.
@@ -46,12 +46,12 @@ pub fn url_end(text: Str, at: Size) -> Size? {
 
 // The position after the first `closer` from `start` on that isn't escaped or in braces.
 fn argument_end(text: [u8], start: Size, closer: u8) -> Size? {
-  claim result == reading.argument_end(text, start, closer, 0)
+  claim result == reading.argument_end(text, start, closer, 0, "url")
 
   var at = start, depth = 0
   while text.get(at) is some(byte) {
-    invariant reading.argument_end(text, at, closer, depth)
-      == reading.argument_end(text, start, closer, 0)
+    invariant reading.argument_end(text, at, closer, depth, "url")
+      == reading.argument_end(text, start, closer, 0, "url")
 
     at += 1
     if byte == closer and depth == 0 { return at }

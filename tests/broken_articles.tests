@@ -32,6 +32,9 @@ table Fragment      | source: Str {
   verb              | `\verb|`
   bar               | "|"
   url               | `\url{`
+  nolinkurl         | `\nolinkurl{`
+  path              | `\path`
+  lstinline         | `\lstinline[a]`
   row_break         | `\\`
   notag             | `\notag `
   begin_alignat     | `\begin{alignat}`
