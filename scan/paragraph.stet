@@ -71,7 +71,7 @@ pub fn scan(text: Str, tokens: [Token]) -> Findings {
     } else if token.kind is :open(pair) and pair.is_display() {
       if opener is some(open) { found.faults.push(unmatched(tokens[open])) }
       opener = at
-    } else if token.kind is :unclosed_verb {
+    } else if token.kind is :unclosed_fence {
       found.faults.push(unmatched(token))
     } else if token.kind is :paragraph_break | :unfinished_block(_) {
       if opener.take() is some(open) { found.faults.push(unmatched(tokens[open])) }

@@ -57,3 +57,19 @@ test "an address that isn't closed in time is read as usual" {
   check(`\url{a\} «$b$» \url{\`)
   check(`{\href[a «$b$»} ]{«$c$»} \href[a] «$d$» \href[`)
 }
+
+test "only some commands take a fence, and only a bar or a bang that comes at once" {
+  head = each(`\href`, `\nolinkurl`, `\url `, `\url[a]`, `\path[a]`, `\lstinline[a] `, `\pathname`)
+  check(head + `|«$a$»| \lstinline+«$b$»+ \lstinline |«$c$»|`)
+}
+
+test "a path has an address only if its brace comes at once" {
+  check(`\path {«$a$»} \path[b]{«$c$»} \path{$d$}`)
+}
+
+test "the options before an unclosed fence are read as usual" { check(`✗\lstinline[«$a$»]!«$b$»`) }
+
+test "an argument is cut off where its own command opens another" {
+  check(`{\nolinkurl{a «$b$» \nolinkurl {$c$}} \lstinline[«$d$» \lstinline[$e$]|$f$|`)
+  check(`\url{\path{$a$} \nolinkurl{%} \lstinline[$b$]{}} «$c$»`)
+}

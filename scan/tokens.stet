@@ -28,7 +28,7 @@ pub type Kind =
   | paragraph_break  // `\par`, or a whole verbatim block.
   // Opens a verbatim block that outlasts the paragraph. No token follows it.
   | unfinished_block(Text)
-  | unclosed_verb
+  | unclosed_fence  // A command such as `\verb`, whose line doesn't close its literal text.
   | row_break
   | intertext  // `\intertext` or `\shortintertext`, without the prose that follows it.
   | no_number  // A command that keeps its equation from getting an automatic number.
@@ -159,13 +159,25 @@ fn read_command(text: Str, at: Size) -> Step {
     "nonumber" | "notag" | "tag" => Step { end, kind: :no_number }
     "intertext" | "shortintertext" => Step { end, kind: :intertext }
     "par" => Step { end, kind: :paragraph_break }
-    "url" | "href" => Step { end: verbatim.url_end(text, end) else end }
-    "verb" => {
-      after = verbatim.verb_end(text, end) else return Step { end, kind: :unclosed_verb }
-      Step { end: after }
+    "verb" | "url" | "href" | "nolinkurl" | "path" | "lstinline" => {
+      read_literal(text, end, text[at..end])
     }
     else => Step { end }
   }
+}
+
+// Passes over the literal text of the `command` that ends at `at`, if it has any.
+fn read_literal(text: Str, at: Size, command: Str) -> Step {
+  require at <= text.size
+
+  if verbatim.opening_fence(text, at, command) is some(fence) {
+    end = verbatim.fence_end(text, fence) else return Step { end: at, kind: :unclosed_fence }
+    return Step { end }
+  }
+
+  // TikZ has a `\path` too, whose nodes hold real formulas.
+  if command == "path" and text.get(at) != '{' { return Step { end: at } }
+  Step { end: verbatim.address_end(text, at, command) else at }
 }
 
 table symbol_kind(symbol: u8) -> Kind? {

@@ -3,7 +3,9 @@
 import ./reading
 import ./tokens { letters, spaces }
 
-const block_names = ["verbatim", "verbatim*", "Verbatim", "lstlisting", "minted", "comment"]
+const block_names = [
+  "verbatim", "verbatim*", "Verbatim", "Verbatim*", "lstlisting", "minted", "comment",
+]
 
 pub fn is_block(name: Str) -> Bool {
   claim result == reading.is_verbatim(name.bytes)
@@ -20,10 +22,22 @@ pub fn block_end(text: Str, at: Size, name: Str) -> Size? {
   at + (try text.bytes[at..].find_bytes(ending)) + ending.size
 }
 
-// The position after the `|…|` or `*|…|` that follows `\verb`, or none if its line doesn't close
-// it.
-pub fn verb_end(text: Str, at: Size) -> Size? {
-  start = if text.get(at) == '*' { at + 1 } else { at }
+// Where the fence is, if the `command` that ends at `at` takes its text between two. `\verb` always
+// does, and may choose any character.
+pub fn opening_fence(text: Str, at: Size, command: Str) -> Size? {
+  require at <= text.size
+
+  if command == "verb" {
+    return if text.get(at) == '*' { at + 1 } else { at }
+  }
+
+  if command is not "url" | "path" | "lstinline" { return none }
+  fence = if command == "lstinline" { try options_end(text, at, command) } else { at }
+  if text.get(fence) is some('|' | '!') { fence } else { none }
+}
+
+// The position after the twin of the fence at `start`, or none if its line doesn't have one.
+pub fn fence_end(text: Str, start: Size) -> Size? {
   fence = try text.get(start)
   if fence is '\\' | '\n' | 128..=255 { return none }
 
@@ -31,27 +45,31 @@ pub fn verb_end(text: Str, at: Size) -> Size? {
   if text[end] == fence { end + 1 } else { none }
 }
 
-// The position after the `{…}` that follows `\url` or `\href`, or none if there's no such address.
-pub fn url_end(text: Str, at: Size) -> Size? {
+// The position after the `{…}` of the `command` that ends at `at`, or none if it has no address.
+pub fn address_end(text: Str, at: Size, command: Str) -> Size? {
   require at <= text.size
-  claim result == reading.address_end(text.bytes, at, "url")
+  claim result == reading.address_end(text.bytes, at, command.bytes)
 
-  var next = text.bytes.skip(at, spaces)
-  if text.get(next) == '[' {  // As in `\href[page=2]{…}`.
-    next = text.bytes.skip(try argument_end(text.bytes, next + 1, ']'), spaces)
-  }
+  brace = text.bytes.skip(try options_end(text, at, command), spaces)
+  if text.get(brace) == '{' { argument_end(text.bytes, brace + 1, '}', command) } else { none }
+}
 
-  if text.get(next) == '{' { argument_end(text.bytes, next + 1, '}') } else { none }
+// Passes over any options, as in `\href[page=2]{…}`. Returns none if they aren't closed.
+fn options_end(text: Str, at: Size, command: Str) -> Size? {
+  require at <= text.size
+
+  bracket = text.bytes.skip(at, spaces)
+  if text.get(bracket) == '[' { argument_end(text.bytes, bracket + 1, ']', command) } else { at }
 }
 
 // The position after the first `closer` from `start` on that isn't escaped or in braces.
-fn argument_end(text: [u8], start: Size, closer: u8) -> Size? {
-  claim result == reading.argument_end(text, start, closer, 0, "url")
+fn argument_end(text: [u8], start: Size, closer: u8, command: Str) -> Size? {
+  claim result == reading.argument_end(text, start, closer, 0, command.bytes)
 
   var at = start, depth = 0
   while text.get(at) is some(byte) {
-    invariant reading.argument_end(text, at, closer, depth, "url")
-      == reading.argument_end(text, start, closer, 0, "url")
+    invariant reading.argument_end(text, at, closer, depth, command.bytes)
+      == reading.argument_end(text, start, closer, 0, command.bytes)
 
     at += 1
     if byte == closer and depth == 0 { return at }
@@ -59,9 +77,7 @@ fn argument_end(text: [u8], start: Size, closer: u8) -> Size? {
       '{' => depth += 1
       '}' => if depth == 0 { return none } else { depth -= 1 }
       '\\' => {
-        // These show that the link wasn't closed. Stopping at them keeps it from swallowing a
-        // numbered equation, and keeps many such links from each reading the whole paragraph.
-        if text[at..text.skip(at, letters)] is "end" | "par" | "url" | "href" { return none }
+        if cuts_off_an_argument(text, at, command) { return none }
         at += 1
       }
       else => {}
@@ -69,4 +85,17 @@ fn argument_end(text: [u8], start: Size, closer: u8) -> Size? {
   }
 
   none
+}
+
+// Whether the word at `at`, after a backslash, shows that an argument of `command` wasn't closed.
+// Stopping there keeps it from swallowing a numbered equation, and keeps many such arguments from
+// each reading the whole paragraph.
+fn cuts_off_an_argument(text: [u8], at: Size, command: Str) -> Bool {
+  require 0 < at <= text.size
+  claim result == reading.is_never_in_a_link(text, at - 1, command.bytes)
+
+  end = text.skip(at, letters)
+  word = text[at..end]
+  word is "end" | "par" | "url" | "href"
+    or (word == command.bytes and text.get(text.skip(end, spaces)) is some('{' | '['))
 }

@@ -53,6 +53,19 @@ fn links_that_are_never_closed() {
 }
 
 #[test]
+fn code_and_paths_that_are_never_closed() {
+    let openers = [r"\nolinkurl{", r"\nolinkurl [", r"\path{", "\\lstinline\n{", r"\lstinline[{"];
+    for opener in openers.into_iter().chain([openers.concat().as_str()]) {
+        assert_eq!(survey(&opener.repeat(COPIES)), (0, 0, 0), "{opener}");
+    }
+
+    // All these options could end at the same bracket, before the same long line.
+    let options = r"\lstinline[".repeat(COPIES);
+    assert_eq!(survey(&format!("{options}]|{}", " ".repeat(4 * COPIES))), (0, 1, 0));
+    assert_eq!(survey(&"\\url| \\lstinline[a]!\n".repeat(COPIES)), (0, 2 * COPIES, 0));
+}
+
+#[test]
 fn environments_that_are_never_named() {
     assert_eq!(survey(&"\\begin %\\begin\n".repeat(COPIES)), (0, 0, 0));
     assert_eq!(survey(&(r"\end".to_owned() + &"%\\end\n".repeat(COPIES))), (0, 0, 0));
