@@ -115,3 +115,10 @@ test "anywhere else the commands are ordinary text" {
 
   expect rows_in("{text} \\[{text}\\] $${text}$$ ${text}$") == "{text} «{text}» «{text}» "
 }
+
+test "spacing before the prose uses up no number" {
+  expect rows_of("align", `a \\ \noalign{\smallskip} \intertext{so} b`)
+    == `«a »1« \noalign{\smallskip} \intertext{so} b»2`
+  expect rows_of("align", `a \\ \noalign{\smallskip} c \intertext{so} b`)
+    == `«a »1« \noalign{\smallskip} c »2«\intertext{so} b»3`
+}
