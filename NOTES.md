@@ -1,7 +1,6 @@
 # Notes
 
 ## Open questions
-- **Should `\noalign{…}` leave a row empty?** Not here, since it isn't in the owner's list below. So `a \\ \noalign{\smallskip} \intertext{so} b` uses three numbers, where LaTeX probably uses two.
 - **Should a row that holds just a stray `$` count as an equation?** It does, by the owner's rule on empty rows, but that makes exceptions to rule 3, in source that LaTeX would reject. `a \\ $ \intertext{so} b` uses three numbers, and two without its `$`. `a \\[$x]$\intertext{so} b` uses three, and two without its second `$`. The unclosed `$` is reported. Treating inline delimiters as blank in a row would end both.
 - **Should a display be able to hold another, or a paragraph break?** LaTeX allows `align` in `gather`, and `\[…\]` or `\par` in a `\parbox` in an equation. Here the outer display is reported and left as prose, so later numbers are lower than in LaTeX. The same goes for one that holds a `comment` environment.
 - **Should more environments be formulas?** amsmath's `xxalignat` and other packages' displays, such as `IEEEeqnarray` and `empheq`, are left as prose with no number and no report.
@@ -35,7 +34,8 @@
 - Dollar signs in a column's description, as in `>{$}c<{$}`, are reported as unclosed, and its cells aren't taken for formulas.
 - A `\\` at the very end of an `align` starts one more numbered row, as in LaTeX.
 - `\intertext` and `\shortintertext` end the row before them wherever a `\\` would, unless it's still empty. The next row starts at the command's backslash. Anywhere else they're ordinary text.
-- A row is still empty if it holds only white space, comments, earlier such commands with any braced prose, the `*` and `[…]` straight after the `\\` before it, or the column count of `alignat` or `xalignat`. Anything else counts as an equation, even a lone `\notag` or `\label`, or a `*` or `[…]` after a space or a comment.
+- A row is still empty if it holds only white space, comments, earlier such commands with any braced prose, `\noalign` with its group in braces, the `*` and `[…]` straight after the `\\` before it, or the column count of `alignat` or `xalignat`. Anything else counts as an equation, even a lone `\notag` or `\label`, or a `*` or `[…]` after a space or a comment.
+- White space and comments may stand between `\noalign` and its group. It never ends a row.
 - A column count is a group in braces, one digit or one command.
 - `\notag`, `\nonumber` and `\tag` mark only the row that they stand in, even from inside a group or its prose.
 - `\verb`, addresses, fenced text, and the environments `verbatim`, `verbatim*`, `Verbatim`, `Verbatim*`, `lstlisting`, `minted` and `comment` are literal text.

@@ -43,6 +43,7 @@ table Fragment      | source: Str {
   close_spacing     | "]"
   intertext         | `\intertext{so}`
   bare_intertext    | `\intertext `
+  noalign           | `\noalign`
   par               | `\par `
 }
 

@@ -76,6 +76,11 @@ test "anything else in a row keeps it from being empty" {
     `\intertext{so}{x}`,
     `\intertext x{y}`,
     `\intertext\begin{cases}\end{cases}`,
+    `\noalign`,
+    `\noalign x{y}`,
+    `\noalign{x}{y}`,
+    `\noalign{x}[2pt]`,
+    `\noaligned{x}`,
   )
   expect rows_of("alignat", `{1}a\\` + row + `\intertext{or}b]`)
     == `«{1}a»1«` + row + `»2«\intertext{or}b]»3`
@@ -121,4 +126,9 @@ test "spacing before the prose uses up no number" {
     == `«a »1« \noalign{\smallskip} \intertext{so} b»2`
   expect rows_of("align", `a \\ \noalign{\smallskip} c \intertext{so} b`)
     == `«a »1« \noalign{\smallskip} c »2«\intertext{so} b»3`
+}
+
+test "spacing never ends a row" {
+  expect rows_of("align", `a\noalign{x \\ y}b\noalign{z}\intertext{so}c`)
+    == `«a\noalign{x \\ y}b\noalign{z}»1«\intertext{so}c»2`
 }

@@ -70,13 +70,18 @@ table Spacing | source: Str {
 
 type Command = intertext | shortintertext
 
+// A `\noalign`, which stands between rows and is no equation, whatever it holds.
+data Noalign { gap: Gap, contents: List<Math> }
+
 // Prose between equations.
-data Interlude { command: Command, gap: Gap, words: List<Filler> }
+data Interlude { command: Command, gap: Gap, words: List<Filler>, after: List<Noalign> }
 
 data Equation {
   // The `\\` before it. If this is none and there's prose, the `\\` is left out.
   spacing: Spacing?,
   gap: Gap,
+  // These follow that `\\` if it's written, or else the start of the display.
+  after_break: List<Noalign>,
   prose_before: List<Interlude>,
   parts: List<Math>,
   mark: Mark,
@@ -109,9 +114,19 @@ fn math_source(parts: [Math]) -> Text {
   "x" + sources.join("")
 }
 
+fn noaligns_source(noaligns: [Noalign]) -> Text {
+  sources = noaligns.map(noalign => {
+    gap = noalign.gap.source
+    `\noalign` + gap + `{` + math_source(noalign.contents) + `}` + gap
+  })
+
+  sources.join("")
+}
+
 fn Interlude.source(self) -> Text {
   words = @words.map(word => word.source).join("")
-  "\\{@command.name}{@gap.source}" + `{so $x^{2}$ \\ ` + words + `}` + @gap.source
+  prose = `{so $x^{2}$ \\ ` + words + `}`
+  "\\{@command.name}{@gap.source}{prose}{@gap.source}{noaligns_source(@after)}"
 }
 
 fn Equation.source(self) -> Text {
@@ -156,10 +171,11 @@ fn Draft.add_rows(edit self, display: Display) {
         row.add(equation.gap.source + display.columns.source)
       }
 
-      row.add(equation.gap.source)
+      row.add(equation.gap.source + noaligns_source(equation.after_break))
     } else if equation.spacing is not none or equation.prose_before.is_empty() {
       body.add(`\\`)
       row.add((equation.spacing else Spacing.usual).source + equation.gap.source)
+      row.add(noaligns_source(equation.after_break))
     }
 
     row.add(equation.source())
