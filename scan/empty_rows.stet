@@ -1,12 +1,14 @@
 // Decides whether a row of a display is still empty.
 
 import ./groups { depth_change }
-import ./tokens { Kind, Token, letters, skip_blanks }
+import ./tokens { Kind, Token, is_in_order, letters, skip_blanks }
 
-// Whether `text` has nothing from `start` on but white space, comments and the arguments of the
-// command that ends there. `tokens` are the ones in that stretch, and their groups have to be
-// balanced.
+// Whether `text` has nothing from `start` on but the arguments of the command that ends there,
+// white space, comments and `\noalign{…}`. `tokens` are the ones in that stretch, and their groups
+// have to be balanced.
 pub fn is_empty_after(text: [u8], command: Kind, start: Size, tokens: [Token]) -> Bool {
+  proved require is_in_order(tokens)
+
   arguments_end = match command {
     :row_break => spacing_end(text, tokens, start)
     :intertext => braces_end(tokens, skip_blanks(text, start)) else start
@@ -16,7 +18,23 @@ pub fn is_empty_after(text: [u8], command: Kind, start: Size, tokens: [Token]) -
     else => start
   }
 
-  skip_blanks(text, arguments_end) == text.size
+  var at = skip_blanks(text, arguments_end)
+  while noalign_end(text, tokens, at) is some(end) {
+    decreases text.size - at
+
+    at = skip_blanks(text, end)
+  }
+
+  at == text.size
+}
+
+// The position after the `\noalign{…}` at `start`.
+fn noalign_end(text: [u8], tokens: [Token], start: Size) -> Size? {
+  claim if is_in_order(tokens) and result is some(end) { start < text.size and start < end }
+
+  command = `\noalign`
+  if text.slice(start, start + command.size) != command.bytes { return none }
+  braces_end(tokens, skip_blanks(text, start + command.size))
 }
 
 // Passes over any `*` and `[…]` straight after a `\\`. After a space, they're mathematics.
@@ -34,13 +52,14 @@ fn column_count_end(text: [u8], tokens: [Token], start: Size) -> Size? {
   }
 }
 
-// The position after the `{…}` at `start`, which would be the first of `tokens`.
+// The position after the `{…}` at `start`.
 fn braces_end(tokens: [Token], start: Size) -> Size? {
-  first = try tokens.first()
+  rest = tokens[tokens.partition_point(token => token.start < start)..]
+  first = try rest.first()
   if first.kind is not :open(:braces) or first.start != start { return none }
 
   var depth = 0
-  for token in tokens {
+  for token in rest {
     depth += depth_change(token.kind)
     if depth == 0 { return token.end }
   }
