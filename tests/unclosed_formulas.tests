@@ -62,3 +62,17 @@ test "an inline delimiter in a link shifts no number" {
   equation = `\begin{equation}z\end{equation}`
   expect separate("{link}{equation}\n\n{equation}", as_numbers).text == "{link}[1]\n\n[2]"
 }
+
+test "an inline delimiter alone before prose uses up no number" {
+  (row, numbers, problems) = each(
+    (` $`, "[1, 2]\n\n[3]", "[1:19: unclosed $]"),
+    (`[$x]$`, "[1, 2]\n\n[3]", "[]"),
+    (` $x$`, "[1, 2, 3]\n\n[4]", "[]"),
+  )
+  body = `a \\` + row + ` \intertext{so} b`
+  article = `\begin{align}` + body + `\end{align}` + "\n\n" + `\begin{equation}c\end{equation}`
+  output = separate(article, as_numbers)
+  expect output.text == numbers
+  expect "{output.problems}" == problems
+  expect separate(article, formula => formula.body).text == "{body}\n\nc"
+}
