@@ -1,7 +1,6 @@
 # Notes
 
 ## Open questions
-- **Should a row that holds just a stray `$` count as an equation?** It does, by the owner's rule on empty rows, but that makes exceptions to rule 3, in source that LaTeX would reject. `a \\ $ \intertext{so} b` uses three numbers, and two without its `$`. `a \\[$x]$\intertext{so} b` uses three, and two without its second `$`. The unclosed `$` is reported. Treating inline delimiters as blank in a row would end both.
 - **Should a display be able to hold another, or a paragraph break?** LaTeX allows `align` in `gather`, and `\[…\]` or `\par` in a `\parbox` in an equation. Here the outer display is reported and left as prose, so later numbers are lower than in LaTeX. The same goes for one that holds a `comment` environment.
 - **Should more environments be formulas?** amsmath's `xxalignat` and other packages' displays, such as `IEEEeqnarray` and `empheq`, are left as prose with no number and no report.
 - **Should what LaTeX would number or skip differently be reported?** `subequations`, `\numberwithin`, `\setcounter` and `\iffalse` are ignored, so the numbers differ from the author's PDF with no report.
@@ -11,7 +10,7 @@
 ## Rules that always hold
 1. My prose comes out byte for byte as I wrote it, and each replacement stands exactly where its formula stood.
 2. A dollar sign that I escaped or commented out never opens a formula.
-3. If I leave an inline formula unclosed, no other paragraph changes, not even in its equation numbers.
+3. If I leave an inline formula unclosed, no other paragraph changes, not even in its equation numbers, and not even when the formula is beside an `\intertext` or in a link.
 4. Automatic numbers run 1, 2, 3 without a gap or a repeat, and skip just the equations that I marked.
 5. I'm told where each broken delimiter is, and a sound article has none.
 6. How the article was cut into chunks makes no difference.
@@ -35,6 +34,7 @@
 - A `\\` at the very end of an `align` starts one more numbered row, as in LaTeX.
 - `\intertext` and `\shortintertext` end the row before them wherever a `\\` would, unless it's still empty. The next row starts at the command's backslash. Anywhere else they're ordinary text.
 - A row is still empty if it holds only white space, comments, earlier such commands with any braced prose, `\noalign` with its group in braces, the `*` and `[…]` straight after the `\\` before it, or the column count of `alignat` or `xalignat`. Anything else counts as an equation, even a lone `\notag` or `\label`, or a `*` or `[…]` after a space or a comment.
+- Whether a row is empty is decided as if its `$`, `\(`, `\)`, `\begin{math}` and `\end{math}` weren't there. Broken ones are still reported, and the renderer still gets them.
 - White space and comments may stand between `\noalign` and its group. It never ends a row.
 - A column count is a group in braces, one digit or one command.
 - `\notag`, `\nonumber` and `\tag` mark only the row that they stand in, even from inside a group or its prose.

@@ -18,6 +18,8 @@ table Fragment      | source: Str {
   prose             | `\text{`
   open_parenthesis  | `\(`
   close_parenthesis | `\)`
+  begin_math        | `\begin{math}`
+  end_math          | `\end{math}`
   open_bracket      | `\[`
   close_bracket     | `\]`
   equation          | `\begin{equation}x\end{equation}`

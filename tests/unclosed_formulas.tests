@@ -76,3 +76,54 @@ test "an inline delimiter alone before prose uses up no number" {
   expect "{output.problems}" == problems
   expect separate(article, formula => formula.body).text == "{body}\n\nc"
 }
+
+// What a display's rows are made of. These are small, so a delimiter can land inside an argument.
+table Piece     | source: Str {
+  mathematics   | "+x"
+  digit         | "2"
+  command       | `\columns`
+  space         | " "
+  comment       | "%]\n"
+  row_break     | `\\`
+  star          | "*"
+  open_spacing  | "["
+  close_spacing | "]"
+  open_brace    | `{`
+  close_brace   | `}`
+  group         | `{2}`
+  noalign       | `\noalign`
+  notag         | `\notag`
+  intertext     | `\intertext`
+}
+
+// One delimiter, or two that touch.
+table Stray   | source: Str {
+  dollar      | "$"
+  two_dollars | "$$"
+  open        | `\(`
+  close       | `\)`
+  begin       | `\begin{math}`
+  end         | `\end{math}`
+  spaced      | "\\end %]\n\{math}"
+}
+
+data Step { piece: Piece, stray: Stray? }
+
+test "a display has the numbers that it would have without its inline delimiters" (
+  first: Stray?,
+  steps: List<Step>,
+) {
+  name = each("align", "alignat")
+
+  // Each start of the drawn source is tried, since a row is seldom empty for long.
+  var with_strays: Text = first?.source else "", without = ""
+  for step in steps {
+    with_strays.add(step.piece.source + (step.stray?.source else ""))
+    without.add(step.piece.source)
+    numbers = [with_strays[..], without[..]].map(rows => {
+      separate("\\begin\{{name}}{rows}\\intertext\{so}b\\end\{{name}}", as_numbers).text
+    })
+
+    expect numbers[0] == numbers[1]
+  }
+}
