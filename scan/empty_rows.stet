@@ -1,12 +1,41 @@
 // Decides whether a row of a display is still empty.
 
 import ./groups { depth_change }
+import ./rows { are_tokens_of }
 import ./tokens { Kind, Token, is_in_order, letters, skip_blanks }
+
+// For each token, whether it's an `\intertext` that ends a row, which it does outside any group
+// unless the row is still empty. The groups have to be balanced.
+pub fn prose_that_ends_rows(opener: Kind, text: [u8], tokens: [Token]) -> List<Bool> {
+  proved require are_tokens_of(text, tokens)
+  claim result.size == tokens.size
+
+  var ends_a_row = List.filled(tokens.size, false), depth = 0
+
+  // A row is always empty up to its latest `\intertext`, so only what follows that has to be read.
+  var after_previous = 0  // The index after the latest `\\` or `\intertext`.
+  for at, token in tokens {
+    depth += depth_change(token.kind)
+    if not (token.kind is :row_break | :intertext and depth == 0) { continue }
+
+    (command, command_end) = if tokens.get(after_previous - 1) is some(previous) {
+      (previous.kind, previous.end)
+    } else {
+      (opener, 0)
+    }
+
+    ends_a_row[at] = token.kind is :intertext
+      and not is_empty_after(text[..token.start], command, command_end, tokens[after_previous..at])
+    after_previous = at + 1
+  }
+
+  ends_a_row
+}
 
 // Whether `text` has nothing from `start` on but the arguments of the command that ends there,
 // white space, comments and `\noalign{…}`. `tokens` are the ones in that stretch, and their groups
 // have to be balanced.
-pub fn is_empty_after(text: [u8], command: Kind, start: Size, tokens: [Token]) -> Bool {
+fn is_empty_after(text: [u8], command: Kind, start: Size, tokens: [Token]) -> Bool {
   proved require is_in_order(tokens)
 
   arguments_end = match command {

@@ -1,9 +1,11 @@
 // Splits a display into its equations, and decides which of them get an automatic number.
 
+import ./bare_display { without_delimiters }
 import ./containment { RowCount, count_rows, outline, unmarked_rows }
-import ./empty_rows { is_empty_after }
+import ./empty_rows { prose_that_ends_rows }
 import ./findings { RowSpan }
 import ./groups { depth_change }
+import ./running_text { is_delimiter }
 import ./tokens { Kind, Token, is_in_order, relative_to }
 
 // `tokens` are those of `body`, with positions from its start, and their groups have to be
@@ -31,12 +33,19 @@ pub fn find_rows(opener: Kind, body: [u8], tokens: [Token]) -> List<RowSpan> {
     else => (false, false)
   }
 
-  var rows = List<RowSpan>(), start = 0, is_exempt = false, depth = 0
+  // Rows are judged without their inline delimiters. Otherwise an unclosed formula could fill an
+  // empty row, and shift every number after it.
+  var prose_ends_row = List<Bool>()
+  if tokens.any(token => token.kind is :intertext) {
+    bare = without_delimiters(body, tokens)
+    prose_ends_row = prose_that_ends_rows(opener, bare.text, bare.tokens)
+  }
 
-  // A row is always empty up to its latest `\intertext`, so only what follows that has to be read.
-  var after_previous = 0  // The index after the latest `\\` or `\intertext`.
+  var rows = List<RowSpan>(), start = 0, is_exempt = false, depth = 0
+  var bare_count = 0  // How many of the tokens so far aren't inline delimiters.
   for at, token in tokens {
     invariant start <= body.size and every i in at..tokens.size { start <= tokens[i].start }
+    invariant bare_count == outline(tokens[..at]).size
     invariant is_exempt
       == any i in 0..at { tokens[i].kind is :no_number and start <= tokens[i].start }
 
@@ -45,31 +54,19 @@ pub fn find_rows(opener: Kind, body: [u8], tokens: [Token]) -> List<RowSpan> {
         == RowCount { unmarked: rows.count(row => row.is_numbered), is_marked: is_exempt, depth }
     }
 
+    if is_delimiter(token.kind) { continue }
+    bare_count += 1
     depth += depth_change(token.kind)
     if token.kind is :no_number { is_exempt = true }
 
     // A break inside a group belongs to that group, such as a matrix or a `\substack`.
-    if not (token.kind is :row_break | :intertext and has_rows and depth == 0) { continue }
-
-    (command, command_end) = if tokens.get(after_previous - 1) is some(previous) {
-      (previous.kind, previous.end)
-    } else {
-      (opener, 0)
-    }
-
-    if token.kind is :row_break
-        or not is_empty_after(
-          body[..token.start],
-          command,
-          command_end,
-          tokens[after_previous..at],
-        ) {
+    is_break =
+      token.kind is :row_break or (token.kind is :intertext and prose_ends_row[bare_count - 1])
+    if is_break and has_rows and depth == 0 {
       rows.push(RowSpan { start, end: token.start, is_numbered: is_numbered and not is_exempt })
       start = if token.kind is :row_break { token.end } else { token.start }
       is_exempt = false
     }
-
-    after_previous = at + 1
   }
 
   rows.push(RowSpan { start, end: body.size, is_numbered: is_numbered and not is_exempt })

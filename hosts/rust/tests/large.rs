@@ -83,6 +83,7 @@ fn a_display_with_much_prose() {
     assert_eq!(align(r"x\intertext{so}".repeat(COPIES)), (1, 0, COPIES as i64 + 1));
     assert_eq!(align("\\intertext{so} %\n".repeat(COPIES)), (1, 0, 1));
     assert_eq!(align(r"\\[\intertext{so}".repeat(COPIES)), (1, 0, 2 * COPIES as i64 + 1));
+    assert_eq!(align(r"\(\intertext{so}".repeat(COPIES)), (1, COPIES, 1));
     assert_eq!(align(r"\noalign{a} ".repeat(COPIES) + r"\intertext{so}"), (1, 0, 1));
     assert_eq!(align(r"\noalign{\intertext{so}".repeat(COPIES)), (1, COPIES, COPIES as i64 + 1));
 }
