@@ -82,13 +82,13 @@ What they say of the renderer is proved for one in Stet that always gives the sa
 
 **An unclosed inline formula** (proved.stet):
 - Adding or leaving out inline delimiters in one paragraph changes no formula, number or broken delimiter in any other, apart from their locations. That covers those in a display's nested prose too.
-- This assumes that the edit leaves the blank lines as they were, and the paragraph's other marks, such as its braces and environments. It also assumes that it isn't inside a display that has an `\intertext` or `\shortintertext`. NOTES.md has odd cases there that do shift a number.
+- This assumes that the edit leaves the blank lines as they were, and the paragraph's other marks, such as its braces and environments. In a display that has an `\intertext` or `\shortintertext`, it also assumes that nothing but the delimiters changes.
 
 ## What's only tested
 - Which delimiters pair to make an inline formula or a `$$` display, even a plain one, and that a sound article has no problems. These, the rows and the environments' names are compared with generated articles whose answers are known.
 - Which ends of groups match, and so which breaks are inside a group.
 - Which breaks and prose end a row, and that a `\\` between an equation and its `\intertext` or `\shortintertext` changes no number.
-- That dropping a closing delimiter from real source shifts no number, even in a display with an `\intertext`.
+- That dropping a closing delimiter from real source leaves the other marks alone, even in a link, and so shifts no number.
 - That a renderer with state of its own is called once for each formula, in order.
 - Lines and columns, the order of the problems, and the reports of loose braces and of literal text that never ends.
 - That no article causes a panic outside the scan, or takes long, with random, hostile and large ones, of up to 30 MB. Slices and counts outside the scan are checked at run time, which includes that formulas don't overlap. A failed check would come back as an error.

@@ -71,7 +71,7 @@ spec fn are_alike(sound: [Paragraph], broken: [Paragraph], changed: Int) -> Bool
 }
 
 // Whether two paragraphs have the same kinds of token, apart from inline delimiters. Their words
-// may differ too, but not inside a display that has an `\intertext`.
+// may differ too, except in a display that has an `\intertext`, where just those delimiters may.
 spec fn differ_only_inline(a: Str, b: Str, block: Str?) -> Bool {
   tokens_after(a, block) is some(a_tokens)
     and tokens_after(b, block) is some(b_tokens)

@@ -11,10 +11,16 @@ pub data BareDisplay { text: List<u8>, tokens: List<Token> }
 pub fn without_delimiters(body: [u8], tokens: [Token]) -> BareDisplay {
   proved require are_tokens_of(body, tokens)
   claim are_tokens_of(result.text, result.tokens) and result.tokens.size == outline(tokens).size
+  claim result.text == bare_text(body, tokens) and result.tokens == bare_tokens(tokens)
 
   var bare = BareDisplay { text: [], tokens: [] }
   var done = 0  // The bytes before this one have been copied or left out.
-  for token in tokens {
+  for at, token in tokens {
+    invariant done == if at == 0 { 0 } else { tokens[at - 1].end }
+    invariant bare.text == bare_text(body[..done], tokens[..at])
+    invariant bare.text.size == done - bytes_left_out(tokens[..at])
+    invariant bare.tokens == bare_tokens(tokens[..at])
+
     bare.text.extend(body[done..token.start])
     if not is_delimiter(token.kind) {
       start = bare.text.size
@@ -27,4 +33,28 @@ pub fn without_delimiters(body: [u8], tokens: [Token]) -> BareDisplay {
 
   bare.text.extend(body[done..])
   bare
+}
+
+// The body, with the bytes of each inline delimiter cut out.
+pub spec fn bare_text(body: [u8], tokens: [Token]) -> [u8] {
+  token = tokens.last() else return body
+  before = body.slice(0, token.start) else []
+  rest =
+    body.slice(if is_delimiter(token.kind) { token.end } else { token.start }, body.size) else []
+  bare_text(before, tokens[..tokens.size - 1]) + rest
+}
+
+// The other tokens, each moved up by the bytes that were cut out before it.
+pub spec fn bare_tokens(tokens: [Token]) -> [Token] {
+  token = tokens.last() else return []
+  earlier = tokens[..tokens.size - 1]
+  shift = min(bytes_left_out(earlier), token.start)
+  moved = Token { ..token, start: token.start - shift, end: token.end - shift }
+  bare_tokens(earlier) + if is_delimiter(token.kind) { [] } else { [moved] }
+}
+
+spec fn bytes_left_out(tokens: [Token]) -> Int {
+  claim result >= 0
+
+  tokens.sum(token => if is_delimiter(token.kind) { token.end - token.start } else { 0 })
 }

@@ -1,10 +1,11 @@
 // Says for the claims how many equation numbers a paragraph uses up, in a way that can't see its
 // inline delimiters. A scan is proved to agree, so an unclosed formula shifts no later number.
 
-import ./findings { RowSpan }
+import ./bare_display { bare_text, bare_tokens }
+import ./empty_rows { prose_that_ends_rows }
 import ./groups { depth_change, groups_in, is_group, kept, partners_of }
 import ./paragraph { cuts_off_a_display }
-import ./rows { are_tokens_of, find_rows, numbers_its_rows }
+import ./rows { are_tokens_of, numbers_its_rows }
 import ./running_text { is_delimiter }
 import ./tokens { Kind, Token, relative_to }
 
@@ -36,24 +37,27 @@ pub spec fn tally(kinds: [Kind]) -> Tally {
 
 pub spec fn numbers_in_outline(opener: Kind, body: [Kind]) -> Int {
   if body.has(:intertext) { return 0 }
-  unmarked_rows(opener, kept_kinds(body, partners_of(body.filter(is_group))))
+  unmarked_rows(opener, kept_kinds(body, partners_of(body.filter(is_group))), [])
 }
 
 // How many rows get a number, if the groups are balanced and each `\\` outside them ends a row.
-pub spec fn unmarked_rows(opener: Kind, body: [Kind]) -> Int {
+// So does each `\intertext` whose item in `prose_ends_row` is true.
+pub spec fn unmarked_rows(opener: Kind, body: [Kind], prose_ends_row: [Bool]) -> Int {
   if not numbers_its_rows(opener) { return 0 }
-  count = count_rows(opener, body)
+  count = count_rows(opener, body, prose_ends_row)
   count.unmarked + if count.is_marked { 0 } else { 1 }
 }
 
 // The unmarked rows that have ended, and the state of the one that hasn't.
 pub spec data RowCount { unmarked: Int = 0, is_marked: Bool = false, depth: Int = 0 }
 
-pub spec fn count_rows(opener: Kind, body: [Kind]) -> RowCount {
+pub spec fn count_rows(opener: Kind, body: [Kind], prose_ends_row: [Bool]) -> RowCount {
   kind = body.last() else return RowCount {}
-  earlier = count_rows(opener, body[..body.size - 1])
+  earlier = count_rows(opener, body[..body.size - 1], prose_ends_row)
   has_rows = opener is :open(:math(math)) and math.family is not :equation | :multline
-  if kind is :row_break and has_rows and earlier.depth == 0 {
+  is_break =
+    kind is :row_break or (kind is :intertext and prose_ends_row.get(body.size - 1) == true)
+  if is_break and has_rows and earlier.depth == 0 {
     return RowCount { unmarked: earlier.unmarked + if earlier.is_marked { 0 } else { 1 } }
   }
 
@@ -72,8 +76,8 @@ spec fn kept_kinds(kinds: [Kind], has_partner: [Bool]) -> [Kind] {
 }
 
 // Whether an `\intertext` ends a row depends on the very text before it. So a display that has one
-// is described in full, though without its place in the paragraph.
-pub spec data Display { opener: Kind, body: List<u8>, tokens: List<Token> }
+// is described in full, though without its inline delimiters or its place in the paragraph.
+pub spec data Display { opener: Kind, outline: List<Kind>, body: List<u8>, tokens: List<Token> }
 
 pub spec fn intertext_displays(text: [u8], tokens: [Token]) -> [Display] {
   close = tokens.last() else return []
@@ -100,28 +104,34 @@ pub spec fn open_display(tokens: [Token]) -> Int? {
 }
 
 pub spec fn display_of(text: [u8], open: Token, body: [Token], close: Token) -> Display {
+  balanced = relative_to(kept(body, partners_of(groups_in(body))), open.end)
+  bare_form(open.kind, text.slice(open.end, close.start) else [], balanced)
+}
+
+pub spec fn bare_form(opener: Kind, body: [u8], tokens: [Token]) -> Display {
   Display {
-    opener: open.kind,
-    body: text.slice(open.end, close.start) else [],
-    tokens: relative_to(body, open.end),
+    opener,
+    outline: outline(tokens),
+    body: bare_text(body, tokens),
+    tokens: bare_tokens(tokens),
   }
 }
 
 pub spec fn numbers_in_display(display: Display) -> Int {
   opaque
 
-  balanced = kept(display.tokens, partners_of(groups_in(display.tokens)))
-  could_be_real =
-    max(display.body.size, balanced.size) <= 1 << 48 and are_tokens_of(display.body, balanced)
+  could_be_real = max(display.body.size, display.tokens.size) <= 1 << 48
+    and are_tokens_of(display.body, display.tokens)
   if not could_be_real { return 0 }
-  (known_rows(display.opener, display.body, balanced) else []).count(row => row.is_numbered)
+  prose_ends_row = known_ends(display.opener, display.body, display.tokens) else []
+  unmarked_rows(display.opener, display.outline, prose_ends_row)
 }
 
 // To a proof, this is none if the call wouldn't return.
-pub fn known_rows(opener: Kind, body: [u8], tokens: [Token]) -> List<RowSpan>? {
-  proved require are_tokens_of(body, tokens)
+pub fn known_ends(opener: Kind, text: [u8], tokens: [Token]) -> List<Bool>? {
+  proved require are_tokens_of(text, tokens)
 
-  find_rows(opener, body, tokens)
+  prose_that_ends_rows(opener, text, tokens)
 }
 
 // The numbers that one display adds to `numbers_used`.
@@ -165,11 +175,8 @@ pub proof fn balancing_ignores_delimiters(tokens: [Token], has_partner: [Bool]) 
 
 // And wherever they stand in the paragraph.
 pub proof fn balancing_ignores_positions(tokens: [Token], has_partner: [Bool], origin: Size) {
-  claim groups_in(relative_to(tokens, origin)) == groups_in(tokens)
   claim outline(relative_to(kept(tokens, has_partner), origin))
     == outline(kept(tokens, has_partner))
-  claim kept(relative_to(tokens, origin), has_partner)
-    == relative_to(kept(tokens, has_partner), origin)
 
   if tokens.size > 0 {
     balancing_ignores_positions(tokens[..tokens.size - 1], has_partner, origin)

@@ -1,7 +1,7 @@
 // Splits a display into its equations, and decides which of them get an automatic number.
 
 import ./bare_display { without_delimiters }
-import ./containment { RowCount, count_rows, outline, unmarked_rows }
+import ./containment { RowCount, bare_form, count_rows, numbers_in_display, outline, unmarked_rows }
 import ./empty_rows { prose_that_ends_rows }
 import ./findings { RowSpan }
 import ./groups { depth_change }
@@ -24,9 +24,12 @@ pub fn find_rows(opener: Kind, body: [u8], tokens: [Token]) -> List<RowSpan> {
   }
 
   // Every `\\` outside a group counts, and no inline delimiter does.
-  claim if not outline(tokens).has(:intertext) {
-    result.count(row => row.is_numbered) == unmarked_rows(opener, outline(tokens))
-  }
+  claim result.count(row => row.is_numbered)
+    == if outline(tokens).has(:intertext) {
+      numbers_in_display(bare_form(opener, body, tokens))
+    } else {
+      unmarked_rows(opener, outline(tokens), [])
+    }
 
   (is_numbered, has_rows) = match opener {
     :open(:math(environment)) => (environment.is_numbered(), environment.family.has_rows)
@@ -49,8 +52,8 @@ pub fn find_rows(opener: Kind, body: [u8], tokens: [Token]) -> List<RowSpan> {
     invariant is_exempt
       == any i in 0..at { tokens[i].kind is :no_number and start <= tokens[i].start }
 
-    invariant if is_numbered and not outline(tokens[..at]).has(:intertext) {
-      count_rows(opener, outline(tokens[..at]))
+    invariant if is_numbered {
+      count_rows(opener, outline(tokens[..at]), prose_ends_row)
         == RowCount { unmarked: rows.count(row => row.is_numbered), is_marked: is_exempt, depth }
     }
 

@@ -1,6 +1,5 @@
 // Leaves the closing delimiter off a formula, and compares what follows with the sound article.
-// This covers what the proof assumes: that the other tokens stay as they were, and that the formula
-// isn't in a display with an `\intertext`.
+// This covers what the proof assumes: that the other tokens stay as they were.
 
 import /separator { Formula, separate }
 
