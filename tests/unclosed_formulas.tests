@@ -126,3 +126,9 @@ test "a display has the numbers that it would have without its inline delimiters
     expect numbers[0] == numbers[1]
   }
 }
+
+test "a whole math environment in an address hides no equation" {
+  link = `\url{\begin{math}x\end{math}%} `
+  output = separate(link + `\begin{equation}a\end{equation}`, as_numbers)
+  expect output.text == link + "[1]" and output.problems.is_empty()
+}
