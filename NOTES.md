@@ -40,7 +40,7 @@
 - `\notag`, `\nonumber` and `\tag` mark only the row that they stand in, even from inside a group or its prose.
 - `\verb`, addresses, fenced text, and the environments `verbatim`, `verbatim*`, `Verbatim`, `Verbatim*`, `lstlisting`, `minted` and `comment` are literal text.
 - An address is the group in braces after `\url`, `\href`, `\nolinkurl` or `\lstinline`, and after any white space and `[options]`. `\path` has one only if the `{` comes straight after it, since TikZ's `\path` holds real formulas.
-- An address runs to the matching brace, and `\{` and `\}` don't count. It's read as usual, and isn't reported, if one of these comes first: the end of the paragraph, an `\end` (even `\end{math}`), a `\url`, an `\href`, or its own command again with a `{` or `[` after it. Options are read the same way, up to their `]`.
+- An address runs to the matching brace, and `\{` and `\}` don't count. It's read as usual, and isn't reported, if one of these comes first: the end of the paragraph, an `\end` other than `\end{math}`, a `\url`, an `\href`, or its own command again with a `{` or `[` after it. Options are read the same way, up to their `]`.
 - Fenced text stands between two `|` or two `!`. The first comes straight after `\url`, `\path`, `\lstinline` or the options of `\lstinline`. If its line doesn't close it, the command is reported, and the line is read as usual.
 - A `\verb` that its line doesn't close, or whose fence is a backslash or isn't ASCII, is reported, and the line is read as usual. A verbatim block that never ends takes the rest of the article, and `finish` reports it.
 - Macros aren't expanded or run, so push the article's body without its preamble. A macro that stands for a delimiter isn't seen, and `subequations`, `\numberwithin` and `\setcounter` don't affect the numbers.

@@ -54,6 +54,8 @@ test "an address that isn't closed in time is read as usual" {
   check(`\url{a «$b$» \href{$c$}{«$d$»}}`)
   check(`\footnote{\url{a «$b$» «\begin{equation}c\end{equation}»}`)
   check(`{\begin{quote}\url{a «$b$» \end{quote}} {\url{a \par «$c$»}`)
+  check(`{\url{a «$b$» \end{mathematics}} {\url{a «$c$» \end math}`)
+  check("\{\\url\{a «\\begin\{equation}b\\end%\{math}\n\{equation}»}")
   check(`\url{a\} «$b$» \url{\`)
   check(`{\href[a «$b$»} ]{«$c$»} \href[a] «$d$» \href[`)
 }

@@ -133,9 +133,18 @@ pub spec fn is_never_in_a_link(text: [u8], at: Int, command: [u8]) -> Bool {
   has_argument = text.get(text.skip(at + 1 + word.size, white_space)) is some('{' | '[')
   word == "url"
     or word == "href"
-    or word == "end"
+    or (word == "end" and not names_inline_math(text, at + 1 + word.size))
     or word == "par"
     or (word == command and has_argument)
+}
+
+// Whether `{math}` follows the `\end` that ends at `at`, with no other `\end` between them.
+pub spec fn names_inline_math(text: [u8], at: Int) -> Bool {
+  require 0 <= at <= text.size
+
+  rest = text[at..at + (text[at..].find_bytes(`\end`) else text.size - at)]
+  name = rest[blanks_end(rest, 0)..]
+  name.starts_with(`{math}`) or name.starts_with(`{math*}`)
 }
 
 pub spec fn fence_end(text: [u8], at: Int) -> Int? {

@@ -23,6 +23,10 @@ table Piece     | source: Str {
   dollar        | "$"
   parenthesis   | `\(`
   math          | `\begin{math}`
+  closing       | `\)`
+  math_end      | `\end{math}`
+  spaced_end    | "\\end \t\{math*}"
+  wrapped_end   | "\\end% \\was\n\{math}"
   anchor        | `\#`
   macro         | `\urlbase `
   opening_brace | `\{`

@@ -56,8 +56,9 @@ test "any mix of closed and unclosed formulas leaves the next paragraph alone" (
 }
 
 test "an inline delimiter in a link shifts no number" {
-  opener = each(Delimiters.all).open
-  link = each(`\url{` + opener + `%}`, `\href[` + opener + `]{%}`)
+  pair = each(Delimiters.all)
+  inline = each(pair.open + "x", "x" + pair.close, pair.open + "x" + pair.close)
+  link = each(`\url{` + inline + `%}`, `\href[` + inline + `]{%}`, `\lstinline[` + inline + `]|%|`)
   equation = `\begin{equation}z\end{equation}`
   expect separate("{link}{equation}\n\n{equation}", as_numbers).text == "{link}[1]\n\n[2]"
 }
