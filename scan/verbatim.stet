@@ -1,7 +1,7 @@
 // Finds where literal text ends. In such text, `$`, `%` and `\` are ordinary characters.
 
 import ./reading
-import ./tokens { letters, spaces }
+import ./tokens { letters, skip_blanks, spaces }
 
 const block_names = [
   "verbatim", "verbatim*", "Verbatim", "Verbatim*", "lstlisting", "minted", "comment",
@@ -96,6 +96,18 @@ fn cuts_off_an_argument(text: [u8], at: Size, command: Str) -> Bool {
 
   end = text.skip(at, letters)
   word = text[at..end]
-  word is "end" | "par" | "url" | "href"
+  word is "par" | "url" | "href"
+    or (word == "end" and not names_inline_math(text, end))
     or (word == command.bytes and text.get(text.skip(end, spaces)) is some('{' | '['))
+}
+
+// Whether the `\end` that ends at `at` is an inline delimiter. This looks no further than the next
+// `\end`, or a line of many `\end%` would be read once for each.
+fn names_inline_math(text: [u8], at: Size) -> Bool {
+  require at <= text.size
+  claim result == reading.names_inline_math(text, at)
+
+  (rest, _) = text[at..].cut_bytes(`\end`)
+  name = rest[skip_blanks(rest, 0)..]
+  name.starts_with(`{math}`) or name.starts_with(`{math*}`)
 }

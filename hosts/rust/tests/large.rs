@@ -53,6 +53,13 @@ fn links_that_are_never_closed() {
 }
 
 #[test]
+fn links_with_many_ends() {
+    assert_eq!(survey(&r"\url{\end{math}".repeat(COPIES)), (0, COPIES, 0));
+    assert_eq!(survey(&r"\url{\verb|\end%|".repeat(COPIES)), (0, 0, 0));
+    assert_eq!(survey(&format!("\\url{{{}\n{{math}}}}", r"\end%".repeat(COPIES))), (0, 1, 0));
+}
+
+#[test]
 fn code_and_paths_that_are_never_closed() {
     let openers = [r"\nolinkurl{", r"\nolinkurl [", r"\path{", "\\lstinline\n{", r"\lstinline[{"];
     for opener in openers.into_iter().chain([openers.concat().as_str()]) {
