@@ -155,3 +155,17 @@ test "a fence that its line doesn't close is reported" {
   expect separate(article, in_marks).text == `\lstinline|a «x»`
   expect problems_of(article) == [`1:1: unclosed \lstinline`]
 }
+
+test "an xxalignat has rows and no numbers" {
+  article = `\begin{xxalignat}{2}a\\b\end{xxalignat} \begin{equation}c\end{equation}`
+  expect numbers_in(article) == "- - 1"
+  [display, _] = formulas_of(article) else panic("two formulas")
+  expect display.environment == "xxalignat" and display.style == :display
+  expect display.rows.map(row => display.body[row.start..row.end]) == [`{2}a`, "b"]
+  expect problems_of(article).is_empty()
+}
+
+test "an xxalignat has no starred form" {
+  article = wrapped("xxalignat*", `{2}a\\b`)
+  expect separate(article, in_marks) == Output { text: article }
+}
