@@ -21,6 +21,7 @@
 ## Other rules
 - The source is read as LaTeX with amsmath.
 - `\[ … \]` and `$$ … $$` get no number. They count as marked unnumbered.
+- `xxalignat` is read like `xalignat*`, and has no starred form, so `xxalignat*` is prose.
 - A display can't hold a blank line, so an unclosed one is contained in its paragraph, just as an inline formula is.
 - A display that's never closed uses up no number, so later numbers move when the author mends it.
 - A paragraph ends at a line that has only spaces and tabs, at `\par`, and at a verbatim block. A line with a comment isn't blank. Lines end with LF or CR LF, and not with a lone CR.
@@ -33,7 +34,7 @@
 - Dollar signs in a column's description, as in `>{$}c<{$}`, are reported as unclosed, and its cells aren't taken for formulas.
 - A `\\` at the very end of an `align` starts one more numbered row, as in LaTeX.
 - `\intertext` and `\shortintertext` end the row before them wherever a `\\` would, unless it's still empty. The next row starts at the command's backslash. Anywhere else they're ordinary text.
-- A row is still empty if it holds only white space, comments, earlier such commands with any braced prose, `\noalign` with its group in braces, the `*` and `[…]` straight after the `\\` before it, or the column count of `alignat` or `xalignat`. Anything else counts as an equation, even a lone `\notag` or `\label`, or a `*` or `[…]` after a space or a comment.
+- A row is still empty if it holds only white space, comments, earlier such commands with any braced prose, `\noalign` with its group in braces, the `*` and `[…]` straight after the `\\` before it, or the column count of `alignat`, `xalignat` or `xxalignat`. Anything else counts as an equation, even a lone `\notag` or `\label`, or a `*` or `[…]` after a space or a comment.
 - Whether a row is empty is decided as if its `$`, `\(`, `\)`, `\begin{math}` and `\end{math}` weren't there. Broken ones are still reported, and the renderer still gets them.
 - White space and comments may stand between `\noalign` and its group. It never ends a row.
 - A column count is a group in braces, one digit or one command.

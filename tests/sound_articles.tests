@@ -35,14 +35,16 @@ table Mark | source: Str {
 
 type Math = filler(Filler) | matrix(List<Math>) | nested_prose(Delimiters, List<Math>)
 
-// The environments that have rows.
-table Rowed | has_column_count: Bool {
-  align     | false
-  alignat   | true
-  xalignat  | true
-  flalign   | false
-  gather    | false
-  eqnarray  | false
+// The environments that have rows: all of amsmath's, and LaTeX's own. One that's never numbered has
+// no starred form.
+table Rowed | has_column_count: Bool | is_numbered: Bool {
+  align     | false                  | true
+  alignat   | true                   | true
+  xalignat  | true                   | true
+  xxalignat | true                   | false
+  flalign   | false                  | true
+  gather    | false                  | true
+  eqnarray  | false                  | true
 }
 
 table ColumnCount | source: Str {
@@ -163,6 +165,8 @@ fn Draft.add_one_row(edit self, open: Str, body: Str, close: Str, is_numbered: B
 
 // Each equation is one row, whichever way it's parted from the one before it.
 fn Draft.add_rows(edit self, display: Display) {
+  is_starred = display.is_starred and display.environment.is_numbered
+  is_numbered = display.environment.is_numbered and not is_starred
   var body = "", rows = ""
   for index, equation in display.equations {
     var row = ""
@@ -180,10 +184,10 @@ fn Draft.add_rows(edit self, display: Display) {
 
     row.add(equation.source())
     body.add(row)
-    rows.add(@next_row(row, equation.mark is :unmarked and not display.is_starred))
+    rows.add(@next_row(row, equation.mark is :unmarked and is_numbered))
   }
 
-  name = display.environment.name + if display.is_starred { "*" } else { "" }
+  name = display.environment.name + if is_starred { "*" } else { "" }
   @add_formula("\\begin\{{name}}", body, "\\end\{{name}}", rows)
 }
 
