@@ -9,6 +9,7 @@ pub table Family | is_display: Bool | is_numbered: Bool | has_rows: Bool | has_c
   align          | true             | true              | true           | false
   alignat        | true             | true              | true           | true
   xalignat       | true             | true              | true           | true
+  xxalignat      | true             | false             | true           | true
   flalign        | true             | true              | true           | false
   gather         | true             | true              | true           | false
   eqnarray       | true             | true              | true           | false
@@ -17,6 +18,7 @@ pub table Family | is_display: Bool | is_numbered: Bool | has_rows: Bool | has_c
 pub data MathEnvironment { family: Family, is_starred: Bool }
 
 pub fn find(name: Str) -> MathEnvironment? {
+  if name == "xxalignat*" { return none }  // amsmath has no such form.
   family = try Family.from_name(name.trim_suffix("*"))
   MathEnvironment { family, is_starred: name.ends_with("*") }
 }

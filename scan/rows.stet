@@ -92,7 +92,9 @@ spec fn is_boundary(tokens: [Token], end: Int, start: Int) -> Bool {
 }
 
 pub spec fn numbers_its_rows(opener: Kind) -> Bool {
-  opener is :open(:math(math)) and math.family is not :math | :displaymath and not math.is_starred
+  opener is :open(:math(math))
+    and math.family is not :math | :displaymath | :xxalignat
+    and not math.is_starred
 }
 
 pub spec fn has_mark(tokens: [Token], start: Int, end: Int) -> Bool {
