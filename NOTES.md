@@ -1,11 +1,7 @@
 # Notes
 
 ## Open questions
-- **Should a display be able to hold another, or a paragraph break?** LaTeX allows `align` in `gather`, and `\[…\]` or `\par` in a `\parbox` in an equation. Here the outer display is reported and left as prose, so later numbers are lower than in LaTeX. The same goes for one that holds a `comment` environment.
-- **Should more environments be formulas?** amsmath's `xxalignat` and other packages' displays, such as `IEEEeqnarray` and `empheq`, are left as prose with no number and no report.
-- **Should what LaTeX would number or skip differently be reported?** `subequations`, `\numberwithin`, `\setcounter` and `\iffalse` are ignored, so the numbers differ from the author's PDF with no report.
-- **Should `$$` be an empty formula in a table cell or an `\mbox`,** as it is in TeX? Here it opens a display, so two such cells make one formula of what's between them, with no report.
-- **Should a lone CR end a line?** It doesn't, so in a file with only those, the first `%` hides the rest of the article, with no report.
+- **Should `\nolinkurl`, `\path` or `\lstinline` be able to hold itself, with an argument?** Not here, just as a `\url` can't hold a `\url`. In `\lstinline{\lstinline{a} $b$}`, only the inner group is literal, so `b` is a formula, with no report. That's what keeps many unclosed ones from stalling the server. A fence can hold it, and so can any of the others.
 
 ## Rules that always hold
 1. My prose comes out byte for byte as I wrote it, and each replacement stands exactly where its formula stood.
@@ -21,10 +17,9 @@
 ## Other rules
 - The source is read as LaTeX with amsmath.
 - `\[ … \]` and `$$ … $$` get no number. They count as marked unnumbered.
-- `xxalignat` is read like `xalignat*`, and has no starred form, so `xxalignat*` is prose.
 - A display can't hold a blank line, so an unclosed one is contained in its paragraph, just as an inline formula is.
 - A display that's never closed uses up no number, so later numbers move when the author mends it.
-- A paragraph ends at a line that has only spaces and tabs, at `\par`, and at a verbatim block. A line with a comment isn't blank. Lines end with LF or CR LF, and not with a lone CR.
+- A paragraph ends at a line that has only spaces and tabs, at `\par`, and at a verbatim block. A line with a comment isn't blank.
 - Output is held back until a blank line or the end of the article.
 - Dollar signs pair as in TeX, whatever the spacing, so `$5 and $6` has a formula. A missing one can mispair the others in its paragraph, and the one that's reported is the one that's left over.
 - White space and comments may stand between `\begin` or `\end` and its `{name}`, except at the end of a verbatim block. A comment can't split the name itself, or a `$$`.
@@ -42,6 +37,7 @@
 - `\verb`, addresses, fenced text, and the environments `verbatim`, `verbatim*`, `Verbatim`, `Verbatim*`, `lstlisting`, `minted` and `comment` are literal text.
 - An address is the group in braces after `\url`, `\href`, `\nolinkurl` or `\lstinline`, and after any white space and `[options]`. `\path` has one only if the `{` comes straight after it, since TikZ's `\path` holds real formulas.
 - An address runs to the matching brace, and `\{` and `\}` don't count. It's read as usual, and isn't reported, if one of these comes first: the end of the paragraph, an `\end` other than `\end{math}`, a `\url`, an `\href`, or its own command again with a `{` or `[` after it. Options are read the same way, up to their `]`.
+- In an address, `\end` and `{math}` may have white space and comments between them, but no other `\end`.
 - Fenced text stands between two `|` or two `!`. The first comes straight after `\url`, `\path`, `\lstinline` or the options of `\lstinline`. If its line doesn't close it, the command is reported, and the line is read as usual.
 - A `\verb` that its line doesn't close, or whose fence is a backslash or isn't ASCII, is reported, and the line is read as usual. A verbatim block that never ends takes the rest of the article, and `finish` reports it.
-- Macros aren't expanded or run, so push the article's body without its preamble. A macro that stands for a delimiter isn't seen, and `subequations`, `\numberwithin` and `\setcounter` don't affect the numbers.
+- Macros aren't expanded or run, so push the article's body without its preamble. A macro that stands for a delimiter isn't seen.

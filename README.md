@@ -58,8 +58,23 @@ fn main() -> Result<(), Box<dyn std::error::Error>> {
 | `$$…$$`, `\[…\]`, `displaymath`, and the starred forms of those below | display | none |
 | `equation`, `multline` | display | one |
 | `align`, `alignat`, `xalignat`, `flalign`, `gather`, `eqnarray` | display | one for each row |
+| `xxalignat`, which has rows and no starred form | display | none |
 
-A row ends at `\\`, or at an `\intertext` or `\shortintertext` that follows an equation. That command and its prose are part of the next row. `\nonumber`, `\notag` and `\tag` keep their own row from getting an automatic number. An inline formula in nested prose, as in `$a \text{ if $b$}$`, is part of the outer one. A formula has to close in its paragraph, or it's reported and left as prose. NOTES.md has the finer rules, and the open questions.
+A row ends at `\\`, or at an `\intertext` or `\shortintertext` that follows an equation. That command and its prose are part of the next row. `\nonumber`, `\notag` and `\tag` keep their own row from getting an automatic number. An inline formula in nested prose, as in `$a \text{ if $b$}$`, is part of the outer one. A formula has to close in its paragraph, or it's reported and left as prose.
+
+Nothing in literal text opens a formula or hides one. That's the text of `\verb`, `\lstinline`, `\url`, `\nolinkurl` and `\path`, the address of `\href`, and verbatim blocks such as `verbatim`, `Verbatim*` and `lstlisting`. NOTES.md has the finer rules, and an open question.
+
+## Limits, for an editor
+| Limit | What happens | Is it reported? |
+|-|-|-|
+| `alltt`, `\mintinline` and fences other than `\|` and `!`, as in `\lstinline+a+`, aren't literal. | Two `$` in one make a formula, and a `%` hides the rest of its line. | No, unless a delimiter is left without its partner. |
+| The fence of `\verb` may be a space. | In `\verb \|a b\|`, the literal text is `\|a`. | No, unless the line has no second space. |
+| A display can't hold another display. | The outer one is left as prose, so later numbers can be lower than in LaTeX. A `$$…$$` inside a display is just part of it. | Yes, at both ends of the outer one. That `$$…$$` isn't. |
+| A display can't hold a paragraph break: a blank line, `\par` or a verbatim block. | It's left as prose, and uses no number. | Yes, at both ends. |
+| Other packages' displays, such as `IEEEeqnarray`, are prose. | They aren't rendered or numbered. | No. |
+| `subequations`, `\numberwithin`, `\setcounter` and `\iffalse` are ignored. | Numbers still run 1, 2, 3, and formulas after `\iffalse` count, so they can differ from the author's PDF. | No. |
+| `$$` opens a display even in a table cell or an `\mbox`. | Two such cells make one formula of what's between them. | Only if no other `$$` closes it in the same braces or environment. |
+| A lone CR doesn't end a line. Lines end with LF or CR LF. | In a file with only those, the first `%` hides the rest of the article. | No. |
 
 ## What's proved
 These hold for every call that returns. Here a paragraph is the text between blank lines.
@@ -82,12 +97,12 @@ What they say of the renderer is proved for one in Stet that always gives the sa
 
 **An unclosed inline formula** (proved.stet):
 - Adding or leaving out inline delimiters in one paragraph changes no formula, number or broken delimiter in any other, apart from their locations. That covers those in a display's nested prose too.
-- This assumes that the edit leaves the blank lines as they were, and the paragraph's other marks, such as its braces and environments. In a display that has an `\intertext` or `\shortintertext`, it also assumes that nothing but the delimiters changes.
+- This assumes that the edit leaves the blank lines as they were, and the paragraph's other marks, such as its braces and environments. That's not so if taking one out joins a command to what follows, as in `$\path$|`. In a display that has an `\intertext` or `\shortintertext`, it also assumes that nothing but the delimiters changes.
 
 ## What's only tested
 - Which delimiters pair to make an inline formula or a `$$` display, even a plain one, and that a sound article has no problems. These, the rows and the environments' names are compared with generated articles whose answers are known.
 - Which ends of groups match, and so which breaks are inside a group.
-- Which breaks and prose end a row, and that a `\\` between an equation and its `\intertext` or `\shortintertext` changes no number.
+- Which breaks and prose end a row, including which rows are empty, and that a `\\` between an equation and its `\intertext` or `\shortintertext` changes no number.
 - That dropping a closing delimiter from real source leaves the other marks alone, even in a link, and so shifts no number.
 - That a renderer with state of its own is called once for each formula, in order.
 - Lines and columns, the order of the problems, and the reports of loose braces and of literal text that never ends.
