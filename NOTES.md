@@ -2,6 +2,7 @@
 
 ## Open questions
 - **Should `\nolinkurl`, `\path` or `\lstinline` be able to hold itself, with an argument?** Not here, just as a `\url` can't hold a `\url`. In `\lstinline{\lstinline{a} $b$}`, only the inner group is literal, so `b` is a formula, with no report. That's what keeps many unclosed ones from stalling the server. A fence can hold it, and so can any of the others.
+- **Is it all right that a missing closer can join a command to the text after it?** With a macro of the author's own, `$\path$|…|` becomes `$\path|…|`, which is fenced text, so an equation between those bars loses its number. The `$` is reported. Rule 3 can't hold there while fences are literal.
 
 ## Rules that always hold
 1. My prose comes out byte for byte as I wrote it, and each replacement stands exactly where its formula stood.
@@ -16,7 +17,7 @@
 
 ## Other rules
 - The source is read as LaTeX with amsmath.
-- `\[ … \]` and `$$ … $$` get no number. They count as marked unnumbered.
+- `\[ … \]`, `$$ … $$` and `xxalignat` get no number. They count as marked unnumbered.
 - A display can't hold a blank line, so an unclosed one is contained in its paragraph, just as an inline formula is.
 - A display that's never closed uses up no number, so later numbers move when the author mends it.
 - A paragraph ends at a line that has only spaces and tabs, at `\par`, and at a verbatim block. A line with a comment isn't blank.

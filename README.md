@@ -62,7 +62,7 @@ fn main() -> Result<(), Box<dyn std::error::Error>> {
 
 A row ends at `\\`, or at an `\intertext` or `\shortintertext` that follows an equation. That command and its prose are part of the next row. `\nonumber`, `\notag` and `\tag` keep their own row from getting an automatic number. An inline formula in nested prose, as in `$a \text{ if $b$}$`, is part of the outer one. A formula has to close in its paragraph, or it's reported and left as prose.
 
-Nothing in literal text opens a formula or hides one. That's the text of `\verb`, `\lstinline`, `\url`, `\nolinkurl` and `\path`, the address of `\href`, and verbatim blocks such as `verbatim`, `Verbatim*` and `lstlisting`. NOTES.md has the finer rules, and an open question.
+Nothing in literal text opens a formula or hides one. That's the text of `\verb`, `\lstinline`, `\url`, `\nolinkurl` and `\path`, the address of `\href`, and verbatim blocks such as `verbatim`, `Verbatim*` and `lstlisting`. NOTES.md has the finer rules, and the open questions.
 
 ## Limits, for an editor
 | Limit | What happens | Is it reported? |
