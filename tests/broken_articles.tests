@@ -143,13 +143,20 @@ test "an inline delimiter changes nothing outside its paragraph" (
   after: List<Fragment>,
   later: List<Fragment>,
 ) {
-  delimiter = each("$", "$$", `\(`, `\begin{math}`)
+  (open, close) = each(("$", "$"), ("$$", "$$"), (`\(`, `\)`), (`\begin{math}`, `\end{math}`))
+
+  // An unclosed formula is compared with plain text of the same size. One that holds nothing leaves
+  // a row empty, as text wouldn't, so it's compared with a closed one.
+  (broken, sound) = each(
+    ("{open}x", "x".repeat(open.size + 1)),
+    ("{open} ".pad_end(open.size + 1 + close.size), "{open} {close}"),
+  )
   head = joined(before)
   tail = joined(after) + "\n\n"
   rest = joined(later) + `\begin{equation}x\end{equation}`
 
   // What the delimiter's paragraph is followed by, when `middle` stands in the delimiter's place.
-  outputs = [delimiter, "x".repeat(delimiter.size)].map(middle => {
+  outputs = [broken, sound].map(middle => {
     var separator = Separator.new()
     _ = separator.push("{head} {middle} {tail}", in_full)
     (separator.push(rest, in_full), separator.finish(in_full))

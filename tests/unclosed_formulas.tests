@@ -63,6 +63,12 @@ test "an inline delimiter in a link shifts no number" {
   expect separate("{link}{equation}\n\n{equation}", as_numbers).text == "{link}[1]\n\n[2]"
 }
 
+test "an inline delimiter alone at the start of a display uses up no number" {
+  display = `\begin{align} $ \intertext{so}\end{align}`
+  expect separate(display + "\n\n" + `\begin{equation}x\end{equation}`, as_numbers).text
+    == "[1]\n\n[2]"
+}
+
 test "an inline delimiter alone before prose uses up no number" {
   (row, numbers, problems) = each(
     (` $`, "[1, 2]\n\n[3]", "[1:19: unclosed $]"),
