@@ -1,8 +1,7 @@
 # Notes
 
 ## Open questions
-- **Should `\nolinkurl`, `\path` or `\lstinline` be able to hold itself, with an argument?** Not here, just as a `\url` can't hold a `\url`. In `\lstinline{\lstinline{a} $b$}`, only the inner group is literal, so `b` is a formula, with no report. That's what keeps many unclosed ones from stalling the server. A fence can hold it, and so can any of the others.
-- **Is it all right that a missing closer can join a command to the text after it?** With a macro of the author's own, `$\path$|…|` becomes `$\path|…|`, which is fenced text, so an equation between those bars loses its number. The `$` is reported. Rule 3 can't hold there while fences are literal.
+None.
 
 ## Rules that always hold
 1. My prose comes out byte for byte as I wrote it, and each replacement stands exactly where its formula stood.
@@ -14,10 +13,15 @@
 7. No article, however broken, crashes or stalls the server.
 8. My equations get the same numbers whether or not I write `\\` between an equation and the `\intertext` or `\shortintertext` after it.
 9. Nothing in literal text opens a formula, or hides one that follows it.
+10. Apart from tags, printed numbers never repeat, and have no gap in their article, section or set.
+11. A row's label has the same printed number in the table as the renderer was given for that row, however the article was chunked.
+12. An unclosed inline formula changes no printed number or keys of a row in another paragraph.
+
+Rules 3 and 12 have one exception, which README.md lists as a limit: a missing closer can join a command to the text after it.
 
 ## Other rules
 - The source is read as LaTeX with amsmath.
-- `\[ … \]`, `$$ … $$` and `xxalignat` get no number. They count as marked unnumbered.
+- `\[ … \]`, `$$ … $$` and `xxalignat` get no automatic number. They count as marked unnumbered.
 - A display can't hold a blank line, so an unclosed one is contained in its paragraph, just as an inline formula is.
 - A display that's never closed uses up no number, so later numbers move when the author mends it.
 - A paragraph ends at a line that has only spaces and tabs, at `\par`, and at a verbatim block. A line with a comment isn't blank.
@@ -26,7 +30,7 @@
 - White space and comments may stand between `\begin` or `\end` and its `{name}`, except at the end of a verbatim block. A comment can't split the name itself, or a `$$`.
 - A formula in running text has to close in the braces or the environment that it opened in, and before the next `\[` display or display environment.
 - Displays don't nest. In `$$\begin{align}…\end{align}$$`, the `align` is the formula, and each `$$` is reported.
-- A formula whose own delimiters pair is rendered and numbered even if something in it is broken, such as a brace. That is reported too. Loose braces and other environments in prose aren't reported.
+- A formula whose own delimiters pair is rendered and numbered even if something in it is broken, such as a brace. That is reported too. In prose, loose braces and environments other than `subequations` aren't reported.
 - Dollar signs in a column's description, as in `>{$}c<{$}`, are reported as unclosed, and its cells aren't taken for formulas.
 - A `\\` at the very end of an `align` starts one more numbered row, as in LaTeX.
 - `\intertext` and `\shortintertext` end the row before them wherever a `\\` would, unless it's still empty. The next row starts at the command's backslash. Anywhere else they're ordinary text.
@@ -42,3 +46,12 @@
 - Fenced text stands between two `|` or two `!`. The first comes straight after `\url`, `\path`, `\lstinline` or the options of `\lstinline`. If its line doesn't close it, the command is reported, and the line is read as usual.
 - A `\verb` that its line doesn't close, or whose fence is a backslash or isn't ASCII, is reported, and the line is read as usual. A verbatim block that never ends takes the rest of the article, and `finish` reports it.
 - Macros aren't expanded or run, so push the article's body without its preamble. A macro that stands for a delimiter isn't seen.
+- A `\section` without a star stops an open set even when numbers run straight through. It needs no title. `\appendix` stops no set, and restarts no count until the next section.
+- Sections, `\appendix` and the ends of sets don't count inside a closed `\[` display or display environment. They count everywhere else that's read, including between `$$`, and in a display that's never closed.
+- An end of a set that's loose inside an inline formula or a `$$` display is reported there like any loose group. If it has no partner in the article, it's reported again at the end.
+- White space and comments may stand before the star of `\section` or `\tag`, and before the braces of `\tag` or `\label`. A blank line may not.
+- Only a row's first `\tag` is read, even if it gives no printed number. It prints despite a `\notag`. Its braces have to close in its row, and one that's escaped, in a comment or in literal text doesn't count. `\tag{}` prints an empty number.
+- A key may be empty, and its spaces are part of it.
+- A label in an inline formula in prose, or in a display that's never closed, is read as one in prose. One in a display never stands for the set around it.
+- A repeated label is listed each time that it finds a number. One that finds none is reported as unnumbered, and then as repeated.
+- A label's problem quotes it from `\label` to its closing brace. An unclosed set is reported at its `\begin`.

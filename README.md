@@ -75,6 +75,8 @@ Nothing in literal text opens a formula or hides one. That's the text of `\verb`
 | `subequations`, `\numberwithin`, `\setcounter` and `\iffalse` are ignored. | Numbers still run 1, 2, 3, and formulas after `\iffalse` count, so they can differ from the author's PDF. | No. |
 | `$$` opens a display even in a table cell or an `\mbox`. | Two such cells make one formula of what's between them. | Only if no other `$$` closes it in the same braces or environment. |
 | A lone CR doesn't end a line. Lines end with LF or CR LF. | In a file with only those, the first `%` hides the rest of the article. | No. |
+| `\nolinkurl`, `\path` and `\lstinline` can't hold the same command with an argument, except between fences. | In `\lstinline{\lstinline{a} $b$}`, only the inner group is literal, so `b` is a formula. | No. |
+| A missing closer can join a command to the text after it. | `$\path$\|…\|` becomes `$\path\|…\|`, which is fenced text, so an equation between the bars loses its number. | Yes, the `$` is. |
 
 ## What's proved
 These hold for every call that returns. Here a paragraph is the text between blank lines.
