@@ -12,6 +12,7 @@ import ./stream/splicing
 
 pub type Location = locations.Location
 pub type Row = numbering.Row
+pub type PrintedNumber = findings.PrintedNumber
 pub type Style = findings.Style
 pub type Flaw = findings.Flaw
 

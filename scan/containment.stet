@@ -63,7 +63,7 @@ pub spec fn count_rows(opener: Kind, body: [Kind], prose_ends_row: [Bool]) -> Ro
 
   RowCount {
     unmarked: earlier.unmarked,
-    is_marked: earlier.is_marked or kind is :no_number,
+    is_marked: earlier.is_marked or kind is :no_number | :tag,
     depth: earlier.depth + depth_change(kind),
   }
 }

@@ -5,8 +5,17 @@ import ./tokens { Token }
 // Whether a formula runs in the line of text, or is set apart from it.
 pub type Style = inline | display
 
+// An equation's number as a reader sees it.
+pub data PrintedNumber {
+  // Such as `2.1a`, or what's in a `\tag`'s braces, which is LaTeX source. No parentheses are
+  // added.
+  text: Text,
+  // Whether it's to be shown without parentheses, as `\tag*` asks.
+  is_bare: Bool = false,
+}
+
 // One equation of a display. Its positions count from the start of the display's body.
-pub data RowSpan { start: Size, end: Size, is_numbered: Bool }
+pub data RowSpan { start: Size, end: Size, is_numbered: Bool, tag: PrintedNumber? = none }
 
 // A formula, by its two delimiters. Only a display has rows.
 pub data Span { open: Token, close: Token, style: Style, rows: List<RowSpan> = [] }

@@ -28,7 +28,8 @@ pub spec fn sign_at(text: [u8], at: Int) -> Kind? {
   if text.get(at) == '$' { return :dollar }
   if text.get(at) != '\\' { return none }
   word = word_after(text, at)
-  if word == "notag" or word == "nonumber" or word == "tag" { return :no_number }
+  if word == "notag" or word == "nonumber" { return :no_number }
+  if word == "tag" { return :tag }
   match try text.get(at + 1) {
     '(' => :open(:parentheses)
     ')' => :close(:parentheses)
@@ -41,7 +42,7 @@ pub spec fn sign_at(text: [u8], at: Int) -> Kind? {
 
 pub spec fn is_sign(kind: Kind) -> Bool {
   match kind {
-    :dollar | :double_dollar | :no_number | :row_break => true
+    :dollar | :double_dollar | :no_number | :tag | :row_break => true
     :open(pair) | :close(pair) => pair is :parentheses | :brackets
     else => false
   }

@@ -49,8 +49,9 @@ pub fn find_rows(opener: Kind, body: [u8], tokens: [Token]) -> List<RowSpan> {
   for at, token in tokens {
     invariant start <= body.size and every i in at..tokens.size { start <= tokens[i].start }
     invariant bare_count == outline(tokens[..at]).size
-    invariant is_exempt
-      == any i in 0..at { tokens[i].kind is :no_number and start <= tokens[i].start }
+    invariant is_exempt == any i in 0..at {
+      tokens[i].kind is :no_number | :tag and start <= tokens[i].start
+    }
 
     invariant if is_numbered {
       count_rows(opener, outline(tokens[..at]), prose_ends_row)
@@ -60,7 +61,7 @@ pub fn find_rows(opener: Kind, body: [u8], tokens: [Token]) -> List<RowSpan> {
     if is_delimiter(token.kind) { continue }
     bare_count += 1
     depth += depth_change(token.kind)
-    if token.kind is :no_number { is_exempt = true }
+    if token.kind is :no_number | :tag { is_exempt = true }
 
     // A break inside a group belongs to that group, such as a matrix or a `\substack`.
     is_break =
@@ -98,12 +99,14 @@ pub spec fn numbers_its_rows(opener: Kind) -> Bool {
 }
 
 pub spec fn has_mark(tokens: [Token], start: Int, end: Int) -> Bool {
-  any token in tokens { token.kind is :no_number and start <= token.start < end }
+  any token in tokens {
+    token.kind is :no_number | :tag and start <= token.start < end
+  }
 }
 
 pub proof fn marks_move_with_the_origin(tokens: [Token], kept: [Token], origin: Size) {
   require every token in kept { tokens.has(token) and origin <= token.start }
-  require every token in tokens { token.kind is not :no_number or kept.has(token) }
+  require every token in tokens { token.kind is not :no_number | :tag or kept.has(token) }
   claim every row: RowSpan {
     has_mark(relative_to(kept, origin), row.start, row.end)
       == has_mark(tokens, origin + row.start, origin + row.end)

@@ -1,6 +1,7 @@
 // Takes a paragraph from its source to its findings. Its claims are about the source itself, and
 // so join those of the tokenizer to those of the scan.
 
+import ./annotations { annotate }
 import ./containment { numbers_used }
 import ./findings { numbered_rows }
 import ./paragraph { Findings, scan, skips_just_the_marked }
@@ -39,7 +40,9 @@ pub fn scan_source(text: Str, open_block: Str?) -> Scanned? {
   }
 
   tokens = try tokens_after(text, open_block)
-  Scanned { found: scan(text, tokens), unfinished_block: unfinished_block(tokens) }
+  var found = scan(text, tokens)
+  for edit span in found.spans { annotate(edit span, text, tokens) }
+  Scanned { found, unfinished_block: unfinished_block(tokens) }
 }
 
 pub fn tokens_after(text: Str, open_block: Str?) -> List<Token>? {

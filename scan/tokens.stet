@@ -31,7 +31,9 @@ pub type Kind =
   | unclosed_fence  // A command such as `\verb`, whose line doesn't close its literal text.
   | row_break
   | intertext  // `\intertext` or `\shortintertext`, without the prose that follows it.
-  | no_number  // A command that keeps its equation from getting an automatic number.
+  // Each of these keeps its equation from getting an automatic number.
+  | no_number  // `\notag` or `\nonumber`
+  | tag        // `\tag`, without its star or braces.
 
 // A mark, which takes up the bytes `start..end` of its paragraph.
 pub data Token { kind: Kind, start: Size, end: Size } where start < end
@@ -156,7 +158,8 @@ fn read_command(text: Str, at: Size) -> Step {
   match text[at..end] {
     "begin" => read_environment(text, end, is_opening: true)
     "end" => read_environment(text, end, is_opening: false)
-    "nonumber" | "notag" | "tag" => Step { end, kind: :no_number }
+    "nonumber" | "notag" => Step { end, kind: :no_number }
+    "tag" => Step { end, kind: :tag }
     "intertext" | "shortintertext" => Step { end, kind: :intertext }
     "par" => Step { end, kind: :paragraph_break }
     "verb" | "url" | "href" | "nolinkurl" | "path" | "lstinline" => {

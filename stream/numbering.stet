@@ -1,6 +1,6 @@
 // Hands out an article's equation numbers.
 
-import /scan/findings { RowSpan }
+import /scan/findings { PrintedNumber, RowSpan }
 
 // One equation of a display.
 pub data Row {
@@ -10,6 +10,8 @@ pub data Row {
   end: Size,
   // Its automatic number, unless it's marked as unnumbered or has a `\tag` of its own.
   number: Int?,
+  // What to print beside it. A row has this if it has an automatic number or a well-formed `\tag`.
+  printed: PrintedNumber?,
 }
 
 pub type Counter { pub readonly last_number: Size = 0 }
@@ -31,7 +33,13 @@ pub fn Counter.number(edit self, spans: [RowSpan]) -> List<Row> {
   for span in spans {
     if span.is_numbered { @last_number += 1 }
     number: Int? = if span.is_numbered { @last_number } else { none }
-    rows.push(Row { start: span.start, end: span.end, number })
+    printed = if span.is_numbered {
+      some(PrintedNumber { text: "{@last_number}" })
+    } else {
+      span.tag
+    }
+
+    rows.push(Row { start: span.start, end: span.end, number, printed })
   }
 
   rows

@@ -1,0 +1,17 @@
+import /separator { Formula, PrintedNumber }
+
+// Writes out an article in which `EQ` stands for an equation, and `¶` for a blank line.
+pub fn expand(article: Str) -> Text {
+  article.replace("EQ", `\begin{equation}x\end{equation}`).replace("¶", "\n\n")
+}
+
+// A number as a reader would see it, or a dash if there's none.
+pub fn show(number: PrintedNumber?) -> Text {
+  printed = number else return "-"
+  if printed.is_bare { printed.text } else { "({printed.text})" }
+}
+
+pub fn keep(formula: Formula, edit given: List<Formula>) -> Text {
+  given.push(formula)
+  formula.source
+}
