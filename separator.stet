@@ -1,6 +1,7 @@
 // Separates the formulas in an article's LaTeX source from its prose, numbers the equations, hands
 // each formula to the caller's renderer, and splices the replacements back in.
 
+import ./scan/cues { Cue }
 import ./scan/findings { Fault, Span, unmatched }
 import ./scan/paragraph { Findings }
 import ./scan/source { scan_source }
@@ -8,11 +9,13 @@ import ./stream/buffer { Buffer }
 import ./stream/history { Paragraph }
 import ./stream/locations { Locator }
 import ./stream/numbering { Counter }
+import ./stream/printing { Printer, Serial }
 import ./stream/splicing
 
 pub type Location = locations.Location
 pub type Row = numbering.Row
 pub type PrintedNumber = findings.PrintedNumber
+pub type Numbering = printing.Numbering
 pub type Style = findings.Style
 pub type Flaw = findings.Flaw
 
@@ -57,6 +60,7 @@ pub unique type Separator {
   // Where that paragraph starts.
   location: Location,
   counter: Counter,
+  printer: Printer,
   open_block: OpenBlock? = none,
   // The paragraphs that have come out, with what the renderer was given for each.
   done: ProofOnly<List<Paragraph>> = proof_only([]),
@@ -74,8 +78,17 @@ pub unique type Separator {
 // A verbatim block that began in an earlier paragraph, and what to report if it never ends.
 data OpenBlock { name: Text, problem: Problem }
 
-export fn Separator.new() -> Separator {
-  Separator { buffer: Buffer.new(), location: locations.article_start, counter: Counter.new() }
+// Starts an article whose printed numbers run straight through.
+export fn Separator.new() -> Separator { Separator.with_numbering(:straight_through) }
+
+// Starts an article, with a choice of how its printed numbers run.
+export fn Separator.with_numbering(scheme: Numbering) -> Separator {
+  Separator {
+    buffer: Buffer.new(),
+    location: locations.article_start,
+    counter: Counter.new(),
+    printer: Printer.new(scheme),
+  }
 }
 
 // Takes the next chunk of source, which may be cut anywhere, and returns the paragraphs that it
@@ -124,8 +137,22 @@ export fn Separator.finish(take self, render: fn(Formula) -> Text) -> Output {
   output
 }
 
-// Does a whole article in one call.
+// Does a whole article in one call. Its printed numbers run straight through.
 export fn separate(article: Str, render: fn(Formula) -> Text) -> Output {
+  claim if keeps_formulas(render) { result.text == article }
+  claim any whole: history.Article {
+    whole.turns(article, result.text) and history.was_rendered_by(whole.paragraphs, render)
+  }
+
+  separate_with_numbering(article, :straight_through, render)
+}
+
+// Does a whole article in one call, with a choice of how its printed numbers run.
+export fn separate_with_numbering(
+  article: Str,
+  scheme: Numbering,
+  render: fn(Formula) -> Text,
+) -> Output {
   claim if keeps_formulas(render) { result.text == article }
 
   // The prose is kept whatever the renderer returns, and its answers stand in place of the
@@ -134,7 +161,7 @@ export fn separate(article: Str, render: fn(Formula) -> Text) -> Output {
     whole.turns(article, result.text) and history.was_rendered_by(whole.paragraphs, render)
   }
 
-  var separator = Separator.new()
+  var separator = Separator.with_numbering(scheme)
   var output = separator.push(article, render)
   spec pushed = separator
   last = separator.finish(render)
@@ -160,6 +187,8 @@ fn Separator.add_paragraph(edit self, text: Str, render: fn(Formula) -> Text, ed
   claim history.was_rendered_by(@done_since(old self), render)
 
   found = scan_paragraph(text, @location, edit @open_block)
+  serials = follow_cues(found.cues, edit @printer)
+  number_before = @counter.last_number
 
   var replacements = List<Text>(), locator = Locator.new(text, @location)
   spec var formulas: List<Formula> = []
@@ -177,7 +206,8 @@ fn Separator.add_paragraph(edit self, text: Str, render: fn(Formula) -> Text, ed
     invariant history.numbers_in(formulas)
       == range_list(old @counter.last_number + 1, @counter.last_number + 1)
 
-    formula = formula_at(text, span, @counter.number(span.rows), locator.locate(span.open.start))
+    rows = @counter.number(span.rows, serials[@counter.last_number - number_before..])
+    formula = formula_at(text, span, rows, locator.locate(span.open.start))
     spec formulas += [formula]
     replacements.push(render(formula))
   }
@@ -218,6 +248,17 @@ fn scan_paragraph(text: Str, start: Location, edit open_block: OpenBlock?) -> Fi
   }
 
   scanned.found
+}
+
+// Returns the numbers that a paragraph's automatically numbered rows print.
+fn follow_cues(found: [Cue], edit printer: Printer) -> List<Serial> {
+  var serials = List<Serial>()
+  for cue in found {
+    printer.follow(cue.event)
+    if cue.event is :equation { serials.push(printer.last) }
+  }
+
+  serials
 }
 
 fn formula_at(text: Str, span: Span, take rows: List<Row>, location: Location) -> Formula {

@@ -1,14 +1,15 @@
 // Finds the formulas and the broken delimiters of one paragraph.
 
 import ./containment
+import ./cues { Cue, add_commands, add_equations }
 import ./findings { Fault, Span, is_in_a_formula, is_reported, numbered_rows, unmatched }
 import ./groups { balance }
 import ./rows { find_rows, has_mark, numbers_its_rows }
 import ./running_text { is_closed_at_once, is_delimiter }
 import ./tokens { Kind, Token, is_as_read, move_origin, starts_a_token }
 
-// Both lists are in the order of the text.
-pub data Findings { spans: List<Span> = [], faults: List<Fault> = [] }
+// Each list is in the order of the text.
+pub data Findings { spans: List<Span> = [], faults: List<Fault> = [], cues: List<Cue> = [] }
 
 // Displays are paired first, with no regard for the dollar signs and braces around them. Otherwise
 // an unclosed inline formula could swallow an equation, and shift every number after it.
@@ -63,6 +64,7 @@ pub fn scan(text: Str, tokens: [Token]) -> Findings {
     if opener is some(open) and token.closes(tokens[open]) {
       found.add_prose(tokens[done..open])
       display = read_display(text, tokens[open], tokens[open + 1..at], token, edit found.faults)
+      add_equations(edit found.cues, display)
       found.spans.push(display)
       opener = none
       done = at + 1
@@ -106,6 +108,7 @@ fn Findings.add_prose(edit self, tokens: [Token]) {
     if is_inside(spans, token) { @faults.push(unmatched(token)) }
   }
 
+  add_commands(edit @cues, tokens)
   @spans.append(spans)
 }
 

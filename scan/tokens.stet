@@ -34,6 +34,8 @@ pub type Kind =
   // Each of these keeps its equation from getting an automatic number.
   | no_number  // `\notag` or `\nonumber`
   | tag        // `\tag`, without its star or braces.
+  | section    // `\section`, if it has no star.
+  | appendix
 
 // A mark, which takes up the bytes `start..end` of its paragraph.
 pub data Token { kind: Kind, start: Size, end: Size } where start < end
@@ -161,6 +163,11 @@ fn read_command(text: Str, at: Size) -> Step {
     "nonumber" | "notag" => Step { end, kind: :no_number }
     "tag" => Step { end, kind: :tag }
     "intertext" | "shortintertext" => Step { end, kind: :intertext }
+    "section" => {
+      is_starred = text.get(skip_blanks(text.bytes, end)) == '*'
+      Step { end, kind: if is_starred { none } else { :section } }
+    }
+    "appendix" => Step { end, kind: :appendix }
     "par" => Step { end, kind: :paragraph_break }
     "verb" | "url" | "href" | "nolinkurl" | "path" | "lstinline" => {
       read_literal(text, end, text[at..end])

@@ -1,6 +1,7 @@
 // Hands out an article's equation numbers.
 
 import /scan/findings { PrintedNumber, RowSpan }
+import ./printing { Serial }
 
 // One equation of a display.
 pub data Row {
@@ -18,8 +19,8 @@ pub type Counter { pub readonly last_number: Size = 0 }
 
 pub fn Counter.new() -> Counter { Counter {} }
 
-// Numbers the rows of the next formula.
-pub fn Counter.number(edit self, spans: [RowSpan]) -> List<Row> {
+// Numbers the rows of the next formula. `serials` has what the next automatic numbers print as.
+pub fn Counter.number(edit self, spans: [RowSpan], serials: [Serial]) -> List<Row> {
   // The numbers carry on from the last one, with no gap or repeat.
   claim @last_number == old @last_number + spans.count(span => span.is_numbered)
   claim result.filter_map(row => row.number) == range_list(old @last_number + 1, @last_number + 1)
@@ -29,12 +30,13 @@ pub fn Counter.number(edit self, spans: [RowSpan]) -> List<Row> {
   claim every at in 0..spans.size { (result[at].number is not none) == spans[at].is_numbered }
   claim are_numbered_after(old @last_number, result, spans)
 
+  first_number = @last_number + 1
   var rows = List<Row>()
   for span in spans {
     if span.is_numbered { @last_number += 1 }
     number: Int? = if span.is_numbered { @last_number } else { none }
     printed = if span.is_numbered {
-      some(PrintedNumber { text: "{@last_number}" })
+      some(PrintedNumber { text: serials[@last_number - first_number].spelled() })
     } else {
       span.tag
     }

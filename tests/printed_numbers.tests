@@ -1,15 +1,22 @@
 // The numbers that rows print.
 
-import /separator { Formula, Row, separate }
+import /separator { Formula, Numbering, Row, separate, separate_with_numbering }
 import ./helpers { expand, keep, show }
 
-fn rows_in(article: Str) -> List<Row> {
+fn rows_in(article: Str, scheme: Numbering = :straight_through) -> List<Row> {
   var given = List<Formula>()
-  expect separate(expand(article), formula => keep(formula, edit given)).text == expand(article)
+  output = separate_with_numbering(expand(article), scheme, formula => keep(formula, edit given))
+  expect output.text == expand(article)
   given.flat_map(formula => formula.rows)
 }
 
-fn printed(article: Str) -> Text { rows_in(article).map(row => show(row.printed)).join(" ") }
+fn printed(article: Str, scheme: Numbering = :straight_through) -> Text {
+  rows_in(article, scheme).map(row => show(row.printed)).join(" ")
+}
+
+fn problems_in(article: Str) -> List<Text> {
+  separate(expand(article), formula => formula.source).problems.map(problem => "{problem}")
+}
 
 test "a row prints its automatic number" {
   expect printed(`EQ \[a\] $b$ ¶ \begin{align}c\\d\notag\\e\end{align}`) == "(1) - (2) - (3)"
@@ -45,4 +52,54 @@ test "a tag may have 200 bytes" {
 test "a tag doesn't count in a comment or in literal text" {
   hidden = each("%\\tag\{a}\n", `\verb|\tag{a}|`, `\url{\tag{a}}`, `\tagged{a}`)
   expect printed(`\[` + hidden + `\tag{b}\]`) == "(b)"
+}
+
+test "each section without a star restarts the count, if numbers run by section" {
+  article = `EQ \section{A} EQ \section*{B}\subsection{C} ¶ EQ \section{D}\section[F]{F} EQ`
+  expect printed(article, :by_section) == "(0.1) (1.1) (1.2) (3.1)"
+  expect rows_in(article, :by_section).filter_map(row => row.number) == [1, 2, 3, 4]
+  expect printed(article) == "(1) (2) (3) (4)"
+}
+
+test "numbers run straight through unless the caller chooses" {
+  output = separate(expand(`\section{A} EQ`), formula => show(formula.rows[0].printed))
+  expect output.text == `\section{A} (1)`
+}
+
+test "the sections after the first appendix command are lettered" {
+  article = `\section{F} EQ \appendix EQ ¶ \section{G} EQ \appendix\section{H} EQ`
+  expect printed(article, :by_section) == "(1.1) (1.2) (A.1) (B.1)"
+  expect printed(`\appendix` + `\section{A}`.repeat(26) + `EQ \section{B} EQ`, :by_section)
+    == "(Z.1) (AA.1)"
+}
+
+test "white space and comments may stand before a section's star" {
+  gap = each(" ", "\r\n\t", "%*\n %\n")
+  expect printed("\\section{gap}*\{A} EQ \\section{gap}\{B} EQ", :by_section) == "(0.1) (1.1)"
+}
+
+test "sections don't count in a comment, in literal text or in a display" {
+  (open, close) = each(
+    ("%", "\n"),
+    (`\verb|`, "|"),
+    (`\url{`, `}`),
+    (`\begin{verbatim}¶`, `¶\end{verbatim}`),
+    (`\[`, `\]`),
+    (`\begin{align*}\text{$`, `$}\end{align*}`),
+  )
+  article = open + `\section{A}\appendix` + close + ` \section{B} EQ`
+  expect printed(article, :by_section).ends_with("(1.1)")
+}
+
+test "sections count between dollar signs and inline delimiters, and in a broken display" {
+  (open, close) =
+    each(("$", "$"), ("$$", "$$"), (`\(`, `\)`), (`\begin{math}`, `\end{math}`), (`\[`, ""))
+  expect printed(open + `\appendix\section{A}` + close + " EQ", :by_section).ends_with("(A.1)")
+}
+
+test "an unclosed formula hides no section" {
+  broken = `Let $x \section{A} and $y$. ¶ EQ`
+  expect printed(broken, :by_section) == "(1.1)"
+  expect printed(`Let $x$ \section{A} and $y$. ¶ EQ`, :by_section) == "(1.1)"
+  expect problems_in(broken) == ["1:26: unclosed $"]
 }

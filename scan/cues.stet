@@ -1,0 +1,35 @@
+// The things in a paragraph that printed numbers depend on.
+
+import ./findings { Span }
+import ./tokens { Kind, Token }
+
+pub type Event =
+  | equation  // A row that gets an automatic number.
+  | section
+  | appendix
+
+// An event, which takes up the bytes `start..end` of its paragraph.
+pub data Cue { event: Event, start: Size, end: Size }
+
+table event_of(kind: Kind) -> Event? {
+  :section  => :section
+  :appendix => :appendix
+  else      => none
+}
+
+// Adds those of running text. They count between inline delimiters too, or an unclosed formula
+// could hide a section, and change every number after it.
+pub fn add_commands(edit cues: List<Cue>, tokens: [Token]) {
+  for token in tokens {
+    event = event_of(token.kind) else continue
+    cues.push(Cue { event, start: token.start, end: token.end })
+  }
+}
+
+pub fn add_equations(edit cues: List<Cue>, display: Span) {
+  origin = display.open.end
+  for row in display.rows {
+    if not row.is_numbered { continue }
+    cues.push(Cue { event: :equation, start: origin + row.start, end: origin + row.end })
+  }
+}

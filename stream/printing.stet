@@ -1,0 +1,55 @@
+// Works out what each automatically numbered row prints.
+
+import /scan/cues { Event }
+
+// How an article's printed numbers run.
+pub type Numbering =
+  // 1, 2, 3.
+  | straight_through
+  // 1.1, 1.2, 2.1, and A.1 in an appendix.
+  | by_section
+
+pub data Section { is_appendix: Bool = false, ordinal: Size = 0 }
+
+// The parts of a printed number. It has no section if numbers run straight through.
+pub data Serial { section: Section?, ordinal: Size = 0 }
+
+pub fn Serial.spelled(self) -> Text {
+  section = @section else return "{@ordinal}"
+  name = if section.is_appendix { in_letters(section.ordinal, 'A') } else { "{section.ordinal}" }
+  "{name}.{@ordinal}"
+}
+
+// Counts a, b, … z, aa, ab, in the alphabet that starts with `first`. Zero has no letters.
+fn in_letters(ordinal: Size, first: u8) -> Text {
+  require first is 'a' | 'A'
+
+  if ordinal == 0 { return "" }
+  var letters = in_letters((ordinal - 1) / 26, first)
+  letters.push(first + u8((ordinal - 1) % 26))
+  letters
+}
+
+pub type Printer {
+  // The latest equation's number. Its ordinal is 0 if the count has just started.
+  pub readonly last: Serial,
+  is_past_appendix: Bool = false,
+}
+
+pub fn Printer.new(numbering: Numbering) -> Printer {
+  Printer { last: Serial { section: if numbering is :by_section { Section {} } else { none } } }
+}
+
+pub fn Printer.follow(edit self, event: Event) {
+  match event {
+    :equation => @last.ordinal += 1
+    :section => @start_section()
+    :appendix => @is_past_appendix = true
+  }
+}
+
+fn Printer.start_section(edit self) {
+  previous = @last.section else return
+  ordinal = if previous.is_appendix == @is_past_appendix { previous.ordinal + 1 } else { 1 }
+  @last = Serial { section: Section { is_appendix: @is_past_appendix, ordinal } }
+}
