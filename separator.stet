@@ -7,6 +7,7 @@ import ./scan/paragraph { Findings }
 import ./scan/source { scan_source }
 import ./stream/buffer { Buffer }
 import ./stream/history { Paragraph }
+import ./stream/ledger { Ledger }
 import ./stream/locations { Locator }
 import ./stream/numbering { Counter }
 import ./stream/printing { Printer, Serial }
@@ -61,6 +62,7 @@ pub unique type Separator {
   location: Location,
   counter: Counter,
   printer: Printer,
+  ledger: Ledger,
   open_block: OpenBlock? = none,
   // The paragraphs that have come out, with what the renderer was given for each.
   done: ProofOnly<List<Paragraph>> = proof_only([]),
@@ -88,6 +90,7 @@ export fn Separator.with_numbering(scheme: Numbering) -> Separator {
     location: locations.article_start,
     counter: Counter.new(),
     printer: Printer.new(scheme),
+    ledger: Ledger.new(),
   }
 }
 
@@ -134,6 +137,7 @@ export fn Separator.finish(take self, render: fn(Formula) -> Text) -> Output {
   var output = Output {}
   @add_paragraph(@buffer.pending, render, edit output)
   if @open_block is some(block) { output.problems.push(block.problem) }
+  output.problems.append((take @ledger).close())
   output
 }
 
@@ -187,7 +191,7 @@ fn Separator.add_paragraph(edit self, text: Str, render: fn(Formula) -> Text, ed
   claim history.was_rendered_by(@done_since(old self), render)
 
   found = scan_paragraph(text, @location, edit @open_block)
-  serials = follow_cues(found.cues, edit @printer)
+  serials = follow_cues(text, found.cues, @location, edit @printer, edit @ledger)
   number_before = @counter.last_number
 
   var replacements = List<Text>(), locator = Locator.new(text, @location)
@@ -251,10 +255,17 @@ fn scan_paragraph(text: Str, start: Location, edit open_block: OpenBlock?) -> Fi
 }
 
 // Returns the numbers that a paragraph's automatically numbered rows print.
-fn follow_cues(found: [Cue], edit printer: Printer) -> List<Serial> {
-  var serials = List<Serial>()
+fn follow_cues(
+  text: Str,
+  found: [Cue],
+  start: Location,
+  edit printer: Printer,
+  edit ledger: Ledger,
+) -> List<Serial> {
+  var serials = List<Serial>(), locator = Locator.new(text, start)
   for cue in found {
     printer.follow(cue.event)
+    ledger.follow(cue, text, edit locator)
     if cue.event is :equation { serials.push(printer.last) }
   }
 

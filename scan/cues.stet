@@ -7,14 +7,21 @@ pub type Event =
   | equation  // A row that gets an automatic number.
   | section
   | appendix
+  // The two ends of a set, which is a `subequations` environment.
+  | set_start
+  | set_end
 
 // An event, which takes up the bytes `start..end` of its paragraph.
 pub data Cue { event: Event, start: Size, end: Size }
 
-table event_of(kind: Kind) -> Event? {
-  :section  => :section
-  :appendix => :appendix
-  else      => none
+fn event_of(kind: Kind) -> Event? {
+  match kind {
+    :section => :section
+    :appendix => :appendix
+    :open(:environment("subequations")) => :set_start
+    :close(:environment("subequations")) => :set_end
+    else => none
+  }
 }
 
 // Adds those of running text. They count between inline delimiters too, or an unclosed formula

@@ -11,13 +11,15 @@ pub type Numbering =
 
 pub data Section { is_appendix: Bool = false, ordinal: Size = 0 }
 
-// The parts of a printed number. It has no section if numbers run straight through.
-pub data Serial { section: Section?, ordinal: Size = 0 }
+// The parts of a printed number. It has no section if numbers run straight through, and its
+// letter counts from 1 in a set, and is otherwise 0.
+pub data Serial { section: Section?, ordinal: Size = 0, letter: Size = 0 }
 
 pub fn Serial.spelled(self) -> Text {
-  section = @section else return "{@ordinal}"
+  number = "{@ordinal}" + in_letters(@letter, 'a')
+  section = @section else return number
   name = if section.is_appendix { in_letters(section.ordinal, 'A') } else { "{section.ordinal}" }
-  "{name}.{@ordinal}"
+  "{name}.{number}"
 }
 
 // Counts a, b, … z, aa, ab, in the alphabet that starts with `first`. Zero has no letters.
@@ -30,10 +32,14 @@ fn in_letters(ordinal: Size, first: u8) -> Text {
   letters
 }
 
+// A set takes its number at its first equation.
+pub type SetState = closed | empty | numbered
+
 pub type Printer {
   // The latest equation's number. Its ordinal is 0 if the count has just started.
   pub readonly last: Serial,
   is_past_appendix: Bool = false,
+  set: SetState = :closed,
 }
 
 pub fn Printer.new(numbering: Numbering) -> Printer {
@@ -42,13 +48,27 @@ pub fn Printer.new(numbering: Numbering) -> Printer {
 
 pub fn Printer.follow(edit self, event: Event) {
   match event {
-    :equation => @last.ordinal += 1
+    :equation => @count_equation()
     :section => @start_section()
     :appendix => @is_past_appendix = true
+    :set_start => @set = :empty
+    :set_end => @set = :closed
+  }
+}
+
+fn Printer.count_equation(edit self) {
+  match @set {
+    :closed => @last = Serial { ..@last, ordinal: @last.ordinal + 1, letter: 0 }
+    :empty => {
+      @last = Serial { ..@last, ordinal: @last.ordinal + 1, letter: 1 }
+      @set = :numbered
+    }
+    :numbered => @last.letter += 1
   }
 }
 
 fn Printer.start_section(edit self) {
+  @set = :closed
   previous = @last.section else return
   ordinal = if previous.is_appendix == @is_past_appendix { previous.ordinal + 1 } else { 1 }
   @last = Serial { section: Section { is_appendix: @is_past_appendix, ordinal } }

@@ -1,8 +1,13 @@
 import /separator { Formula, PrintedNumber }
 
-// Writes out an article in which `EQ` stands for an equation, and `¶` for a blank line.
+// Writes out an article in which `EQ` stands for an equation, `¶` for a blank line, and `«` and `»`
+// for the ends of a set.
 pub fn expand(article: Str) -> Text {
-  article.replace("EQ", `\begin{equation}x\end{equation}`).replace("¶", "\n\n")
+  article
+    .replace("EQ", `\begin{equation}x\end{equation}`)
+    .replace("¶", "\n\n")
+    .replace("«", `\begin{subequations}`)
+    .replace("»", `\end{subequations}`)
 }
 
 // A number as a reader would see it, or a dash if there's none.

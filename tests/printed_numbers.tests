@@ -103,3 +103,42 @@ test "an unclosed formula hides no section" {
   expect printed(`Let $x$ \section{A} and $y$. ¶ EQ`, :by_section) == "(1.1)"
   expect problems_in(broken) == ["1:26: unclosed $"]
 }
+
+test "a set takes one number, and letters its rows" {
+  article = `EQ \section{A} EQ \section*{B}\subsection{C} EQ \section{D}\section[F]{F} « EQ EQ » `
+    + `\appendix EQ \section{G} EQ \appendix\section{H} EQ`
+  expect printed(article, :by_section) == "(0.1) (1.1) (1.2) (3.1a) (3.1b) (3.2) (A.1) (B.1)"
+  expect printed(article) == "(1) (2) (3) (4a) (4b) (5) (6) (7)"
+  expect problems_in(article).is_empty()
+}
+
+test "a set's letters go on past z" {
+  letters = "abcdefghijklmnopqrstuvwxyz".char_list().map(letter => "(1{letter}) ").join("")
+  article = "«" + "EQ".repeat(28) + "»"
+  expect printed(article) == letters + "(1aa) (1ab)"
+  expect problems_in(article).is_empty()
+}
+
+test "a set with no automatic number takes none" {
+  expect printed(`«» «\[a\tag{T}\]» «EQ ¶ \section*{A}\appendix EQ»«EQ»`) == "(T) (1a) (1b) (2a)"
+}
+
+test "an open set stops at the next set, section or the article's end" {
+  article = `« EQ ¶« EQ ¶\section{A} EQ ¶» ¶« EQ`
+  expect printed(article) == "(1a) (2a) (3) (4a)"
+  expect problems_in(article) == [
+    `1:1: unclosed \begin{subequations}`,
+    `3:1: unclosed \begin{subequations}`,
+    `7:1: unopened \end{subequations}`,
+    `9:1: unclosed \begin{subequations}`,
+  ]
+}
+
+test "the ends of a set count between dollar signs, but not in a display" {
+  expect printed(`\[«\] EQ $«$ EQ \[»\] EQ $$»$$ EQ`) == "- (1) (2a) - (2b) - (3)"
+}
+
+test "a broken set is reported after every other broken delimiter" {
+  expect problems_in(`»¶$¶\begin{verbatim}`)
+    == ["3:1: unclosed $", `5:1: unclosed \begin{verbatim}`, `1:1: unopened \end{subequations}`]
+}
