@@ -14,8 +14,18 @@ pub data PrintedNumber {
   is_bare: Bool = false,
 }
 
+// A `\label`, up to the brace that closes its key.
+pub data LabelSpan { key: Text, start: Size, end: Size }
+
 // One equation of a display. Its positions count from the start of the display's body.
-pub data RowSpan { start: Size, end: Size, is_numbered: Bool, tag: PrintedNumber? = none }
+pub data RowSpan {
+  start: Size,
+  end: Size,
+  is_numbered: Bool,
+  tag: PrintedNumber? = none,
+  // Those that stand in it or were passed on to it. Their positions are in the paragraph.
+  labels: List<LabelSpan> = [],
+}
 
 // A formula, by its two delimiters. Only a display has rows.
 pub data Span { open: Token, close: Token, style: Style, rows: List<RowSpan> = [] }

@@ -36,6 +36,7 @@ pub type Kind =
   | tag        // `\tag`, without its star or braces.
   | section    // `\section`, if it has no star.
   | appendix
+  | label  // `\label`, without its key.
 
 // A mark, which takes up the bytes `start..end` of its paragraph.
 pub data Token { kind: Kind, start: Size, end: Size } where start < end
@@ -168,6 +169,7 @@ fn read_command(text: Str, at: Size) -> Step {
       Step { end, kind: if is_starred { none } else { :section } }
     }
     "appendix" => Step { end, kind: :appendix }
+    "label" => Step { end, kind: :label }
     "par" => Step { end, kind: :paragraph_break }
     "verb" | "url" | "href" | "nolinkurl" | "path" | "lstinline" => {
       read_literal(text, end, text[at..end])

@@ -13,6 +13,8 @@ pub data Row {
   number: Int?,
   // What to print beside it. A row has this if it has an automatic number or a well-formed `\tag`.
   printed: PrintedNumber?,
+  // The keys of the labels that stand for that printed number, in the order of the source.
+  keys: List<Text>,
 }
 
 pub type Counter { pub readonly last_number: Size = 0 }
@@ -41,7 +43,8 @@ pub fn Counter.number(edit self, spans: [RowSpan], serials: [Serial]) -> List<Ro
       span.tag
     }
 
-    rows.push(Row { start: span.start, end: span.end, number, printed })
+    keys: List<Text> = if printed is none { [] } else { span.labels.map(label => label.key) }
+    rows.push(Row { start: span.start, end: span.end, number, printed, keys })
   }
 
   rows
