@@ -35,10 +35,19 @@ pub data Formula {
   location: Location,
 }
 
-// A broken delimiter.
+// What the label of an equation, or of a set of them, stands for.
+pub data Label {
+  // What's between its braces, as it was written.
+  key: Text,
+  printed: PrintedNumber,
+  // Where its `\label` starts.
+  location: Location,
+}
+
+// A broken delimiter, or a label that's unnumbered or repeated.
 pub data Problem {
   flaw: Flaw,
-  // The delimiter as it was written, such as `$` or `\end{align}`.
+  // The delimiter or the label as it was written, such as `$`, `\end{align}` or `\label{a}`.
   delimiter: Text,
   location: Location,
 }
@@ -51,11 +60,15 @@ Problem is Shown {
 pub data Output {
   // The prose as it was written, with a replacement in place of each formula.
   text: Text = "",
-  // The broken delimiters, in the order of the source.
+  // The broken delimiters, in the order of the source. At the article's end, they're followed by
+  // the problems of all its sets and labels, also in that order.
   problems: List<Problem> = [],
+  // The whole article's table, in the order of the source. It's empty until the article's end.
+  labels: List<Label> = [],
 }
 
-// Works through one article. It holds only the paragraph that hasn't ended yet.
+// Works through one article. It holds the paragraph that hasn't ended yet, and the labels and
+// sets so far.
 pub unique type Separator {
   buffer: Buffer,
   // Where that paragraph starts.
@@ -125,7 +138,7 @@ export fn Separator.push(edit self, chunk: Str, render: fn(Formula) -> Text) -> 
   output
 }
 
-// Ends the article, and returns its last paragraph.
+// Ends the article, and returns its last paragraph and its table of labels.
 export fn Separator.finish(take self, render: fn(Formula) -> Text) -> Output {
   claim if keeps_formulas(render) { result.text == old @buffer.pending }
 
@@ -137,7 +150,9 @@ export fn Separator.finish(take self, render: fn(Formula) -> Text) -> Output {
   var output = Output {}
   @add_paragraph(@buffer.pending, render, edit output)
   if @open_block is some(block) { output.problems.push(block.problem) }
-  output.problems.append((take @ledger).close())
+  (labels, problems) = (take @ledger).close()
+  output.labels = labels
+  output.problems.append(problems)
   output
 }
 
@@ -169,10 +184,12 @@ export fn separate_with_numbering(
   var output = separator.push(article, render)
   spec pushed = separator
   last = separator.finish(render)
+  spec ending = last
   output.text.add(last.text)
   output.problems.extend(last.problems)
+  output.labels = last.labels
   prove every paragraph: Paragraph {
-    if pushed.ends_with(paragraph, last) and history.was_rendered_by([paragraph], render) {
+    if pushed.ends_with(paragraph, ending) and history.was_rendered_by([paragraph], render) {
       history.Article { paragraphs: pushed.done + [paragraph] }.turns(article, output.text)
         and history.was_rendered_by(pushed.done + [paragraph], render)
     }
@@ -213,6 +230,7 @@ fn Separator.add_paragraph(edit self, text: Str, render: fn(Formula) -> Text, ed
     rows = @counter.number(span.rows, serials[@counter.last_number - number_before..])
     formula = formula_at(text, span, rows, locator.locate(span.open.start))
     spec formulas += [formula]
+    @ledger.add_rows(span, formula)
     replacements.push(render(formula))
   }
 
@@ -265,7 +283,7 @@ fn follow_cues(
   var serials = List<Serial>(), locator = Locator.new(text, start)
   for cue in found {
     printer.follow(cue.event)
-    ledger.follow(cue, text, edit locator)
+    ledger.follow(cue, printer.last, text, edit locator)
     if cue.event is :equation { serials.push(printer.last) }
   }
 

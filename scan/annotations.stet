@@ -49,7 +49,7 @@ fn first_tag(text: Str, tokens: [Token]) -> PrintedNumber? {
 }
 
 // The label that this token starts, if it's a `\label` with a well-formed key.
-fn read_label(text: Str, token: Token) -> LabelSpan? {
+pub fn read_label(text: Str, token: Token) -> LabelSpan? {
   if token.kind is not :label { return none }
   brace = skip_blanks(text.bytes, token.end)
   if text.get(brace) != '{' { return none }

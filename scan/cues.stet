@@ -1,6 +1,7 @@
-// The things in a paragraph that printed numbers depend on.
+// The things in a paragraph that printed numbers and labels depend on.
 
-import ./findings { Span }
+import ./annotations { read_label }
+import ./findings { Span, span_around }
 import ./tokens { Kind, Token }
 
 pub type Event =
@@ -10,6 +11,7 @@ pub type Event =
   // The two ends of a set, which is a `subequations` environment.
   | set_start
   | set_end
+  | label(Text)  // One outside the displays, with its key.
 
 // An event, which takes up the bytes `start..end` of its paragraph.
 pub data Cue { event: Event, start: Size, end: Size }
@@ -26,10 +28,14 @@ fn event_of(kind: Kind) -> Event? {
 
 // Adds those of running text. They count between inline delimiters too, or an unclosed formula
 // could hide a section, and change every number after it.
-pub fn add_commands(edit cues: List<Cue>, tokens: [Token]) {
+pub fn add_commands(edit cues: List<Cue>, text: Str, tokens: [Token], formulas: [Span]) {
   for token in tokens {
-    event = event_of(token.kind) else continue
-    cues.push(Cue { event, start: token.start, end: token.end })
+    if event_of(token.kind) is some(event) {
+      cues.push(Cue { event, start: token.start, end: token.end })
+    } else if read_label(text, token) is some(label) {
+      if span_around(formulas, token)?.style == :display { continue }  // It's a `$$` row's.
+      cues.push(Cue { event: :label(label.key), start: label.start, end: label.end })
+    }
   }
 }
 

@@ -35,12 +35,22 @@ pub fn Span.environment(self) -> Text? {
   if @open.kind is :open(:math(environment)) { environment.name() } else { none }
 }
 
-// What's wrong with a broken delimiter.
+// The formula that a token is inside. The spans have to be in order.
+pub fn span_around(spans: [Span], token: Token) -> read Span? {
+  span = try spans.get(spans.partition_point(span => span.close.end <= token.start))
+  if span.open.start < token.start { span } else { none }
+}
+
+// What's wrong with a broken delimiter or a label.
 pub type Flaw =
   // It opens something that isn't closed in time.
   | unclosed
   // It closes something that isn't open.
   | unopened
+  // It's the label of a row or a set, and finds no number.
+  | unnumbered
+  // It's a label whose key an earlier one had.
+  | repeated
 
 // A broken delimiter.
 pub data Fault { token: Token, flaw: Flaw }

@@ -2,7 +2,9 @@
 
 import ./containment
 import ./cues { Cue, add_commands, add_equations }
-import ./findings { Fault, Span, is_in_a_formula, is_reported, numbered_rows, unmatched }
+import ./findings {
+  Fault, Span, is_in_a_formula, is_reported, numbered_rows, span_around, unmatched,
+}
 import ./groups { balance }
 import ./rows { find_rows, has_mark, numbers_its_rows }
 import ./running_text { is_closed_at_once, is_delimiter }
@@ -62,7 +64,7 @@ pub fn scan(text: Str, tokens: [Token]) -> Findings {
 
     proof containment.one_more_token(text.bytes, tokens, at)
     if opener is some(open) and token.closes(tokens[open]) {
-      found.add_prose(tokens[done..open])
+      found.add_prose(text, tokens[done..open])
       display = read_display(text, tokens[open], tokens[open + 1..at], token, edit found.faults)
       add_equations(edit found.cues, display)
       found.spans.push(display)
@@ -77,18 +79,18 @@ pub fn scan(text: Str, tokens: [Token]) -> Findings {
       found.faults.push(unmatched(token))
     } else if token.kind is :paragraph_break | :unfinished_block(_) {
       if opener.take() is some(open) { found.faults.push(unmatched(tokens[open])) }
-      found.add_prose(tokens[done..at])
+      found.add_prose(text, tokens[done..at])
       done = at + 1
     }
   }
 
   if opener is some(open) { found.faults.push(unmatched(tokens[open])) }
-  found.add_prose(tokens[done..])
+  found.add_prose(text, tokens[done..])
   found.faults.sort_by(fault => fault.token.start)
   found
 }
 
-fn Findings.add_prose(edit self, tokens: [Token]) {
+fn Findings.add_prose(edit self, text: Str, tokens: [Token]) {
   proved require is_as_read(tokens)
   claim every span in @spans {
     (old @spans).has(span)
@@ -105,10 +107,10 @@ fn Findings.add_prose(edit self, tokens: [Token]) {
 
   // A group in prose may span paragraphs, so a loose end is only a fault inside a formula.
   for token in balanced.loose {
-    if is_inside(spans, token) { @faults.push(unmatched(token)) }
+    if span_around(spans, token) is not none { @faults.push(unmatched(token)) }
   }
 
-  add_commands(edit @cues, tokens)
+  add_commands(edit @cues, text, tokens, spans)
   @spans.append(spans)
 }
 
@@ -141,11 +143,6 @@ fn read_display(
   move_origin(edit balanced.tokens, open.end)
   row_spans = find_rows(open.kind, text.bytes[open.end..close.start], balanced.tokens)
   Span { open, close, style: :display, rows: row_spans }
-}
-
-fn is_inside(spans: [Span], token: Token) -> Bool {
-  next = spans.partition_point(span => span.close.end <= token.start)
-  spans.get(next) is some(span) and span.open.start < token.start
 }
 
 pub spec fn skips_just_the_marked(span: Span, tokens: [Token]) -> Bool {

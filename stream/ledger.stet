@@ -1,31 +1,53 @@
-// Keeps what isn't settled until the article ends.
+// Keeps what isn't settled until the article ends: its labels, and its broken sets.
 
 import /scan/cues { Cue }
-import /separator { Problem }
-import ./locations { Locator }
+import /scan/findings { PrintedNumber, Span }
+import /separator { Formula, Label, Problem }
+import ./locations { Location, Locator }
+import ./printing { Serial }
 
 pub type Ledger {
-  // What to report if the set that's open isn't closed.
+  // A paragraph's labels in prose are added before those in its displays.
+  entries: List<Entry> = [],
+  // The number of each set so far, if it has taken one.
+  set_numbers: List<Serial?> = [],
+  // What to report if the last of those isn't closed, for as long as it's open.
   open_set: Problem? = none,
   broken_sets: List<Problem> = [],
 }
 
+// A label. `source` is all of it, as it was written.
+data Entry { key: Text, source: Text, location: Location, referent: Referent }
+
+// What a label stands for. A set is known by its index, since it may take its number later.
+type Referent = row(PrintedNumber?) | set(Size) | other
+
 pub fn Ledger.new() -> Ledger { Ledger {} }
 
-// `text` and `locator` are those of the cue's paragraph.
-pub fn Ledger.follow(edit self, cue: Cue, text: Str, edit locator: Locator) {
+// `last` is the latest equation's number, after this cue. `text` and `locator` are those of the
+// cue's paragraph.
+pub fn Ledger.follow(edit self, cue: Cue, last: Serial, text: Str, edit locator: Locator) {
+  source = text[cue.start..cue.end]
   match cue.event {
     :set_start => {
       @abandon_set()
+      @set_numbers.push(none)
       location = locator.locate(cue.start)
-      @open_set = Problem { flaw: :unclosed, delimiter: text[cue.start..cue.end], location }
+      @open_set = Problem { flaw: :unclosed, delimiter: source, location }
     }
     :set_end => if @open_set.take() is none {
       location = locator.locate(cue.start)
-      @broken_sets.push(Problem { flaw: :unopened, delimiter: text[cue.start..cue.end], location })
+      @broken_sets.push(Problem { flaw: :unopened, delimiter: source, location })
+    }
+    :equation => if @open_set is not none {
+      @set_numbers[@set_numbers.size - 1] = Serial { ..last, letter: 0 }
+    }
+    :label(key) => {
+      referent: Referent = if @open_set is none { :other } else { :set(@set_numbers.size - 1) }
+      @entries.push(Entry { key, source, location: locator.locate(cue.start), referent })
     }
     :section => @abandon_set()
-    :equation | :appendix => {}
+    :appendix => {}
   }
 }
 
@@ -33,8 +55,50 @@ fn Ledger.abandon_set(edit self) {
   if @open_set.take() is some(problem) { @broken_sets.push(problem) }
 }
 
-// Ends the article, and returns its problems in the order of the source.
-pub fn Ledger.close(take self) -> List<Problem> {
+// Adds the labels of a span's rows, with the numbers that the renderer is given in `formula`.
+pub fn Ledger.add_rows(edit self, span: Span, formula: Formula) {
+  require formula.rows.size == span.rows.size
+
+  var locator = Locator.new(formula.source, formula.location)
+  for index, row in formula.rows {
+    for label in span.rows[index].labels {
+      start = label.start - span.open.start
+      @entries.push(Entry {
+        key: label.key,
+        source: formula.source[start..label.end - span.open.start],
+        location: locator.locate(start),
+        referent: :row(row.printed),
+      })
+    }
+  }
+}
+
+// Ends the article, and returns its table and its problems. Both are in the order of the source.
+pub fn Ledger.close(take self) -> (List<Label>, List<Problem>) {
   @abandon_set()
-  @broken_sets
+  @entries.sort_by(entry => entry.location.offset)
+
+  var labels = List<Label>(), problems = take @broken_sets, keys = Set<Text>()
+  for entry in @entries {
+    Entry { key, source, location, referent } = entry
+    printed: PrintedNumber? = match referent {
+      :row(number) => number
+      :set(index) => @set_numbers[index].map(serial => PrintedNumber { text: serial.spelled() })
+      :other => none
+    }
+
+    if printed is some(number) {
+      labels.push(Label { key, printed: number, location })
+    } else if referent is not :other {
+      problems.push(Problem { flaw: :unnumbered, delimiter: source, location })
+    }
+
+    is_new = keys.add(key)
+    if not is_new {
+      problems.push(Problem { flaw: :repeated, delimiter: source, location })
+    }
+  }
+
+  problems.sort_by(problem => problem.location.offset)
+  (labels, problems)
 }

@@ -53,6 +53,7 @@ pub fn Printer.follow(edit self, event: Event) {
     :appendix => @is_past_appendix = true
     :set_start => @set = :empty
     :set_end => @set = :closed
+    :label(_) => {}
   }
 }
 

@@ -13,7 +13,9 @@ fn rows_in(article: Str) -> Text {
     rows.join("")
   })
 
-  expect separate(article, formula => formula.source) == Output { text: article }
+  kept = separate(article, formula => formula.source)
+  expect kept == Output { text: article, labels: kept.labels }
+  expect kept.labels.size == article.count(`\label`)
   output.text
 }
 

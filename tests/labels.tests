@@ -1,24 +1,39 @@
 // What each label stands for.
 
-import /separator { Formula, separate }
+import /separator { Formula, Numbering, Separator, separate_with_numbering }
 import ./helpers { expand, keep, show }
 
 // Each row's printed number, and then its keys in angle brackets.
-fn rows_in(article: Str) -> Text {
+fn rows_in(article: Str, scheme: Numbering = :straight_through) -> Text {
   var given = List<Formula>()
-  expect separate(expand(article), formula => keep(formula, edit given)).text == expand(article)
+  output = separate_with_numbering(expand(article), scheme, formula => keep(formula, edit given))
+  expect output.text == expand(article)
   rows = given.flat_map(formula => formula.rows)
   rows.map(row => show(row.printed) + row.keys.map(key => "<{key}>").join("")).join(" ")
+}
+
+fn table_of(article: Str, scheme: Numbering = :straight_through) -> List<Text> {
+  output = separate_with_numbering(expand(article), scheme, formula => formula.source)
+  output.labels.map(label => "{label.location}: {label.key} {show(label.printed)}")
+}
+
+fn problems_in(article: Str, scheme: Numbering = :straight_through) -> List<Text> {
+  output = separate_with_numbering(expand(article), scheme, formula => formula.source)
+  output.problems.map(problem => "{problem}")
 }
 
 test "a tagged row has its keys" {
   article = `\[a\tag{$*_{1}$}\label{eq:L^{p}}\] $$b\tag*{[H]}\tag{2}\label {h}\label{i}$$`
   expect rows_in(article) == `($*_{1}$)<eq:L^{p}> [H]<h><i>`
+  expect table_of(article) == [`1:17: eq:L^{p} ($*_{1}$)`, "1:56: h [H]", "1:66: i [H]"]
+  expect problems_in(article).is_empty()
 }
 
 test "a label passes to its display's next row that prints a number" {
   article = `\begin{align}\label{a}x\notag\\y\label{b}\\z\label{c}\notag\end{align} \[w\label{d}\]`
   expect rows_in(article) == "- (1)<a><b> - -"
+  expect table_of(article) == ["1:14: a (1)", "1:33: b (1)"]
+  expect problems_in(article) == [`1:45: unnumbered \label{c}`, `1:75: unnumbered \label{d}`]
 }
 
 test "a label passes a tag that prints nothing, and stops at one that does" {
@@ -53,4 +68,58 @@ test "any other label is ignored" {
     `\url{\label{a}}`,
   )
   expect rows_in(`{\[\tag{T}` + label + `\]}`) == "(T)"
+  expect table_of("« EQ {label} »").is_empty()
+}
+
+test "a label in a set but outside its displays stands for the set" {
+  article = `EQ «\label{s}\begin{align}a\label{a}\\b\notag\\c\tag{P}\\d\end{align} ¶ `
+    + `\begin{equation}e\label{e}\end{equation}\label{t}» EQ`
+  expect rows_in(article) == "(1) (2a)<a> - (P) (2b) (2c)<e> (3)"
+  expect table_of(article) == ["1:53: s (2)", "1:76: a (2a)", "3:19: e (2c)", "3:42: t (2)"]
+  expect problems_in(article).is_empty()
+
+  var given = List<Formula>()
+  _ = separate_with_numbering(
+    expand(article),
+    :straight_through,
+    formula => keep(formula, edit given),
+  )
+  numbers: List<Int?> = [1, 2, none, none, 3, 4, 5]
+  expect given.flat_map(formula => formula.rows).map(row => row.number) == numbers
+}
+
+test "a label that isn't listed still makes a later one repeated" {
+  article =
+    `\label{k}\begin{equation}a\label{k}\end{equation} \verb|\label{k}\section| EQ %\label{k}`
+  expect rows_in(article, :by_section) == "(0.1)<k> (0.2)"
+  expect table_of(article, :by_section) == ["1:27: k (0.1)"]
+  expect problems_in(article, :by_section) == [`1:27: repeated \label{k}`]
+}
+
+test "the problems of sets and labels are in the order of the source" {
+  article = `\section{A}« EQ ¶ \section{B} EQ » «\label{g}\[y\]» EQ`
+  expect rows_in(article, :by_section) == "(1.1a) (2.1) - (2.2)"
+  expect table_of(article, :by_section).is_empty()
+  expect problems_in(article, :by_section) == [
+    `1:12: unclosed \begin{subequations}`,
+    `3:46: unopened \end{subequations}`,
+    `3:85: unnumbered \label{g}`,
+  ]
+}
+
+test "a repeated label is otherwise treated as usual" {
+  article = `«¶\[\tag{T}\label{k}\]¶$\label{k}$¶$$\label {k}$$ EQ»`
+  expect table_of(article) == ["3:10: k (T)", "5:2: k (1)"]
+  expect problems_in(article)
+    == [`5:2: repeated \label{k}`, `7:3: unnumbered \label {k}`, `7:3: repeated \label {k}`]
+}
+
+test "the table and the new problems wait for the article's end" {
+  var separator = Separator.with_numbering(:by_section)
+  pushed = separator.push(expand(`»«\label{a}EQ»\label{a}¶`), formula => formula.source)
+  expect pushed.labels.is_empty() and pushed.problems.is_empty()
+
+  last = separator.finish(formula => formula.source)
+  expect last.labels.map(label => label.printed.text) == ["0.1"]
+  expect last.problems.map(problem => problem.flaw) == [:unopened, :repeated]
 }
