@@ -2,9 +2,14 @@
 use std::io::Write;
 use std::process::{Command, Stdio};
 
-/// Returns the exit code, the standard output and the standard error.
 fn publish(article: &[u8]) -> (i32, String, String) {
+    publish_with(&[], article)
+}
+
+/// Returns the exit code, the standard output and the standard error.
+fn publish_with(options: &[&str], article: &[u8]) -> (i32, String, String) {
     let mut child = Command::new(env!("CARGO_BIN_EXE_publish"))
+        .args(options)
         .stdin(Stdio::piped())
         .stdout(Stdio::piped())
         .stderr(Stdio::piped())
@@ -36,4 +41,31 @@ fn source_that_is_not_utf8_is_refused() {
 fn equations_are_shown_with_their_numbers() {
     let (_, page, _) = publish(br"\begin{align}a \\ b \notag \\ c\end{align}");
     assert_eq!(page, r#"<div class="math">a \\ b \notag \\ c (1) (2)</div>"#);
+}
+
+#[test]
+fn tags_are_shown_and_escaped() {
+    let (_, page, _) = publish(br"\begin{gather}\tag{<} \\ \tag*{H}\end{gather}");
+    assert_eq!(page, r#"<div class="math">\tag{&lt;} \\ \tag*{H} (&lt;) H</div>"#);
+}
+
+#[test]
+fn numbering_by_section_and_the_table_are_offered() {
+    let article = br"\section{A}\begin{equation}\label{a<b}\end{equation}";
+    let page = r#"\section{A}<div class="math">\label{a&lt;b} (1.1)</div>"#;
+    assert_eq!(publish_with(&["--by-section"], article), (0, page.into(), "".into()));
+
+    let with_table = page.replace("1.1", "1") + "\nLabels:\n1:28: a&lt;b (1)\n";
+    assert_eq!(publish_with(&["--labels"], article), (0, with_table, "".into()));
+}
+
+#[test]
+fn a_repeated_label_is_a_problem() {
+    let (code, _, problems) = publish(br"\label{a}\label{a}");
+    assert_eq!((code, problems.as_str()), (1, "1:10: repeated \\label{a}\n"));
+}
+
+#[test]
+fn an_unknown_option_is_refused() {
+    assert_eq!(publish_with(&["--by-chapter"], b"").0, 2);
 }

@@ -117,3 +117,31 @@ fn something_that_stays_open_a_long_time() {
     assert_eq!(survey(&(opener + &r"\end{b}".repeat(COPIES))), (0, 0, 0));
     assert_eq!(survey(&(r"\begin{comment}".to_owned() + &"$\n\n".repeat(COPIES))), (0, 1, 0));
 }
+
+#[test]
+fn many_sections_and_sets() {
+    let set = "\\section{A}\\begin{subequations}\\begin{equation}x\\end{equation}";
+    assert_eq!(survey(&set.repeat(COPIES)), (COPIES, COPIES, COPIES as i64));
+    assert_eq!(survey(&"\\end{subequations}\n\n".repeat(COPIES)), (0, COPIES, 0));
+    assert_eq!(survey(&"\\section %\\section\n".repeat(COPIES)), (0, 0, 0));
+}
+
+#[test]
+fn many_labels() {
+    let labels = |gap| (0..COPIES).map(|key| format!(r"\label{{{key}}}{gap}")).collect::<String>();
+
+    // These all wait for a number that comes last.
+    let equation = r"\begin{equation}x\end{equation}";
+    assert_eq!(survey(&format!(r"\begin{{subequations}}{}{equation}", labels("\n\n"))), (1, 1, 1));
+    assert_eq!(survey(&format!(r"\begin{{align}}{}\end{{align}}", labels(r"\notag\\"))), (1, 0, 1));
+
+    assert_eq!(survey(&labels(r"$$\label{a}$$")), (COPIES, 2 * COPIES - 1, 0));
+}
+
+#[test]
+fn tags_and_labels_that_are_never_closed() {
+    assert_eq!(survey(&r"\label{".repeat(COPIES)), (0, 0, 0));
+    assert_eq!(survey(&r"\[\tag{\]".repeat(COPIES)), (COPIES, COPIES, 0));
+    let rows = r"\tag{\label{\\".repeat(COPIES);
+    assert_eq!(survey(&format!(r"\begin{{align}}{rows}\end{{align}}")), (1, 2 * COPIES, 1));
+}
