@@ -1,0 +1,133 @@
+// The rules on printed numbers and labels that hold for any source at all, tried on fragments that
+// are joined at random.
+
+import /separator { Formula, Numbering, Output, Separator, separate_with_numbering }
+import ./helpers { expand, keep }
+
+table Fragment  | source: Str {
+  word          | " é"
+  newline       | "\n"
+  blank_line    | "¶"
+  percent       | "%"
+  star          | "*"
+  dollar        | "$"
+  two_dollars   | "$$"
+  open_brace    | `{`
+  close_brace   | `}`
+  group         | `{a}`
+  open_bracket  | `\[`
+  close_bracket | `\]`
+  begin_align   | `\begin{align}`
+  end_align     | `\end{align}`
+  equation      | "EQ"
+  labeled       | `\begin{gather}\label{a}\notag\\\label{b}\\\tag*{T}\label{c}\end{gather}`
+  row_break     | `\\`
+  intertext     | `\intertext{so}`
+  notag         | `\notag`
+  tag           | `\tag`
+  whole_tag     | `\tag{T}`
+  label         | `\label`
+  whole_label   | `\label{a}`
+  section       | `\section`
+  appendix      | `\appendix`
+  set_start     | "«"
+  set_end       | "»"
+  url           | `\url{`
+}
+
+// Random fragments seldom close a display, so some are put in one.
+type Part = fragment(Fragment) | align(List<Fragment>) | dollars(List<Fragment>)
+
+fn joined(fragments: [Fragment]) -> Text { fragments.map(fragment => fragment.source).join("") }
+
+fn source_of(parts: [Part]) -> Text {
+  sources = parts.map(part => match part {
+    :fragment(fragment) => joined([fragment])
+    :align(body) => `\begin{align}` + joined(body) + `\end{align}`
+    :dollars(body) => "$${joined(body)}$$"
+  })
+
+  expand(sources.join(""))
+}
+
+fn publish(article: Str, scheme: Numbering) -> (List<Formula>, Output) {
+  var given = List<Formula>()
+  output = separate_with_numbering(article, scheme, formula => keep(formula, edit given))
+  expect output.text == article
+  (given, output)
+}
+
+test "no automatic row prints what another does" (parts: List<Part>) {
+  (given, _) = publish(source_of(parts), each(Numbering.all))
+  var seen = Set<Text>()
+  for row in given.flat_map(formula => formula.rows) {
+    if row.number is none { continue }
+    printed = row.printed else panic("an automatic row prints a number")
+    is_new = seen.add(printed.text)
+    expect is_new and not printed.is_bare
+  }
+}
+
+test "the table says of each display's labels just what the renderer was told" (parts: List<Part>) {
+  (given, output) = publish(source_of(parts), each(Numbering.all))
+  for formula in given {
+    if formula.style is :inline { continue }
+    start = formula.location.offset
+    listed =
+      output.labels.filter(label => start <= label.location.offset < start + formula.source.size)
+    expect listed.map(label => (label.key, some(label.printed)))
+      == formula.rows.flat_map(row => row.keys.map(key => (key, row.printed)))
+  }
+}
+
+test "labels and problems point at their source" (parts: List<Part>) {
+  article = source_of(parts)
+  (_, output) = publish(article, :by_section)
+  places = output.problems.map(problem => (problem.location, problem.delimiter[..]))
+    + output.labels.map(label => (label.location, `\label`))
+  for (location, source) in places {
+    lines = article[..location.offset].split('\n').list()
+    expect article[location.offset..].starts_with(source)
+    expect (location.line, location.column) == (lines.size, lines[lines.size - 1].char_count() + 1)
+  }
+}
+
+test "the cuts between chunks change no row, label or problem" (parts: List<Part>, size: u8) {
+  article = source_of(parts)
+  scheme = each(Numbering.all)
+  var separator = Separator.with_numbering(scheme), rest: Str = article
+  var given = List<Formula>(), outputs = List<Output>()
+  while not rest.is_empty() {
+    chunk = rest.first_chars(Int(size) % 7 + 1)
+    outputs.push(separator.push(chunk, formula => keep(formula, edit given)))
+    rest = rest[chunk.size..]
+  }
+
+  last = separator.finish(formula => keep(formula, edit given))
+  (given_whole, whole) = publish(article, scheme)
+  expect given == given_whole and last.labels == whole.labels
+  expect outputs.flat_map(output => output.problems) + last.problems == whole.problems
+}
+
+test "an unclosed formula changes no row of another paragraph" (
+  before: List<Part>,
+  inside: List<Fragment>,
+  after: List<Part>,
+) {
+  (open, close) = each(("$", "$"), (`\(`, `\)`), (`\begin{math}`, `\end{math}`))
+
+  // The space and the letter keep a command from being joined to what follows the closer, which
+  // README.md lists as a limit.
+  head = source_of(before) + open + joined(inside) + " x"
+  tail = source_of(after) + expand(`¶ EQ \section{A} EQ`)
+  paragraph_start = head.size - (head.split_text("\n\n").last() else head).size
+  paragraph_end = head.size + close.size + tail.cut_text("\n\n").0.size
+  rows = [close, " ".repeat(close.size)[..]].map(closer => {
+    (given, _) = publish(head + closer + tail, :by_section)
+    others =
+      given.filter(formula => not (paragraph_start <= formula.location.offset < paragraph_end))
+    others.map(formula => formula.rows)
+  })
+
+  expect rows[0] == rows[1]
+}
