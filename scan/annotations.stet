@@ -24,7 +24,9 @@ pub fn annotate(edit span: Span, text: Str, tokens: [Token]) {
 
 fn starting_in(tokens: [Token], start: Int, end: Int) -> [Token] {
   rest = tokens[tokens.partition_point(token => token.start < start)..]
-  rest[..rest.partition_point(token => token.start < end)]
+
+  // The end is usually near, so a binary search for it would be slower.
+  rest[..rest.find_where(token => token.start >= end) else rest.size]
 }
 
 // What the first `\tag` among a row's tokens prints.

@@ -16,7 +16,7 @@ pub data Section { is_appendix: Bool = false, ordinal: Size = 0 }
 pub data Serial { section: Section?, ordinal: Size = 0, letter: Size = 0 }
 
 pub fn Serial.spelled(self) -> Text {
-  number = "{@ordinal}" + in_letters(@letter, 'a')
+  number = "{@ordinal}{in_letters(@letter, 'a')}"
   section = @section else return number
   name = if section.is_appendix { in_letters(section.ordinal, 'A') } else { "{section.ordinal}" }
   "{name}.{number}"
