@@ -1,17 +1,39 @@
 // Reads what an author attaches to a display's rows: tags and labels.
 
-import ./findings { LabelSpan, PrintedNumber, Span }
+import ./findings { LabelSpan, PrintedNumber, RowSpan, Span, numbered_rows }
 import ./tokens { Token, skip_blanks }
 
 const max_tag_size = 200  // In bytes, between the braces.
 
-// Gives each row its tag and its labels. `tokens` are those of the whole paragraph.
-pub fn annotate(edit span: Span, text: Str, tokens: [Token]) {
-  origin = span.open.end
-  last = span.rows.size - 1
-  var waiting = List<LabelSpan>()
-  for index, edit row in span.rows {
-    row_tokens = starting_in(tokens, origin + row.start, origin + row.end)
+// Gives each row its tag and its labels. `spans` and `tokens` are those of a whole paragraph.
+pub fn annotate(edit spans: [Span], text: Str, tokens: [Token]) {
+  proved require start_at_ascii(tokens, text)
+  claim every i, span in spans { is_same_formula(span, (old spans)[i]) }
+  claim every span in old spans {
+    any kept in spans { is_same_formula(kept, span) }
+  }
+
+  claim numbered_rows(spans) == numbered_rows(old spans)
+
+  var rest = tokens
+  for edit span in spans {
+    if span.rows.is_empty() { continue }
+    (span_tokens, later) = split_at(rest, span.close.start)
+    annotate_rows(edit span.rows, span.open.end, text, span_tokens)
+    rest = later
+  }
+}
+
+// `origin` is where the display's body starts.
+fn annotate_rows(edit rows: [RowSpan], origin: Size, text: Str, tokens: [Token]) {
+  proved require start_at_ascii(tokens, text)
+  claim are_same_rows(rows, old rows)
+
+  last = rows.size - 1
+  var rest = split_at(tokens, origin).1, waiting = List<LabelSpan>()
+  for index, edit row in rows {
+    (row_tokens, later) = split_at(rest, origin + row.end)
+    rest = later
     row.tag = first_tag(text, row_tokens)
     waiting.append(row_tokens.filter_map(token => read_label(text, token)))
 
@@ -22,15 +44,16 @@ pub fn annotate(edit span: Span, text: Str, tokens: [Token]) {
   }
 }
 
-fn starting_in(tokens: [Token], start: Int, end: Int) -> [Token] {
-  rest = tokens[tokens.partition_point(token => token.start < start)..]
-
-  // The end is usually near, so a binary search for it would be slower.
-  rest[..rest.find_where(token => token.start >= end) else rest.size]
+// The tokens that start before `position`, and the others.
+fn split_at(tokens: [Token], position: Int) -> ([Token], [Token]) {
+  count = tokens.find_where(token => token.start >= position) else tokens.size
+  (tokens[..count], tokens[count..])
 }
 
 // What the first `\tag` among a row's tokens prints.
 fn first_tag(text: Str, tokens: [Token]) -> PrintedNumber? {
+  proved require start_at_ascii(tokens, text)
+
   command = try tokens.first_where(token => token.kind is :tag)
   next = skip_blanks(text.bytes, command.end)
   is_bare = text.get(next) == '*'
@@ -39,7 +62,9 @@ fn first_tag(text: Str, tokens: [Token]) -> PrintedNumber? {
 
   start = brace + 1
   var depth = 1
-  for token in starting_in(tokens, start, start + max_tag_size + 1) {
+  for token in tokens {
+    if token.start < start { continue }
+    if token.start - start > max_tag_size { break }
     if token.kind is :open(:braces) { depth += 1 }
     if token.kind is :close(:braces) { depth -= 1 }
     if depth == 0 {
@@ -71,4 +96,21 @@ pub fn read_label(text: Str, token: Token) -> LabelSpan? {
   }
 
   none
+}
+
+spec fn start_at_ascii(tokens: [Token], text: Str) -> Bool {
+  every token in tokens { text.get(token.start) is some(0..=127) }
+}
+
+// Whether two spans differ only in their tags and labels.
+pub spec fn is_same_formula(a: Span, b: Span) -> Bool {
+  a.open == b.open and a.close == b.close and a.style == b.style and are_same_rows(a.rows, b.rows)
+}
+
+spec fn are_same_rows(a: [RowSpan], b: [RowSpan]) -> Bool {
+  a.size == b.size
+    and a.count(row => row.is_numbered) == b.count(row => row.is_numbered)
+    and every i, row in a {
+      row.start == b[i].start and row.end == b[i].end and row.is_numbered == b[i].is_numbered
+    }
 }

@@ -183,7 +183,7 @@ pub proof fn balancing_ignores_positions(tokens: [Token], has_partner: [Bool], o
   }
 }
 
-proof fn the_same_display_is_open(tokens: [Token]) {
+pub proof fn the_same_display_is_open(tokens: [Token]) {
   spec counted = tally(outline(tokens))
   claim if open_display(tokens) is some(open) {
     counted.opener == tokens[open].kind

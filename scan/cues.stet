@@ -1,6 +1,7 @@
 // The things in a paragraph that printed numbers and labels depend on.
 
 import ./annotations { read_label }
+import ./event_order { commands_in, equations, events_of }
 import ./findings { Span, span_around }
 import ./tokens { Kind, Token }
 
@@ -13,7 +14,8 @@ pub type Event =
   | set_end
   | label(Text)  // One outside the displays, with its key.
 
-// An event, which takes up the bytes `start..end` of its paragraph.
+// An event, which takes up the bytes `start..end` of its paragraph. For an equation, those are its
+// whole display's.
 pub data Cue { event: Event, start: Size, end: Size }
 
 fn event_of(kind: Kind) -> Event? {
@@ -29,7 +31,11 @@ fn event_of(kind: Kind) -> Event? {
 // Adds those of running text. They count between inline delimiters too, or an unclosed formula
 // could hide a section, and change every number after it.
 pub fn add_commands(edit cues: List<Cue>, text: Str, tokens: [Token], formulas: [Span]) {
-  for token in tokens {
+  claim events_of(cues) == events_of(old cues) + commands_in(tokens)
+
+  for at, token in tokens {
+    invariant events_of(cues) == events_of(old cues) + commands_in(tokens[..at])
+
     if event_of(token.kind) is some(event) {
       cues.push(Cue { event, start: token.start, end: token.end })
     } else if read_label(text, token) is some(label) {
@@ -40,9 +46,14 @@ pub fn add_commands(edit cues: List<Cue>, text: Str, tokens: [Token], formulas: 
 }
 
 pub fn add_equations(edit cues: List<Cue>, display: Span) {
-  origin = display.open.end
-  for row in display.rows {
+  claim events_of(cues)
+    == events_of(old cues) + equations(display.rows.count(row => row.is_numbered))
+
+  for at, row in display.rows {
+    invariant events_of(cues)
+      == events_of(old cues) + equations(display.rows[..at].count(seen => seen.is_numbered))
+
     if not row.is_numbered { continue }
-    cues.push(Cue { event: :equation, start: origin + row.start, end: origin + row.end })
+    cues.push(Cue { event: :equation, start: display.open.start, end: display.close.end })
   }
 }

@@ -2,6 +2,7 @@
 
 import ./containment
 import ./cues { Cue, add_commands, add_equations }
+import ./event_order { commands_in, equation_count, events_in, events_of }
 import ./findings {
   Fault, Span, is_in_a_formula, is_reported, numbered_rows, span_around, unmatched,
 }
@@ -43,6 +44,10 @@ pub fn scan(text: Str, tokens: [Token]) -> Findings {
   // How many numbers the paragraph uses doesn't depend on its inline delimiters.
   claim numbered_rows(result.spans) == containment.numbers_used(text.bytes, tokens)
 
+  // Nor does the order of its equations, sections and sets.
+  claim events_of(result.cues) == events_in(text.bytes, tokens).all
+  claim equation_count(events_of(result.cues)) == numbered_rows(result.spans)
+
   var found = Findings {}
   var done = 0              // The tokens before this one have been dealt with.
   var opener: Size? = none  // The index of the display that's open.
@@ -61,6 +66,14 @@ pub fn scan(text: Str, tokens: [Token]) -> Findings {
     // A display uses its numbers when it closes, so they're up to date even if the prose isn't.
     invariant numbered_rows(found.spans) == containment.numbers_used(text.bytes, tokens[..at])
     invariant containment.open_display(tokens[..at]) == opener
+    invariant events_of(found.cues) + commands_in(tokens[done..at])
+      == events_in(text.bytes, tokens[..at]).all
+    invariant if opener is some(open) {
+      events_of(found.cues) + commands_in(tokens[done..open])
+        == events_in(text.bytes, tokens[..at]).before_display
+    }
+
+    invariant equation_count(events_of(found.cues)) == numbered_rows(found.spans)
 
     proof containment.one_more_token(text.bytes, tokens, at)
     if opener is some(open) and token.closes(tokens[open]) {
@@ -98,6 +111,7 @@ fn Findings.add_prose(edit self, text: Str, tokens: [Token]) {
   }
 
   claim numbered_rows(@spans) == numbered_rows(old @spans)
+  claim events_of(@cues) == events_of(old @cues) + commands_in(tokens)
   claim every span in old @spans { @spans.has(span) }
   claim every fault in old @faults { @faults.has(fault) }
   claim every token in tokens { @accounts_for(token, tokens) }

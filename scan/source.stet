@@ -3,6 +3,7 @@
 
 import ./annotations { annotate }
 import ./containment { numbers_used }
+import ./event_order { equation_count, events_in, events_of }
 import ./findings { numbered_rows }
 import ./paragraph { Findings, scan, skips_just_the_marked }
 import ./reading { is_live, sign_at }
@@ -31,17 +32,20 @@ pub fn scan_source(text: Str, open_block: Str?) -> Scanned? {
       and finds_plain_formulas(scanned, text.bytes, start)
   }
 
-  // Just the marked rows go without a number, and inline delimiters don't affect how many get one.
+  // Just the marked rows go without a number, and inline delimiters don't affect how many get one,
+  // or what those print.
   claim if result is some(scanned) {
     tokens_after(text, open_block) is some(tokens)
       and (every span in scanned.found.spans { skips_just_the_marked(span, tokens) })
       and numbered_rows(scanned.found.spans) == numbers_used(text.bytes, tokens)
+      and events_of(scanned.found.cues) == events_in(text.bytes, tokens).all
+      and equation_count(events_of(scanned.found.cues)) == numbered_rows(scanned.found.spans)
       and scanned.unfinished_block == unfinished_block(tokens)
   }
 
   tokens = try tokens_after(text, open_block)
   var found = scan(text, tokens)
-  for edit span in found.spans { annotate(edit span, text, tokens) }
+  annotate(edit found.spans, text, tokens)
   Scanned { found, unfinished_block: unfinished_block(tokens) }
 }
 
