@@ -2,31 +2,74 @@
 // separator.stet proves that its calls leave one.
 
 import ./scan/containment { intertext_displays, outline }
+import ./scan/event_order { events_of, inline_delimiters_change_no_event }
 import ./scan/findings { numbered_rows }
 import ./scan/source { tokens_after }
-import ./separator { Formula }
+import ./separator { Formula, Numbering }
 import ./stream/buffer { has_no_blank_line, is_paragraph, joined }
-import ./stream/history { Paragraph, is_faithful, last_number, open_block }
+import ./stream/history { Paragraph, is_faithful, is_printed, last_number, open_block, sequence_of }
+import ./stream/numbering { are_printed_as }
+import ./stream/sequence
+import ./stream/spelling { text_of }
 
-// Adding or leaving out inline delimiters in one paragraph changes nothing in any other, not even a
-// number. Only the locations may move.
+// Adding or leaving out inline delimiters in one paragraph changes nothing in any other, not even
+// an automatic number, a printed one or a key. Only the locations may move.
 pub proof fn an_unclosed_formula_is_contained(
   sound: [Paragraph],
   broken: [Paragraph],
   changed: Int,
+  scheme: Numbering,
 ) {
+  require is_printed(sound, scheme) and is_printed(broken, scheme)
   require is_faithful(sound) and is_faithful(broken) and are_alike(sound, broken, changed)
   claim every i in 0..sound.size { i == changed or reads_the_same(sound[i], broken[i]) }
   claim last_number(sound) == last_number(broken) and open_block(sound) == open_block(broken)
+  claim sequence_of(sound, scheme) == sequence_of(broken, scheme)
 
   if sound.size > 0 {
     last = sound.size - 1
-    an_unclosed_formula_is_contained(sound[..last], broken[..last], changed)
+    an_unclosed_formula_is_contained(sound[..last], broken[..last], changed, scheme)
+    block = sound[last].block_before
+    if last == changed
+        and tokens_after(sound[last].source, block) is some(a)
+        and tokens_after(broken[last].source, block) is some(b) {
+      inline_delimiters_change_no_event(sound[last].source.bytes, a, broken[last].source.bytes, b)
+    }
+
+    prove events_of(sound[last].found.cues) == events_of(broken[last].found.cues)
+    prove sequence_of(sound, scheme) == sequence_of(broken, scheme)
     if last != changed {
       prove every i in 0..sound[last].formulas.size {
         sound[last].formulas[i].rows == broken[last].formulas[i].rows
       }
     }
+  }
+}
+
+// The rows with automatic numbers print one series, which has no gap, and no text twice.
+pub proof fn printed_numbers_have_no_gap_or_repeat(article: [Paragraph], scheme: Numbering) {
+  require is_printed(article, scheme)
+
+  spec given = sequence_of(article, scheme).given
+  claim given.size == last_number(article)
+  claim every paragraph in article {
+    every formula in paragraph.formulas { are_printed_as(formula.rows, given) }
+  }
+
+  claim sequence.run_without_gaps(given, scheme)
+  claim every j in 0..given.size {
+    every i in 0..j { text_of(given[i]) != text_of(given[j]) }
+  }
+
+  every_sequence_is_sound(article, scheme)
+  prove every j in 0..given.size {
+    every i in 0..j { text_of(given[i]) != text_of(given[j]) }
+  } by {
+    spelling.numbers_are_written_apart(given[i], given[j], scheme)
+  }
+
+  if article.size > 0 {
+    printed_numbers_have_no_gap_or_repeat(article[..article.size - 1], scheme)
   }
 }
 
@@ -49,11 +92,12 @@ pub proof fn there_is_one_way_to_cut(a: [Text], a_pending: Str, b: [Text], b_pen
 }
 
 // And the same paragraphs give the renderer the same formulas and numbers.
-pub proof fn only_the_paragraphs_matter(a: [Paragraph], b: [Paragraph]) {
+pub proof fn only_the_paragraphs_matter(a: [Paragraph], b: [Paragraph], scheme: Numbering) {
+  require is_printed(a, scheme) and is_printed(b, scheme)
   require is_faithful(a) and is_faithful(b) and history.sources(a) == history.sources(b)
   claim every i in 0..a.size { reads_the_same(a[i], b[i]) }
 
-  an_unclosed_formula_is_contained(a, b, a.size)
+  an_unclosed_formula_is_contained(a, b, a.size, scheme)
 }
 
 spec fn is_cut(paragraphs: [Text], pending: Str) -> Bool {
@@ -92,4 +136,14 @@ proof fn ends_at_its_first_blank_line(text: [u8], start: [u8]) {
   }
 
   if text.size > start.size { ends_at_its_first_blank_line(text[..text.size - 1], start) }
+}
+
+proof fn every_sequence_is_sound(article: [Paragraph], scheme: Numbering) {
+  claim sequence_of(article, scheme).is_sound(scheme)
+
+  if article.last() is some(last) {
+    earlier = article[..article.size - 1]
+    every_sequence_is_sound(earlier, scheme)
+    sequence.it_stays_sound(sequence_of(earlier, scheme), events_of(last.found.cues), scheme)
+  }
 }

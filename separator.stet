@@ -2,6 +2,7 @@
 // each formula to the caller's renderer, and splices the replacements back in.
 
 import ./scan/cues { Cue }
+import ./scan/event_order { equation_count, events_of }
 import ./scan/findings { Fault, Span, unmatched }
 import ./scan/paragraph { Findings }
 import ./scan/source { scan_source }
@@ -11,6 +12,7 @@ import ./stream/ledger { Ledger }
 import ./stream/locations { Locator }
 import ./stream/numbering { Counter }
 import ./stream/printing { Printer, Serial }
+import ./stream/sequence { Sequence, replay }
 import ./stream/splicing
 
 pub type Location = locations.Location
@@ -79,13 +81,16 @@ pub unique type Separator {
   open_block: OpenBlock? = none,
   // The paragraphs that have come out, with what the renderer was given for each.
   done: ProofOnly<List<Paragraph>> = proof_only([]),
+  scheme: ProofOnly<Numbering>,
 }
   // Over all the calls so far, the renderer was given just the formulas that a scan finds, and
   // everything else is prose.
   claim history.is_faithful(@done)
   // Its numbers run on from one call to the next.
   claim history.has_no_gaps(@done)
-  // These three are all that one paragraph passes on to the next.
+  claim history.is_printed(@done, @scheme)
+  // These four are all that one paragraph passes on to the formulas of the next.
+  claim @printer.has_reached(history.sequence_of(@done, @scheme))
   claim @counter.last_number == history.last_number(@done)
   claim @open_block?.name == history.open_block(@done)
   claim @location.offset == buffer.joined(history.sources(@done)).size
@@ -104,6 +109,7 @@ export fn Separator.with_numbering(scheme: Numbering) -> Separator {
     counter: Counter.new(),
     printer: Printer.new(scheme),
     ledger: Ledger.new(),
+    scheme: proof_only(scheme),
   }
 }
 
@@ -160,7 +166,8 @@ export fn Separator.finish(take self, render: fn(Formula) -> Text) -> Output {
 export fn separate(article: Str, render: fn(Formula) -> Text) -> Output {
   claim if keeps_formulas(render) { result.text == article }
   claim any whole: history.Article {
-    whole.turns(article, result.text) and history.was_rendered_by(whole.paragraphs, render)
+    whole.turns(article, :straight_through, result.text)
+      and history.was_rendered_by(whole.paragraphs, render)
   }
 
   separate_with_numbering(article, :straight_through, render)
@@ -177,7 +184,7 @@ export fn separate_with_numbering(
   // The prose is kept whatever the renderer returns, and its answers stand in place of the
   // formulas.
   claim any whole: history.Article {
-    whole.turns(article, result.text) and history.was_rendered_by(whole.paragraphs, render)
+    whole.turns(article, scheme, result.text) and history.was_rendered_by(whole.paragraphs, render)
   }
 
   var separator = Separator.with_numbering(scheme)
@@ -190,7 +197,7 @@ export fn separate_with_numbering(
   output.labels = last.labels
   prove every paragraph: Paragraph {
     if pushed.ends_with(paragraph, ending) and history.was_rendered_by([paragraph], render) {
-      history.Article { paragraphs: pushed.done + [paragraph] }.turns(article, output.text)
+      history.Article { paragraphs: pushed.done + [paragraph] }.turns(article, scheme, output.text)
         and history.was_rendered_by(pushed.done + [paragraph], render)
     }
   }
@@ -208,7 +215,11 @@ fn Separator.add_paragraph(edit self, text: Str, render: fn(Formula) -> Text, ed
   claim history.was_rendered_by(@done_since(old self), render)
 
   found = scan_paragraph(text, @location, edit @open_block)
-  serials = follow_cues(text, found.cues, @location, edit @printer, edit @ledger)
+  spec before = history.sequence_of(@done, @scheme)
+  spec given = replay(before, events_of(found.cues)).given
+  serials =
+    follow_cues(text, found.cues, @location, edit @printer, edit @ledger, proof_only(before))
+  prove before.given.size == @counter.last_number
   number_before = @counter.last_number
 
   var replacements = List<Text>(), locator = Locator.new(text, @location)
@@ -224,6 +235,7 @@ fn Separator.add_paragraph(edit self, text: Str, render: fn(Formula) -> Text, ed
     invariant @counter.last_number
       == old @counter.last_number + findings.numbered_rows(found.spans[..index])
     invariant history.has_its_rows(formulas, found.spans, old @counter.last_number)
+    invariant every formula in formulas { numbering.are_printed_as(formula.rows, given) }
     invariant history.numbers_in(formulas)
       == range_list(old @counter.last_number + 1, @counter.last_number + 1)
 
@@ -261,6 +273,7 @@ fn scan_paragraph(text: Str, start: Location, edit open_block: OpenBlock?) -> Fi
   claim result == history.findings_in(text, (old open_block)?.name)
   claim open_block?.name == history.block_left_by(text, (old open_block)?.name)
   claim history.follows_its_outline(text, (old open_block)?.name, result, open_block?.name)
+  claim equation_count(events_of(result.cues)) == findings.numbered_rows(result.spans)
 
   scanned = scan_source(text, open_block?.name) else return Findings {}
   open_block = none
@@ -279,9 +292,21 @@ fn follow_cues(
   start: Location,
   edit printer: Printer,
   edit ledger: Ledger,
+  before: ProofOnly<Sequence>,
 ) -> List<Serial> {
+  proved require printer.has_reached(before)
+
+  spec after = replay(before, events_of(found))
+  claim printer.has_reached(after)
+  claim after.given == before.given + result.map(serial => serial.parts())
+
   var serials = List<Serial>(), locator = Locator.new(text, start)
-  for cue in found {
+  for at, cue in found {
+    spec so_far = replay(before, events_of(found[..at]))
+
+    invariant printer.has_reached(so_far)
+    invariant so_far.given == before.given + serials.map(serial => serial.parts())
+
     printer.follow(cue.event)
     ledger.follow(cue, printer.last, text, edit locator)
     if cue.event is :equation { serials.push(printer.last) }
@@ -339,6 +364,7 @@ spec fn Separator.ends_with(self, last: Paragraph, output: Output) -> Bool {
   last.source == @buffer.pending
     and history.is_faithful(@done + [last])
     and history.has_no_gaps(@done + [last])
+    and history.is_printed(@done + [last], @scheme)
     and output.text.bytes == history.page([last])
     and last.problems.is_prefix_of(output.problems)
 }

@@ -1,12 +1,15 @@
 // What a Separator has done so far, for its claims. None of this is kept at run time.
 
 import /scan/containment { numbers_used, outline }
+import /scan/event_order { events_in, events_of }
 import /scan/findings { Fault, Span, numbered_rows }
 import /scan/paragraph { Findings }
 import /scan/source { scan_source, tokens_after }
 import /separator { Formula, Problem }
 import ./buffer
-import ./numbering { are_numbered_after }
+import ./numbering { are_numbered_after, are_printed_as }
+import ./printing { Numbering }
+import ./sequence { Sequence, replay }
 import ./splicing { spliced }
 
 // A paragraph that has come out.
@@ -60,6 +63,21 @@ pub spec fn is_faithful(history: [Paragraph]) -> Bool {
 pub spec fn has_no_gaps(history: [Paragraph]) -> Bool {
   history.flat_map(paragraph => numbers_in(paragraph.formulas))
     == range_list(1, last_number(history) + 1)
+}
+
+// The printed numbers that these paragraphs give out.
+pub spec fn sequence_of(history: [Paragraph], scheme: Numbering) -> Sequence {
+  paragraph = history.last() else return Sequence { last: sequence.zero(scheme) }
+  replay(sequence_of(history[..history.size - 1], scheme), events_of(paragraph.found.cues))
+}
+
+// Whether the renderer was given just those, one for each automatic number.
+pub spec fn is_printed(history: [Paragraph], scheme: Numbering) -> Bool {
+  paragraph = history.last() else return true
+  given = sequence_of(history, scheme).given
+  is_printed(history[..history.size - 1], scheme)
+    and given.size == last_number(history)
+    and every formula in paragraph.formulas { are_printed_as(formula.rows, given) }
 }
 
 pub spec fn numbers_in(formulas: [Formula]) -> [Int] {
@@ -121,20 +139,22 @@ pub spec fn block_left_by(text: Str, block: Str?) -> Text? {
 
 pub spec data Article { paragraphs: List<Paragraph> }
 
-pub spec fn Article.turns(self, source: Str, output: Str) -> Bool {
+pub spec fn Article.turns(self, source: Str, scheme: Numbering, output: Str) -> Bool {
   is_faithful(@paragraphs)
     and has_no_gaps(@paragraphs)
+    and is_printed(@paragraphs, scheme)
     and buffer.joined(sources(@paragraphs)) == source.bytes
     and page(@paragraphs) == output.bytes
 }
 
-// Whether the numbers that a paragraph uses, and the block that it leaves open, are those of its
-// outline.
+// Whether the numbers that a paragraph uses, its events and the block that it leaves open are those
+// of its outline.
 pub spec fn follows_its_outline(text: Str, before: Str?, found: Findings, after: Text?) -> Bool {
   opaque
 
   tokens = tokens_after(text, before) else return true
   numbered_rows(found.spans) == numbers_used(text.bytes, tokens)
+    and events_of(found.cues) == events_in(text.bytes, tokens).all
     and after
       == if outline(tokens).last() is some(:unfinished_block(name)) { some(name) } else { none }
 }

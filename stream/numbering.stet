@@ -2,6 +2,8 @@
 
 import /scan/findings { PrintedNumber, RowSpan }
 import ./printing { Serial }
+import ./sequence { Number }
+import ./spelling
 
 // One equation of a display.
 pub data Row {
@@ -31,6 +33,11 @@ pub fn Counter.number(edit self, spans: [RowSpan], serials: [Serial]) -> List<Ro
   claim result.size == spans.size
   claim every at in 0..spans.size { (result[at].number is not none) == spans[at].is_numbered }
   claim are_numbered_after(old @last_number, result, spans)
+  claim every row in result {
+    if row.number is some(number) {
+      serials.get(number - old @last_number - 1) is some(serial) and row.prints(serial.parts())
+    }
+  }
 
   first_number = @last_number + 1
   var rows = List<Row>()
@@ -53,10 +60,35 @@ pub fn Counter.number(edit self, spans: [RowSpan], serials: [Serial]) -> List<Ro
 // Whether these are the spans' rows, with numbers that carry on from `last_number`.
 pub spec fn are_numbered_after(last_number: Int, rows: [Row], spans: [RowSpan]) -> Bool {
   rows.size == spans.size and every at, span in spans {
-    rows[at].start == span.start and rows[at].end == span.end and match rows[at].number {
-      some(number) => span.is_numbered
-        and number == last_number + spans[..at].count(earlier => earlier.is_numbered) + 1
-      none => not span.is_numbered
+    rows[at].start == span.start
+      and rows[at].end == span.end
+      and rows[at].has_tag_and_keys_of(span)
+      and match rows[at].number {
+        some(number) => span.is_numbered
+          and number == last_number + spans[..at].count(earlier => earlier.is_numbered) + 1
+        none => not span.is_numbered
+      }
+  }
+}
+
+spec fn Row.has_tag_and_keys_of(self, span: RowSpan) -> Bool {
+  (span.is_numbered or @printed == span.tag)
+    and if span.is_numbered or span.tag is not none {
+      @keys == span.labels.map(label => label.key)
+    } else {
+      @keys.is_empty()
     }
+}
+
+pub spec fn Row.prints(self, number: Number) -> Bool {
+  @printed is some(printed)
+    and not printed.is_bare
+    and printed.text.bytes == spelling.text_of(number)
+}
+
+// Whether the row with the automatic number 1 prints the first of `given`, and so on.
+pub spec fn are_printed_as(rows: [Row], given: [Number]) -> Bool {
+  every row in rows {
+    if row.number is some(number) { 1 <= number <= given.size and row.prints(given[number - 1]) }
   }
 }

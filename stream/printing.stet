@@ -1,6 +1,8 @@
 // Works out what each automatically numbered row prints.
 
 import /scan/cues { Event }
+import ./sequence { Number, Sequence }
+import ./spelling
 
 // How an article's printed numbers run.
 pub type Numbering =
@@ -16,6 +18,8 @@ pub data Section { is_appendix: Bool = false, ordinal: Size = 0 }
 pub data Serial { section: Section?, ordinal: Size = 0, letter: Size = 0 }
 
 pub fn Serial.spelled(self) -> Text {
+  claim result.bytes == spelling.text_of(@parts())
+
   number = "{@ordinal}{in_letters(@letter, 'a')}"
   section = @section else return number
   name = if section.is_appendix { in_letters(section.ordinal, 'A') } else { "{section.ordinal}" }
@@ -25,6 +29,7 @@ pub fn Serial.spelled(self) -> Text {
 // Counts a, b, … z, aa, ab, in the alphabet that starts with `first`. Zero has no letters.
 fn in_letters(ordinal: Size, first: u8) -> Text {
   require first is 'a' | 'A'
+  claim result.bytes == spelling.letters_of(ordinal, first)
 
   if ordinal == 0 { return "" }
   var letters = in_letters((ordinal - 1) / 26, first)
@@ -73,4 +78,19 @@ fn Printer.start_section(edit self) {
   previous = @last.section else return
   ordinal = if previous.is_appendix == @is_past_appendix { previous.ordinal + 1 } else { 1 }
   @last = Serial { section: Section { is_appendix: @is_past_appendix, ordinal } }
+}
+
+pub spec fn Serial.parts(self) -> Number {
+  section = @section else Section {}
+  Number {
+    has_section: @section is not none,
+    is_appendix: section.is_appendix,
+    section: section.ordinal,
+    ordinal: @ordinal,
+    letter: @letter,
+  }
+}
+
+pub spec fn Printer.has_reached(self, state: Sequence) -> Bool {
+  @last.parts() == state.last and @is_past_appendix == state.is_past_appendix and @set == state.set
 }

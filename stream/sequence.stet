@@ -1,0 +1,126 @@
+// Says for the claims which numbers a series of events gives out, and proves that they have no gap
+// or repeat. None of this is kept at run time.
+
+import /scan/cues { Event }
+import /scan/event_order { equation_count }
+import ./printing { Numbering, SetState }
+
+// The parts of a printed number. Its letter is 0 outside a set.
+pub spec data Number {
+  has_section: Bool,
+  is_appendix: Bool = false,
+  section: Int = 0,
+  ordinal: Int = 0,
+  letter: Int = 0,
+}
+
+pub spec data Sequence {
+  // What each automatic number so far prints as.
+  given: List<Number> = [],
+  last: Number,
+  is_past_appendix: Bool = false,
+  set: SetState = :closed,
+}
+
+pub spec fn zero(scheme: Numbering) -> Number { Number { has_section: scheme is :by_section } }
+
+pub spec fn Sequence.after(self, event: Event) -> Sequence {
+  match event {
+    :equation => {
+      next = if @set is :numbered {
+        Number { ..@last, letter: @last.letter + 1 }
+      } else {
+        Number { ..@last, ordinal: @last.ordinal + 1, letter: if @set is :empty { 1 } else { 0 } }
+      }
+
+      set: SetState = if @set is :closed { :closed } else { :numbered }
+      Sequence { ..self, given: @given + [next], last: next, set }
+    }
+    :section => {
+      section = if @last.is_appendix == @is_past_appendix { @last.section + 1 } else { 1 }
+      restarted = Number { has_section: true, is_appendix: @is_past_appendix, section }
+      Sequence { ..self, last: if @last.has_section { restarted } else { @last }, set: :closed }
+    }
+    :appendix => Sequence { ..self, is_past_appendix: true }
+    :set_start => Sequence { ..self, set: :empty }
+    :set_end => Sequence { ..self, set: :closed }
+    :label(_) => self
+  }
+}
+
+pub spec fn replay(start: Sequence, events: [Event]) -> Sequence {
+  claim start.given.is_prefix_of(result.given)
+  claim result.given.size == start.given.size + equation_count(events)
+
+  event = events.last() else return start
+  replay(start, events[..events.size - 1]).after(event)
+}
+
+// Whether `next` may come straight after `previous`: as the next number of their section or
+// article, as the next letter of their set, or as the first number of a later section.
+pub spec fn leaves_no_gap(previous: Number, next: Number) -> Bool {
+  if not share_a_section(previous, next) {
+    return is_in_earlier_section(previous, next) and next.ordinal == 1 and 0 <= next.letter <= 1
+  }
+
+  (next.ordinal == previous.ordinal + 1 and 0 <= next.letter <= 1)
+    or (next.ordinal == previous.ordinal
+      and previous.letter > 0
+      and next.letter == previous.letter + 1)
+}
+
+pub spec fn run_without_gaps(numbers: [Number], scheme: Numbering) -> Bool {
+  every i, number in numbers {
+    leaves_no_gap(if i == 0 { zero(scheme) } else { numbers[i - 1] }, number)
+  }
+}
+
+spec fn share_a_section(a: Number, b: Number) -> Bool {
+  a.is_appendix == b.is_appendix and a.section == b.section
+}
+
+spec fn is_in_earlier_section(a: Number, b: Number) -> Bool {
+  if a.is_appendix == b.is_appendix { a.section < b.section } else { b.is_appendix }
+}
+
+spec fn is_before(a: Number, b: Number) -> Bool {
+  if not share_a_section(a, b) { return is_in_earlier_section(a, b) }
+  if a.ordinal == b.ordinal { a.letter < b.letter } else { a.ordinal < b.ordinal }
+}
+
+pub spec fn Number.suits(self, scheme: Numbering) -> Bool {
+  @has_section == (scheme is :by_section)
+    and (@has_section or share_a_section(self, zero(scheme)))
+    and @section >= 0
+    and @ordinal >= 0
+    and @letter >= 0
+}
+
+pub spec fn Sequence.is_sound(self, scheme: Numbering) -> Bool {
+  latest = @given.last() else zero(scheme)
+  is_restarted = is_in_earlier_section(latest, @last) and @last.ordinal == 0
+  run_without_gaps(@given, scheme)
+    and (every j in 0..@given.size {
+      every i in 0..j { is_before(@given[i], @given[j]) }
+    })
+    and (every number in @given { number.suits(scheme) })
+    and @last.suits(scheme)
+    and (@last == latest or is_restarted)
+    and (@is_past_appendix or not @last.is_appendix)
+    and if @set is :numbered { @last == latest and @last.letter > 0 }
+}
+
+pub proof fn it_stays_sound(start: Sequence, events: [Event], scheme: Numbering) {
+  require start.is_sound(scheme)
+  claim replay(start, events).is_sound(scheme)
+
+  if events.last() is some(event) {
+    it_stays_sound(start, events[..events.size - 1], scheme)
+    one_more_event(replay(start, events[..events.size - 1]), event, scheme)
+  }
+}
+
+proof fn one_more_event(before: Sequence, event: Event, scheme: Numbering) {
+  require before.is_sound(scheme)
+  claim before.after(event).is_sound(scheme)
+}
