@@ -8,7 +8,7 @@ import ./scan/paragraph { Findings }
 import ./scan/source { scan_source }
 import ./stream/buffer { Buffer }
 import ./stream/history { Paragraph }
-import ./stream/ledger { Ledger }
+import ./stream/ledger { Ledger, lists_the_keys }
 import ./stream/locations { Locator }
 import ./stream/numbering { Counter }
 import ./stream/printing { Printer, Serial }
@@ -89,6 +89,8 @@ pub unique type Separator {
   // Its numbers run on from one call to the next.
   claim history.has_no_gaps(@done)
   claim history.is_printed(@done, @scheme)
+  // Each key that it was given is waiting for the table, with its row's printed number.
+  claim history.is_listed_in(@done, @ledger.row_labels())
   // These four are all that one paragraph passes on to the formulas of the next.
   claim @printer.has_reached(history.sequence_of(@done, @scheme))
   claim @counter.last_number == history.last_number(@done)
@@ -103,6 +105,8 @@ export fn Separator.new() -> Separator { Separator.with_numbering(:straight_thro
 
 // Starts an article, with a choice of how its printed numbers run.
 export fn Separator.with_numbering(scheme: Numbering) -> Separator {
+  claim result.scheme == scheme
+
   Separator {
     buffer: Buffer.new(),
     location: locations.article_start,
@@ -156,9 +160,15 @@ export fn Separator.finish(take self, render: fn(Formula) -> Text) -> Output {
   var output = Output {}
   @add_paragraph(@buffer.pending, render, edit output)
   if @open_block is some(block) { output.problems.push(block.problem) }
+  spec done = @done
+  prove done.last() is some(last)
+    and done == old @done + [last]
+    and history.was_rendered_by([last], render)
   (labels, problems) = (take @ledger).close()
+  prove history.is_listed_in(done, labels)
   output.labels = labels
   output.problems.append(problems)
+  prove done.last() is some(last) and (old self).ends_with(last, output)
   output
 }
 
@@ -166,7 +176,7 @@ export fn Separator.finish(take self, render: fn(Formula) -> Text) -> Output {
 export fn separate(article: Str, render: fn(Formula) -> Text) -> Output {
   claim if keeps_formulas(render) { result.text == article }
   claim any whole: history.Article {
-    whole.turns(article, :straight_through, result.text)
+    whole.turns(article, :straight_through, result)
       and history.was_rendered_by(whole.paragraphs, render)
   }
 
@@ -184,7 +194,7 @@ export fn separate_with_numbering(
   // The prose is kept whatever the renderer returns, and its answers stand in place of the
   // formulas.
   claim any whole: history.Article {
-    whole.turns(article, scheme, result.text) and history.was_rendered_by(whole.paragraphs, render)
+    whole.turns(article, scheme, result) and history.was_rendered_by(whole.paragraphs, render)
   }
 
   var separator = Separator.with_numbering(scheme)
@@ -197,7 +207,7 @@ export fn separate_with_numbering(
   output.labels = last.labels
   prove every paragraph: Paragraph {
     if pushed.ends_with(paragraph, ending) and history.was_rendered_by([paragraph], render) {
-      history.Article { paragraphs: pushed.done + [paragraph] }.turns(article, scheme, output.text)
+      history.Article { paragraphs: pushed.done + [paragraph] }.turns(article, scheme, output)
         and history.was_rendered_by(pushed.done + [paragraph], render)
     }
   }
@@ -236,6 +246,8 @@ fn Separator.add_paragraph(edit self, text: Str, render: fn(Formula) -> Text, ed
       == old @counter.last_number + findings.numbered_rows(found.spans[..index])
     invariant history.has_its_rows(formulas, found.spans, old @counter.last_number)
     invariant every formula in formulas { numbering.are_printed_as(formula.rows, given) }
+    invariant (old @ledger).row_labels().is_prefix_of(@ledger.row_labels())
+    invariant every formula in formulas { lists_the_keys(@ledger.row_labels(), formula.rows) }
     invariant history.numbers_in(formulas)
       == range_list(old @counter.last_number + 1, @counter.last_number + 1)
 
@@ -299,6 +311,7 @@ fn follow_cues(
   spec after = replay(before, events_of(found))
   claim printer.has_reached(after)
   claim after.given == before.given + result.map(serial => serial.parts())
+  claim ledger.row_labels() == (old ledger).row_labels()
 
   var serials = List<Serial>(), locator = Locator.new(text, start)
   for at, cue in found {
@@ -365,6 +378,7 @@ spec fn Separator.ends_with(self, last: Paragraph, output: Output) -> Bool {
     and history.is_faithful(@done + [last])
     and history.has_no_gaps(@done + [last])
     and history.is_printed(@done + [last], @scheme)
+    and history.is_listed_in(@done + [last], output.labels)
     and output.text.bytes == history.page([last])
     and last.problems.is_prefix_of(output.problems)
 }

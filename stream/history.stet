@@ -5,8 +5,9 @@ import /scan/event_order { events_in, events_of }
 import /scan/findings { Fault, Span, numbered_rows }
 import /scan/paragraph { Findings }
 import /scan/source { scan_source, tokens_after }
-import /separator { Formula, Problem }
+import /separator { Formula, Label, Output, Problem }
 import ./buffer
+import ./ledger { lists_the_keys }
 import ./numbering { are_numbered_after, are_printed_as }
 import ./printing { Numbering }
 import ./sequence { Sequence, replay }
@@ -80,6 +81,15 @@ pub spec fn is_printed(history: [Paragraph], scheme: Numbering) -> Bool {
     and every formula in paragraph.formulas { are_printed_as(formula.rows, given) }
 }
 
+// Whether `labels` has each key that the renderer was given, with the printed number of its row.
+pub spec fn is_listed_in(history: [Paragraph], labels: [Label]) -> Bool {
+  opaque
+
+  every paragraph in history {
+    every formula in paragraph.formulas { lists_the_keys(labels, formula.rows) }
+  }
+}
+
 pub spec fn numbers_in(formulas: [Formula]) -> [Int] {
   formulas.flat_map(formula => formula.rows.filter_map(row => row.number))
 }
@@ -139,12 +149,13 @@ pub spec fn block_left_by(text: Str, block: Str?) -> Text? {
 
 pub spec data Article { paragraphs: List<Paragraph> }
 
-pub spec fn Article.turns(self, source: Str, scheme: Numbering, output: Str) -> Bool {
+pub spec fn Article.turns(self, source: Str, scheme: Numbering, output: Output) -> Bool {
   is_faithful(@paragraphs)
     and has_no_gaps(@paragraphs)
     and is_printed(@paragraphs, scheme)
     and buffer.joined(sources(@paragraphs)) == source.bytes
-    and page(@paragraphs) == output.bytes
+    and page(@paragraphs) == output.text.bytes
+    and is_listed_in(@paragraphs, output.labels)
 }
 
 // Whether the numbers that a paragraph uses, its events and the block that it leaves open are those

@@ -1,9 +1,10 @@
 // Keeps what isn't settled until the article ends: its labels, and its broken sets.
 
 import /scan/cues { Cue }
-import /scan/findings { PrintedNumber, Span }
+import /scan/findings { LabelSpan, PrintedNumber, Span }
 import /separator { Formula, Label, Problem }
 import ./locations { Location, Locator }
+import ./numbering { Row }
 import ./printing { Serial }
 
 pub type Ledger {
@@ -27,6 +28,8 @@ pub fn Ledger.new() -> Ledger { Ledger {} }
 // `last` is the latest equation's number, after this cue. `text` and `locator` are those of the
 // cue's paragraph.
 pub fn Ledger.follow(edit self, cue: Cue, last: Serial, text: Str, edit locator: Locator) {
+  claim @row_labels() == (old self).row_labels()
+
   source = text[cue.start..cue.end]
   match cue.event {
     :set_start => {
@@ -58,10 +61,23 @@ fn Ledger.abandon_set(edit self) {
 // Adds the labels of a span's rows, with the numbers that the renderer is given in `formula`.
 pub fn Ledger.add_rows(edit self, span: Span, formula: Formula) {
   require formula.rows.size == span.rows.size
+  claim (old self).row_labels().is_prefix_of(@row_labels())
+  claim if every i, row in formula.rows { row.has_tag_and_keys_of(span.rows[i]) } {
+    lists_the_keys(@row_labels(), formula.rows)
+  }
 
   var locator = Locator.new(formula.source, formula.location)
   for index, row in formula.rows {
-    for label in span.rows[index].labels {
+    invariant (old self).row_labels().is_prefix_of(@row_labels())
+    invariant every i in 0..index {
+      lists_all(@row_labels(), span.rows[i].labels, formula.rows[i])
+    }
+
+    spec earlier = @row_labels()
+    for at, label in span.rows[index].labels {
+      invariant earlier.is_prefix_of(@row_labels())
+      invariant lists_all(@row_labels(), span.rows[index].labels[..at], row)
+
       start = label.start - span.open.start
       @entries.push(Entry {
         key: label.key,
@@ -75,11 +91,18 @@ pub fn Ledger.add_rows(edit self, span: Span, formula: Formula) {
 
 // Ends the article, and returns its table and its problems. Both are in the order of the source.
 pub fn Ledger.close(take self) -> (List<Label>, List<Problem>) {
+  claim every label in (old self).row_labels() { result.0.has(label) }
+
   @abandon_set()
-  @entries.sort_by(entry => entry.location.offset)
+  var entries = take @entries
+  entries.sort_by(entry => entry.location.offset)
 
   var labels = List<Label>(), problems = take @broken_sets, keys = Set<Text>()
-  for entry in @entries {
+  for at, entry in entries {
+    invariant every seen in entries[..at] {
+      if seen.row_label() is some(label) { labels.has(label) }
+    }
+
     Entry { key, source, location, referent } = entry
     printed: PrintedNumber? = match referent {
       :row(number) => number
@@ -101,4 +124,27 @@ pub fn Ledger.close(take self) -> (List<Label>, List<Problem>) {
 
   problems.sort_by(problem => problem.location.offset)
   (labels, problems)
+}
+
+// The labels so far of the rows that print a number.
+pub spec fn Ledger.row_labels(self) -> [Label] { @entries.filter_map(entry => entry.row_label()) }
+
+spec fn Entry.row_label(self) -> Label? {
+  :row(some(printed)) = @referent else return none
+  Label { key: @key, printed, location: @location }
+}
+
+// Whether `labels` has each of the rows' keys, with what its row prints.
+pub spec fn lists_the_keys(labels: [Label], rows: [Row]) -> Bool {
+  every row in rows {
+    every key in row.keys { lists(labels, key, row) }
+  }
+}
+
+spec fn lists(labels: [Label], key: Str, row: Row) -> Bool {
+  any label in labels { label.key == key and row.printed == label.printed }
+}
+
+spec fn lists_all(labels: [Label], found: [LabelSpan], row: Row) -> Bool {
+  row.printed is none or every label in found { lists(labels, label.key, row) }
 }

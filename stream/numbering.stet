@@ -71,8 +71,8 @@ pub spec fn are_numbered_after(last_number: Int, rows: [Row], spans: [RowSpan]) 
   }
 }
 
-spec fn Row.has_tag_and_keys_of(self, span: RowSpan) -> Bool {
-  (span.is_numbered or @printed == span.tag)
+pub spec fn Row.has_tag_and_keys_of(self, span: RowSpan) -> Bool {
+  (if span.is_numbered { @printed is not none } else { @printed == span.tag })
     and if span.is_numbered or span.tag is not none {
       @keys == span.labels.map(label => label.key)
     } else {
