@@ -1,7 +1,7 @@
 # Notes
 
 ## Open questions
-None.
+- **Is it all right that the limit on a missing closer now covers a section's star?** `$\section$*` starts a section, and without its second `$` it doesn't, so printed numbers in later paragraphs change. The `$` is reported. Rule 12 can't hold there while sections count between dollar signs, so it's listed with `$\path$|…|`, which the owner accepted.
 
 ## Rules that always hold
 1. My prose comes out byte for byte as I wrote it, and each replacement stands exactly where its formula stood.

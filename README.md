@@ -1,6 +1,6 @@
 # Formula and prose separator
 
-A library for a Rust publishing server. You push an article's LaTeX source in chunks. It hands each formula to your renderer, with its equation numbers, and returns the article with your replacements in place, along with the location of each broken delimiter.
+A library for a Rust publishing server. You push an article's LaTeX source in chunks. It hands each formula to your renderer, with its equation numbers, and returns the article with your replacements in place, along with the location of each broken delimiter and a table of what each label stands for.
 
 ## Try it
 Build the crate, and run the small caller in hosts/rust/:
@@ -14,7 +14,7 @@ printf '%s\n' 'Pay \$5 if $x<1$.' '\begin{equation} y \end{equation} Let $z be o
 Pay \$5 if <span class="math">x&lt;1</span>.
 <div class="math">y (1)</div> Let $z be odd.
 ```
-It also prints `2:39: unclosed $` to standard error, and exits with 1.
+It also prints `2:39: unclosed $` to standard error, and exits with 1. Add `-- --by-section` to number the equations by section, and `--labels` to print the table after the article.
 
 ## Call it
 Add `stet_separator = { path = "dist/rust" }` to your dependencies, and use one `Separator` for each article.
@@ -23,7 +23,8 @@ Add `stet_separator = { path = "dist/rust" }` to your dependencies, and use one 
 use stet_separator::{stet::BoxError, Formula, Separator};
 
 fn render(formula: Formula) -> Result<String, BoxError> {
-    let numbers: Vec<i64> = formula.rows.iter().filter_map(|row| row.number).collect();
+    let printed = formula.rows.into_iter().filter_map(|row| row.printed);
+    let numbers: Vec<String> = printed.map(|number| number.text).collect();
     Ok(format!("[{} {numbers:?}]", formula.body))
 }
 
@@ -36,7 +37,7 @@ fn main() -> Result<(), Box<dyn std::error::Error>> {
     outputs.push(separator.finish(render)?);
 
     for output in outputs {
-        print!("{}", output.text); // If [a []], … then [b\\c [1, 2]].
+        print!("{}", output.text); // If [a []], … then [b\\c ["1", "2"]].
         for problem in output.problems {
             eprintln!("{problem}");
         }
@@ -47,9 +48,38 @@ fn main() -> Result<(), Box<dyn std::error::Error>> {
 
 - `push` returns the paragraphs that its chunk completes, and `finish` returns the last one. `separate(article, render)` does a whole article at once. A chunk is a `&str`, so read by lines if your source is bytes.
 - A `Formula` has its `source`, `body`, `style`, `environment`, `rows` and `location`. A location is a byte offset, a line and a column.
+- A `Row` has its automatic `number`, its `printed` number and the `keys` of its labels. A printed number is a `text` without parentheses. If it `is_bare`, add none.
+- Those calls count straight through. For `2.1`, `2.2`, use `Separator::with_numbering(Numbering::BySection)` or `separate_with_numbering(article, Numbering::BySection, render)`.
 - If your renderer returns an error, the article ends there. To carry on, return `formula.source` or a placeholder.
 - Prose isn't escaped for HTML, or changed in any other way.
-- Memory grows with the longest paragraph, by up to about 210 bytes for each byte if it's nothing but broken delimiters. There's no limit on that, so limit the size of an article that you don't trust. Ordinary source goes through at about 40 MB a second.
+- Memory grows with the longest paragraph, by up to about 225 bytes for each byte if it's nothing but broken delimiters or empty rows. Labels and sets are kept until the article ends, at up to about 130 bytes for each of theirs. There's no limit on either, so limit the size of an article that you don't trust. Ordinary source goes through at about 40 MB a second.
+
+## Resolve a reference
+`\eqref` is prose, so it comes out unchanged. It may name an equation that hasn't been read yet, so hold the page until the article ends. The `labels` that `finish` or `separate` returns are the whole table, in source order. Each has its `key`, its `printed` number and the `location` of its `\label`.
+
+```rust
+let article = r"\section{A} See \eqref{sum}. \begin{equation}a+b\label{sum}\end{equation}";
+let output = separate_with_numbering(article, Numbering::BySection, render)?;
+
+let mut page = output.text;
+for label in output.labels {
+    let number = label.printed.text;
+    let shown = if label.printed.is_bare { number } else { format!("({number})") };
+    page = page.replace(&format!(r"\eqref{{{}}}", label.key), &shown);
+}
+print!("{page}"); // \section{A} See (1.1). …
+```
+
+That reads the page once for each label, so for a long article, look each `\eqref` up in a map. Keys and tags are the author's own source, so escape or render them before they go in a page.
+
+These problems come at the article's end, after all the others, in source order:
+
+| `flaw` | `delimiter` | What's wrong |
+|-|-|-|
+| `Unclosed` | `\begin{subequations}` | The set was still open at the next set, the next `\section` without a star or the article's end. It stops there. |
+| `Unopened` | `\end{subequations}` | No set was open. |
+| `Unnumbered` | `\label{…}` | The label of a row or a set found no number. It's left out of the table. |
+| `Repeated` | `\label{…}` | An earlier label of any kind had its key. It's otherwise treated as usual, so the table can have a key twice. |
 
 ## What it reads
 | Source | Style | Numbers |
@@ -62,6 +92,10 @@ fn main() -> Result<(), Box<dyn std::error::Error>> {
 
 A row ends at `\\`, or at an `\intertext` or `\shortintertext` that follows an equation. That command and its prose are part of the next row. `\nonumber`, `\notag` and `\tag` keep their own row from getting an automatic number. An inline formula in nested prose, as in `$a \text{ if $b$}$`, is part of the outer one. A formula has to close in its paragraph, or it's reported and left as prose.
 
+A row with an automatic number prints `1`, `2`, or by section `0.1`, `1.1`, and `A.1` in the sections after `\appendix`. A `subequations` environment is a set, which takes one number at its first such row, and they print `2a`, `2b`. A row with a `\tag` prints what's in its first tag's braces, if that's at most 200 bytes.
+
+A label in a display stands for its row's printed number, or else the next one in that display. Elsewhere in a set, it stands for the set's number. Other labels aren't listed. A key is on one line, with balanced braces and no `\`, `$` or `%`, and any other `\label` is ignored.
+
 Nothing in literal text opens a formula or hides one. That's the text of `\verb`, `\lstinline`, `\url`, `\nolinkurl` and `\path`, the address of `\href`, and verbatim blocks such as `verbatim`, `Verbatim*` and `lstlisting`. NOTES.md has the finer rules, and the open questions.
 
 ## Limits, for an editor
@@ -72,11 +106,11 @@ Nothing in literal text opens a formula or hides one. That's the text of `\verb`
 | A display can't hold another display. | The outer one is left as prose, so later numbers can be lower than in LaTeX. A `$$…$$` inside a display is just part of it. | Yes, at both ends of the outer one. That `$$…$$` isn't. |
 | A display can't hold a paragraph break: a blank line, `\par` or a verbatim block. | It's left as prose, and uses no number. | Yes, at both ends. |
 | Other packages' displays, such as `IEEEeqnarray`, are prose. | They aren't rendered or numbered. | No. |
-| `subequations`, `\numberwithin`, `\setcounter` and `\iffalse` are ignored. | Numbers still run 1, 2, 3, and formulas after `\iffalse` count, so they can differ from the author's PDF. | No. |
+| `\setcounter`, `\numberwithin`, `\theequation`, `\eqno` and `\iffalse` are ignored. | Numbers run as if they weren't there, and formulas after `\iffalse` count, so they can differ from the author's PDF. | No. |
 | `$$` opens a display even in a table cell or an `\mbox`. | Two such cells make one formula of what's between them. | Only if no other `$$` closes it in the same braces or environment. |
 | A lone CR doesn't end a line. Lines end with LF or CR LF. | In a file with only those, the first `%` hides the rest of the article. | No. |
 | `\nolinkurl`, `\path` and `\lstinline` can't hold the same command with an argument, except between fences. | In `\lstinline{\lstinline{a} $b$}`, only the inner group is literal, so `b` is a formula. | No. |
-| A missing closer can join a command to the text after it. | `$\path$\|…\|` becomes `$\path\|…\|`, which is fenced text, so an equation between the bars loses its number. | Yes, the `$` is. |
+| A missing closer can join a command to the text after it. | `$\path$\|…\|` becomes `$\path\|…\|`, which is fenced text, so an equation between the bars loses its number. `$\section$*` becomes a starred section, so later printed numbers can change. | Yes, the `$` is. |
 
 ## What's proved
 These hold for every call that returns. Here a paragraph is the text between blank lines.
@@ -85,9 +119,14 @@ What they say of the renderer is proved for one in Stet that always gives the sa
 
 **Prose and numbers,** for `separate`, and for any series of `push` calls and their `finish` (separator.stet):
 - The output is the source, byte for byte, with the renderer's answer in place of each formula that was found. The renderer is given that formula's source, body, rows and byte offset.
-- The numbers that the renderer is given run 1, 2, 3 through the whole article, with no gap or repeat.
-- A row gets a number just when its environment is a numbered one, and no `\notag`, `\nonumber` or `\tag` stands in that row.
-- The source is cut into paragraphs at just its blank lines, and chunking changes no formula or number.
+- The automatic numbers that the renderer is given run 1, 2, 3 through the whole article, with no gap or repeat.
+- A row gets an automatic number just when its environment is a numbered one, and no `\notag`, `\nonumber` or `\tag` stands in that row.
+- The source is cut into paragraphs at just its blank lines, and chunking changes no formula, number or keys that the renderer is given.
+
+**Printed numbers and labels,** with either numbering (separator.stet and proved.stet):
+- Every row with an automatic number prints one, and no two of them print the same text.
+- They leave no gap. Each is the next number of its article or section, the next letter after the one before it, or the first number of a later section. Recognizing sections and the ends of sets is only tested.
+- Each key that the renderer is given with a row is in the table, with that row's printed number. Finding the keys is only tested.
 
 **Delimiters,** within a paragraph (scan/source.stet and scan/paragraph.stet):
 - A delimiter that's escaped, in a comment or in literal text never opens a formula. scan/reading.stet defines those three, apart from the code. Recognizing a verbatim block that runs past a blank line is only tested.
@@ -98,14 +137,16 @@ What they say of the renderer is proved for one in Stet that always gives the sa
 - Scanning a paragraph always ends, and never panics.
 
 **An unclosed inline formula** (proved.stet):
-- Adding or leaving out inline delimiters in one paragraph changes no formula, number or broken delimiter in any other, apart from their locations. That covers those in a display's nested prose too.
-- This assumes that the edit leaves the blank lines as they were, and the paragraph's other marks, such as its braces and environments. That's not so if taking one out joins a command to what follows, as in `$\path$|`. In a display that has an `\intertext` or `\shortintertext`, it also assumes that nothing but the delimiters changes.
+- Adding or leaving out inline delimiters in one paragraph changes no formula, automatic or printed number, keys or broken delimiter in any other, apart from their locations. That covers those in a display's nested prose too. It doesn't cover the table, or the problems of sets and labels.
+- This assumes that the edit leaves the blank lines as they were, and the paragraph's other marks, such as its braces, environments, sections and `\label` commands. That's not so if taking one out joins a command to what follows, as in `$\path$|`. In a display that has an `\intertext` or `\shortintertext`, it also assumes that nothing but the delimiters changes.
 
 ## What's only tested
 - Which delimiters pair to make an inline formula or a `$$` display, even a plain one, and that a sound article has no problems. These, the rows and the environments' names are compared with generated articles whose answers are known.
 - Which ends of groups match, and so which breaks are inside a group.
 - Which breaks and prose end a row, including which rows are empty, and that a `\\` between an equation and its `\intertext` or `\shortintertext` changes no number.
 - That dropping a closing delimiter from real source leaves the other marks alone, even in a link, and so shifts no number.
+- What a tag prints, which row or set a label stands for, and the problems of sets and labels. These, the printed numbers and the whole table are compared with a slow model.
+- That the table has nothing more for a display than the renderer was given, that it's in order, and that chunking doesn't change it.
 - That a renderer with state of its own is called once for each formula, in order.
 - Lines and columns, the order of the problems, and the reports of loose braces and of literal text that never ends.
 - That no article causes a panic outside the scan, or takes long, with random, hostile and large ones, of up to 30 MB. Slices and counts outside the scan are checked at run time, which includes that formulas don't overlap. A failed check would come back as an error.
