@@ -142,7 +142,11 @@ export fn Separator.push(edit self, chunk: Str, render: fn(Formula) -> Text) -> 
     invariant output.is_made_from(@done_since(old self))
     invariant history.was_rendered_by(@done_since(old self), render)
 
+    spec earlier = @done_since(old self)
     @add_paragraph(paragraph, render, edit output)
+
+    // Without this step, the search for the invariants is long and may fail.
+    prove @done_since(old self) == earlier + [@done[@done.size - 1]]
   }
 
   output
@@ -273,6 +277,12 @@ fn Separator.add_paragraph(edit self, text: Str, render: fn(Formula) -> Text, ed
     formulas,
     replacements,
     problems,
+  }
+
+  // These two lemmas keep the search for the type's claims short.
+  proof {
+    history.one_more_is_printed(@done, record, @scheme)
+    history.one_more_is_listed(@done, record, (old @ledger).row_labels(), @ledger.row_labels())
   }
 
   @done = proof_only(@done + [record])

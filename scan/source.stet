@@ -45,6 +45,15 @@ pub fn scan_source(text: Str, open_block: Str?) -> Scanned? {
 
   tokens = try tokens_after(text, open_block)
   var found = scan(text, tokens)
+
+  // The search for this is much shorter before the spans are edited.
+  prove first is some(start)
+    and finds_plain_formulas(
+      Scanned { found, unfinished_block: unfinished_block(tokens) },
+      text.bytes,
+      start,
+    )
+
   annotate(edit found.spans, text, tokens)
   Scanned { found, unfinished_block: unfinished_block(tokens) }
 }

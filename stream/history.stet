@@ -68,12 +68,16 @@ pub spec fn has_no_gaps(history: [Paragraph]) -> Bool {
 
 // The printed numbers that these paragraphs give out.
 pub spec fn sequence_of(history: [Paragraph], scheme: Numbering) -> Sequence {
+  opaque
+
   paragraph = history.last() else return Sequence { last: sequence.zero(scheme) }
   replay(sequence_of(history[..history.size - 1], scheme), events_of(paragraph.found.cues))
 }
 
 // Whether the renderer was given just those, one for each automatic number.
 pub spec fn is_printed(history: [Paragraph], scheme: Numbering) -> Bool {
+  opaque
+
   paragraph = history.last() else return true
   given = sequence_of(history, scheme).given
   is_printed(history[..history.size - 1], scheme)
@@ -168,4 +172,26 @@ pub spec fn follows_its_outline(text: Str, before: Str?, found: Findings, after:
     and events_of(found.cues) == events_in(text.bytes, tokens).all
     and after
       == if outline(tokens).last() is some(:unfinished_block(name)) { some(name) } else { none }
+}
+
+pub proof fn one_more_is_printed(history: [Paragraph], paragraph: Paragraph, scheme: Numbering) {
+  spec after = replay(sequence_of(history, scheme), events_of(paragraph.found.cues))
+
+  require is_printed(history, scheme)
+  require after.given.size == last_number(history) + numbered_rows(paragraph.found.spans)
+  require every formula in paragraph.formulas { are_printed_as(formula.rows, after.given) }
+
+  claim is_printed(history + [paragraph], scheme)
+  claim sequence_of(history + [paragraph], scheme) == after
+}
+
+pub proof fn one_more_is_listed(
+  history: [Paragraph],
+  paragraph: Paragraph,
+  before: [Label],
+  after: [Label],
+) {
+  require is_listed_in(history, before) and before.is_prefix_of(after)
+  require every formula in paragraph.formulas { lists_the_keys(after, formula.rows) }
+  claim is_listed_in(history + [paragraph], after)
 }
