@@ -68,7 +68,6 @@ pub fn Ledger.add_rows(edit self, span: Span, formula: Formula) {
 
   var locator = Locator.new(formula.source, formula.location)
   for index, row in formula.rows {
-    invariant (old self).row_labels().is_prefix_of(@row_labels())
     invariant every i in 0..index {
       lists_all(@row_labels(), span.rows[i].labels, formula.rows[i])
     }

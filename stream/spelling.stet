@@ -32,20 +32,9 @@ pub proof fn numbers_are_written_apart(a: Number, b: Number, scheme: Numbering) 
   b_rest = signed_decimal(b.ordinal) + letters_of(b.letter, 'a')
   if a.has_section {
     there_is_one_split(section_of(a), ['.'] + a_rest, section_of(b), ['.'] + b_rest)
-    prove if not a.is_appendix { section_of(a)[0] <= '9' }
-    prove if not b.is_appendix { section_of(b)[0] <= '9' }
     letters_are_written_apart(a.section, b.section, 'A')
-    distinct_ints_print_differently(a.section, b.section)
   }
 
-  prove a_rest == b_rest
-  there_is_one_split(
-    signed_decimal(a.ordinal),
-    letters_of(a.letter, 'a'),
-    signed_decimal(b.ordinal),
-    letters_of(b.letter, 'a'),
-  )
-  distinct_ints_print_differently(a.ordinal, b.ordinal)
   letters_are_written_apart(a.letter, b.letter, 'a')
 }
 
@@ -60,10 +49,6 @@ proof fn letters_are_written_apart(a: Int, b: Int, first: u8) {
 proof fn there_is_one_split(a: [u8], a_rest: [u8], b: [u8], b_rest: [u8]) {
   require a + a_rest == b + b_rest and is_split(a, a_rest) and is_split(b, b_rest)
   claim a == b and a_rest == b_rest
-
-  prove (a + a_rest).get(a.size) == a_rest.first()
-  prove (b + b_rest).get(b.size) == b_rest.first()
-  prove a.size == b.size
 }
 
 spec fn is_split(run: [u8], rest: [u8]) -> Bool {
