@@ -52,6 +52,8 @@ pub fn scan(text: Str, tokens: [Token]) -> Findings {
   var done = 0              // The tokens before this one have been dealt with.
   var opener: Size? = none  // The index of the display that's open.
   for at, token in tokens {
+    // The prover can find this one, but the search is then much longer.
+    invariant every span in found.spans { skips_just_the_marked(span, tokens) }
     invariant every i in 0..done { found.accounts_for(tokens[i], tokens) }
     invariant done <= at
       and if opener is some(open) {
