@@ -1,7 +1,7 @@
 # Notes
 
 ## Open questions
-- **Is it all right that the limit on a missing closer now covers a section's star?** `$\section$*` starts a section, and without its second `$` it doesn't, so printed numbers in later paragraphs change. The `$` is reported. Rule 12 can't hold there while sections count between dollar signs, so it's listed with `$\path$|…|`, which the owner accepted.
+- **What should a section print if `\setcounter` gives it a number that has already had equations?** In `\section{A} EQ \setcounter{section}{0}\section{B} EQ`, the PDF has `1.1` twice, which rule 10 forbids. So the section gets the author's number, but its equations carry on from that number's last one: `1.1`, `1.2`. The same goes for a Section 0 after equations that came before any section. Nothing is reported, since the command is followed. Ignoring it instead would put every later section out of step with the PDF.
 
 ## Rules that always hold
 1. My prose comes out byte for byte as I wrote it, and each replacement stands exactly where its formula stood.
@@ -13,7 +13,7 @@
 7. No article, however broken, crashes or stalls the server.
 8. My equations get the same numbers whether or not I write `\\` between an equation and the `\intertext` or `\shortintertext` after it.
 9. Nothing in literal text opens a formula, or hides one that follows it.
-10. Apart from tags, printed numbers never repeat, and have no gap in their article, section or set.
+10. Apart from tags, printed numbers never repeat, and have no gap in their article, section or set. Sections with the same number count as one.
 11. A row's label has the same printed number in the table as the renderer was given for that row, however the article was chunked.
 12. An unclosed inline formula changes no printed number or keys of a row in another paragraph.
 
@@ -47,7 +47,7 @@ Rules 3 and 12 have one exception, which README.md lists as a limit: a missing c
 - A `\verb` that its line doesn't close, or whose fence is a backslash or isn't ASCII, is reported, and the line is read as usual. A verbatim block that never ends takes the rest of the article, and `finish` reports it.
 - Macros aren't expanded or run, so push the article's body without its preamble. A macro that stands for a delimiter isn't seen.
 - A `\section` without a star stops an open set even when numbers run straight through. It needs no title. `\appendix` stops no set, and restarts no count until the next section.
-- Sections, `\appendix` and the ends of sets don't count inside a closed `\[` display or display environment. They count everywhere else that's read, including between `$$`, and in a display that's never closed.
+- Sections, `\appendix`, `\setcounter{section}` and the ends of sets don't count inside a closed `\[` display or display environment. They count everywhere else that's read, including between `$$`, and in a display that's never closed.
 - An end of a set that's loose inside an inline formula or a `$$` display is reported there like any loose group. If it has no partner in the article, it's reported again at the end.
 - White space and comments may stand before the star of `\section` or `\tag`, and before the braces of `\tag` or `\label`. A blank line may not.
 - Only a row's first `\tag` is read, even if it gives no printed number. It prints despite a `\notag`. Its braces have to close in its row, and one that's escaped, in a comment or in literal text doesn't count. `\tag{}` prints an empty number.
@@ -55,3 +55,7 @@ Rules 3 and 12 have one exception, which README.md lists as a limit: a missing c
 - A label in an inline formula in prose, or in a display that's never closed, is read as one in prose. One in a display never stands for the set around it.
 - A repeated label is listed each time that it finds a number. One that finds none is reported as unnumbered, and then as repeated.
 - A label's problem quotes it from `\label` to its closing brace. An unclosed set is reported at its `\begin`.
+- By section, `\setcounter{section}{n}` makes the next `\section` without a star n + 1. The first `\appendix` overrides one before it without a report, and a later `\appendix` doesn't.
+- Only spaces may stand around n, so a tab, a line's end or a comment in its braces gets the command reported as ignored. Its digits may start with zeros.
+- The counter's name is exactly `{section}`. With `{ section }`, or a blank line before the name, the command is passed over without a report. With a blank line after the name, it has no value, and is reported.
+- An ignored command's problem quotes it from `\setcounter` to the end of `{section}`. Its value is read as usual, so a formula in it is rendered.
