@@ -3,12 +3,13 @@
 import ./annotations { read_label }
 import ./event_order { commands_in, equations, events_of }
 import ./findings { Span, span_around }
-import ./tokens { Kind, Token }
+import ./tokens { CounterValue, Kind, Token }
 
 pub type Event =
   | equation  // A row that gets an automatic number.
   | section
   | appendix
+  | section_counter(CounterValue?)
   // The two ends of a set, which is a `subequations` environment.
   | set_start
   | set_end
@@ -22,6 +23,7 @@ fn event_of(kind: Kind) -> Event? {
   match kind {
     :section => :section
     :appendix => :appendix
+    :section_counter(value) => :section_counter(value)
     :open(:environment("subequations")) => :set_start
     :close(:environment("subequations")) => :set_end
     else => none

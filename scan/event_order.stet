@@ -50,6 +50,7 @@ pub spec fn command(kind: Kind) -> [Event] {
   match kind {
     :section => [Event.section]
     :appendix => [Event.appendix]
+    :section_counter(value) => [Event.section_counter(value)]
     :open(:environment("subequations")) => [Event.set_start]
     :close(:environment("subequations")) => [Event.set_end]
     else => []

@@ -37,6 +37,10 @@ pub type Kind =
   | section    // `\section`, if it has no star.
   | appendix
   | label  // `\label`, without its key.
+  // `\setcounter{section}`, with the value that follows it if that's well formed.
+  | section_counter(CounterValue?)
+
+pub type CounterValue = Int where -1 <= it <= 999
 
 // A mark, which takes up the bytes `start..end` of its paragraph.
 pub data Token { kind: Kind, start: Size, end: Size } where start < end
@@ -68,6 +72,7 @@ const special = ascii_set("\\$%\{}")
 pub const letters = ascii_set_where(c => c is 'a'..='z' | 'A'..='Z')
 pub const spaces = ascii_set(" \t\r\n")
 const ends_name = ascii_set("\\$%\{}\n")
+const digits_and_minus = ascii_set("-0123456789")
 
 pub fn tokenize(text: Str, start: Size = 0) -> List<Token> {
   proved require not is_escaped(text.bytes, start)
@@ -169,6 +174,7 @@ fn read_command(text: Str, at: Size) -> Step {
       Step { end, kind: if is_starred { none } else { :section } }
     }
     "appendix" => Step { end, kind: :appendix }
+    "setcounter" => read_counter(text, end)
     "label" => Step { end, kind: :label }
     "par" => Step { end, kind: :paragraph_break }
     "verb" | "url" | "href" | "nolinkurl" | "path" | "lstinline" => {
@@ -176,6 +182,32 @@ fn read_command(text: Str, at: Size) -> Step {
     }
     else => Step { end }
   }
+}
+
+// Reads the name after the `\setcounter` that ends at `at`. With any other counter than `section`,
+// the command is just another word.
+fn read_counter(text: Str, at: Size) -> Step {
+  require at <= text.size
+
+  name = `{section}`
+  brace = skip_blanks(text.bytes, at)
+  if not text.bytes[brace..].starts_with(name) { return Step { end: at } }
+
+  end = brace + name.size
+  Step { end, kind: :section_counter(counter_value(text.bytes[skip_blanks(text.bytes, end)..])) }
+}
+
+// The value of the `{n}` that `text` starts with.
+fn counter_value(text: [u8]) -> CounterValue? {
+  if text.first() != '{' { return none }
+  start = text.skip(1, " ")
+  end = text.skip(start, digits_and_minus)
+  if text.get(text.skip(end, " ")) != '}' { return none }
+
+  value = text[start..end]
+  if value == "-1" { return -1 }
+  if value.size > 3 { return none }
+  CounterValue.of(try value.parse_digits(10))
 }
 
 // Passes over the literal text of the `command` that ends at `at`, if it has any.

@@ -50,7 +50,7 @@ pub fn Ledger.follow(edit self, cue: Cue, last: Serial, text: Str, edit locator:
       @entries.push(Entry { key, source, location: locator.locate(cue.start), referent })
     }
     :section => @abandon_set()
-    :appendix => {}
+    :appendix | :section_counter(_) => {}
   }
 }
 

@@ -1,6 +1,7 @@
 // Works out what each automatically numbered row prints.
 
 import /scan/cues { Event }
+import /scan/tokens { CounterValue }
 import ./sequence { Number, Sequence }
 import ./spelling
 
@@ -43,7 +44,7 @@ pub type SetState = closed | empty | numbered
 pub type Printer {
   // The latest equation's number. Its ordinal is 0 if the count has just started.
   pub readonly last: Serial,
-  is_past_appendix: Bool = false,
+  next_section: Section = Section { ordinal: 1 },
   set: SetState = :closed,
 }
 
@@ -55,11 +56,21 @@ pub fn Printer.follow(edit self, event: Event) {
   match event {
     :equation => @count_equation()
     :section => @start_section()
-    :appendix => @is_past_appendix = true
+    :appendix => if not @next_section.is_appendix {
+      @next_section = Section { is_appendix: true, ordinal: 1 }
+    }
+    :section_counter(value) => if @section_after(value) is some(section) { @next_section = section }
     :set_start => @set = :empty
     :set_end => @set = :closed
     :label(_) => {}
   }
+}
+
+// The section that follows this value of the counter, if there is one. No letter comes before A.
+fn Printer.section_after(self, value: CounterValue?) -> Section? {
+  ordinal = 1 + try value
+  if ordinal == 0 and @next_section.is_appendix { return none }
+  Section { ..@next_section, ordinal }
 }
 
 fn Printer.count_equation(edit self) {
@@ -75,9 +86,9 @@ fn Printer.count_equation(edit self) {
 
 fn Printer.start_section(edit self) {
   @set = :closed
-  previous = @last.section else return
-  ordinal = if previous.is_appendix == @is_past_appendix { previous.ordinal + 1 } else { 1 }
-  @last = Serial { section: Section { is_appendix: @is_past_appendix, ordinal } }
+  if @last.section is none { return }
+  @last = Serial { section: @next_section }
+  @next_section.ordinal += 1
 }
 
 pub spec fn Serial.parts(self) -> Number {
@@ -92,5 +103,8 @@ pub spec fn Serial.parts(self) -> Number {
 }
 
 pub spec fn Printer.has_reached(self, state: Sequence) -> Bool {
-  @last.parts() == state.last and @is_past_appendix == state.is_past_appendix and @set == state.set
+  @last.parts() == state.last
+    and @next_section.is_appendix == state.is_past_appendix
+    and @next_section.ordinal == state.section_counter + 1
+    and @set == state.set
 }

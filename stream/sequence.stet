@@ -19,6 +19,8 @@ pub spec data Sequence {
   given: List<Number> = [],
   last: Number,
   is_past_appendix: Bool = false,
+  // As in LaTeX, this is one less than the next section's number.
+  section_counter: Int = 0,
   set: SetState = :closed,
 }
 
@@ -37,14 +39,20 @@ pub spec fn Sequence.after(self, event: Event) -> Sequence {
       Sequence { ..self, given: @given + [next], last: next, set }
     }
     :section => {
-      section = if @last.is_appendix == @is_past_appendix { @last.section + 1 } else { 1 }
+      if not @last.has_section { return Sequence { ..self, set: :closed } }
+      section = @section_counter + 1
       restarted = Number { has_section: true, is_appendix: @is_past_appendix, section }
-      Sequence { ..self, last: if @last.has_section { restarted } else { @last }, set: :closed }
+      Sequence { ..self, last: restarted, section_counter: section, set: :closed }
     }
-    :appendix => Sequence { ..self, is_past_appendix: true }
+    :appendix if not @is_past_appendix => {
+      Sequence { ..self, is_past_appendix: true, section_counter: 0 }
+    }
+    :section_counter(some(value)) if value >= 0 or not @is_past_appendix => {
+      Sequence { ..self, section_counter: value }
+    }
     :set_start => Sequence { ..self, set: :empty }
     :set_end => Sequence { ..self, set: :closed }
-    :label(_) => self
+    :appendix | :section_counter(_) | :label(_) => self
   }
 }
 

@@ -1,0 +1,101 @@
+// How `\setcounter{section}` changes the numbers that rows print.
+
+import /separator { Formula, Numbering, Output, Row, separate_with_numbering }
+import ./helpers { expand, keep }
+
+fn publish(article: Str, scheme: Numbering = :by_section) -> (List<Row>, Output) {
+  var given = List<Formula>()
+  output = separate_with_numbering(expand(article), scheme, formula => keep(formula, edit given))
+  expect output.text == expand(article)
+  (given.flat_map(formula => formula.rows), output)
+}
+
+// The printed numbers, and then the problems.
+fn answer(article: Str, scheme: Numbering = :by_section) -> List<Text> {
+  (rows, output) = publish(article, scheme)
+  rows.filter_map(row => row.printed?.text) + output.problems.map(problem => "{problem}")
+}
+
+fn table_of(article: Str) -> List<Text> {
+  publish(article).1.labels.map(label => "{label.key} {label.printed.text}")
+}
+
+test "an introduction may be Section 0" {
+  article = `\setcounter{section}{-1}\section{A} \begin{equation}x\label{a}\end{equation} EQ ¶ `
+    + `\section{B} EQ`
+  expect answer(article) == ["0.1", "0.2", "1.1"]
+  expect table_of(article) == ["a 0.1"]
+  expect answer(article, :straight_through) == ["1", "2", "3"]
+}
+
+test "the counter waits for the next section without a star, and stops no set" {
+  article = `\section{A} « EQ \setcounter{section}{5} EQ » ¶ `
+    + `\section*{B} EQ \section{C} EQ \section{D} EQ`
+  expect answer(article) == ["1.1a", "1.1b", "1.2", "6.1", "7.1"]
+  expect publish(article).0.filter_map(row => row.number) == [1, 2, 3, 4, 5]
+}
+
+test "the first appendix command starts at A, and then the counter counts letters" {
+  article = `\setcounter{section}{7}\appendix\section{A} EQ `
+    + `\setcounter{section}{25}\section{B} EQ \section{C} EQ`
+  expect answer(article) == ["A.1", "Z.1", "AA.1"]
+  expect answer(`\setcounter{section}{-1}\appendix\section{A} EQ`) == ["A.1"]
+  expect answer(`\appendix\setcounter{section}{2} EQ \appendix\section{A} EQ`) == ["0.1", "C.1"]
+}
+
+test "the last command before a section wins" {
+  article = `\setcounter{section}{3}\setcounter {section} %c` + "\n" + ` { 8 }\section{A} EQ`
+  expect answer(article) == ["9.1"]
+}
+
+test "a value is -1 or up to three digits, with any spaces around it" {
+  (value, printed) = each(("  -1 ", "0.1"), ("0", "1.1"), ("010", "11.1"), ("999", "1000.1"))
+  expect answer(`\setcounter{section}{` + value + `}\section{A} EQ`) == [printed]
+}
+
+test "white space and comments may stand before either pair of braces" {
+  gap = each(" ", "\r\n\t", "%\{x}\n %\n")
+  expect answer(`\setcounter` + gap + `{section}` + gap + `{4}\section{A} EQ`) == ["5.1"]
+}
+
+test "other counters are passed over" {
+  article = `\verb|\setcounter{section}{4}| \setcounter{subsection}{4}\section{A}`
+    + `\setcounter{equation}{4} EQ %\setcounter{section}{x}`
+  expect answer(article) == ["1.1"]
+}
+
+test "a command that doesn't name the section counter is passed over" {
+  command = each(
+    `\setcounter`,
+    `\setcounter{sections}`,
+    `\setcounter{ section }`,
+    `\setcounter¶{section}`,
+    `\setcounters{section}`,
+    `\\setcounter{section}`,
+    `\addtocounter{section}`,
+  )
+  expect answer(command + `{4}\section{A} EQ`) == ["1.1"]
+}
+
+test "the command doesn't count in a comment, in literal text or in a display" {
+  (open, close) = each(
+    ("%", "\n"),
+    (`\url{`, `}`),
+    (`\begin{verbatim}¶`, `¶\end{verbatim}`),
+    (`\[`, `\]`),
+    (`\begin{align*}\text{$`, `$}\end{align*}`),
+  )
+  commands = `\setcounter{section}{4}\setcounter{section}{x}`
+  expect answer(open + commands + close + `\section{A} EQ`) == ["1.1"]
+}
+
+test "the command counts between dollar signs and inline delimiters" {
+  (open, close) = each(("$", "$"), ("$$", "$$"), (`\(`, `\)`), (`\begin{math}`, `\end{math}`))
+  expect answer(open + `\setcounter{section}{4}` + close + `\section{A} EQ`) == ["5.1"]
+}
+
+test "an unclosed formula doesn't hide the command" {
+  open = each("$", `\(`, `\[`)
+  expect answer(open + `\setcounter{section}{4} ¶ \section{A} EQ`)
+    == ["5.1", "1:1: unclosed {open}"]
+}
