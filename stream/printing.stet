@@ -42,9 +42,12 @@ fn in_letters(ordinal: Size, first: u8) -> Text {
 pub type SetState = closed | empty | numbered
 
 pub type Printer {
-  // The latest equation's number. Its ordinal is 0 if the count has just started.
+  // The latest equation's number, or at a section's start, where its count carries on from.
   pub readonly last: Serial,
   next_section: Section = Section { ordinal: 1 },
+  // The last ordinal of each section that had any when it ended. If the author sets the counter
+  // back to one of these, its count carries on, or two rows would print the same number.
+  last_ordinals: Map<Section, Size> = Map(),
   set: SetState = :closed,
 }
 
@@ -86,8 +89,9 @@ fn Printer.count_equation(edit self) {
 
 fn Printer.start_section(edit self) {
   @set = :closed
-  if @last.section is none { return }
-  @last = Serial { section: @next_section }
+  previous = @last.section else return
+  if @last.ordinal > 0 { @last_ordinals[previous] = @last.ordinal }
+  @last = Serial { section: @next_section, ordinal: @last_ordinals.get(@next_section) else 0 }
   @next_section.ordinal += 1
 }
 

@@ -41,8 +41,9 @@ pub spec fn Sequence.after(self, event: Event) -> Sequence {
     :section => {
       if not @last.has_section { return Sequence { ..self, set: :closed } }
       section = @section_counter + 1
-      restarted = Number { has_section: true, is_appendix: @is_past_appendix, section }
-      Sequence { ..self, last: restarted, section_counter: section, set: :closed }
+      start = Number { has_section: true, is_appendix: @is_past_appendix, section }
+      last = Number { ..start, ordinal: last_ordinal(@given, @is_past_appendix, section) }
+      Sequence { ..self, last, section_counter: section, set: :closed }
     }
     :appendix if not @is_past_appendix => {
       Sequence { ..self, is_past_appendix: true, section_counter: 0 }
@@ -54,6 +55,13 @@ pub spec fn Sequence.after(self, event: Event) -> Sequence {
     :set_end => Sequence { ..self, set: :closed }
     :appendix | :section_counter(_) | :label(_) => self
   }
+}
+
+// The ordinal of the last of these numbers that's in a section, or 0 if none is.
+pub spec fn last_ordinal(numbers: [Number], is_appendix: Bool, section: Int) -> Int {
+  last = numbers.last() else return 0
+  if last.is_appendix == is_appendix and last.section == section { return last.ordinal }
+  last_ordinal(numbers[..numbers.size - 1], is_appendix, section)
 }
 
 pub spec fn replay(start: Sequence, events: [Event]) -> Sequence {

@@ -99,3 +99,29 @@ test "an unclosed formula doesn't hide the command" {
   expect answer(open + `\setcounter{section}{4} ¶ \section{A} EQ`)
     == ["5.1", "1:1: unclosed {open}"]
 }
+
+test "the counter may go back to a section that has no equations" {
+  expect answer(`\setcounter{section}{5}\section{A} EQ \setcounter{section}{1}\section{B} EQ`)
+    == ["6.1", "2.1"]
+  expect answer(`\section{A}\section{B} EQ \setcounter{section}{0}\section{C} EQ`) == ["2.1", "1.1"]
+  expect answer(`\section{A} EQ \setcounter{section}{0}\section{B}\section{C} EQ`) == ["1.1", "2.1"]
+}
+
+test "a section whose number has had equations carries on from them" {
+  expect answer(`\section{A} EQ \setcounter{section}{0}\section{B} EQ`) == ["1.1", "1.2"]
+  expect answer(`EQ \setcounter{section}{-1}\section{A} EQ \section{B} EQ`) == ["0.1", "0.2", "1.1"]
+  expect answer(`\section{A} EQ EQ \appendix\section{B} EQ \setcounter{section}{0}\section{C} EQ`)
+    == ["1.1", "1.2", "A.1", "A.2"]
+}
+
+test "so does a later section that runs into such a number" {
+  article = `\setcounter{section}{2}\section{A} EQ ¶ \setcounter{section}{1}`
+    + `\section{B} EQ \section{C} EQ \section{D} EQ`
+  expect answer(article) == ["3.1", "2.1", "3.2", "4.1"]
+}
+
+test "sets in sections with the same number take different numbers" {
+  article = `\section{A} «\label{a} EQ EQ» \setcounter{section}{0}\section{B} «\label{b} EQ» EQ`
+  expect answer(article) == ["1.1a", "1.1b", "1.2a", "1.3"]
+  expect table_of(article) == ["a 1.1", "b 1.2"]
+}
