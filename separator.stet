@@ -46,10 +46,10 @@ pub data Label {
   location: Location,
 }
 
-// A broken delimiter, or a label that's unnumbered or repeated.
+// A broken delimiter, a label that's unnumbered or repeated, or a command that's ignored.
 pub data Problem {
   flaw: Flaw,
-  // The delimiter or the label as it was written, such as `$`, `\end{align}` or `\label{a}`.
+  // As it was written, such as `$`, `\end{align}`, `\label{a}` or `\setcounter{section}`.
   delimiter: Text,
   location: Location,
 }
@@ -63,14 +63,14 @@ pub data Output {
   // The prose as it was written, with a replacement in place of each formula.
   text: Text = "",
   // The broken delimiters, in the order of the source. At the article's end, they're followed by
-  // the problems of all its sets and labels, also in that order.
+  // the problems of all its sets, labels and ignored commands, also in that order.
   problems: List<Problem> = [],
   // The whole article's table, in the order of the source. It's empty until the article's end.
   labels: List<Label> = [],
 }
 
-// Works through one article. It holds the paragraph that hasn't ended yet, and the labels and
-// sets so far.
+// Works through one article. It holds the paragraph that hasn't ended yet, and the labels, sets,
+// sections and ignored commands so far.
 pub unique type Separator {
   buffer: Buffer,
   // Where that paragraph starts.
@@ -331,7 +331,7 @@ fn follow_cues(
     invariant so_far.given == before.given + serials.map(serial => serial.parts())
 
     printer.follow(cue.event)
-    ledger.follow(cue, printer.last, text, edit locator)
+    ledger.follow(cue, printer, text, edit locator)
     if cue.event is :equation { serials.push(printer.last) }
   }
 

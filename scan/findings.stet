@@ -41,7 +41,7 @@ pub fn span_around(spans: [Span], token: Token) -> read Span? {
   if span.open.start < token.start { span } else { none }
 }
 
-// What's wrong with a broken delimiter or a label.
+// What's wrong with a broken delimiter, a label or a command.
 pub type Flaw =
   // It opens something that isn't closed in time.
   | unclosed
@@ -51,6 +51,8 @@ pub type Flaw =
   | unnumbered
   // It's a label whose key an earlier one had.
   | repeated
+  // It's a `\setcounter{section}` that can't be followed.
+  | ignored
 
 // A broken delimiter.
 pub data Fault { token: Token, flaw: Flaw }

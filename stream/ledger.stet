@@ -1,11 +1,11 @@
-// Keeps what isn't settled until the article ends: its labels, and its broken sets.
+// Keeps what isn't settled until the article ends: its labels, broken sets and ignored commands.
 
 import /scan/cues { Cue }
 import /scan/findings { LabelSpan, PrintedNumber, Span }
 import /separator { Formula, Label, Problem }
 import ./locations { Location, Locator }
 import ./numbering { Row }
-import ./printing { Serial }
+import ./printing { Printer, Serial }
 
 pub type Ledger {
   // A paragraph's labels in prose are added before those in its displays.
@@ -14,7 +14,8 @@ pub type Ledger {
   set_numbers: List<Serial?> = [],
   // What to report if the last of those isn't closed, for as long as it's open.
   open_set: Problem? = none,
-  broken_sets: List<Problem> = [],
+  // The broken sets and ignored commands so far.
+  problems: List<Problem> = [],
 }
 
 // A label. `source` is all of it, as it was written.
@@ -25,9 +26,8 @@ type Referent = row(PrintedNumber?) | set(Size) | other
 
 pub fn Ledger.new() -> Ledger { Ledger {} }
 
-// `last` is the latest equation's number, after this cue. `text` and `locator` are those of the
-// cue's paragraph.
-pub fn Ledger.follow(edit self, cue: Cue, last: Serial, text: Str, edit locator: Locator) {
+// `printer` has just followed this cue. `text` and `locator` are those of the cue's paragraph.
+pub fn Ledger.follow(edit self, cue: Cue, printer: Printer, text: Str, edit locator: Locator) {
   claim @row_labels() == (old self).row_labels()
 
   source = text[cue.start..cue.end]
@@ -40,22 +40,26 @@ pub fn Ledger.follow(edit self, cue: Cue, last: Serial, text: Str, edit locator:
     }
     :set_end => if @open_set.take() is none {
       location = locator.locate(cue.start)
-      @broken_sets.push(Problem { flaw: :unopened, delimiter: source, location })
+      @problems.push(Problem { flaw: :unopened, delimiter: source, location })
     }
     :equation => if @open_set is not none {
-      @set_numbers[@set_numbers.size - 1] = Serial { ..last, letter: 0 }
+      @set_numbers[@set_numbers.size - 1] = Serial { ..printer.last, letter: 0 }
     }
     :label(key) => {
       referent: Referent = if @open_set is none { :other } else { :set(@set_numbers.size - 1) }
       @entries.push(Entry { key, source, location: locator.locate(cue.start), referent })
     }
     :section => @abandon_set()
-    :appendix | :section_counter(_) => {}
+    :section_counter(value) => if printer.ignores(value) {
+      location = locator.locate(cue.start)
+      @problems.push(Problem { flaw: :ignored, delimiter: source, location })
+    }
+    :appendix => {}
   }
 }
 
 fn Ledger.abandon_set(edit self) {
-  if @open_set.take() is some(problem) { @broken_sets.push(problem) }
+  if @open_set.take() is some(problem) { @problems.push(problem) }
 }
 
 // Adds the labels of a span's rows, with the numbers that the renderer is given in `formula`.
@@ -96,7 +100,7 @@ pub fn Ledger.close(take self) -> (List<Label>, List<Problem>) {
   var entries = take @entries
   entries.sort_by(entry => entry.location.offset)
 
-  var labels = List<Label>(), problems = take @broken_sets, keys = Set<Text>()
+  var labels = List<Label>(), problems = take @problems, keys = Set<Text>()
   for at, entry in entries {
     invariant every seen in entries[..at] {
       if seen.row_label() is some(label) { labels.has(label) }

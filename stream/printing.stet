@@ -69,6 +69,11 @@ pub fn Printer.follow(edit self, event: Event) {
   }
 }
 
+// Whether numbers run by section, and this value of the counter can't be followed.
+pub fn Printer.ignores(self, value: CounterValue?) -> Bool {
+  @last.section is not none and @section_after(value) is none
+}
+
 // The section that follows this value of the counter, if there is one. No letter comes before A.
 fn Printer.section_after(self, value: CounterValue?) -> Section? {
   ordinal = 1 + try value

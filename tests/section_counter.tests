@@ -125,3 +125,65 @@ test "sets in sections with the same number take different numbers" {
   expect answer(article) == ["1.1a", "1.1b", "1.2a", "1.3"]
   expect table_of(article) == ["a 1.1", "b 1.2"]
 }
+
+test "a command that can't be followed is reported, unless numbers run straight through" {
+  article =
+    `\setcounter{section}{\value{part}}\section{A} EQ ` + `\setcounter{section}{1000}\section{B} EQ`
+  expect answer(article)
+    == ["1.1", "2.1", `1:1: ignored \setcounter{section}`, `1:79: ignored \setcounter{section}`]
+  expect answer(article, :straight_through) == ["1", "2"]
+}
+
+test "a command with any other value, or with none, leaves an earlier one in force" {
+  value = each(
+    "",
+    " 4",
+    "¶\{4}",
+    "%\n\n\{4}",
+    `*{4}`,
+    `{}`,
+    `{ }`,
+    `{4`,
+    `{4¶}`,
+    `{{4}}`,
+    `{-}`,
+    `{-0}`,
+    `{-2}`,
+    `{-01}`,
+    `{- 1}`,
+    `{+4}`,
+    `{4-}`,
+    `{1 2}`,
+    `{0004}`,
+    `{4.0}`,
+    `{٤}`,
+    "\{\t4}",
+    "\{4\n}",
+    "\{4%\n}",
+    `{99999999999999999999}`,
+  )
+  expect answer(`\setcounter{section}{7}\setcounter{section}` + value + `\section{A} EQ`)
+    == ["8.1", `1:24: ignored \setcounter{section}`]
+}
+
+test "no letter comes before A" {
+  expect answer(`\label{k}\appendix\setcounter{section}{-1}\label{k}\section{A} EQ`)
+    == ["A.1", `1:19: ignored \setcounter{section}`, `1:43: repeated \label{k}`]
+  expect answer(`\appendix\setcounter{section}{2}\setcounter{section}{-1}\section{A} EQ`)
+    == ["C.1", `1:33: ignored \setcounter{section}`]
+}
+
+test "an ignored command is reported after the broken delimiters, and among the sets" {
+  expect answer(`«¶\setcounter {section}¶$¶\section{A}¶»¶\setcounter{section}`) == [
+    "5:1: unclosed $",
+    `1:1: unclosed \begin{subequations}`,
+    `3:1: ignored \setcounter {section}`,
+    `9:1: unopened \end{subequations}`,
+    `11:1: ignored \setcounter{section}`,
+  ]
+}
+
+test "an ignored command's value hides nothing" {
+  expect answer(`\setcounter{section}{\section{A} EQ}`)
+    == ["1.1", `1:1: ignored \setcounter{section}`]
+}

@@ -66,6 +66,17 @@ fn a_repeated_label_is_a_problem() {
 }
 
 #[test]
+fn the_section_counter_is_followed_or_reported() {
+    let prose = r"\setcounter{section}{5}\setcounter{section}{x}\section{A}";
+    let article = prose.to_owned() + r"\begin{equation}x\end{equation}";
+    let page = prose.to_owned() + r#"<div class="math">x (6.1)</div>"#;
+    assert_eq!(publish(article.as_bytes()), (0, page.replace("6.1", "1"), "".into()));
+
+    let problem = "1:24: ignored \\setcounter{section}\n";
+    assert_eq!(publish_with(&["--by-section"], article.as_bytes()), (1, page, problem.into()));
+}
+
+#[test]
 fn an_unknown_option_is_refused() {
     assert_eq!(publish_with(&["--by-chapter"], b"").0, 2);
 }
