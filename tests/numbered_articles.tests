@@ -26,12 +26,24 @@ table Prose  | source: Str {
   verb       | `\verb|»\appendix\label{b}|`
 }
 
+// What follows a `\setcounter{section}`. The values are close, so that sections often meet.
+table Setting | source: Str | value: Int? {
+  minus_one   | `{-1}`      | -1
+  zero        | `{0}`       | 0
+  one         | ` { 01 }`   | 1
+  before_z    | `{25}`      | 25
+  too_long    | `{1000}`    | none
+  missing     | `¶{1}`      | none
+}
+
 data Equation { mark: Mark, keys: List<LabelKey> }
 
 type Item =
   | prose(Prose)
   | section
   | appendix
+  | counter(Setting)
+  | renumbered_section(Setting)  // With an equation in it.
   | set_start
   | set_end
   | label(LabelKey)
@@ -44,6 +56,7 @@ type Item =
 type Thing =
   | section
   | appendix
+  | counter(Setting)
   | set_start
   | set_end
   | automatic_row
@@ -83,6 +96,10 @@ fn Draft.add(edit self, item: Item) {
     :prose(prose) => @source.add(expand(prose.source))
     :section => @write(:section, `\section[A]{A}`)
     :appendix => @write(:appendix, `\appendix `)
+    :counter(setting) => @write(:counter(setting), `\setcounter{section}` + setting.source)
+    :renumbered_section(setting) => {
+      for part in [Item.counter(setting), :section, :equation] { @add(part) }
+    }
     :set_start => @write(:set_start, "«")
     :set_end => @write(:set_end, "»")
     :label(key) => @write(:prose_label(key), key.source())
@@ -125,23 +142,42 @@ fn word(index: Int) -> Text {
   words[index + 1]
 }
 
-fn Draft.section_name(self, at: Int) -> Text {
-  appendix = @things[..at].find(:appendix) else at
-  lettered = @things[appendix..at].count(thing => thing is :section)
-  if lettered > 0 { return word(lettered - 1).upper_ascii() }
-  "{@things[..at].count(thing => thing is :section)}"
+// What the thing at `at` sets the section counter to, if it does.
+fn Draft.counter_set_by(self, at: Int) -> Int? {
+  is_lettered = @things[..at].has(:appendix)
+  match @things[at] {
+    :appendix if not is_lettered => 0
+    :counter(setting) if not (is_lettered and setting is :minus_one) => setting.value
+    else => none
+  }
 }
 
-// The number of the automatic row at `at`, without any letter.
+fn Draft.section_name(self, at: Int) -> Text {
+  section = @things[..at].find_last_where(thing => thing is :section) else return "0"
+  var number = 0
+  for earlier in reverse 0..=section {
+    if @things[earlier] is :section { number += 1 }
+    if @counter_set_by(earlier) is some(value) {
+      number += value
+      break
+    }
+  }
+
+  if @things[..section].has(:appendix) { word(number - 1).upper_ascii() } else { "{number}" }
+}
+
+// The number of the automatic row at `at`, without any letter. Sections with one name share a
+// count.
 fn Draft.main_number(self, at: Int) -> Text {
-  section = @things[..at].find_last_where(thing => thing is :section) else 0
+  section = @section_name(at)
   var count = 0
-  for row in (if @scheme is :by_section { section } else { 0 })..=at {
+  for row in 0..=at {
     if @things[row] is not :automatic_row { continue }
+    if @scheme is :by_section and @section_name(row) != section { continue }
     if not (@set_around(row) is some(set) and @rows_of_set(set)[0] != row) { count += 1 }
   }
 
-  if @scheme is :by_section { "{@section_name(at)}.{count}" } else { "{count}" }
+  if @scheme is :by_section { "{section}.{count}" } else { "{count}" }
 }
 
 // What the row at `at` prints. This is none for anything else.
@@ -184,6 +220,9 @@ fn Draft.answer(self) -> Answer {
         answer.problems.push("{offset} unclosed")
       }
       :set_end => if @set_around(at) is none { answer.problems.push("{offset} unopened") }
+      :counter(_) => if @scheme is :by_section and @counter_set_by(at) is none {
+        answer.problems.push("{offset} ignored")
+      }
       :row_label(key) | :prose_label(key) => {
         if thing is :row_label(_) and @owner(at) is some(row) { rows[row].add(key.name) }
         if @stands_for(at) is some(number) {
