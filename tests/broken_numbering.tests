@@ -30,6 +30,9 @@ table Fragment  | source: Str {
   whole_label   | `\label{a}`
   section       | `\section`
   appendix      | `\appendix`
+  counter       | `\setcounter{section}`
+  value         | `{-1}`
+  first_section | `\setcounter{section}{0}\section{A}`
   set_start     | "«"
   set_end       | "»"
   url           | `\url{`
@@ -130,4 +133,19 @@ test "an unclosed formula changes no row of another paragraph" (
   })
 
   expect rows[0] == rows[1]
+}
+
+test "the section counter changes no automatic number or other problem" (parts: List<Part>) {
+  article = source_of(parts)
+  scheme = each(Numbering.all)
+
+  // The second is an unknown command of the same length. A problem may quote it, in a comment.
+  answers = [`\setcounter`, `\getcounter`].map(command => {
+    (given, output) = publish(article.replace(`\setcounter`, command), scheme)
+    numbers = given.map(formula => (formula.location, formula.rows.map(row => row.number)))
+    others = output.problems.filter(problem => problem.flaw is not :ignored)
+    (numbers, others.map(problem => "{problem}".replace(command, `\setcounter`)))
+  })
+
+  expect answers[0] == answers[1]
 }

@@ -1,12 +1,16 @@
 //! Large and hostile articles. Each takes about a second at most, and would take many minutes if
 //! the work grew with the square of its size.
 use std::time::{Duration, Instant};
-use stet_separator::{Formula, Output, Separator};
+use stet_separator::{Formula, Numbering, Output, Separator};
 
 const COPIES: usize = 500_000;
 
-/// Streams an ASCII article, and returns how many formulas and problems it had, and its last number.
 fn survey(article: &str) -> (usize, usize, i64) {
+    survey_with(Numbering::StraightThrough, article)
+}
+
+/// Streams an ASCII article, and returns how many formulas and problems it had, and its last number.
+fn survey_with(numbering: Numbering, article: &str) -> (usize, usize, i64) {
     let started = Instant::now();
     let (mut formulas, mut last_number) = (0, 0);
     let mut keep = |formula: Formula| {
@@ -21,7 +25,7 @@ fn survey(article: &str) -> (usize, usize, i64) {
         problems += output.problems.len();
     };
 
-    let mut separator = Separator::new().unwrap();
+    let mut separator = Separator::with_numbering(numbering).unwrap();
     for chunk in article.as_bytes().chunks(61) {
         emit(separator.push(std::str::from_utf8(chunk).unwrap(), &mut keep).unwrap());
     }
@@ -124,6 +128,22 @@ fn many_sections_and_sets() {
     assert_eq!(survey(&set.repeat(COPIES)), (COPIES, COPIES, COPIES as i64));
     assert_eq!(survey(&"\\end{subequations}\n\n".repeat(COPIES)), (0, COPIES, 0));
     assert_eq!(survey(&"\\section %\\section\n".repeat(COPIES)), (0, 0, 0));
+}
+
+#[test]
+fn many_section_counters() {
+    let by_section = |article: String| survey_with(Numbering::BySection, &article);
+
+    // The second half comes back to every section of the first.
+    let sections = r"\section{A}\begin{equation}x\end{equation}".repeat(COPIES / 2);
+    let half = r"\setcounter{section}{0}".to_owned() + &sections;
+    assert_eq!(by_section(half.repeat(2)), (COPIES, 0, COPIES as i64));
+
+    for value in ["", "{", "{ 1", "%\\setcounter{section}\n"] {
+        let command = r"\setcounter{section}".to_owned() + value;
+        assert_eq!(by_section(command.repeat(COPIES)), (0, COPIES, 0), "{value}");
+    }
+    assert_eq!(by_section("\\setcounter %\\setcounter\n{".repeat(COPIES)), (0, 0, 0));
 }
 
 #[test]
