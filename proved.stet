@@ -56,7 +56,8 @@ pub proof fn printed_numbers_have_no_gap_or_repeat(article: [Paragraph], scheme:
     every formula in paragraph.formulas { are_printed_as(formula.rows, given) }
   }
 
-  claim sequence.run_without_gaps(given, scheme)
+  claim sequence.run_without_gaps(given)
+  claim sequence_of(article, scheme).was_set_back or sequence.keep_sections_in_order(given)
   claim every j in 0..given.size {
     every i in 0..j { text_of(given[i]) != text_of(given[j]) }
   }

@@ -188,12 +188,15 @@ fn read_command(text: Str, at: Size) -> Step {
 // the command is just another word.
 fn read_counter(text: Str, at: Size) -> Step {
   require at <= text.size
+  claim at <= result.end <= text.size and is_skippable(text.bytes, at, result.end)
+  claim if result.kind is some(kind) { kind is :section_counter(_) }
 
   name = `{section}`
   brace = skip_blanks(text.bytes, at)
   if not text.bytes[brace..].starts_with(name) { return Step { end: at } }
 
   end = brace + name.size
+  proof reading.blanks_are_skippable(text.bytes, at, end)
   Step { end, kind: :section_counter(counter_value(text.bytes[skip_blanks(text.bytes, end)..])) }
 }
 

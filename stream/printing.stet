@@ -2,7 +2,7 @@
 
 import /scan/cues { Event }
 import /scan/tokens { CounterValue }
-import ./sequence { Number, Sequence }
+import ./sequence { Number, Sequence, last_ordinal }
 import ./spelling
 
 // How an article's printed numbers run.
@@ -116,4 +116,15 @@ pub spec fn Printer.has_reached(self, state: Sequence) -> Bool {
     and @next_section.is_appendix == state.is_past_appendix
     and @next_section.ordinal == state.section_counter + 1
     and @set == state.set
+    and every section: Section {
+      kept = @last_ordinals.get(section) else 0
+      reached = last_ordinal(state.given, section.is_appendix, section.ordinal)
+      if @last.section is some(current) {
+        if section == current {
+          kept <= reached and reached == @last.ordinal
+        } else {
+          kept == reached
+        }
+      }
+    }
 }

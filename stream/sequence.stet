@@ -21,6 +21,8 @@ pub spec data Sequence {
   is_past_appendix: Bool = false,
   // As in LaTeX, this is one less than the next section's number.
   section_counter: Int = 0,
+  // Whether the author has ever lowered it.
+  was_set_back: Bool = false,
   set: SetState = :closed,
 }
 
@@ -49,7 +51,8 @@ pub spec fn Sequence.after(self, event: Event) -> Sequence {
       Sequence { ..self, is_past_appendix: true, section_counter: 0 }
     }
     :section_counter(some(value)) if value >= 0 or not @is_past_appendix => {
-      Sequence { ..self, section_counter: value }
+      was_set_back = @was_set_back or value < @section_counter
+      Sequence { ..self, section_counter: value, was_set_back }
     }
     :set_start => Sequence { ..self, set: :empty }
     :set_end => Sequence { ..self, set: :closed }
@@ -59,6 +62,8 @@ pub spec fn Sequence.after(self, event: Event) -> Sequence {
 
 // The ordinal of the last of these numbers that's in a section, or 0 if none is.
 pub spec fn last_ordinal(numbers: [Number], is_appendix: Bool, section: Int) -> Int {
+  claim if every number in numbers { number.ordinal >= 0 } { result >= 0 }
+
   last = numbers.last() else return 0
   if last.is_appendix == is_appendix and last.section == section { return last.ordinal }
   last_ordinal(numbers[..numbers.size - 1], is_appendix, section)
@@ -72,23 +77,22 @@ pub spec fn replay(start: Sequence, events: [Event]) -> Sequence {
   replay(start, events[..events.size - 1]).after(event)
 }
 
-// Whether `next` may come straight after `previous`: as the next number of their section or
-// article, as the next letter of their set, or as the first number of a later section.
-pub spec fn leaves_no_gap(previous: Number, next: Number) -> Bool {
-  if not share_a_section(previous, next) {
-    return is_in_earlier_section(previous, next) and next.ordinal == 1 and 0 <= next.letter <= 1
+// Whether `next` may come after these numbers: as the next number of its section or article, which
+// starts at 1, or as the next letter after the last of them.
+pub spec fn leaves_no_gap(earlier: [Number], next: Number) -> Bool {
+  if 0 <= next.letter <= 1 {
+    return next.ordinal == last_ordinal(earlier, next.is_appendix, next.section) + 1
   }
 
-  (next.ordinal == previous.ordinal + 1 and 0 <= next.letter <= 1)
-    or (next.ordinal == previous.ordinal
-      and previous.letter > 0
-      and next.letter == previous.letter + 1)
+  next.letter > 1 and earlier.last() == Number { ..next, letter: next.letter - 1 }
 }
 
-pub spec fn run_without_gaps(numbers: [Number], scheme: Numbering) -> Bool {
-  every i, number in numbers {
-    leaves_no_gap(if i == 0 { zero(scheme) } else { numbers[i - 1] }, number)
-  }
+pub spec fn run_without_gaps(numbers: [Number]) -> Bool {
+  every i, number in numbers { leaves_no_gap(numbers[..i], number) }
+}
+
+pub spec fn keep_sections_in_order(numbers: [Number]) -> Bool {
+  every i in 1..numbers.size { not is_in_earlier_section(numbers[i], numbers[i - 1]) }
 }
 
 spec fn share_a_section(a: Number, b: Number) -> Bool {
@@ -99,8 +103,9 @@ spec fn is_in_earlier_section(a: Number, b: Number) -> Bool {
   if a.is_appendix == b.is_appendix { a.section < b.section } else { b.is_appendix }
 }
 
-spec fn is_before(a: Number, b: Number) -> Bool {
-  if not share_a_section(a, b) { return is_in_earlier_section(a, b) }
+// Whether `a` is before `b`, if they share a section.
+spec fn may_precede(a: Number, b: Number) -> Bool {
+  if not share_a_section(a, b) { return true }
   if a.ordinal == b.ordinal { a.letter < b.letter } else { a.ordinal < b.ordinal }
 }
 
@@ -113,17 +118,26 @@ pub spec fn Number.suits(self, scheme: Numbering) -> Bool {
 }
 
 pub spec fn Sequence.is_sound(self, scheme: Numbering) -> Bool {
-  latest = @given.last() else zero(scheme)
-  is_restarted = is_in_earlier_section(latest, @last) and @last.ordinal == 0
-  run_without_gaps(@given, scheme)
+  run_without_gaps(@given)
     and (every j in 0..@given.size {
-      every i in 0..j { is_before(@given[i], @given[j]) }
+      every i in 0..j { may_precede(@given[i], @given[j]) }
     })
-    and (every number in @given { number.suits(scheme) })
+    and (every number in @given {
+      number.suits(scheme)
+        and number.ordinal <= last_ordinal(@given, number.is_appendix, number.section)
+    })
     and @last.suits(scheme)
-    and (@last == latest or is_restarted)
+    and @last.ordinal == last_ordinal(@given, @last.is_appendix, @last.section)
+    and @section_counter >= -1
     and (@is_past_appendix or not @last.is_appendix)
-    and if @set is :numbered { @last == latest and @last.letter > 0 }
+    and (@was_set_back or @has_only_gone_forward())
+    and if @set is :numbered { @given.last() == @last and @last.letter > 0 }
+}
+
+spec fn Sequence.has_only_gone_forward(self) -> Bool {
+  keep_sections_in_order(@given)
+    and (if @given.last() is some(latest) { not is_in_earlier_section(@last, latest) })
+    and if @last.is_appendix == @is_past_appendix { @last.section <= @section_counter }
 }
 
 pub proof fn it_stays_sound(start: Sequence, events: [Event], scheme: Numbering) {
