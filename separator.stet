@@ -165,6 +165,8 @@ export fn Separator.finish(take self, render: fn(Formula) -> Text) -> Output {
   @add_paragraph(@buffer.pending, render, edit output)
   if @open_block is some(block) { output.problems.push(block.problem) }
   spec done = @done
+
+  // The paragraph that was just added is the one that the claim asks for.
   prove done.last() is some(last)
     and done == old @done + [last]
     and history.was_rendered_by([last], render)

@@ -47,6 +47,7 @@ pub fn find_rows(opener: Kind, body: [u8], tokens: [Token]) -> List<RowSpan> {
   var rows = List<RowSpan>(), start = 0, is_exempt = false, depth = 0
   var bare_count = 0  // How many of the tokens so far aren't inline delimiters.
   for at, token in tokens {
+    // The open row starts before every token that's left.
     invariant start <= body.size and every i in at..tokens.size { start <= tokens[i].start }
     invariant bare_count == outline(tokens[..at]).size
     invariant is_exempt == any i in 0..at {

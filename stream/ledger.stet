@@ -72,6 +72,7 @@ pub fn Ledger.add_rows(edit self, span: Span, formula: Formula) {
 
   var locator = Locator.new(formula.source, formula.location)
   for index, row in formula.rows {
+    // The rows so far have all their labels listed.
     invariant every i in 0..index {
       lists_all(@row_labels(), span.rows[i].labels, formula.rows[i])
     }
