@@ -52,7 +52,7 @@ fn main() -> Result<(), Box<dyn std::error::Error>> {
 - Those calls count straight through. For `2.1`, `2.2`, use `Separator::with_numbering(Numbering::BySection)` or `separate_with_numbering(article, Numbering::BySection, render)`.
 - If your renderer returns an error, the article ends there. To carry on, return `formula.source` or a placeholder.
 - Prose isn't escaped for HTML, or changed in any other way.
-- Memory grows with the longest paragraph, by up to about 225 bytes for each byte if it's nothing but broken delimiters or empty rows. Labels and sets are kept until the article ends, at up to about 130 bytes for each of theirs. There's no limit on either, so limit the size of an article that you don't trust. Ordinary source goes through at about 40 MB a second.
+- Memory grows with the longest paragraph, by up to about 225 bytes for each byte if it's nothing but broken delimiters or empty rows. Labels, sets, sections with equations and ignored commands are kept until the article ends, at up to about 130 bytes for each of theirs. There's no limit on either, so limit the size of an article that you don't trust. Ordinary source goes through at about 40 MB a second.
 
 ## Resolve a reference
 `\eqref` is prose, so it comes out unchanged. It may name an equation that hasn't been read yet, so hold the page until the article ends. The `labels` that `finish` or `separate` returns are the whole table, in source order. Each has its `key`, its `printed` number and the `location` of its `\label`.
@@ -80,6 +80,7 @@ These problems come at the article's end, after all the others, in source order:
 | `Unopened` | `\end{subequations}` | No set was open. |
 | `Unnumbered` | `\label{…}` | The label of a row or a set found no number. It's left out of the table. |
 | `Repeated` | `\label{…}` | An earlier label of any kind had its key. It's otherwise treated as usual, so the table can have a key twice. |
+| `Ignored` | `\setcounter{section}` | Numbers run by section, and the command can't be followed. It changes nothing. |
 
 ## What it reads
 | Source | Style | Numbers |
@@ -94,6 +95,12 @@ A row ends at `\\`, or at an `\intertext` or `\shortintertext` that follows an e
 
 A row with an automatic number prints `1`, `2`, or by section `0.1`, `1.1`, and `A.1` in the sections after `\appendix`. A `subequations` environment is a set, which takes one number at its first such row, and they print `2a`, `2b`. A row with a `\tag` prints what's in its first tag's braces, if that's at most 200 bytes.
 
+By section, `\setcounter{section}{n}` gives the next `\section` without a star the number n + 1, and later sections go on from there. Equations before that section aren't affected. The command counts wherever a `\section` would, and stops no set.
+- n is `-1`, or one to three digits, with any spaces around it. White space and comments may stand before either pair of braces, but a blank line may not.
+- The first `\appendix` still makes the next section A. After it, n counts letters, so 2 makes the next section C, and -1 can't be followed.
+- A command that can't be followed, such as one with any other value or with none, is reported as ignored. Of several before a section, the last that can be followed wins.
+- Other counters are passed over without a report, and so is this one when numbers run straight through.
+
 A label in a display stands for its row's printed number, or else the next one in that display. Elsewhere in a set, it stands for the set's number. Other labels aren't listed. A key is on one line, with balanced braces and no `\`, `$` or `%`, and any other `\label` is ignored.
 
 Nothing in literal text opens a formula or hides one. That's the text of `\verb`, `\lstinline`, `\url`, `\nolinkurl` and `\path`, the address of `\href`, and verbatim blocks such as `verbatim`, `Verbatim*` and `lstlisting`. NOTES.md has the finer rules, and the open questions.
@@ -106,11 +113,12 @@ Nothing in literal text opens a formula or hides one. That's the text of `\verb`
 | A display can't hold another display. | The outer one is left as prose, so later numbers can be lower than in LaTeX. A `$$…$$` inside a display is just part of it. | Yes, at both ends of the outer one. That `$$…$$` isn't. |
 | A display can't hold a paragraph break: a blank line, `\par` or a verbatim block. | It's left as prose, and uses no number. | Yes, at both ends. |
 | Other packages' displays, such as `IEEEeqnarray`, are prose. | They aren't rendered or numbered. | No. |
-| `\setcounter`, `\numberwithin`, `\theequation`, `\eqno` and `\iffalse` are ignored. | Numbers run as if they weren't there, and formulas after `\iffalse` count, so they can differ from the author's PDF. | No. |
+| A printed number never repeats, even if the section counter is set back. | A section whose number has already had equations carries on from them. `\section{A} … \setcounter{section}{0}\section{B} …` prints `1.1` and `1.2` for two equations that are both `1.1` in the PDF. Those before the first section are Section 0's. | No. |
+| `\setcounter` for any counter but `section` is passed over, even for `equation`. So are `\addtocounter`, `\stepcounter`, `\numberwithin`, `\theequation`, `\eqno` and `\iffalse`. | Numbers run as if they weren't there, and formulas after `\iffalse` count, so they can differ from the author's PDF. | No. |
 | `$$` opens a display even in a table cell or an `\mbox`. | Two such cells make one formula of what's between them. | Only if no other `$$` closes it in the same braces or environment. |
 | A lone CR doesn't end a line. Lines end with LF or CR LF. | In a file with only those, the first `%` hides the rest of the article. | No. |
 | `\nolinkurl`, `\path` and `\lstinline` can't hold the same command with an argument, except between fences. | In `\lstinline{\lstinline{a} $b$}`, only the inner group is literal, so `b` is a formula. | No. |
-| A missing closer can join a command to the text after it. | `$\path$\|…\|` becomes `$\path\|…\|`, which is fenced text, so an equation between the bars loses its number. `$\section$*` becomes a starred section, so later printed numbers can change. | Yes, the `$` is. |
+| A missing closer can join a command to the text after it. | `$\path$\|…\|` becomes `$\path\|…\|`, which is fenced text, so an equation between the bars loses its number. `$\section$*` becomes a starred section, and `$\setcounter{section}${5}` gains a value, so later printed numbers can change. | Yes, the `$` is. |
 
 ## What's proved
 These hold for every call that returns. Here a paragraph is the text between blank lines.
@@ -124,8 +132,9 @@ What they say of the renderer is proved for one in Stet that always gives the sa
 - The source is cut into paragraphs at just its blank lines, and chunking changes no formula, number or keys that the renderer is given.
 
 **Printed numbers and labels,** with either numbering (separator.stet and proved.stet):
-- Every row with an automatic number prints one, and no two of them print the same text.
-- They leave no gap. Each is the next number of its article or section, the next letter after the one before it, or the first number of a later section. Recognizing sections and the ends of sets is only tested.
+- Every row with an automatic number prints one, and no two of them print the same text, however the section counter is set.
+- They leave no gap. Each is the next number of its article or section, counting from 1, or the next letter after the one before it. Sections with the same number count as one.
+- Their sections are in order, unless a `\setcounter{section}` has lowered the counter. Recognizing that command, its value, sections and the ends of sets is only tested.
 - Each key that the renderer is given with a row is in the table, with that row's printed number. Finding the keys is only tested.
 
 **Delimiters,** within a paragraph (scan/source.stet and scan/paragraph.stet):
@@ -137,15 +146,16 @@ What they say of the renderer is proved for one in Stet that always gives the sa
 - Scanning a paragraph always ends, and never panics.
 
 **An unclosed inline formula** (proved.stet):
-- Adding or leaving out inline delimiters in one paragraph changes no formula, automatic or printed number, keys or broken delimiter in any other, apart from their locations. That covers those in a display's nested prose too. It doesn't cover the table, or the problems of sets and labels.
-- This assumes that the edit leaves the blank lines as they were, and the paragraph's other marks, such as its braces, environments, sections and `\label` commands. That's not so if taking one out joins a command to what follows, as in `$\path$|`. In a display that has an `\intertext` or `\shortintertext`, it also assumes that nothing but the delimiters changes.
+- Adding or leaving out inline delimiters in one paragraph changes no formula, automatic or printed number, keys or broken delimiter in any other, apart from their locations. That covers those in a display's nested prose too. It doesn't cover the table, or the problems of sets, labels and ignored commands.
+- This assumes that the edit leaves the blank lines as they were, and the paragraph's other marks, such as its braces, environments, sections, `\label` commands and the values that it gives the section counter. That's not so if taking one out joins a command to what follows, as in `$\path$|`. In a display that has an `\intertext` or `\shortintertext`, it also assumes that nothing but the delimiters changes.
 
 ## What's only tested
 - Which delimiters pair to make an inline formula or a `$$` display, even a plain one, and that a sound article has no problems. These, the rows and the environments' names are compared with generated articles whose answers are known.
 - Which ends of groups match, and so which breaks are inside a group.
 - Which breaks and prose end a row, including which rows are empty, and that a `\\` between an equation and its `\intertext` or `\shortintertext` changes no number.
 - That dropping a closing delimiter from real source leaves the other marks alone, even in a link, and so shifts no number.
-- What a tag prints, which row or set a label stands for, and the problems of sets and labels. These, the printed numbers and the whole table are compared with a slow model.
+- What a tag prints, which number `\setcounter{section}` gives a section, which row or set a label stands for, and the problems of sets, labels and ignored commands. These, the printed numbers and the whole table are compared with a slow model.
+- That `\setcounter{section}` leaves the automatic numbers and the other problems just as an unknown command would.
 - That the table has nothing more for a display than the renderer was given, that it's in order, and that chunking doesn't change it.
 - That a renderer with state of its own is called once for each formula, in order.
 - Lines and columns, the order of the problems, and the reports of loose braces and of literal text that never ends.
