@@ -121,9 +121,9 @@ Nothing in literal text opens a formula or hides one. That's the text of `\verb`
 | A missing closer can join a command to the text after it. | `$\path$\|…\|` becomes `$\path\|…\|`, which is fenced text, so an equation between the bars loses its number. `$\section$*` becomes a starred section, and `$\setcounter{section}${5}` gains a value, so later printed numbers can change. | Yes, the `$` is. |
 
 ## What's proved
-These hold for every call that returns. Here a paragraph is the text between blank lines.
-
-What they say of the renderer is proved for one in Stet that always gives the same answer for the same formula. For a renderer in Rust, the prose is still proved to be kept, but passing it each formula and putting its answer in place is only tested.
+These rules hold for every call that returns. Here a paragraph is the text between blank lines. The rules share two gaps:
+- **The renderer.** The proofs are for one in Stet that always gives the same answer for the same formula. With one in Rust, `push` is still proved to keep the prose. What `finish` and `separate` return is then only tested, and so is passing each formula to Rust and putting its answer in place.
+- **Recognizing commands.** It's only tested that environments' names, `\par`, `\intertext`, sections, `\appendix`, `\setcounter{section}` and labels are read correctly. The rules start from what was read.
 
 **Prose and numbers,** for `separate`, and for any series of `push` calls and their `finish` (separator.stet):
 - The output is the source, byte for byte, with the renderer's answer in place of each formula that was found. The renderer is given that formula's source, body, rows and byte offset.
@@ -132,22 +132,22 @@ What they say of the renderer is proved for one in Stet that always gives the sa
 - The source is cut into paragraphs at just its blank lines, and chunking changes no formula, number or keys that the renderer is given.
 
 **Printed numbers and labels,** with either numbering (separator.stet and proved.stet):
-- Every row with an automatic number prints one, and no two of them print the same text, however the section counter is set.
-- They leave no gap. Each is the next number of its article or section, counting from 1, or the next letter after the one before it. Sections with the same number count as one.
-- Their sections are in order, unless a `\setcounter{section}` has lowered the counter. Recognizing that command, its value, sections and the ends of sets is only tested.
-- Each key that the renderer is given with a row is in the table, with that row's printed number. Finding the keys is only tested.
+- Every row with an automatic number has a printed number, and no two such rows print the same one, however the section counter is set. A `\tag` may repeat one.
+- Those printed numbers leave no gap. Each is the next number of its article or section, counting from 1, or takes the next letter, as `2b` does after `2a`. Sections with the same number count as one.
+- Their sections are in order, unless a `\setcounter{section}` has lowered the counter.
+- Each key that the renderer is given with a row is in the table, with that row's printed number.
 
 **Delimiters,** within a paragraph (scan/source.stet and scan/paragraph.stet):
 - A delimiter that's escaped, in a comment or in literal text never opens a formula. scan/reading.stet defines those three, apart from the code. Recognizing a verbatim block that runs past a blank line is only tested.
-- Every other `$`, `\(`, `\)`, `\[` and `\]` is part of a formula, or is reported.
-- In text like `$a + b$`, with no braces or commands inside and no `$` straight before it, the first `$` is always part of a formula. So code that found no formulas wouldn't pass. But it may close an earlier formula: in `Let $x be odd and $a + b$`, it's `a + b` that's left as prose, and the last `$` is reported.
-- A `\[` or a display environment is found whenever it's closed before the next one opens or its paragraph ends. Recognizing an environment's name is only tested.
-- Its rows run from the start of its body to the end. One gives way to the next only across a `\\`, or at the backslash of an `\intertext` or `\shortintertext` that was found.
+- Every other `$`, `\(`, `\)`, `\[` and `\]` is part of a formula, or is reported by `push` or `finish`. That `separate` passes those reports on is only tested.
+- In text like `$a + b$`, with no braces or commands inside and no `$` straight before it, the first `$` is always part of a formula. But it may close an earlier formula: in `Let $x be odd and $a + b$`, it's `a + b` that's left as prose, and the last `$` is reported.
+- A `\[` or a display environment is found whenever it's closed before the next such display, blank line, `\par` or verbatim block.
+- Such a display's rows cover its whole body. They're split only at a `\\`, an `\intertext` or a `\shortintertext`.
 - Scanning a paragraph always ends, and never panics.
 
 **An unclosed inline formula** (proved.stet):
-- Adding or leaving out inline delimiters in one paragraph changes no formula, automatic or printed number, keys or broken delimiter in any other, apart from their locations. That covers those in a display's nested prose too. It doesn't cover the table, or the problems of sets, labels and ignored commands.
-- This assumes that the edit leaves the blank lines as they were, and the paragraph's other marks, such as its braces, environments, sections, `\label` commands and the values that it gives the section counter. That's not so if taking one out joins a command to what follows, as in `$\path$|`. In a display that has an `\intertext` or `\shortintertext`, it also assumes that nothing but the delimiters changes.
+- Adding or leaving out inline delimiters in one paragraph, even in a display's nested prose, changes no formula, number, keys or broken delimiter in any other paragraph. Only their locations may move. The proof doesn't cover the table, or the problems of sets, labels and ignored commands.
+- This assumes that the edit changes no blank line, brace, environment or command that the library reads. Leaving out a delimiter can change one, if it stood alone on its line, or between a command and what follows, as in `$\path$|`. In a display that has an `\intertext` or `\shortintertext`, the words have to stay the same too.
 
 ## What's only tested
 - Which delimiters pair to make an inline formula or a `$$` display, even a plain one, and that a sound article has no problems. These, the rows and the environments' names are compared with generated articles whose answers are known.
