@@ -45,3 +45,38 @@ README.md said more than the claims do in three places:
 - That prose is proved to be kept with a renderer in Rust. That holds for `push`. The release's verdict excepts a Rust closure from every claim of `finish`, `separate` and `separate_with_numbering`.
 - That each broken delimiter is reported. No claim covers the problems that `separate` or `separate_with_numbering` returns. In a copy that dropped the last paragraph's problems, their claims were still proved, though 20 tests failed.
 - That a closed display is always found, where a paragraph is the text between blank lines. `\[a \par b\]` isn't, and the claim leaves it out.
+
+## 2027-01-08, second review, at 9caba8d
+**No bug found.** `EQ` is as above, `⏎` is the end of a line, and numbers are by section.
+
+### What was tried
+All of it went through a release build of the Rust crate.
+- A busy server: 100,000 articles open at once and pushed in turn (10 KB each), and 500 threads waiting in their renderers together. Memory stayed level over 80,000 short-lived threads, and over 800,000 articles that were dropped unfinished.
+- Calls that are cut short. After a renderer's error, `push` and `finish` refuse. Under each of about 3,000 memory limits, a `push` or its retry gave the right answer or an error. Formulas nested 100,000 deep work on a 64 KB stack.
+- Size: a 4.8 GB stream in 42 MB of memory, with every location right; a 2.2 GB line; an 8 MB paragraph pushed a byte at a time; 800,000 labels; and the order of 800,000 problems, with many ties.
+- Replacements that are empty, 40 MB long or full of delimiters, and source with NUL, a form feed or a byte order mark.
+- A search for slow input, in 30,000 articles of 200 KB that repeat random fragments. The 42 slowest took under a second each at 1.6 MB.
+- 300,000 displays with and without `\\` before each `\intertext`, and 200,000 articles with random source and blank lines in verbatim blocks, in and after a set.
+- About 100 articles written by hand, mostly with authors' idioms and text that resembles a command.
+
+### More gaps, for the owner to decide
+Each follows the written rules. The last column is from knowledge of LaTeX, since there was no TeX to run.
+
+These give **no report, and aren't in README.md's table of limits**. The likeliest are first:
+
+| Input | What happens | What the author meant |
+|-|-|-|
+| `\section{A} EQ {\renewcommand{\section}[2]{}} \section{B} EQ`, which is a way to hide a bibliography's heading | 1.1 and 3.1. Any mention of `\section` counts as one, as in `\let\oldsection\section` | 1.1 and 2.1 |
+| `\begin{subequations}\begin{equation}x\tag{P}\end{equation}\end{subequations} EQ` | P and 0.1, as a ticket asked | P and 0.2, since LaTeX gives every set a number |
+| `\section{A} EQ \input{two} \section{C} EQ`, where that file has a section | 1.1 and 2.1 | 1.1 and 3.1 |
+| `\doi{10.1/a%3Cb} EQ`, or `\url%⏎{a%20b} EQ` | The equation is left as prose | A link, and an equation |
+| fancyvrb's `\Verb!$a! and \Verb!$b!`, or two `$` in its `BVerbatim` | What's between the `$` is a formula | Literal text |
+| `\begin{subequations} EQ \begin{figure}\caption{c}\label{f}\end{figure}\end{subequations}` | The table has `f` as 0.1 | A figure's label |
+| `\begin{lstlisting}[caption={On $x$}]` | `$x$` is left as prose | A formula |
+| `$\|\path\|$ and $\|y\|$`, where `\path` is the author's own symbol | One formula, with the prose in it | Two formulas |
+| `\lstinline{$a \end $b}` | `a \end ` is a formula | Literal text |
+| `{\tt \path{C:\a\} and $x$}` | `$x$` is left as prose | A formula |
+
+These are **reported**:
+- A heading, an `\item` or a theorem doesn't end a paragraph, so without blank lines an unclosed `$` reaches past one. In `Let $x be.⏎\section{B}⏎Now $y$ and $z$.`, the heading goes to the renderer inside a formula, and the `$` that's reported is the last one, in the next section.
+- Macros that are defined in the body are read as source. In `\newcommand{\be}{\begin{equation}}\newcommand{\ee}{\end{equation}}`, the text `}\newcommand{\ee}{` is rendered as an equation, and uses up a number. Only its braces are reported.
