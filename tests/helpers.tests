@@ -1,10 +1,11 @@
-import /separator { Formula, PrintedNumber }
+import /separator { Formula, Numbering, PrintedNumber, separate_with_numbering }
 
-// Writes out an article in which `EQ` stands for an equation, `¶` for a blank line, and `«` and `»`
-// for the ends of a set.
+// Writes out an article in which `EQ` stands for an equation, `⏎` for the end of a line, `¶` for a
+// blank line, and `«` and `»` for the ends of a set.
 pub fn expand(article: Str) -> Text {
   article
     .replace("EQ", `\begin{equation}x\end{equation}`)
+    .replace("⏎", "\n")
     .replace("¶", "\n\n")
     .replace("«", `\begin{subequations}`)
     .replace("»", `\end{subequations}`)
@@ -19,4 +20,17 @@ pub fn show(number: PrintedNumber?) -> Text {
 pub fn keep(formula: Formula, edit given: List<Formula>) -> Text {
   given.push(formula)
   formula.source
+}
+
+// The numbers that each formula prints, or its body if it prints none, and then the problems.
+pub fn outcome(article: Str, scheme: Numbering = :by_section) -> List<Text> {
+  var given = List<Formula>()
+  output = separate_with_numbering(expand(article), scheme, formula => keep(formula, edit given))
+  expect output.text == expand(article)
+  formulas = given.flat_map(formula => {
+    numbers = formula.rows.filter_map(row => row.printed?.text)
+    if numbers.is_empty() { [formula.body] } else { numbers }
+  })
+
+  formulas + output.problems.map(problem => "{problem}")
 }

@@ -101,7 +101,7 @@ test "an unclosed formula hides no section" {
   broken = `Let $x \section{A} and $y$. ¶ EQ`
   expect printed(broken, :by_section) == "(1.1)"
   expect printed(`Let $x$ \section{A} and $y$. ¶ EQ`, :by_section) == "(1.1)"
-  expect problems_in(broken) == ["1:26: unclosed $"]
+  expect problems_in(broken) == ["1:5: unclosed $"]
 }
 
 test "a set takes one number, and letters its rows" {
