@@ -1,7 +1,7 @@
 // A heading or an item ends the inline formula or `$$` display that's open beside it.
 
-import /separator { Separator }
-import ./helpers { outcome }
+import /separator { Formula, Separator, separate }
+import ./helpers { keep, outcome }
 
 test "an unclosed formula doesn't spoil the next section" {
   expect outcome(`Let $x be.⏎\section{B}⏎Now $y$ and $z$. EQ`)
@@ -33,4 +33,68 @@ test "a heading ends no other display, but does end a formula in one" {
 test "a heading releases no output" {
   var separator = Separator.new()
   expect separator.push("$a$\n\\section\{A}\n\\item $b$\n", formula => formula.body).text == ""
+}
+
+table Heading   | source: Str {
+  section       | `\section{A}`
+  starred       | `\section*{A}`
+  untitled      | `\section `
+  subsection    | `\subsection[A]{A}`
+  subsubsection | `\subsubsection*{A}`
+  paragraph     | `\paragraph{A}`
+  item          | `\item`
+  bibitem       | `\bibitem{a}`
+}
+
+table Place | open: Str         | close: Str {
+  prose     | ""                | ""
+  braces    | `\emph{`          | `}`
+  list      | `\begin{itemize}` | `\end{itemize}`
+}
+
+table Fragment | source: Str {
+  word         | " x"
+  dollar       | "$"
+  two_dollars  | "$$"
+  inline       | "$y$"
+  open         | `\(`
+  close        | `\)`
+  begin        | `\begin{math}`
+  end          | `\end{math}`
+  display      | `\[z\]`
+}
+
+// Source whose groups are whole, however its inline delimiters fall.
+type Part = fragment(Fragment) | heading(Heading) | group(Place, List<Part>)
+
+fn source_of(parts: [Part]) -> Text {
+  sources = parts.map(part => match part {
+    :fragment(fragment) => "{fragment.source}"
+    :heading(heading) => "{heading.source}"
+    :group(place, inner) => place.open + source_of(inner) + place.close
+  })
+
+  sources.join("")
+}
+
+// The formulas and problems of an article with one line, in the order of the source.
+fn found_in(article: Str) -> List<(Int, Text)> {
+  var given = List<Formula>()
+  problems = separate(article, formula => keep(formula, edit given)).problems
+  found = given.map(formula => (Int(formula.location.offset), formula.source))
+    + problems.map(problem => (Int(problem.location.offset), "{problem}"))
+  found.sorted()
+}
+
+test "each side of a heading is read as if the other were blank" (
+  place: Place,
+  before: List<Part>,
+  heading: Heading,
+  after: List<Part>,
+) {
+  (first, second) = (source_of(before), source_of(after))
+  first_alone = place.open + first + heading.source + place.close
+  second_alone = place.open + " ".repeat(first.size) + heading.source + second + place.close
+  expect found_in(place.open + first + heading.source + second + place.close)
+    == found_in(first_alone) + found_in(second_alone)
 }

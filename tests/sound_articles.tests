@@ -33,7 +33,11 @@ table Mark | source: Str {
   tag      | `\tag{$*$}`
 }
 
-type Math = filler(Filler) | matrix(List<Math>) | nested_prose(Delimiters, List<Math>)
+type Math =
+  | filler(Filler)
+  | matrix(List<Math>)
+  | nested_prose(Delimiters, List<Math>)
+  | nested_list(List<Math>)
 
 // The environments that have rows: all of amsmath's, and LaTeX's own. One that's never numbered has
 // no starred form.
@@ -100,6 +104,7 @@ type Item =
   | filler(Filler)
   | blank_line
   | line_break
+  | heading
   | emphasis(Delimiters, List<Math>)
   | inline(Delimiters, List<Math>)
   | unnumbered(Unnumbered, List<Math>)
@@ -111,6 +116,7 @@ fn math_source(parts: [Math]) -> Text {
     :filler(filler) => "{filler.source}"
     :matrix(cell) => `\begin{matrix}` + math_source(cell) + `\\ y\end{matrix}`
     :nested_prose(pair, inner) => `\text{if ` + pair.open + math_source(inner) + pair.close + `}`
+    :nested_list(inner) => `\begin{itemize}\item $` + math_source(inner) + `$\item\end{itemize}`
   })
 
   "x" + sources.join("")
@@ -196,6 +202,7 @@ fn Draft.add(edit self, item: Item) {
     :filler(filler) => @add_prose(filler.source)
     :blank_line => @add_prose("\n \n")
     :line_break => @add_prose(`\\`)
+    :heading => @add_prose(`\subsection{A}`)
     :emphasis(pair, parts) => {
       @add_prose(`\emph{`)
       @add_formula(pair.open, math_source(parts), pair.close, "")
