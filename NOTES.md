@@ -16,6 +16,7 @@
 10. Apart from tags, printed numbers never repeat, and have no gap in their article, section or set. Sections with the same number count as one.
 11. A row's label has the same printed number in the table as the renderer was given for that row, however the article was chunked.
 12. An unclosed inline formula changes no printed number or keys of a row in another paragraph.
+13. An unclosed inline formula changes no formula after the next heading or item in its own braces or environment.
 
 Rules 3 and 12 have one exception, which README.md lists as a limit: a missing closer can join a command to the text after it.
 
@@ -26,9 +27,10 @@ Rules 3 and 12 have one exception, which README.md lists as a limit: a missing c
 - A display that's never closed uses up no number, so later numbers move when the author mends it.
 - A paragraph ends at a line that has only spaces and tabs, at `\par`, and at a verbatim block. A line with a comment isn't blank.
 - Output is held back until a blank line or the end of the article.
-- Dollar signs pair as in TeX, whatever the spacing, so `$5 and $6` has a formula. A missing one can mispair the others in its paragraph, and the one that's reported is the one that's left over.
+- Dollar signs pair as in TeX, whatever the spacing, so `$5 and $6` has a formula. A missing one can mispair the others up to the next heading, item or paragraph, and the one that's reported is the one that's left over.
 - White space and comments may stand between `\begin` or `\end` and its `{name}`, except at the end of a verbatim block. A comment can't split the name itself, or a `$$`.
 - A formula in running text has to close in the braces or the environment that it opened in, and before the next `\[` display or display environment.
+- A brace or an end of an environment that has no partner in its stretch of running text doesn't shield a formula from a heading or an item.
 - Displays don't nest. In `$$\begin{align}…\end{align}$$`, the `align` is the formula, and each `$$` is reported.
 - A formula whose own delimiters pair is rendered and numbered even if something in it is broken, such as a brace. That is reported too. In prose, loose braces and environments other than `subequations` aren't reported.
 - Dollar signs in a column's description, as in `>{$}c<{$}`, are reported as unclosed, and its cells aren't taken for formulas.

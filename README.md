@@ -93,6 +93,8 @@ These problems come at the article's end, after all the others, in source order:
 
 A row ends at `\\`, or at an `\intertext` or `\shortintertext` that follows an equation. That command and its prose are part of the next row. `\nonumber`, `\notag` and `\tag` keep their own row from getting an automatic number. An inline formula in nested prose, as in `$a \text{ if $b$}$`, is part of the outer one. A formula has to close in its paragraph, or it's reported and left as prose.
 
+An inline formula or a `$$` display also has to close before the next `\section`, `\subsection`, `\subsubsection`, `\paragraph`, `\item` or `\bibitem` in the same braces or environment as its opener, whatever follows that command. Pairing starts afresh there. These commands end no other display, and release no output.
+
 A row with an automatic number prints `1`, `2`, or by section `0.1`, `1.1`, and `A.1` in the sections after `\appendix`. A `subequations` environment is a set, which takes one number at its first such row, and they print `2a`, `2b`. A row with a `\tag` prints what's in its first tag's braces, if that's at most 200 bytes.
 
 By section, `\setcounter{section}{n}` gives the next `\section` without a star the number n + 1, and later sections go on from there. Equations before that section aren't affected. The command counts wherever a `\section` would, and stops no set.

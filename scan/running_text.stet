@@ -7,8 +7,9 @@ import ./tokens { Kind, Token, is_as_read, starts_a_token }
 // Returns the outermost formulas in order, and adds the broken delimiters to `faults`. The
 // groups in `tokens` have to be balanced.
 //
-// A formula has to close in the group that opened it. Each group inside it starts afresh, which is
-// how `$a \text{ if $b$}$` is one formula, whichever macro it is that holds the prose.
+// A formula has to close in the group that opened it, before that group's next heading or item.
+// Each group inside it starts afresh, which is how `$a \text{ if $b$}$` is one formula, whichever
+// macro it is that holds the prose.
 pub fn find_spans(tokens: [Token], edit faults: List<Fault>) -> List<Span> {
   proved require is_as_read(tokens) and is_balanced(tokens)
   claim every span in result { starts_a_token(tokens, span.open.start) }
@@ -72,6 +73,8 @@ pub fn find_spans(tokens: [Token], edit faults: List<Fault>) -> List<Span> {
       // Formulas only nest by way of a group, so any other delimiter shows that this one is broken.
       abandon(edit opener, edit faults)
       if token.kind is :close(_) { faults.push(unmatched(token)) } else { opener = token }
+    } else if token.kind is :section | :heading {
+      abandon(edit opener, edit faults)
     }
   }
 

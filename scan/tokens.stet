@@ -35,6 +35,7 @@ pub type Kind =
   | no_number  // `\notag` or `\nonumber`
   | tag        // `\tag`, without its star or braces.
   | section    // `\section`, if it has no star.
+  | heading    // Any other `\section`, a lesser heading, `\item` or `\bibitem`.
   | appendix
   | label  // `\label`, without its key.
   // `\setcounter{section}`, with the value that follows it if that's well formed.
@@ -171,7 +172,11 @@ fn read_command(text: Str, at: Size) -> Step {
     "intertext" | "shortintertext" => Step { end, kind: :intertext }
     "section" => {
       is_starred = text.get(skip_blanks(text.bytes, end)) == '*'
-      Step { end, kind: if is_starred { none } else { :section } }
+      Step { end, kind: if is_starred { :heading } else { :section } }
+    }
+    "subsection" | "subsubsection" | "paragraph" | "item" | "bibitem" => Step {
+      end,
+      kind: :heading,
     }
     "appendix" => Step { end, kind: :appendix }
     "setcounter" => read_counter(text, end)
