@@ -1,7 +1,7 @@
 // The numbers that rows print.
 
 import /separator { Formula, Numbering, Row, separate, separate_with_numbering }
-import ./helpers { expand, keep, show }
+import ./helpers { expand, keep, outcome, show }
 
 fn rows_in(article: Str, scheme: Numbering = :straight_through) -> List<Row> {
   var given = List<Formula>()
@@ -76,6 +76,21 @@ test "the sections after the first appendix command are lettered" {
 test "white space and comments may stand before a section's star" {
   gap = each(" ", "\r\n\t", "%*\n %\n")
   expect printed("\\section{gap}*\{A} EQ \\section{gap}\{B} EQ", :by_section) == "(0.1) (1.1)"
+}
+
+test "a mention of the section command takes no number" {
+  expect outcome(`\section{A} EQ {\renewcommand{\section}[2]{}} \section{B} EQ`) == ["1.1", "2.1"]
+}
+
+test "nor does it stop a set" {
+  article = `\let\old\section⏎\section{A} « EQ {\renewcommand{\section}[2]{}} EQ » `
+    + `\section %c⏎ [B]{B} EQ`
+  expect outcome(article) == ["1.1a", "1.1b", "2.1"]
+  expect outcome(article, :straight_through) == ["1a", "1b", "2"]
+}
+
+test "a mention that a brace follows can't be told from a section" {
+  expect outcome(`\renewcommand\section{} \section{A} EQ`) == ["2.1"]
 }
 
 test "sections don't count in a comment, in literal text or in a display" {
