@@ -26,6 +26,25 @@ table Prose  | source: Str {
   verb       | `\verb|»\appendix\label{b}|`
 }
 
+// What may stand between a `\section` and what comes next.
+table Gap | source: Str {
+  tight   | ""
+  spaces  | " \t\r\n "
+  comment | "%\{A}\n %[\n"
+}
+
+// What comes next. Only a title makes it a section.
+table Sequel  | source: Str | is_title: Bool {
+  title       | `{A}`       | true
+  short_title | `[A]{A}`    | true
+  star        | `*{A}`      | false
+  brace       | `}[2]{}`    | false
+  command     | `\relax{A}` | false
+  escaped     | `\{A}`      | false
+  word        | ` A{A}`     | false
+  blank_line  | `¶{A}`      | false
+}
+
 // What follows a `\setcounter{section}`. The values are close, so that sections often meet.
 table Setting | source: Str | value: Int? {
   minus_one   | `{-1}`      | -1
@@ -41,6 +60,7 @@ data Equation { mark: Mark, keys: List<LabelKey> }
 type Item =
   | prose(Prose)
   | section
+  | section_command(Gap, Sequel)
   | appendix
   | counter(Setting)
   | renumbered_section(Setting)  // With an equation in it.
@@ -95,6 +115,10 @@ fn Draft.add(edit self, item: Item) {
   match item {
     :prose(prose) => @source.add(expand(prose.source))
     :section => @write(:section, `\section[A]{A}`)
+    :section_command(gap, sequel) => {
+      source = `\section` + gap.source + sequel.source
+      if sequel.is_title { @write(:section, source) } else { @source.add(expand(source)) }
+    }
     :appendix => @write(:appendix, `\appendix `)
     :counter(setting) => @write(:counter(setting), `\setcounter{section}` + setting.source)
     :renumbered_section(setting) => {
