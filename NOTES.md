@@ -48,16 +48,16 @@ Rules 3 and 12 have one exception, which README.md lists as a limit: a missing c
 - Fenced text stands between two `|` or two `!`. The first comes straight after `\url`, `\path`, `\lstinline` or the options of `\lstinline`. If its line doesn't close it, the command is reported, and the line is read as usual.
 - A `\verb` that its line doesn't close, or whose fence is a backslash or isn't ASCII, is reported, and the line is read as usual. A verbatim block that never ends takes the rest of the article, and `finish` reports it.
 - Macros aren't expanded or run, so push the article's body without its preamble. A macro that stands for a delimiter isn't seen.
-- A `\section` without a star stops an open set even when numbers run straight through. It needs no title. `\appendix` stops no set, and restarts no count until the next section.
+- A `\section` with a title and no star stops an open set even when numbers run straight through. `\appendix` stops no set, and restarts no count until the next section.
 - Sections, `\appendix`, `\setcounter{section}` and the ends of sets don't count inside a closed `\[` display or display environment. They count everywhere else that's read, including between `$$`, and in a display that's never closed.
 - An end of a set that's loose inside an inline formula or a `$$` display is reported there like any loose group. If it has no partner in the article, it's reported again at the end.
-- White space and comments may stand before the star of `\section` or `\tag`, and before the braces of `\tag` or `\label`. A blank line may not.
+- White space and comments may stand before the star of `\tag`, and before the braces of `\tag` or `\label`. A blank line may not.
 - Only a row's first `\tag` is read, even if it gives no printed number. It prints despite a `\notag`. Its braces have to close in its row, and one that's escaped, in a comment or in literal text doesn't count. `\tag{}` prints an empty number.
 - A key may be empty, and its spaces are part of it.
 - A label in an inline formula in prose, or in a display that's never closed, is read as one in prose. One in a display never stands for the set around it.
 - A repeated label is listed each time that it finds a number. One that finds none is reported as unnumbered, and then as repeated.
 - A label's problem quotes it from `\label` to its closing brace. An unclosed set is reported at its `\begin`.
-- By section, `\setcounter{section}{n}` makes the next `\section` without a star n + 1. The first `\appendix` overrides one before it without a report, and a later `\appendix` doesn't.
+- By section, `\setcounter{section}{n}` makes the next section n + 1. The first `\appendix` overrides one before it without a report, and a later `\appendix` doesn't.
 - Only spaces may stand around n, so a tab, a line's end or a comment in its braces gets the command reported as ignored. Its digits may start with zeros.
 - The counter's name is exactly `{section}`. With `{ section }`, or a blank line before the name, the command is passed over without a report. With a blank line after the name, it has no value, and is reported.
 - An ignored command's problem quotes it from `\setcounter` to the end of `{section}`. Its value is read as usual, so a formula in it is rendered.

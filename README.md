@@ -76,7 +76,7 @@ These problems come at the article's end, after all the others, in source order:
 
 | `flaw` | `delimiter` | What's wrong |
 |-|-|-|
-| `Unclosed` | `\begin{subequations}` | The set was still open at the next set, the next `\section` without a star or the article's end. It stops there. |
+| `Unclosed` | `\begin{subequations}` | The set was still open at the next set, the next section or the article's end. It stops there. |
 | `Unopened` | `\end{subequations}` | No set was open. |
 | `Unnumbered` | `\label{…}` | The label of a row or a set found no number. It's left out of the table. |
 | `Repeated` | `\label{…}` | An earlier label of any kind had its key. It's otherwise treated as usual, so the table can have a key twice. |
@@ -97,7 +97,9 @@ An inline formula or a `$$` display also has to close before the next `\section`
 
 A row with an automatic number prints `1`, `2`, or by section `0.1`, `1.1`, and `A.1` in the sections after `\appendix`. A `subequations` environment is a set, which takes one number at its first such row, and they print `2a`, `2b`. A row with a `\tag` prints what's in its first tag's braces, if that's at most 200 bytes.
 
-By section, `\setcounter{section}{n}` gives the next `\section` without a star the number n + 1, and later sections go on from there. Equations before that section aren't affected. The command counts wherever a `\section` would, and stops no set.
+A `\section` takes a number and stops a set only if `{` or `[` comes next, after any white space and comments but no blank line. So one with a star doesn't, and nor does a mention such as `\let\old\section`.
+
+By section, `\setcounter{section}{n}` gives the next section the number n + 1, and later sections go on from there. Equations before that section aren't affected. The command counts wherever a `\section` would, and stops no set.
 - n is `-1`, or one to three digits, with any spaces around it. White space and comments may stand before either pair of braces, but a blank line may not.
 - The first `\appendix` still makes the next section A. After it, n counts letters, so 2 makes the next section C, and -1 can't be followed.
 - A command that can't be followed, such as one with any other value or with none, is reported as ignored. Of several before a section, the last that can be followed wins.
@@ -117,10 +119,11 @@ Nothing in literal text opens a formula or hides one. That's the text of `\verb`
 | Other packages' displays, such as `IEEEeqnarray`, are prose. | They aren't rendered or numbered. | No. |
 | A printed number never repeats, even if the section counter is set back. | A section whose number has already had equations carries on from them. `\section{A} … \setcounter{section}{0}\section{B} …` prints `1.1` and `1.2` for two equations that are both `1.1` in the PDF. Those before the first section are Section 0's. | No. |
 | `\setcounter` for any counter but `section` is passed over, even for `equation`. So are `\addtocounter`, `\stepcounter`, `\numberwithin`, `\theequation`, `\eqno` and `\iffalse`. | Numbers run as if they weren't there, and formulas after `\iffalse` count, so they can differ from the author's PDF. | No. |
+| Any `\section` that `{` or `[` follows is a section. | `\renewcommand\section{…}` takes a number, and so does the one in `\newcommand{\s}[1]{\section{#1}}`. | No, unless it stops a set. |
 | `$$` opens a display even in a table cell or an `\mbox`. | Two such cells make one formula of what's between them. | Only if no other `$$` closes it in the same braces or environment. |
 | A lone CR doesn't end a line. Lines end with LF or CR LF. | In a file with only those, the first `%` hides the rest of the article. | No. |
 | `\nolinkurl`, `\path` and `\lstinline` can't hold the same command with an argument, except between fences. | In `\lstinline{\lstinline{a} $b$}`, only the inner group is literal, so `b` is a formula. | No. |
-| A missing closer can join a command to the text after it. | `$\path$\|…\|` becomes `$\path\|…\|`, which is fenced text, so an equation between the bars loses its number. `$\section$*` becomes a starred section, and `$\setcounter{section}${5}` gains a value, so later printed numbers can change. | Yes, the `$` is. |
+| A missing closer can join a command to the text after it. | `$\path$\|…\|` becomes `$\path\|…\|`, which is fenced text, so an equation between the bars loses its number. `$\setcounter{section}${5}` gains a value, so later printed numbers can change. | Yes, the `$` is. |
 
 ## What's proved
 These rules hold for every call that returns. Here a paragraph is the text between blank lines. The rules share two gaps:

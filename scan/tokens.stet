@@ -34,7 +34,7 @@ pub type Kind =
   // Each of these keeps its equation from getting an automatic number.
   | no_number  // `\notag` or `\nonumber`
   | tag        // `\tag`, without its star or braces.
-  | section    // `\section`, if it has no star.
+  | section    // `\section`, if a title follows it, with no star.
   | heading    // Any other `\section`, a lesser heading, `\item` or `\bibitem`.
   | appendix
   | label  // `\label`, without its key.
@@ -171,8 +171,8 @@ fn read_command(text: Str, at: Size) -> Step {
     "tag" => Step { end, kind: :tag }
     "intertext" | "shortintertext" => Step { end, kind: :intertext }
     "section" => {
-      is_starred = text.get(skip_blanks(text.bytes, end)) == '*'
-      Step { end, kind: if is_starred { :heading } else { :section } }
+      has_title = text.get(skip_blanks(text.bytes, end)) is some('{' | '[')
+      Step { end, kind: if has_title { :section } else { :heading } }
     }
     "subsection" | "subsubsection" | "paragraph" | "item" | "bibitem" => Step {
       end,

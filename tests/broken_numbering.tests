@@ -29,6 +29,7 @@ table Fragment  | source: Str {
   label         | `\label`
   whole_label   | `\label{a}`
   section       | `\section`
+  whole_section | `\section{A}`
   appendix      | `\appendix`
   counter       | `\setcounter{section}`
   value         | `{-1}`
