@@ -73,6 +73,19 @@ test "the sections after the first appendix command are lettered" {
     == "(Z.1) (AA.1)"
 }
 
+test "so are those after the start of an appendix environment, even once it has ended" {
+  expect outcome(`\section{A} EQ \begin{appendix}\section{B} EQ\end{appendix}`) == ["1.1", "A.1"]
+
+  article = `\section{A} EQ \begin{appendices}\section{B} EQ ¶ \section{C} EQ \end{appendices} `
+    + `\begin{appendix}\section{D} EQ \end{appendix}`
+  expect outcome(article) == ["1.1", "A.1", "B.1", "C.1"]
+  expect outcome(article, :straight_through) == ["1", "2", "3", "4"]
+}
+
+test "an appendix environment is still a group" {
+  expect outcome(`\begin{appendix}$a\end{appendix} $b$`) == ["b", "1:17: unclosed $"]
+}
+
 test "white space and comments may stand before a section's star" {
   gap = each(" ", "\r\n\t", "%*\n %\n")
   expect printed("\\section{gap}*\{A} EQ \\section{gap}\{B} EQ", :by_section) == "(0.1) (1.1)"
