@@ -14,9 +14,9 @@ table Mark | source: Str          | shown: Str? {
   unbraced | `\tag 1\tag{J}`      | none
 }
 
-table Unnumbered | open: Str                  | close: Str {
-  dollars        | "$$"                       | "$$"
-  brackets       | `\[\section{A}\appendix«»` | `\]`
+table Unnumbered | open: Str | close: Str {
+  dollars        | "$$"      | "$$"
+  brackets       | `\[\section{A}\appendix\begin{appendix}\end{appendix}«»` | `\]`
 }
 
 table Prose  | source: Str {
@@ -24,6 +24,14 @@ table Prose  | source: Str {
   starred    | "\\section%\n*\{A}\\subsection\{B}"
   comment    | "%\\section\\label\{a}«\n"
   verb       | `\verb|»\appendix\label{b}|`
+  ends       | `\end{appendix}\end{appendices}`
+  lookalikes | `\begin{subappendices}\begin{appendix*}\appendixname `
+}
+
+table Appendix | source: Str {
+  command      | `\appendix `
+  environment  | `\begin{appendix}`
+  plural       | "\\begin %\n\{appendices}"
 }
 
 // What may stand between a `\section` and what comes next.
@@ -61,7 +69,7 @@ type Item =
   | prose(Prose)
   | section
   | section_command(Gap, Sequel)
-  | appendix
+  | appendix(Appendix)
   | counter(Setting)
   | renumbered_section(Setting)  // With an equation in it.
   | set_start
@@ -119,7 +127,7 @@ fn Draft.add(edit self, item: Item) {
       source = `\section` + gap.source + sequel.source
       if sequel.is_title { @write(:section, source) } else { @source.add(expand(source)) }
     }
-    :appendix => @write(:appendix, `\appendix `)
+    :appendix(form) => @write(:appendix, form.source)
     :counter(setting) => @write(:counter(setting), `\setcounter{section}` + setting.source)
     :renumbered_section(setting) => {
       for part in [Item.counter(setting), :section, :equation] { @add(part) }
