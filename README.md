@@ -95,7 +95,7 @@ A row ends at `\\`, or at an `\intertext` or `\shortintertext` that follows an e
 
 An inline formula or a `$$` display also has to close before the next `\section`, `\subsection`, `\subsubsection`, `\paragraph`, `\item` or `\bibitem` in the same braces or environment as its opener, whatever follows that command. Pairing starts afresh there. These commands end no other display, and release no output.
 
-A row with an automatic number prints `1`, `2`, or by section `0.1`, `1.1`, and `A.1` in the sections after `\appendix`. A `subequations` environment is a set, which takes one number at its first such row, and they print `2a`, `2b`. A row with a `\tag` prints what's in its first tag's braces, if that's at most 200 bytes.
+A row with an automatic number prints `1`, `2`, or by section `0.1`, `1.1`, and `A.1` in the sections after `\appendix`. `\begin{appendix}` and `\begin{appendices}` count as that command, wherever it would. A `subequations` environment is a set, which takes one number at its first such row, and they print `2a`, `2b`. A row with a `\tag` prints what's in its first tag's braces, if that's at most 200 bytes.
 
 A `\section` takes a number and stops a set only if `{` or `[` comes next, after any white space and comments but no blank line. So one with a star doesn't, and nor does a mention such as `\let\old\section`.
 
@@ -120,6 +120,7 @@ Nothing in literal text opens a formula or hides one. That's the text of `\verb`
 | A printed number never repeats, even if the section counter is set back. | A section whose number has already had equations carries on from them. `\section{A} … \setcounter{section}{0}\section{B} …` prints `1.1` and `1.2` for two equations that are both `1.1` in the PDF. Those before the first section are Section 0's. | No. |
 | `\setcounter` for any counter but `section` is passed over, even for `equation`. So are `\addtocounter`, `\stepcounter`, `\numberwithin`, `\theequation`, `\eqno` and `\iffalse`. | Numbers run as if they weren't there, and formulas after `\iffalse` count, so they can differ from the author's PDF. | No. |
 | Any `\section` that `{` or `[` follows is a section. | `\renewcommand\section{…}` takes a number, and so does the one in `\newcommand{\s}[1]{\section{#1}}`. | No, unless it stops a set. |
+| The end of an `appendix` or `appendices` environment changes no number. | Later sections are still lettered. | No. |
 | `$$` opens a display even in a table cell or an `\mbox`. | Two such cells make one formula of what's between them. | Only if no other `$$` closes it in the same braces or environment. |
 | A lone CR doesn't end a line. Lines end with LF or CR LF. | In a file with only those, the first `%` hides the rest of the article. | No. |
 | `\nolinkurl`, `\path` and `\lstinline` can't hold the same command with an argument, except between fences. | In `\lstinline{\lstinline{a} $b$}`, only the inner group is literal, so `b` is a formula. | No. |

@@ -22,7 +22,7 @@ pub data Cue { event: Event, start: Size, end: Size }
 fn event_of(kind: Kind) -> Event? {
   match kind {
     :section => :section
-    :appendix => :appendix
+    :appendix | :open(:environment("appendix" | "appendices")) => :appendix
     :section_counter(value) => :section_counter(value)
     :open(:environment("subequations")) => :set_start
     :close(:environment("subequations")) => :set_end

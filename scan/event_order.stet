@@ -49,7 +49,7 @@ pub spec fn commands_in(tokens: [Token]) -> [Event] {
 pub spec fn command(kind: Kind) -> [Event] {
   match kind {
     :section => [Event.section]
-    :appendix => [Event.appendix]
+    :appendix | :open(:environment("appendix" | "appendices")) => [Event.appendix]
     :section_counter(value) => [Event.section_counter(value)]
     :open(:environment("subequations")) => [Event.set_start]
     :close(:environment("subequations")) => [Event.set_end]
