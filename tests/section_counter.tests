@@ -107,22 +107,44 @@ test "the counter may go back to a section that has no equations" {
   expect answer(`\section{A} EQ \setcounter{section}{0}\section{B}\section{C} EQ`) == ["1.1", "2.1"]
 }
 
-test "a section whose number has had equations carries on from them" {
-  expect answer(`\section{A} EQ \setcounter{section}{0}\section{B} EQ`) == ["1.1", "1.2"]
-  expect answer(`EQ \setcounter{section}{-1}\section{A} EQ \section{B} EQ`) == ["0.1", "0.2", "1.1"]
+test "a section whose number has had equations carries on from them, and is reported" {
+  expect answer(`\section{A} EQ \setcounter{section}{0}\section{B} EQ`)
+    == ["1.1", "1.2", `1:68: repeated \section`]
+  expect answer(`EQ \setcounter{section}{-1}\section{A} EQ \section{B} EQ`)
+    == ["0.1", "0.2", "1.1", `1:57: repeated \section`]
   expect answer(`\section{A} EQ EQ \appendix\section{B} EQ \setcounter{section}{0}\section{C} EQ`)
-    == ["1.1", "1.2", "A.1", "A.2"]
+    == ["1.1", "1.2", "A.1", "A.2", `1:153: repeated \section`]
+}
+
+test "it's reported once, and only if it has an automatic number and numbers run by section" {
+  article = `\section{A} EQ \setcounter{section}{0}\section{B} EQ EQ `
+    + `\setcounter{section}{0}\section{C} \[y\]`
+  expect answer(article) == ["1.1", "1.2", "1.3", `1:68: repeated \section`]
+  expect answer(article, :straight_through) == ["1", "2", "3"]
+  expect answer(`\section{A}\section{B}\setcounter{section}{0}\section{C} EQ`) == ["1.1"]
+}
+
+test "it's reported after the broken delimiters, and among the sets and labels" {
+  expect answer(`EQ «\label{a}¶\setcounter{section}{-1}¶\section %⏎{A}¶\label{a}¶$¶EQ`) == [
+    "0.1",
+    "0.2",
+    "10:1: unclosed $",
+    `1:33: unclosed \begin{subequations}`,
+    `1:53: unnumbered \label{a}`,
+    `5:1: repeated \section`,
+    `8:1: repeated \label{a}`,
+  ]
 }
 
 test "so does a later section that runs into such a number" {
   article = `\setcounter{section}{2}\section{A} EQ ¶ \setcounter{section}{1}`
     + `\section{B} EQ \section{C} EQ \section{D} EQ`
-  expect answer(article) == ["3.1", "2.1", "3.2", "4.1"]
+  expect answer(article) == ["3.1", "2.1", "3.2", "4.1", `3:69: repeated \section`]
 }
 
 test "sets in sections with the same number take different numbers" {
   article = `\section{A} «\label{a} EQ EQ» \setcounter{section}{0}\section{B} «\label{b} EQ» EQ`
-  expect answer(article) == ["1.1a", "1.1b", "1.2a", "1.3"]
+  expect answer(article) == ["1.1a", "1.1b", "1.2a", "1.3", `1:148: repeated \section`]
   expect table_of(article) == ["a 1.1", "b 1.2"]
 }
 
