@@ -212,6 +212,14 @@ fn Draft.main_number(self, at: Int) -> Text {
   if @scheme is :by_section { "{section}.{count}" } else { "{count}" }
 }
 
+// Whether the section at `at` has an automatic row whose number isn't the PDF's, in which each
+// section counts from 1.
+fn Draft.leaves_the_pdf(self, at: Int) -> Bool {
+  next = @things[at + 1..].find_where(thing => thing is :section | :automatic_row) else return false
+  row = at + 1 + next
+  @things[row] is :automatic_row and not @main_number(row).ends_with(".1")
+}
+
 // What the row at `at` prints. This is none for anything else.
 fn Draft.shown(self, at: Int) -> Text? {
   if @things[at] is :other_row(mark) { return mark.shown }
@@ -252,6 +260,9 @@ fn Draft.answer(self) -> Answer {
         answer.problems.push("{offset} unclosed")
       }
       :set_end => if @set_around(at) is none { answer.problems.push("{offset} unopened") }
+      :section => if @scheme is :by_section and @leaves_the_pdf(at) {
+        answer.problems.push("{offset} repeated")
+      }
       :counter(_) => if @scheme is :by_section and @counter_set_by(at) is none {
         answer.problems.push("{offset} ignored")
       }
