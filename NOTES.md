@@ -1,7 +1,7 @@
 # Notes
 
 ## Open questions
-- **What should a section print if `\setcounter` gives it a number that has already had equations?** In `\section{A} EQ \setcounter{section}{0}\section{B} EQ`, the PDF has `1.1` twice, which rule 10 forbids. So the section gets the author's number, but its equations carry on from that number's last one: `1.1`, `1.2`. The same goes for a Section 0 after equations that came before any section. Nothing is reported, since the command is followed. Ignoring it instead would put every later section out of step with the PDF.
+None.
 
 ## Rules that always hold
 1. My prose comes out byte for byte as I wrote it, and each replacement stands exactly where its formula stood.
@@ -13,7 +13,7 @@
 7. No article, however broken, crashes or stalls the server.
 8. My equations get the same numbers whether or not I write `\\` between an equation and the `\intertext` or `\shortintertext` after it.
 9. Nothing in literal text opens a formula, or hides one that follows it.
-10. Apart from tags, printed numbers never repeat, and have no gap in their article, section or set. Sections with the same number count as one.
+10. Apart from tags, printed numbers never repeat, and have no gap in their article, section or set. Sections with the same number count as one, and I'm told of each section that carries on from an earlier one.
 11. A row's label has the same printed number in the table as the renderer was given for that row, however the article was chunked.
 12. An unclosed inline formula changes no printed number or keys of a row in another paragraph.
 13. An unclosed inline formula changes no formula after the next heading or item in its own braces or environment.

@@ -80,6 +80,7 @@ These problems come at the article's end, after all the others, in source order:
 | `Unopened` | `\end{subequations}` | No set was open. |
 | `Unnumbered` | `\label{…}` | The label of a row or a set found no number. It's left out of the table. |
 | `Repeated` | `\label{…}` | An earlier label of any kind had its key. It's otherwise treated as usual, so the table can have a key twice. |
+| `Repeated` | `\section` | Numbers run by section, and this one's automatically numbered rows carry on from earlier ones with its number. It's reported once, and not at all if it has no such row. |
 | `Ignored` | `\setcounter{section}` | Numbers run by section, and the command can't be followed. It changes nothing. |
 
 ## What it reads
@@ -117,7 +118,7 @@ Nothing in literal text opens a formula or hides one. That's the text of `\verb`
 | A display can't hold another display. | The outer one is left as prose, so later numbers can be lower than in LaTeX. A `$$…$$` inside a display is just part of it. | Yes, at both ends of the outer one. That `$$…$$` isn't. |
 | A display can't hold a paragraph break: a blank line, `\par` or a verbatim block. | It's left as prose, and uses no number. | Yes, at both ends. |
 | Other packages' displays, such as `IEEEeqnarray`, are prose. | They aren't rendered or numbered. | No. |
-| A printed number never repeats, even if the section counter is set back. | A section whose number has already had equations carries on from them. `\section{A} … \setcounter{section}{0}\section{B} …` prints `1.1` and `1.2` for two equations that are both `1.1` in the PDF. Those before the first section are Section 0's. | No. |
+| A printed number never repeats, even if the section counter is set back. | A section whose number has already had equations carries on from them. `\section{A} … \setcounter{section}{0}\section{B} …` prints `1.1` and `1.2` for two equations that are both `1.1` in the PDF. An appendix that's made by hand, with `\thesection`, prints `1.2` for `A.1`. Equations before the first section are Section 0's. | Yes, as repeated. |
 | `\setcounter` for any counter but `section` is passed over, even for `equation`. So are `\addtocounter`, `\stepcounter`, `\numberwithin`, `\theequation`, `\eqno` and `\iffalse`. | Numbers run as if they weren't there, and formulas after `\iffalse` count, so they can differ from the author's PDF. | No. |
 | Any `\section` that `{` or `[` follows is a section. | `\renewcommand\section{…}` takes a number, and so does the one in `\newcommand{\s}[1]{\section{#1}}`. | No, unless it stops a set. |
 | The end of an `appendix` or `appendices` environment changes no number. | Later sections are still lettered. | No. |
@@ -152,7 +153,7 @@ These rules hold for every call that returns. Here a paragraph is the text betwe
 - Scanning a paragraph always ends, and never panics.
 
 **An unclosed inline formula** (proved.stet):
-- Adding or leaving out inline delimiters in one paragraph, even in a display's nested prose, changes no formula, number, keys or broken delimiter in any other paragraph. Only their locations may move. The proof doesn't cover the table, or the problems of sets, labels and ignored commands.
+- Adding or leaving out inline delimiters in one paragraph, even in a display's nested prose, changes no formula, number, keys or broken delimiter in any other paragraph. Only their locations may move. The proof doesn't cover the table, or the problems of sets, labels, sections and ignored commands.
 - This assumes that the edit changes no blank line, brace, environment or command that the library reads. Leaving out a delimiter can change one, if it stood alone on its line, or between a command and what follows, as in `$\path$|`. In a display that has an `\intertext` or `\shortintertext`, the words have to stay the same too.
 
 ## What's only tested
@@ -160,8 +161,8 @@ These rules hold for every call that returns. Here a paragraph is the text betwe
 - Which ends of groups match, and so which breaks are inside a group.
 - Which breaks and prose end a row, including which rows are empty, and that a `\\` between an equation and its `\intertext` or `\shortintertext` changes no number.
 - That dropping a closing delimiter from real source leaves the other marks alone, even in a link, and so shifts no number.
-- What a tag prints, which number `\setcounter{section}` gives a section, which row or set a label stands for, and the problems of sets, labels and ignored commands. These, the printed numbers and the whole table are compared with a slow model.
-- That `\setcounter{section}` leaves the automatic numbers and the other problems just as an unknown command would.
+- What a tag prints, which number `\setcounter{section}` gives a section, which row or set a label stands for, and the problems of sets, labels, repeated sections and ignored commands. These, the printed numbers and the whole table are compared with a slow model.
+- That `\setcounter{section}` leaves the automatic numbers and the other problems just as an unknown command would, apart from repeated sections.
 - That the table has nothing more for a display than the renderer was given, that it's in order, and that chunking doesn't change it.
 - That a renderer with state of its own is called once for each formula, in order.
 - Lines and columns, the order of the problems, and the reports of loose braces and of literal text that never ends.

@@ -46,7 +46,8 @@ pub data Label {
   location: Location,
 }
 
-// A broken delimiter, a label that's unnumbered or repeated, or a command that's ignored.
+// A broken delimiter, a label that's unnumbered or repeated, a section that's repeated, or a
+// command that's ignored.
 pub data Problem {
   flaw: Flaw,
   // As it was written, such as `$`, `\end{align}`, `\label{a}` or `\setcounter{section}`.
@@ -63,7 +64,7 @@ pub data Output {
   // The prose as it was written, with a replacement in place of each formula.
   text: Text = "",
   // The broken delimiters, in the order of the source. At the article's end, they're followed by
-  // the problems of all its sets, labels and ignored commands, also in that order.
+  // the problems of all its sets, labels, sections and ignored commands, also in that order.
   problems: List<Problem> = [],
   // The whole article's table, in the order of the source. It's empty until the article's end.
   labels: List<Label> = [],

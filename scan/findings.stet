@@ -49,7 +49,8 @@ pub type Flaw =
   | unopened
   // It's the label of a row or a set, and finds no number.
   | unnumbered
-  // It's a label whose key an earlier one had.
+  // It's a label whose key an earlier one had, or a section whose equations carry on from earlier
+  // ones with its number.
   | repeated
   // It's a `\setcounter{section}` that can't be followed.
   | ignored

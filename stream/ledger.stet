@@ -1,4 +1,5 @@
-// Keeps what isn't settled until the article ends: its labels, broken sets and ignored commands.
+// Keeps what isn't settled until the article ends: its labels, broken sets, repeated sections and
+// ignored commands.
 
 import /scan/cues { Cue }
 import /scan/findings { LabelSpan, PrintedNumber, Span }
@@ -14,7 +15,9 @@ pub type Ledger {
   set_numbers: List<Serial?> = [],
   // What to report if the last of those isn't closed, for as long as it's open.
   open_set: Problem? = none,
-  // The broken sets and ignored commands so far.
+  // What to report at this section's first equation, if its count carries on from earlier ones.
+  repeated_section: Problem? = none,
+  // The broken sets, repeated sections and ignored commands so far.
   problems: List<Problem> = [],
 }
 
@@ -42,14 +45,24 @@ pub fn Ledger.follow(edit self, cue: Cue, printer: Printer, text: Str, edit loca
       location = locator.locate(cue.start)
       @problems.push(Problem { flaw: :unopened, delimiter: source, location })
     }
-    :equation => if @open_set is not none {
-      @set_numbers[@set_numbers.size - 1] = Serial { ..printer.last, letter: 0 }
+    :equation => {
+      if @repeated_section.take() is some(problem) { @problems.push(problem) }
+      if @open_set is not none {
+        @set_numbers[@set_numbers.size - 1] = Serial { ..printer.last, letter: 0 }
+      }
     }
     :label(key) => {
       referent: Referent = if @open_set is none { :other } else { :set(@set_numbers.size - 1) }
       @entries.push(Entry { key, source, location: locator.locate(cue.start), referent })
     }
-    :section => @abandon_set()
+    :section => {
+      @abandon_set()
+      @repeated_section = if printer.carries_on() {
+        Problem { flaw: :repeated, delimiter: source, location: locator.locate(cue.start) }
+      } else {
+        none
+      }
+    }
     :section_counter(value) => if printer.ignores(value) {
       location = locator.locate(cue.start)
       @problems.push(Problem { flaw: :ignored, delimiter: source, location })

@@ -69,6 +69,9 @@ pub fn Printer.follow(edit self, event: Event) {
   }
 }
 
+// At a section's start, whether its count carries on from earlier equations with its number.
+pub fn Printer.carries_on(self) -> Bool { @last.section is not none and @last.ordinal > 0 }
+
 // Whether numbers run by section, and this value of the counter can't be followed.
 pub fn Printer.ignores(self, value: CounterValue?) -> Bool {
   @last.section is not none and @section_after(value) is none

@@ -1,7 +1,7 @@
 // The rules on printed numbers and labels that hold for any source at all, tried on fragments that
 // are joined at random.
 
-import /separator { Formula, Numbering, Output, Separator, separate_with_numbering }
+import /separator { Formula, Numbering, Output, Problem, Separator, separate_with_numbering }
 import ./helpers { expand, keep }
 
 table Fragment  | source: Str {
@@ -136,6 +136,10 @@ test "an unclosed formula changes no row of another paragraph" (
   expect rows[0] == rows[1]
 }
 
+fn is_about_the_counter(problem: Problem) -> Bool {
+  problem.flaw is :ignored or (problem.flaw is :repeated and problem.delimiter == `\section`)
+}
+
 test "the section counter changes no automatic number or other problem" (parts: List<Part>) {
   article = source_of(parts)
   scheme = each(Numbering.all)
@@ -144,7 +148,7 @@ test "the section counter changes no automatic number or other problem" (parts: 
   answers = [`\setcounter`, `\getcounter`].map(command => {
     (given, output) = publish(article.replace(`\setcounter`, command), scheme)
     numbers = given.map(formula => (formula.location, formula.rows.map(row => row.number)))
-    others = output.problems.filter(problem => problem.flaw is not :ignored)
+    others = output.problems.filter(problem => not is_about_the_counter(problem))
     (numbers, others.map(problem => "{problem}".replace(command, `\setcounter`)))
   })
 

@@ -77,6 +77,13 @@ fn the_section_counter_is_followed_or_reported() {
 }
 
 #[test]
+fn a_repeated_section_is_a_problem() {
+    let section = "\\setcounter{section}{0}\\section{A}\\begin{equation}x\\end{equation}\n";
+    let (code, _, problems) = publish_with(&["--by-section"], section.repeat(2).as_bytes());
+    assert_eq!((code, problems.as_str()), (1, "2:24: repeated \\section\n"));
+}
+
+#[test]
 fn an_unknown_option_is_refused() {
     assert_eq!(publish_with(&["--by-chapter"], b"").0, 2);
 }

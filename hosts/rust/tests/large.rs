@@ -134,10 +134,10 @@ fn many_sections_and_sets() {
 fn many_section_counters() {
     let by_section = |article: String| survey_with(Numbering::BySection, &article);
 
-    // The second half comes back to every section of the first.
+    // The second half repeats every section of the first.
     let sections = r"\section{A}\begin{equation}x\end{equation}".repeat(COPIES / 2);
     let half = r"\setcounter{section}{0}".to_owned() + &sections;
-    assert_eq!(by_section(half.repeat(2)), (COPIES, 0, COPIES as i64));
+    assert_eq!(by_section(half.repeat(2)), (COPIES, COPIES / 2, COPIES as i64));
 
     for value in ["", "{", "{ 1", "%\\setcounter{section}\n"] {
         let command = r"\setcounter{section}".to_owned() + value;
