@@ -1,14 +1,14 @@
 # Notes
 
 ## Open questions
-None.
+- **Do a column group's nested braces count as part of it?** "A `>` group's only broken inline delimiter" could be read either way, so a report is dropped only where both readings agree. The delimiter has to stand directly in the group, and a broken one in nested braces keeps it from being the only one. So `>{\mbox{$}}c<{$}` has two reports, and `>{$\mbox{$}}c<{$}` has three. LaTeX refuses both.
 
 ## Rules that always hold
 1. My prose comes out byte for byte as I wrote it, and each replacement stands exactly where its formula stood.
 2. A dollar sign that I escaped or commented out never opens a formula.
 3. If I leave an inline formula unclosed, no other paragraph changes, not even in its equation numbers, and not even when the formula is beside an `\intertext` or in a link.
 4. Automatic numbers run 1, 2, 3 without a gap or a repeat, and skip just the equations that I marked.
-5. I'm told where each broken delimiter is, and a sound article has none.
+5. I'm told where each broken delimiter is, and a sound article has none. A sound column description gets no report, and a delimiter in it that has no partner still does.
 6. How the article was cut into chunks makes no difference.
 7. No article, however broken, crashes or stalls the server.
 8. My equations get the same numbers whether or not I write `\\` between an equation and the `\intertext` or `\shortintertext` after it.
@@ -33,7 +33,8 @@ Rules 3 and 12 have one exception, which README.md lists as a limit: a missing c
 - A brace or an end of an environment that has no partner in its stretch of running text doesn't shield a formula from a heading or an item.
 - Displays don't nest. In `$$\begin{align}…\end{align}$$`, the `align` is the formula, and each `$$` is reported.
 - A formula whose own delimiters pair is rendered and numbered even if something in it is broken, such as a brace. That is reported too. In prose, loose braces and environments other than `subequations` aren't reported.
-- Dollar signs in a column's description, as in `>{$}c<{$}`, are reported as unclosed, and its cells aren't taken for formulas.
+- In a column description, the commands `\>` and `\<` aren't a `>` or `<`. A `$$` isn't an inline delimiter, so a broken one is always reported, and doesn't stop a pair. A pair in a nested description isn't broken.
+- For a description's two groups, a display is an environment. They don't pair across a brace or an end of an environment or display that has no partner between them.
 - A `\\` at the very end of an `align` starts one more numbered row, as in LaTeX.
 - `\intertext` and `\shortintertext` end the row before them wherever a `\\` would, unless it's still empty. The next row starts at the command's backslash. Anywhere else they're ordinary text.
 - A row is still empty if it holds only white space, comments, earlier such commands with any braced prose, `\noalign` with its group in braces, the `*` and `[…]` straight after the `\\` before it, or the column count of `alignat`, `xalignat` or `xxalignat`. Anything else counts as an equation, even a lone `\notag` or `\label`, or a `*` or `[…]` after a space or a comment.

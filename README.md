@@ -96,6 +96,8 @@ A row ends at `\\`, or at an `\intertext` or `\shortintertext` that follows an e
 
 An inline formula or a `$$` display also has to close before the next `\section`, `\subsection`, `\subsubsection`, `\paragraph`, `\item` or `\bibitem` in the same braces or environment as its opener, whatever follows that command. Pairing starts afresh there. These commands end no other display, and release no output.
 
+A column description such as `>{$}c<{$}` isn't reported. Take the groups in braces that come straight after a `>` or `<`, in one paragraph and the same outer braces or environment. If a `>` group's only broken inline delimiter is a `$`, and the next such group is a `<` group whose only one is a `$`, the two are a pair. So are `\(` and then `\)`. They make no formula, and don't make the cells formulas. This is the one exception to every delimiter being in a formula or reported.
+
 A row with an automatic number prints `1`, `2`, or by section `0.1`, `1.1`, and `A.1` in the sections after `\appendix`. `\begin{appendix}` and `\begin{appendices}` count as that command, wherever it would. A `subequations` environment is a set, which takes one number at its first such row, and they print `2a`, `2b`. A row with a `\tag` prints what's in its first tag's braces, if that's at most 200 bytes.
 
 A `\section` takes a number and stops a set only if `{` or `[` comes next, after any white space and comments but no blank line. So one with a star doesn't, and nor does a mention such as `\let\old\section`.
@@ -122,6 +124,7 @@ Nothing in literal text opens a formula or hides one. That's the text of `\verb`
 | `\setcounter` for any counter but `section` is passed over, even for `equation`. So are `\addtocounter`, `\stepcounter`, `\numberwithin`, `\theequation`, `\eqno` and `\iffalse`. | Numbers run as if they weren't there, and formulas after `\iffalse` count, so they can differ from the author's PDF. | No. |
 | Any `\section` that `{` or `[` follows is a section. | `\renewcommand\section{…}` takes a number, and so does the one in `\newcommand{\s}[1]{\section{#1}}`. | No, unless it stops a set. |
 | The end of an `appendix` or `appendices` environment changes no number. | Later sections are still lettered. | No. |
+| Only `$` and `\(` pair in a column description. | `>{\begin{math}}c<{\end{math}}` is taken for broken. A display or another environment that spans the two groups, as in `>{\[}c<{\]}`, can make a formula of the text between them. | Yes, the delimiters or the braces are. |
 | `$$` opens a display even in a table cell or an `\mbox`. | Two such cells make one formula of what's between them. | Only if no other `$$` closes it in the same braces or environment. |
 | A lone CR doesn't end a line. Lines end with LF or CR LF. | In a file with only those, the first `%` hides the rest of the article. | No. |
 | `\nolinkurl`, `\path` and `\lstinline` can't hold the same command with an argument, except between fences. | In `\lstinline{\lstinline{a} $b$}`, only the inner group is literal, so `b` is a formula. | No. |

@@ -2,6 +2,7 @@
 // so join those of the tokenizer to those of the scan.
 
 import ./annotations { annotate }
+import ./columns { excuse_pairs }
 import ./containment { numbers_used }
 import ./event_order { equation_count, events_in, events_of }
 import ./findings { numbered_rows }
@@ -55,6 +56,7 @@ pub fn scan_source(text: Str, open_block: Str?) -> Scanned? {
     )
 
   annotate(edit found.spans, text, tokens)
+  excuse_pairs(edit found.faults, text.bytes, tokens)
   Scanned { found, unfinished_block: unfinished_block(tokens) }
 }
 

@@ -147,6 +147,21 @@ fn many_section_counters() {
 }
 
 #[test]
+fn many_headings() {
+    assert_eq!(survey(&r"$a \item $b$ \section{A}".repeat(COPIES)), (COPIES, COPIES, 0));
+    assert_eq!(survey(&(r"${\item ".repeat(COPIES) + &"}$".repeat(COPIES))), (1, 0, 0));
+    assert_eq!(survey(&r"\begin{appendix}\section ".repeat(COPIES)), (0, 0, 0));
+}
+
+#[test]
+fn many_column_descriptions() {
+    assert_eq!(survey(&">{$}c<{$}".repeat(COPIES)), (0, 0, 0));
+    assert_eq!(survey(&(">{$}".repeat(COPIES) + "<{$}")), (0, COPIES - 1, 0));
+    assert_eq!(survey(&(">{$".repeat(COPIES) + &"}<{$}".repeat(COPIES))), (0, 0, 0));
+    assert_eq!(survey(&(r"\\".repeat(COPIES) + &r">{\(}<{\)}\\".repeat(COPIES))), (0, 0, 0));
+}
+
+#[test]
 fn many_labels() {
     let labels = |gap| (0..COPIES).map(|key| format!(r"\label{{{key}}}{gap}")).collect::<String>();
 
