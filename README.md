@@ -149,7 +149,7 @@ These rules hold for every call that returns. Here a paragraph is the text betwe
 
 **Delimiters,** within a paragraph (scan/source.stet and scan/paragraph.stet):
 - A delimiter that's escaped, in a comment or in literal text never opens a formula. scan/reading.stet defines those three, apart from the code. Recognizing a verbatim block that runs past a blank line is only tested.
-- Every other `$`, `\(`, `\)`, `\[` and `\]` is part of a formula, or is reported by `push` or `finish`. That `separate` passes those reports on is only tested.
+- Every other `$`, `\(`, `\)`, `\[` and `\]` is part of a formula, or is reported by `push` or `finish`, or is half of a pair. A pair is a `$` or `\(` that stands directly in a `>` group, and its closer in a later `<` group that's nested as deeply. The rest of the rule for column descriptions is only tested, and so is that `separate` passes the reports on.
 - In text like `$a + b$`, with no braces or commands inside and no `$` straight before it, the first `$` is always part of a formula. But it may close an earlier formula: in `Let $x be odd and $a + b$`, it's `a + b` that's left as prose, and the last `$` is reported.
 - A `\[` or a display environment is found whenever it's closed before the next such display, blank line, `\par` or verbatim block.
 - Such a display's rows cover its whole body. They're split only at a `\\`, an `\intertext` or a `\shortintertext`.
@@ -161,6 +161,7 @@ These rules hold for every call that returns. Here a paragraph is the text betwe
 
 ## What's only tested
 - Which delimiters pair to make an inline formula or a `$$` display, even a plain one, and that a sound article has no problems. These, the rows and the environments' names are compared with generated articles whose answers are known.
+- That a sound column description gets no report, and that each delimiter in one has at most one partner. Which reports are dropped is compared with a slow model.
 - Which ends of groups match, and so which breaks are inside a group.
 - Which breaks and prose end a row, including which rows are empty, and that a `\\` between an equation and its `\intertext` or `\shortintertext` changes no number.
 - That dropping a closing delimiter from real source leaves the other marks alone, even in a link, and so shifts no number.

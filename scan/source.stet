@@ -2,10 +2,10 @@
 // so join those of the tokenizer to those of the scan.
 
 import ./annotations { annotate }
-import ./columns { excuse_pairs }
+import ./columns { excuse_pairs, is_in_a_pair }
 import ./containment { numbers_used }
 import ./event_order { equation_count, events_in, events_of }
-import ./findings { numbered_rows }
+import ./findings { Fault, numbered_rows }
 import ./paragraph { Findings, scan, skips_just_the_marked }
 import ./reading { is_live, sign_at }
 import ./tokens { Token, is_escaped, tokenize }
@@ -29,7 +29,8 @@ pub fn scan_source(text: Str, open_block: Str?) -> Scanned? {
   // A delimiter counts if, and only if, it isn't escaped, in a comment or in literal text.
   claim if result is some(scanned) and first is some(start) {
     opens_only_where_live(scanned.found, text.bytes, start)
-      and misses_no_delimiter(scanned, text.bytes, start)
+      and tokens_after(text, open_block) is some(tokens)
+      and misses_no_delimiter(scanned, text.bytes, start, tokens)
       and finds_plain_formulas(scanned, text.bytes, start)
   }
 
@@ -56,7 +57,28 @@ pub fn scan_source(text: Str, open_block: Str?) -> Scanned? {
     )
 
   annotate(edit found.spans, text, tokens)
+  spec faults = found.faults
+  prove first is some(start)
+    and misses_no_delimiter(
+      Scanned { found, unfinished_block: unfinished_block(tokens) },
+      text.bytes,
+      start,
+      [],
+    )
   excuse_pairs(edit found.faults, text.bytes, tokens)
+  prove every at in 0..text.size {
+    if has_fault_at(faults, at) {
+      has_fault_at(found.faults, at) or has_pair_at(text.bytes, tokens, at)
+    }
+  }
+
+  prove first is some(start)
+    and misses_no_delimiter(
+      Scanned { found, unfinished_block: unfinished_block(tokens) },
+      text.bytes,
+      start,
+      tokens,
+    )
   Scanned { found, unfinished_block: unfinished_block(tokens) }
 }
 
@@ -81,13 +103,15 @@ spec fn opens_only_where_live(found: Findings, text: [u8], start: Int) -> Bool {
   }
 }
 
-// Every other `$`, `\(`, `\)`, `\[` and `\]` is part of a formula, or is reported.
-spec fn misses_no_delimiter(scanned: Scanned, text: [u8], start: Int) -> Bool {
+// Every other `$`, `\(`, `\)`, `\[` and `\]` is part of a formula, is reported, or has its partner
+// in a column description.
+spec fn misses_no_delimiter(scanned: Scanned, text: [u8], start: Int, tokens: [Token]) -> Bool {
   every at in 0..text.size {
     if is_read(scanned, text, start, at)
         and sign_at(text, at) is some(:dollar | :open(_) | :close(_)) {
       has_formula_at(scanned.found, at)
-        or any fault in scanned.found.faults { fault.token.start <= at < fault.token.end }
+        or has_fault_at(scanned.found.faults, at)
+        or has_pair_at(text, tokens, at)
     }
   }
 }
@@ -120,4 +144,14 @@ spec fn is_read(scanned: Scanned, text: [u8], start: Int, at: Int) -> Bool {
 
 spec fn has_formula_at(found: Findings, at: Int) -> Bool {
   any span in found.spans { span.open.start <= at < span.close.end }
+}
+
+spec fn has_fault_at(faults: [Fault], at: Int) -> Bool {
+  any fault in faults { fault.token.start <= at < fault.token.end }
+}
+
+spec fn has_pair_at(text: [u8], tokens: [Token], at: Int) -> Bool {
+  any token in tokens {
+    token.start <= at < token.end and is_in_a_pair(text, tokens, token)
+  }
 }
