@@ -144,7 +144,7 @@ These rules hold for every call that returns. Here a paragraph is the text betwe
 **Printed numbers and labels,** with either numbering (separator.stet and proved.stet):
 - Every row with an automatic number has a printed number, and no two such rows print the same one, however the section counter is set. A `\tag` may repeat one.
 - Those printed numbers leave no gap. Each is the next number of its article or section, counting from 1, or takes the next letter, as `2b` does after `2a`. Sections with the same number count as one.
-- Their sections are in order, unless a `\setcounter{section}` has lowered the counter.
+- Their sections are in order in each stretch of the article in which no `\setcounter{section}` lowers the counter. A lowering takes effect at the next section, so if one is still waiting when a stretch starts, the order is proved from that section on. An article that only lowers the counter at the very start, with `-1`, is in order throughout.
 - Each key that the renderer is given with a row is in the table, with that row's printed number.
 
 **Delimiters,** within a paragraph (scan/source.stet and scan/paragraph.stet):

@@ -2,14 +2,15 @@
 // separator.stet proves that its calls leave one.
 
 import ./scan/containment { intertext_displays, outline }
-import ./scan/event_order { events_of, inline_delimiters_change_no_event }
+import ./scan/cues { Event }
+import ./scan/event_order { equation_count, events_of, inline_delimiters_change_no_event }
 import ./scan/findings { numbered_rows }
 import ./scan/source { tokens_after }
 import ./separator { Formula, Numbering }
 import ./stream/buffer { has_no_blank_line, is_paragraph, joined }
 import ./stream/history { Paragraph, is_faithful, is_printed, last_number, open_block, sequence_of }
 import ./stream/numbering { are_printed_as }
-import ./stream/sequence
+import ./stream/sequence { Sequence, replay }
 import ./stream/spelling { text_of }
 
 // Adding or leaving out inline delimiters in one paragraph changes nothing in any other, not even
@@ -57,7 +58,6 @@ pub proof fn printed_numbers_have_no_gap_or_repeat(article: [Paragraph], scheme:
   }
 
   claim sequence.run_without_gaps(given)
-  claim sequence_of(article, scheme).was_set_back or sequence.keep_sections_in_order(given)
   claim every j in 0..given.size {
     every i in 0..j { text_of(given[i]) != text_of(given[j]) }
   }
@@ -72,6 +72,52 @@ pub proof fn printed_numbers_have_no_gap_or_repeat(article: [Paragraph], scheme:
   if article.size > 0 {
     printed_numbers_have_no_gap_or_repeat(article[..article.size - 1], scheme)
   }
+}
+
+// That series has its sections in order, in any stretch that doesn't lower the counter. If it was
+// set back before the stretch, that takes effect at a section, so the order starts from there.
+pub proof fn sections_are_in_order(
+  article: [Paragraph],
+  before: [Event],
+  stretch: [Event],
+  after: [Event],
+  scheme: Numbering,
+) {
+  spec start = replay(Sequence { last: sequence.zero(scheme) }, before)
+
+  require history.events(article) == before + stretch + after
+  require sequence.never_lower_the_counter(start, stretch)
+  require stretch.first() == :section or not start.is_set_back()
+
+  spec given = sequence_of(article, scheme).given
+  claim given.slice(equation_count(before), equation_count(before + stretch)) is some(numbers)
+    and sequence.keep_sections_in_order(numbers)
+
+  spec zero = Sequence { last: sequence.zero(scheme) }
+  paragraphs_replay_as_one(article, scheme)
+  sequence.replay_in_two_parts(zero, before, stretch)
+  sequence.replay_in_two_parts(zero, before + stretch, after)
+  sequence.it_stays_sound(zero, before, scheme)
+  sequence.it_goes_forward(start, stretch, scheme)
+}
+
+// So the whole article is in order if it never lowers the counter, or only does so at the start.
+pub proof fn a_whole_article_is_in_order(
+  article: [Paragraph],
+  opening: [Event],
+  rest: [Event],
+  scheme: Numbering,
+) {
+  spec start = replay(Sequence { last: sequence.zero(scheme) }, opening)
+
+  require history.events(article) == opening + rest
+  require opening.is_empty() or opening is [:section_counter(_)]
+  require sequence.never_lower_the_counter(start, rest)
+
+  claim sequence.keep_sections_in_order(sequence_of(article, scheme).given)
+
+  paragraphs_replay_as_one(article, scheme)
+  sections_are_in_order(article, opening, rest, [], scheme)
 }
 
 // However an article is chunked, `push` cuts it into the same paragraphs.
@@ -146,5 +192,16 @@ proof fn every_sequence_is_sound(article: [Paragraph], scheme: Numbering) {
     earlier = article[..article.size - 1]
     every_sequence_is_sound(earlier, scheme)
     sequence.it_stays_sound(sequence_of(earlier, scheme), events_of(last.found.cues), scheme)
+  }
+}
+
+proof fn paragraphs_replay_as_one(article: [Paragraph], scheme: Numbering) {
+  spec zero = Sequence { last: sequence.zero(scheme) }
+  claim sequence_of(article, scheme) == replay(zero, history.events(article))
+
+  if article.last() is some(last) {
+    earlier = article[..article.size - 1]
+    paragraphs_replay_as_one(earlier, scheme)
+    sequence.replay_in_two_parts(zero, history.events(earlier), events_of(last.found.cues))
   }
 }

@@ -1,6 +1,7 @@
 // What a Separator has done so far, for its claims. None of this is kept at run time.
 
 import /scan/containment { numbers_used, outline }
+import /scan/cues { Event }
 import /scan/event_order { events_in, events_of }
 import /scan/findings { Fault, Span, numbered_rows }
 import /scan/paragraph { Findings }
@@ -64,6 +65,10 @@ pub spec fn is_faithful(history: [Paragraph]) -> Bool {
 pub spec fn has_no_gaps(history: [Paragraph]) -> Bool {
   history.flat_map(paragraph => numbers_in(paragraph.formulas))
     == range_list(1, last_number(history) + 1)
+}
+
+pub spec fn events(history: [Paragraph]) -> [Event] {
+  history.flat_map(paragraph => events_of(paragraph.found.cues))
 }
 
 // The printed numbers that these paragraphs give out.

@@ -1,5 +1,5 @@
 // Says for the claims which numbers a series of events gives out, and proves that they have no gap
-// or repeat. None of this is kept at run time.
+// or repeat, and when their sections are in order. None of this is kept at run time.
 
 import /scan/cues { Event }
 import /scan/event_order { equation_count }
@@ -21,8 +21,6 @@ pub spec data Sequence {
   is_past_appendix: Bool = false,
   // As in LaTeX, this is one less than the next section's number.
   section_counter: Int = 0,
-  // Whether the author has ever lowered it.
-  was_set_back: Bool = false,
   set: SetState = :closed,
 }
 
@@ -51,8 +49,7 @@ pub spec fn Sequence.after(self, event: Event) -> Sequence {
       Sequence { ..self, is_past_appendix: true, section_counter: 0 }
     }
     :section_counter(some(value)) if value >= 0 or not @is_past_appendix => {
-      was_set_back = @was_set_back or value < @section_counter
-      Sequence { ..self, section_counter: value, was_set_back }
+      Sequence { ..self, section_counter: value }
     }
     :set_start => Sequence { ..self, set: :empty }
     :set_end => Sequence { ..self, set: :closed }
@@ -130,14 +127,7 @@ pub spec fn Sequence.is_sound(self, scheme: Numbering) -> Bool {
     and @last.ordinal == last_ordinal(@given, @last.is_appendix, @last.section)
     and @section_counter >= -1
     and (@is_past_appendix or not @last.is_appendix)
-    and (@was_set_back or @has_only_gone_forward())
     and if @set is :numbered { @given.last() == @last and @last.letter > 0 }
-}
-
-spec fn Sequence.has_only_gone_forward(self) -> Bool {
-  keep_sections_in_order(@given)
-    and (if @given.last() is some(latest) { not is_in_earlier_section(@last, latest) })
-    and if @last.is_appendix == @is_past_appendix { @last.section <= @section_counter }
 }
 
 pub proof fn it_stays_sound(start: Sequence, events: [Event], scheme: Numbering) {
@@ -153,4 +143,45 @@ pub proof fn it_stays_sound(start: Sequence, events: [Event], scheme: Numbering)
 proof fn one_more_event(before: Sequence, event: Event, scheme: Numbering) {
   require before.is_sound(scheme)
   claim before.after(event).is_sound(scheme)
+}
+
+// Whether no `\setcounter` among these events lowers the counter.
+pub spec fn never_lower_the_counter(start: Sequence, events: [Event]) -> Bool {
+  event = events.last() else return true
+  earlier = events[..events.size - 1]
+  never_lower_the_counter(start, earlier)
+    and if event is :section_counter(_) {
+      replay(start, events).section_counter >= replay(start, earlier).section_counter
+    }
+}
+
+// Whether the counter has been lowered so far that the next section will come before this one.
+pub spec fn Sequence.is_set_back(self) -> Bool {
+  @last.is_appendix == @is_past_appendix and @section_counter + 1 < @last.section
+}
+
+// Whether the sections are in order after the first `count` numbers, and the next will be too.
+pub spec fn Sequence.goes_forward_after(self, count: Int) -> Bool {
+  0 <= count <= @given.size
+    and keep_sections_in_order(@given[count..])
+    and (if @given.size > count { not is_in_earlier_section(@last, @given[@given.size - 1]) })
+    and not @is_set_back()
+}
+
+pub proof fn it_goes_forward(start: Sequence, events: [Event], scheme: Numbering) {
+  require start.is_sound(scheme) and never_lower_the_counter(start, events)
+  require events.first() == :section or not start.is_set_back()
+  claim replay(start, events).goes_forward_after(start.given.size)
+
+  if events.last() is some(event) {
+    earlier = events[..events.size - 1]
+    it_stays_sound(start, earlier, scheme)
+    if earlier.size > 0 { it_goes_forward(start, earlier, scheme) }
+  }
+}
+
+pub proof fn replay_in_two_parts(start: Sequence, first: [Event], second: [Event]) {
+  claim replay(start, first + second) == replay(replay(start, first), second)
+
+  if second.size > 0 { replay_in_two_parts(start, first, second[..second.size - 1]) }
 }
