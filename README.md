@@ -133,7 +133,7 @@ Nothing in literal text opens a formula or hides one. That's the text of `\verb`
 ## What's proved
 These rules hold for every call that returns. Here a paragraph is the text between blank lines. The rules share two gaps:
 - **The renderer.** The proofs are for one in Stet that always gives the same answer for the same formula. With one in Rust, `push` is still proved to keep the prose. What `finish` and `separate` return is then only tested, and so is passing each formula to Rust and putting its answer in place.
-- **Recognizing commands.** It's only tested that environments' names, `\par`, `\intertext`, sections, `\appendix`, `\setcounter{section}` and labels are read correctly. The rules start from what was read.
+- **Recognizing commands.** It's only tested that environments' names, `\par`, `\intertext`, sections and their titles, other headings, items, `\appendix` and its environments, `\setcounter{section}` and labels are read correctly. The rules start from what was read.
 
 **Prose and numbers,** for `separate`, and for any series of `push` calls and their `finish` (separator.stet):
 - The output is the source, byte for byte, with the renderer's answer in place of each formula that was found. The renderer is given that formula's source, body, rows and byte offset.
@@ -151,6 +151,7 @@ These rules hold for every call that returns. Here a paragraph is the text betwe
 - A delimiter that's escaped, in a comment or in literal text never opens a formula. scan/reading.stet defines those three, apart from the code. Recognizing a verbatim block that runs past a blank line is only tested.
 - Every other `$`, `\(`, `\)`, `\[` and `\]` is part of a formula, or is reported by `push` or `finish`, or is half of a pair. A pair is a `$` or `\(` that stands directly in a `>` group, and its closer in a later `<` group that's nested as deeply. The rest of the rule for column descriptions is only tested, and so is that `separate` passes the reports on.
 - In text like `$a + b$`, with no braces or commands inside and no `$` straight before it, the first `$` is always part of a formula. But it may close an earlier formula: in `Let $x be odd and $a + b$`, it's `a + b` that's left as prose, and the last `$` is reported.
+- When the delimiters of running text are paired, no formula holds a heading or an item, except in a group of its own (scan/running_text.stet). Which braces and environments are groups is only tested.
 - A `\[` or a display environment is found whenever it's closed before the next such display, blank line, `\par` or verbatim block.
 - Such a display's rows cover its whole body. They're split only at a `\\`, an `\intertext` or a `\shortintertext`.
 - Scanning a paragraph always ends, and never panics.
@@ -161,6 +162,7 @@ These rules hold for every call that returns. Here a paragraph is the text betwe
 
 ## What's only tested
 - Which delimiters pair to make an inline formula or a `$$` display, even a plain one, and that a sound article has no problems. These, the rows and the environments' names are compared with generated articles whose answers are known.
+- That an unclosed formula changes no formula after the next heading or item in its own braces or environment.
 - That a sound column description gets no report, and that each delimiter in one has at most one partner. Which reports are dropped is compared with a slow model.
 - Which ends of groups match, and so which breaks are inside a group.
 - Which breaks and prose end a row, including which rows are empty, and that a `\\` between an equation and its `\intertext` or `\shortintertext` changes no number.

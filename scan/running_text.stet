@@ -26,6 +26,9 @@ pub fn find_spans(tokens: [Token], edit faults: List<Fault>) -> List<Span> {
     if is_closed_at_once(tokens, token) { is_in_a_formula(result, token) }
   }
 
+  // A formula holds no heading or item, except in a group of its own.
+  claim every span in result { stops_at_headings(tokens, span) }
+
   var spans = List<Span>(), at = 0
   var opener: Token? = none           // The formula that's open in the innermost group.
   var outer_openers = List<Token?>()  // The same for each group around that one.
@@ -52,6 +55,12 @@ pub fn find_spans(tokens: [Token], edit faults: List<Fault>) -> List<Span> {
     }
 
     invariant every span in spans { at > 0 and span.close.end <= tokens[at - 1].end }
+
+    invariant every span in spans { stops_at_headings(tokens, span) }
+    invariant if opener is some(open) { passes_no_heading(tokens, open, at, outer_openers.size) }
+    invariant every depth, outer in outer_openers {
+      if outer is some(open) { passes_no_heading(tokens, open, at, depth) }
+    }
 
     token = read_token(tokens, at, opener)
 
@@ -151,4 +160,31 @@ spec fn is_earlier_delimiter(tokens: [Token], at: Int, open: Token) -> Bool {
     and is_delimiter(open.kind)
     and tokens.get(at - 1) is some(latest)
     and open.end <= latest.end
+}
+
+spec fn stops_at_headings(tokens: [Token], span: Span) -> Bool {
+  any close in 0..tokens.size {
+    tokens[close].start == span.close.start and any open in 0..close {
+      tokens[open].start == span.open.start
+        and has_no_heading(tokens, open, close, depth_after(tokens[..open]))
+    }
+  }
+}
+
+// Whether `opener` is at this depth, and no heading has stood beside it before the index `at`.
+spec fn passes_no_heading(tokens: [Token], opener: Token, at: Int, depth: Int) -> Bool {
+  at <= tokens.size and any open in 0..at {
+    tokens[open].start == opener.start
+      and depth_after(tokens[..open]) == depth
+      and has_no_heading(tokens, open, at, depth)
+  }
+}
+
+// Whether each heading or item among the indexes `start..end` is deeper than `depth`.
+spec fn has_no_heading(tokens: [Token], start: Int, end: Int, depth: Int) -> Bool {
+  require 0 <= start and end <= tokens.size
+
+  every at in start..end {
+    if tokens[at].kind is :section | :heading { depth_after(tokens[..at]) > depth }
+  }
 }
