@@ -18,7 +18,7 @@
 12. An unclosed inline formula changes no printed number or keys of a row in another paragraph.
 13. An unclosed inline formula changes no formula after the next heading or item in its own braces or environment.
 
-Rules 3 and 12 have one exception, which README.md lists as a limit: a missing closer can join a command to the text after it.
+Rules 3, 12 and 13 have two exceptions, which README.md lists as limits: a missing closer can join a command to the text after it, or leave a blank line.
 
 ## Other rules
 - The source is read as LaTeX with amsmath.

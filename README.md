@@ -118,7 +118,7 @@ Nothing in literal text opens a formula or hides one. That's the text of `\verb`
 | `alltt`, `\mintinline` and fences other than `\|` and `!`, as in `\lstinline+a+`, aren't literal. | Two `$` in one make a formula, and a `%` hides the rest of its line. | No, unless a delimiter is left without its partner. |
 | The fence of `\verb` may be a space. | In `\verb \|a b\|`, the literal text is `\|a`. | No, unless the line has no second space. |
 | A display can't hold another display. | The outer one is left as prose, so later numbers can be lower than in LaTeX. A `$$…$$` inside a display is just part of it. | Yes, at both ends of the outer one. That `$$…$$` isn't. |
-| A display can't hold a paragraph break: a blank line, `\par` or a verbatim block. | It's left as prose, and uses no number. | Yes, at both ends. |
+| A display can't hold a paragraph break: a blank line, `\par` or a verbatim block, even a `comment`. | It's left as prose, and uses no number. | Yes, at both ends. |
 | Other packages' displays, such as `IEEEeqnarray`, are prose. | They aren't rendered or numbered. | No. |
 | A printed number never repeats, even if the section counter is set back. | A section whose number has already had equations carries on from them. `\section{A} … \setcounter{section}{0}\section{B} …` prints `1.1` and `1.2` for two equations that are both `1.1` in the PDF. An appendix that's made by hand, with `\thesection`, prints `1.2` for `A.1`. Equations before the first section are Section 0's. | Yes, as repeated. |
 | `\setcounter` for any counter but `section` is passed over, even for `equation`. So are `\addtocounter`, `\stepcounter`, `\numberwithin`, `\theequation`, `\eqno` and `\iffalse`. | Numbers run as if they weren't there, and formulas after `\iffalse` count, so they can differ from the author's PDF. | No. |
@@ -129,6 +129,20 @@ Nothing in literal text opens a formula or hides one. That's the text of `\verb`
 | A lone CR doesn't end a line. Lines end with LF or CR LF. | In a file with only those, the first `%` hides the rest of the article. | No. |
 | `\nolinkurl`, `\path` and `\lstinline` can't hold the same command with an argument, except between fences. | In `\lstinline{\lstinline{a} $b$}`, only the inner group is literal, so `b` is a formula. | No. |
 | A missing closer can join a command to the text after it. | `$\path$\|…\|` becomes `$\path\|…\|`, which is fenced text, so an equation between the bars loses its number. `$\setcounter{section}${5}` gains a value, so later printed numbers can change. | Yes, the `$` is. |
+| A missing closer can leave a blank line, if it stood alone on its line. | A display around it is left as prose, so later numbers drop. | Yes, both are. |
+| Any two `$` may pair. | `Let $x be odd and $y be even.` has one formula, and TikZ's coordinate `($(a)+(b)$)` is one too. | No. |
+| Macros and `\input` aren't expanded. | A macro for `\nonumber` marks no row, and another file's sections aren't counted. | No. |
+| A macro's definition is read as source. | `\newcommand{\be}{\begin{equation}}\newcommand{\ee}{\end{equation}}` holds an equation, which takes a number. | Only its braces are. |
+| `\aligned … \endaligned` isn't a group. | Its `\\` starts a numbered row. | No. |
+| `\end{document}` ends nothing. | Later formulas are rendered and numbered. | No. |
+| A set whose rows all have tags takes no number. | Later numbers are lower than in the PDF. | Only if the set has a label. |
+| A tag is taken as written, and needs braces. | `\tag{0.1}` can repeat an automatic number, and `\tag1` prints nothing. | No, unless a label finds no number. |
+| A label has no options, and its key is on one line. | `\label[eq]{a}`, or a key on two lines, is left out of the table. | No. |
+| Any label in a set's prose stands for the set. | A figure's label there gets the set's number. | No. |
+| `\doi`, fancyvrb's `\Verb` and `BVerbatim` aren't literal. Nor is an address that has a comment before it or an `\end` in it. | Two `$` in one make a formula, and a `%` hides the rest of its line. | No, unless a delimiter is left without its partner. |
+| An address runs to its matching brace. | If its `}` is missing, or escaped as in `\path{C:\a\}`, it hides the formulas up to an outer one. | No. |
+| `\path` takes fenced text even if it's the author's own symbol. | `$\|\path\|$ and $\|y\|$` is one formula. | No. |
+| A verbatim block's options are literal too. | In `\begin{lstlisting}[caption={On $x$}]`, `$x$` is left as prose. | No. |
 
 ## What's proved
 These rules hold for every call that returns. Here a paragraph is the text between blank lines. The rules share two gaps:
