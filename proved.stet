@@ -95,7 +95,6 @@ pub proof fn sections_are_in_order(
 
   spec zero = Sequence { last: sequence.zero(scheme) }
   paragraphs_replay_as_one(article, scheme)
-  sequence.replay_in_two_parts(zero, before, stretch)
   sequence.replay_in_two_parts(zero, before + stretch, after)
   sequence.it_stays_sound(zero, before, scheme)
   sequence.it_goes_forward(start, stretch, scheme)

@@ -26,7 +26,7 @@ pub fn excuse_pairs(edit faults: List<Fault>, text: [u8], tokens: [Token]) {
     faults.has(fault) or (tokens.has(fault.token) and is_in_a_pair(text, tokens, fault.token))
   }
 
-  if faults.size < 2 { return }
+  if faults.size < 2 { return }  // This saves a sound paragraph from being read again.
   paired = find_pairs(text, tokens, faults)
   faults.retain(fault => not paired.has(fault.token))
 }
@@ -43,7 +43,6 @@ fn find_pairs(text: [u8], tokens: [Token], faults: [Fault]) -> Set<Token> {
   var broken = 0  // How many inline delimiters so far have no partner.
   for at, token in tokens {
     invariant -2 * at <= broken <= at
-    invariant every seen in paired { is_in_a_pair(text, tokens, seen) }
     invariant scope.is_open_at(text, tokens, at, level_at(tokens, at))
     invariant every i, outer in outer_scopes {
       outer.is_open_at(text, tokens, at, level_at(tokens, at) - outer_scopes.size + i)

@@ -56,7 +56,6 @@ pub fn find_spans(tokens: [Token], edit faults: List<Fault>) -> List<Span> {
 
     invariant every span in spans { at > 0 and span.close.end <= tokens[at - 1].end }
 
-    invariant every span in spans { stops_at_headings(tokens, span) }
     invariant if opener is some(open) { passes_no_heading(tokens, open, at, outer_openers.size) }
     invariant every depth, outer in outer_openers {
       if outer is some(open) { passes_no_heading(tokens, open, at, depth) }

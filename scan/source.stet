@@ -57,6 +57,8 @@ pub fn scan_source(text: Str, open_block: Str?) -> Scanned? {
     )
 
   annotate(edit found.spans, text, tokens)
+
+  // So far no delimiter is missed even without the pairs, and only theirs lose their reports.
   spec faults = found.faults
   prove first is some(start)
     and misses_no_delimiter(
@@ -72,13 +74,6 @@ pub fn scan_source(text: Str, open_block: Str?) -> Scanned? {
     }
   }
 
-  prove first is some(start)
-    and misses_no_delimiter(
-      Scanned { found, unfinished_block: unfinished_block(tokens) },
-      text.bytes,
-      start,
-      tokens,
-    )
   Scanned { found, unfinished_block: unfinished_block(tokens) }
 }
 

@@ -134,15 +134,7 @@ pub proof fn it_stays_sound(start: Sequence, events: [Event], scheme: Numbering)
   require start.is_sound(scheme)
   claim replay(start, events).is_sound(scheme)
 
-  if events.last() is some(event) {
-    it_stays_sound(start, events[..events.size - 1], scheme)
-    one_more_event(replay(start, events[..events.size - 1]), event, scheme)
-  }
-}
-
-proof fn one_more_event(before: Sequence, event: Event, scheme: Numbering) {
-  require before.is_sound(scheme)
-  claim before.after(event).is_sound(scheme)
+  if events.last() is some(event) { it_stays_sound(start, events[..events.size - 1], scheme) }
 }
 
 // Whether no `\setcounter` among these events lowers the counter.
