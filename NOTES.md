@@ -1,8 +1,5 @@
 # Notes
 
-## Open questions
-- **Do a column group's nested braces count as part of it?** "A `>` group's only broken inline delimiter" could be read either way, so a report is dropped only where both readings agree. The delimiter has to stand directly in the group, and a broken one in nested braces keeps it from being the only one. So `>{\mbox{$}}c<{$}` has two reports, and `>{$\mbox{$}}c<{$}` has three. LaTeX refuses both.
-
 ## Rules that always hold
 1. My prose comes out byte for byte as I wrote it, and each replacement stands exactly where its formula stood.
 2. A dollar sign that I escaped or commented out never opens a formula.
@@ -34,7 +31,8 @@ Rules 3, 12 and 13 have two exceptions, which README.md lists as limits: a missi
 - Displays don't nest. In `$$\begin{align}…\end{align}$$`, the `align` is the formula, and each `$$` is reported.
 - A formula whose own delimiters pair is rendered and numbered even if something in it is broken, such as a brace. That is reported too. In prose, loose braces and environments other than `subequations` aren't reported.
 - In a column description, the commands `\>` and `\<` aren't a `>` or `<`. A `$$` isn't an inline delimiter, so a broken one is always reported, and doesn't stop a pair. A pair in a nested description isn't broken.
-- For a description's two groups, a display is an environment. They don't pair across a brace or an end of an environment or display that has no partner between them.
+- A column group's delimiter has to stand directly in it, and a broken one in its nested braces keeps it from being the only one. So `>{\mbox{$}}c<{$}` has two reports, and `>{$\mbox{$}}c<{$}` has three.
+- For a description's two groups, a display is an environment. They pair only if each brace or environment that opens between them ends there, and nothing else does. Any end counts for the latest opener, whatever its kind. So one loose brace or end parts them, but a loose opener and then a loose end of another kind don't.
 - A `\\` at the very end of an `align` starts one more numbered row, as in LaTeX.
 - `\intertext` and `\shortintertext` end the row before them wherever a `\\` would, unless it's still empty. The next row starts at the command's backslash. Anywhere else they're ordinary text.
 - A row is still empty if it holds only white space, comments, earlier such commands with any braced prose, `\noalign` with its group in braces, the `*` and `[…]` straight after the `\\` before it, or the column count of `alignat`, `xalignat` or `xxalignat`. Anything else counts as an equation, even a lone `\notag` or `\label`, or a `*` or `[…]` after a space or a comment.

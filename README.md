@@ -110,7 +110,7 @@ By section, `\setcounter{section}{n}` gives the next section the number n + 1, a
 
 A label in a display stands for its row's printed number, or else the next one in that display. Elsewhere in a set, it stands for the set's number. Other labels aren't listed. A key is on one line, with balanced braces and no `\`, `$` or `%`, and any other `\label` is ignored.
 
-Nothing in literal text opens a formula or hides one. That's the text of `\verb`, `\lstinline`, `\url`, `\nolinkurl` and `\path`, the address of `\href`, and verbatim blocks such as `verbatim`, `Verbatim*` and `lstlisting`. NOTES.md has the finer rules, and the open questions.
+Nothing in literal text opens a formula or hides one. That's the text of `\verb`, `\lstinline`, `\url`, `\nolinkurl` and `\path`, the address of `\href`, and verbatim blocks such as `verbatim`, `Verbatim*` and `lstlisting`. NOTES.md has the finer rules.
 
 ## Limits, for an editor
 | Limit | What happens | Is it reported? |
@@ -125,6 +125,7 @@ Nothing in literal text opens a formula or hides one. That's the text of `\verb`
 | Any `\section` that `{` or `[` follows is a section. | `\renewcommand\section{…}` takes a number, and so does the one in `\newcommand{\s}[1]{\section{#1}}`. | No, unless it stops a set. |
 | The end of an `appendix` or `appendices` environment changes no number. | Later sections are still lettered. | No. |
 | Only `$` and `\(` pair in a column description. | `>{\begin{math}}c<{\end{math}}` is taken for broken. A display or another environment that spans the two groups, as in `>{\[}c<{\]}`, can make a formula of the text between them. | Yes, the delimiters or the braces are. |
+| Between two column groups, any end closes the latest opener, whatever its kind. | A loose opener and then a loose end of another kind cancel out, so the two `$` in `>{$}{\end{x}<{$}` are a pair. | No, unless one of the loose two is a display's or a set's, or is in a formula. |
 | `$$` opens a display even in a table cell or an `\mbox`. | Two such cells make one formula of what's between them. | Only if no other `$$` closes it in the same braces or environment. |
 | A lone CR doesn't end a line. Lines end with LF or CR LF. | In a file with only those, the first `%` hides the rest of the article. | No. |
 | `\nolinkurl`, `\path` and `\lstinline` can't hold the same command with an argument, except between fences. | In `\lstinline{\lstinline{a} $b$}`, only the inner group is literal, so `b` is a formula. | No. |
