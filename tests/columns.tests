@@ -51,6 +51,10 @@ test "a group's delimiter has to be its only broken one" {
   expect outcome(`>{$\mbox{>{$}c<{$}}}c<{$}`).is_empty()
 }
 
+test "a broken double dollar is reported, and doesn't stop a pair" {
+  expect outcome(`>{$$ $}c<{$}`) == ["1:3: unclosed $$"]
+}
+
 test "a display is an environment of its own, and doesn't end the paragraph" {
   expect outcome(`>{$}\[<{$}\]`) == [`<{$}`, "1:3: unclosed $", "1:9: unclosed $"]
   expect outcome(`>{$}{\[a\]}<{$}`) == ["a"]

@@ -60,6 +60,16 @@ fn numbering_by_section_and_the_table_are_offered() {
 }
 
 #[test]
+fn both_options_may_be_given_together() {
+    let article = br"\appendix\section{A}\begin{align}a&=b\label{k}\\c\tag*{T}\label{t}\end{align}";
+    let page = concat!(
+        r#"\appendix\section{A}<div class="math">a&amp;=b\label{k}\\c\tag*{T}\label{t} (A.1) T</div>"#,
+        "\nLabels:\n1:38: k (A.1)\n1:58: t T\n",
+    );
+    assert_eq!(publish_with(&["--by-section", "--labels"], article), (0, page.into(), "".into()));
+}
+
+#[test]
 fn a_repeated_label_is_a_problem() {
     let (code, _, problems) = publish(br"\label{a}\label{a}");
     assert_eq!((code, problems.as_str()), (1, "1:10: repeated \\label{a}\n"));
