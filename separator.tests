@@ -1,18 +1,6 @@
+import ./tests/helpers { straight_through, wrapped }
+
 fn in_marks(formula: Formula) -> Text { "«{formula.body}»" }
-
-fn formulas_of(article: Str) -> List<Formula> {
-  var formulas = List<Formula>()
-  _ = separate(article, formula => {
-    formulas.push(formula)
-    ""
-  })
-
-  formulas
-}
-
-fn problems_of(article: Str) -> List<Text> {
-  separate(article, in_marks).problems.map(problem => "{problem}")
-}
 
 test "formulas are replaced in order, and prose is left alone" {
   output = separate("Gödel paid \\$5 % or $6\r\nfor $a$ and \\[b % \\]\n\\].", in_marks)
@@ -23,7 +11,7 @@ test "formulas are replaced in order, and prose is left alone" {
 test "a replacement isn't scanned again" { expect separate("$a$ $b$", _ => "$%").text == "$% $%" }
 
 test "the renderer is told what the formula is, and where" {
-  formulas = formulas_of("$$a$$\n\né " + `\begin{gather*}b\end{gather*} \(c\)`)
+  formulas = straight_through("$$a$$\n\né " + `\begin{gather*}b\end{gather*} \(c\)`).formulas
   expect formulas.map(formula => formula.style) == [:display, :display, :inline]
   expect formulas.map(formula => formula.environment else "-") == ["-", "gather*", "-"]
   expect formulas[1].source == `\begin{gather*}b\end{gather*}`
@@ -33,7 +21,8 @@ test "the renderer is told what the formula is, and where" {
 test "an unclosed formula is reported, and the next paragraph is unharmed" {
   article = "Let $x be\nodd.\n\nThen $y$ is\\).\n\n\\[z"
   expect separate(article, in_marks).text == "Let $x be\nodd.\n\nThen «y» is\\).\n\n\\[z"
-  expect problems_of(article) == ["1:5: unclosed $", `4:12: unopened \)`, `6:1: unclosed \[`]
+  expect straight_through(article).problems()
+    == ["1:5: unclosed $", `4:12: unopened \)`, `6:1: unclosed \[`]
 }
 
 test "a paragraph comes out as soon as it ends" {
@@ -43,14 +32,6 @@ test "a paragraph comes out as soon as it ends" {
   expect separator.push("$ $b$", in_marks).text == ""
   expect separator.finish(in_marks).text == "\\$ «b»"
 }
-
-// The number of each row in the article, with a dash for a row that has none.
-fn numbers_in(article: Str) -> Text {
-  rows = formulas_of(article).flat_map(formula => formula.rows)
-  rows.map(row => if row.number is some(number) { "{number}" } else { "-" }).join(" ")
-}
-
-fn wrapped(name: Str, body: Str) -> Text { "\\begin\{{name}}{body}\\end\{{name}}" }
 
 test "each environment numbers its rows, itself or nothing" {
   (name, numbers) = each(
@@ -67,36 +48,40 @@ test "each environment numbers its rows, itself or nothing" {
     ("gather", "1 2"),
     ("eqnarray", "1 2"),
   )
-  expect formulas_of(wrapped(name, `a \\ b`)).size == 1
-  expect numbers_in(wrapped(name, `a \\ b`)) == numbers
+  expect straight_through(wrapped(name, `a \\ b`)).formulas.size == 1
+  expect straight_through(wrapped(name, `a \\ b`)).automatic_numbers() == numbers
 }
 
 test "numbers skip what's marked, and run on across paragraphs" {
   first = wrapped("align", `a \nonumber \\ b \\ \notag c \\ d \tag*{A} \\ e \tagged`)
   second =
     `$a$ \[b \\ c\] $$d$$` + wrapped("equation", `\notag`) + wrapped("equation", "% \\notag\n")
-  expect numbers_in("{first}\n\n{second}") == "- 1 - - 2 - - - 3"
+  expect straight_through("{first}\n\n{second}").automatic_numbers() == "- 1 - - 2 - - - 3"
 }
 
 test "a break inside a group starts no row" {
   body = wrapped("cases", `a \\ b`) + `\substack{i \\ j} \\ \intertext{so $x$ \\ and} c`
-  expect numbers_in(wrapped("gather", body)) == "1 2"
-  expect numbers_in(wrapped("gather", wrapped("split", `a \notag \\ b`) + `\\ c`)) == "- 1"
+  expect straight_through(wrapped("gather", body)).automatic_numbers() == "1 2"
+
+  article = wrapped("gather", wrapped("split", `a \notag \\ b`) + `\\ c`)
+  expect straight_through(article).automatic_numbers() == "- 1"
 }
 
 test "a break at the very end starts a row, as it does in LaTeX" {
-  expect numbers_in(wrapped("align", `a \\ `)) == "1 2"
+  expect straight_through(wrapped("align", `a \\ `)).automatic_numbers() == "1 2"
 }
 
 test "broken source leaves no gap in the numbers" {
   equation = wrapped("equation", "x")
-  expect numbers_in(`\begin{equation} a` + "\n\n{equation}") == "1"
-  expect numbers_in("$a {equation} $b$\n\n{equation}") == "1 2"
-  expect numbers_in(wrapped("align", `\text{$a} \\ { \\ c`) + equation) == "1 2 3 4"
+  expect straight_through(`\begin{equation} a` + "\n\n{equation}").automatic_numbers() == "1"
+  expect straight_through("$a {equation} $b$\n\n{equation}").automatic_numbers() == "1 2"
+  expect straight_through(wrapped("align", `\text{$a} \\ { \\ c`) + equation).automatic_numbers()
+    == "1 2 3 4"
 }
 
 test "a row says where it is in the body" {
-  [formula] = formulas_of("é " + wrapped("align", `α \\[1ex] b`)) else panic("one formula")
+  [formula] =
+    straight_through("é " + wrapped("align", `α \\[1ex] b`)).formulas else panic("one formula")
   expect formula.rows.map(row => formula.body[row.start..row.end]) == ["α ", "[1ex] b"]
 }
 
@@ -109,14 +94,15 @@ test "a verbatim block may hold blank lines" {
 test "a verbatim block that never ends is reported" {
   article = "\\begin\{verbatim}\n\n\\end\{verbatim} $a \\begin\{comment}\n\n$b$"
   expect separate(article, in_marks).text == article
-  expect problems_of(article) == ["3:16: unclosed $", `3:19: unclosed \begin{comment}`]
+  expect straight_through(article).problems()
+    == ["3:16: unclosed $", `3:19: unclosed \begin{comment}`]
 }
 
 test "an address with a backslash in it hides nothing that follows it" {
   link = `\href{https://example.org/G%C3%B6del\#Life}{Gödel} has `
   article = link + "$x$ and " + wrapped("equation", "a") + "\n\n" + wrapped("equation", "b")
   expect separate(article, in_marks) == Output { text: link + "«x» and «a»\n\n«b»" }
-  expect numbers_in(article) == "1 2"
+  expect straight_through(article).automatic_numbers() == "1 2"
 }
 
 test "an address with braces in it holds no formula" {
@@ -127,14 +113,14 @@ test "an address with braces in it holds no formula" {
 test "a comment may stand between a command and its environment's name" {
   article = "\\begin% was align\n\{equation}a\\end\{equation} " + wrapped("equation", "b")
   expect separate(article, in_marks) == Output { text: "«a» «b»" }
-  expect numbers_in(article) == "1 2"
+  expect straight_through(article).automatic_numbers() == "1 2"
 }
 
 test "the links of a bibliography hide no formula" {
   links = `\nolinkurl{a.org/b%20c} \path{doi:10/a%3Cb$} has `
   article = links + `$x$ \begin{equation}a\end{equation}`
   expect separate(article, in_marks) == Output { text: links + "«x» «a»" }
-  expect numbers_in(article) == "1"
+  expect straight_through(article).automatic_numbers() == "1"
 }
 
 test "code and fenced links hold no formula" {
@@ -153,16 +139,16 @@ test "the nodes of a TikZ path hold formulas" {
 test "a fence that its line doesn't close is reported" {
   article = `\lstinline|a $x$`
   expect separate(article, in_marks).text == `\lstinline|a «x»`
-  expect problems_of(article) == [`1:1: unclosed \lstinline`]
+  expect straight_through(article).problems() == [`1:1: unclosed \lstinline`]
 }
 
 test "an xxalignat has rows and no numbers" {
   article = `\begin{xxalignat}{2}a\\b\end{xxalignat} \begin{equation}c\end{equation}`
-  expect numbers_in(article) == "- - 1"
-  [display, _] = formulas_of(article) else panic("two formulas")
+  expect straight_through(article).automatic_numbers() == "- - 1"
+  [display, _] = straight_through(article).formulas else panic("two formulas")
   expect display.environment == "xxalignat" and display.style == :display
   expect display.rows.map(row => display.body[row.start..row.end]) == [`{2}a`, "b"]
-  expect problems_of(article).is_empty()
+  expect straight_through(article).problems().is_empty()
 }
 
 test "an xxalignat has no starred form" {

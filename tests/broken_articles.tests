@@ -1,6 +1,7 @@
 // The rules that hold for any source at all, tried on fragments that are joined at random.
 
 import /separator { Formula, Output, Separator, separate }
+import ./helpers { straight_through, wrapped }
 
 table Fragment      | source: Str {
   word              | "aé"
@@ -57,16 +58,6 @@ fn in_full(formula: Formula) -> Text {
   "«{formula.source} {formula.style} {formula.location.offset} {formula.location} {numbers}»"
 }
 
-fn formulas_of(article: Str) -> List<Formula> {
-  var formulas = List<Formula>()
-  _ = separate(article, formula => {
-    formulas.push(formula)
-    ""
-  })
-
-  formulas
-}
-
 fn count_call(formula: Formula, edit given: List<Formula>) -> Text {
   given.push(formula)
   "«{given.size}»"
@@ -77,7 +68,7 @@ test "only formulas are replaced, each where it stood" (fragments: List<Fragment
   expect separate(article, formula => formula.source).text == article
 
   var expected = article
-  for formula in reverse formulas_of(article) {
+  for formula in reverse straight_through(article).formulas {
     start = formula.location.offset
     expected = expected[..start] + in_full(formula) + expected[start + formula.source.size..]
   }
@@ -118,7 +109,8 @@ test "nothing in a comment has any effect" (
 
   // A formula's source includes its comments, so only its size is compared.
   found = articles.map(article => {
-    formulas_of(article).map(formula => (formula.location, formula.source.size, formula.rows))
+    straight_through(article).formulas
+      .map(formula => (formula.location, formula.source.size, formula.rows))
   })
 
   expect found[0] == found[1]
@@ -131,7 +123,7 @@ test "any text at all survives" (article: Text) {
 
 test "no formula opens at an escaped character, or holds a blank line" (fragments: List<Fragment>) {
   article = joined(fragments)
-  for formula in formulas_of(article) {
+  for formula in straight_through(article).formulas {
     before = article[..formula.location.offset]
     expect (before.size - before.trim_end_chars("\\").size) % 2 == 0
     expect not formula.source.lines().any(line => line.is_blank())
@@ -169,8 +161,7 @@ test "a break before prose changes no number" (before: List<Fragment>, after: Li
   command = each(`\intertext`, `\shortintertext`)
   numbers = ["", `\\`, `\\*[2pt] `].map(row_break => {
     body = "{joined(before)} x {row_break}{command}\{so}{joined(after)}"
-    formulas = formulas_of(`\begin{align}` + body + `\end{align}`)
-    formulas.flat_map(formula => formula.rows).map(row => row.number)
+    straight_through(wrapped("align", body)).automatic_numbers()
   })
 
   expect numbers[0] == numbers[1]
@@ -178,7 +169,7 @@ test "a break before prose changes no number" (before: List<Fragment>, after: Li
 }
 
 test "numbers have no gaps" (fragments: List<Fragment>) {
-  rows = formulas_of(joined(fragments)).flat_map(formula => formula.rows)
+  rows = straight_through(joined(fragments)).rows()
   for index, number in rows.filter_map(row => row.number) { expect number == index + 1 }
 }
 

@@ -1,8 +1,8 @@
 // The rules on printed numbers and labels that hold for any source at all, tried on fragments that
 // are joined at random.
 
-import /separator { Formula, Numbering, Output, Problem, Separator, separate_with_numbering }
-import ./helpers { expand, keep }
+import /separator { Formula, Numbering, Output, Problem, Separator }
+import ./helpers { Published, expand, keep, publish }
 
 table Fragment  | source: Str {
   word          | " é"
@@ -54,17 +54,9 @@ fn source_of(parts: [Part]) -> Text {
   expand(sources.join(""))
 }
 
-fn publish(article: Str, scheme: Numbering) -> (List<Formula>, Output) {
-  var given = List<Formula>()
-  output = separate_with_numbering(article, scheme, formula => keep(formula, edit given))
-  expect output.text == article
-  (given, output)
-}
-
 test "no automatic row prints what another does" (parts: List<Part>) {
-  (given, _) = publish(source_of(parts), each(Numbering.all))
   var seen = Set<Text>()
-  for row in given.flat_map(formula => formula.rows) {
+  for row in publish(source_of(parts), each(Numbering.all)).rows() {
     if row.number is none { continue }
     printed = row.printed else panic("an automatic row prints a number")
     is_new = seen.add(printed.text)
@@ -73,8 +65,8 @@ test "no automatic row prints what another does" (parts: List<Part>) {
 }
 
 test "the table says of each display's labels just what the renderer was told" (parts: List<Part>) {
-  (given, output) = publish(source_of(parts), each(Numbering.all))
-  for formula in given {
+  Published { formulas, output } = publish(source_of(parts), each(Numbering.all))
+  for formula in formulas {
     if formula.style is :inline { continue }
     start = formula.location.offset
     listed =
@@ -86,7 +78,7 @@ test "the table says of each display's labels just what the renderer was told" (
 
 test "labels and problems point at their source" (parts: List<Part>) {
   article = source_of(parts)
-  (_, output) = publish(article, :by_section)
+  output = publish(article, :by_section).output
   places = output.problems.map(problem => (problem.location, problem.delimiter[..]))
     + output.labels.map(label => (label.location, `\label`))
   for (location, source) in places {
@@ -108,9 +100,9 @@ test "the cuts between chunks change no row, label or problem" (parts: List<Part
   }
 
   last = separator.finish(formula => keep(formula, edit given))
-  (given_whole, whole) = publish(article, scheme)
-  expect given == given_whole and last.labels == whole.labels
-  expect outputs.flat_map(output => output.problems) + last.problems == whole.problems
+  whole = publish(article, scheme)
+  expect given == whole.formulas and last.labels == whole.output.labels
+  expect outputs.flat_map(output => output.problems) + last.problems == whole.output.problems
 }
 
 test "an unclosed formula changes no row of another paragraph" (
@@ -127,7 +119,7 @@ test "an unclosed formula changes no row of another paragraph" (
   paragraph_start = head.size - (head.split_text("\n\n").last() else head).size
   paragraph_end = head.size + close.size + tail.cut_text("\n\n").0.size
   rows = [close, " ".repeat(close.size)[..]].map(closer => {
-    (given, _) = publish(head + closer + tail, :by_section)
+    given = publish(head + closer + tail, :by_section).formulas
     others =
       given.filter(formula => not (paragraph_start <= formula.location.offset < paragraph_end))
     others.map(formula => formula.rows)
@@ -146,8 +138,8 @@ test "the section counter changes no automatic number or other problem" (parts: 
 
   // The second is an unknown command of the same length. A problem may quote it, in a comment.
   answers = [`\setcounter`, `\getcounter`].map(command => {
-    (given, output) = publish(article.replace(`\setcounter`, command), scheme)
-    numbers = given.map(formula => (formula.location, formula.rows.map(row => row.number)))
+    Published { formulas, output } = publish(article.replace(`\setcounter`, command), scheme)
+    numbers = formulas.map(formula => (formula.location, formula.rows.map(row => row.number)))
     others = output.problems.filter(problem => not is_about_the_counter(problem))
     (numbers, others.map(problem => "{problem}".replace(command, `\setcounter`)))
   })

@@ -2,24 +2,25 @@
 // another.
 
 import /separator { Problem, separate }
-import ./helpers { outcome }
+import ./helpers { by_section }
 
 test "a sound column description has no formula and no problem" {
-  expect outcome(`\begin{tabular}{>{$}c<{$}} a \end{tabular}`).is_empty()
+  expect by_section(`\begin{tabular}{>{$}c<{$}} a \end{tabular}`).outcome().is_empty()
 
   columns = `>{$}c<{$}|>{$\displaystyle}p{2cm}<{$}>{\(}l<{\)}`
-  expect outcome(`\begin{tabular}{` + columns + `} a & $b$ \end{tabular}`) == ["b"]
+  expect by_section(`\begin{tabular}{` + columns + `} a & $b$ \end{tabular}`).outcome() == ["b"]
 }
 
 test "it may stand in a formula" {
   (open, close) = each((`\[`, `\]`), ("$", "$"), ("$$", "$$"))
   array = `\begin{array}{>{$}l<{$}} a \end{array}`
-  expect outcome(open + array + close) == [array]
+  expect by_section(open + array + close).outcome() == [array]
 }
 
 test "a delimiter in it that has no partner is reported" {
-  expect outcome(`\begin{tabular}{>{$}c>{$}c<{$}} a \end{tabular}`) == ["1:19: unclosed $"]
-  expect outcome(`>{$}c<{$}<{$}`) == ["1:12: unclosed $"]
+  expect by_section(`\begin{tabular}{>{$}c>{$}c<{$}} a \end{tabular}`).outcome()
+    == ["1:19: unclosed $"]
+  expect by_section(`>{$}c<{$}<{$}`).outcome() == ["1:12: unclosed $"]
 }
 
 test "so are two that aren't partners" {
@@ -42,22 +43,23 @@ test "so are two that aren't partners" {
     `>{$}c\par<{$}`,
     `>{$}\begin{verbatim}\end{verbatim}<{$}`,
   )
-  expect outcome(description).map(line => line.contains(": un")) == [true, true]
+  expect by_section(description).outcome().map(line => line.contains(": un")) == [true, true]
 }
 
 test "a group's delimiter has to be its only broken one" {
-  expect outcome(`>{$\mbox{$}}c<{$}`) == ["1:3: unclosed $", "1:10: unclosed $", "1:16: unclosed $"]
-  expect outcome(`>{$a$ $}c<{\mbox{$b$}$}`) == ["a", "b"]
-  expect outcome(`>{$\mbox{>{$}c<{$}}}c<{$}`).is_empty()
+  expect by_section(`>{$\mbox{$}}c<{$}`).outcome()
+    == ["1:3: unclosed $", "1:10: unclosed $", "1:16: unclosed $"]
+  expect by_section(`>{$a$ $}c<{\mbox{$b$}$}`).outcome() == ["a", "b"]
+  expect by_section(`>{$\mbox{>{$}c<{$}}}c<{$}`).outcome().is_empty()
 }
 
 test "a broken double dollar is reported, and doesn't stop a pair" {
-  expect outcome(`>{$$ $}c<{$}`) == ["1:3: unclosed $$"]
+  expect by_section(`>{$$ $}c<{$}`).outcome() == ["1:3: unclosed $$"]
 }
 
 test "a display is an environment of its own, and doesn't end the paragraph" {
-  expect outcome(`>{$}\[<{$}\]`) == [`<{$}`, "1:3: unclosed $", "1:9: unclosed $"]
-  expect outcome(`>{$}{\[a\]}<{$}`) == ["a"]
+  expect by_section(`>{$}\[<{$}\]`).outcome() == [`<{$}`, "1:3: unclosed $", "1:9: unclosed $"]
+  expect by_section(`>{$}{\[a\]}<{$}`).outcome() == ["a"]
 }
 
 // The rest writes descriptions from generated outlines. Without its `>` and `<`, a description

@@ -1,33 +1,34 @@
 // A heading or an item ends the inline formula or `$$` display that's open beside it.
 
-import /separator { Formula, Separator, separate }
-import ./helpers { keep, outcome }
+import /separator { Separator }
+import ./helpers { Published, by_section, publish }
 
 test "an unclosed formula doesn't spoil the next section" {
-  expect outcome(`Let $x be.⏎\section{B}⏎Now $y$ and $z$. EQ`)
+  expect by_section(`Let $x be.⏎\section{B}⏎Now $y$ and $z$. EQ`).outcome()
     == ["y", "z", "1.1", "1:5: unclosed $"]
-  expect outcome(`Let $x \section{A} and $y$. ¶ EQ`) == ["y", "1.1", "1:5: unclosed $"]
+  expect by_section(`Let $x \section{A} and $y$. ¶ EQ`).outcome() == ["y", "1.1", "1:5: unclosed $"]
 }
 
 test "an unclosed formula doesn't spoil the next item" {
   article = `\begin{itemize}\item $a \item $b$ \item[$c$] \(d \subsection*{On $e$}\end{itemize}`
-  expect outcome(article) == ["b", "c", "e", "1:22: unclosed $", `1:46: unclosed \(`]
+  expect by_section(article).outcome() == ["b", "c", "e", "1:22: unclosed $", `1:46: unclosed \(`]
 }
 
 test "an item in a formula's own group or in a comment doesn't end it" {
   body = `a \parbox{3cm}{\begin{itemize}\item b\end{itemize}} \itemsep %\item` + "\n c"
-  expect outcome("${body}$") == [body]
+  expect by_section("${body}$").outcome() == [body]
 }
 
 test "nor does another command, or literal text" {
   body = each(`\items`, `\subparagraph{A}`, `\\item`, `\verb|\item|`, `\url{\section{A}}`)
-  expect outcome("${body}$") == [body]
+  expect by_section("${body}$").outcome() == [body]
 }
 
 test "a heading ends no other display, but does end a formula in one" {
-  expect outcome(`\[a \item b\] \begin{align}c \section{A}\\ d\end{align}`)
+  expect by_section(`\[a \item b\] \begin{align}c \section{A}\\ d\end{align}`).outcome()
     == [`a \item b`, "0.1", "0.2"]
-  expect outcome(`\[\text{$a \item $b$}\]`) == [`\text{$a \item $b$}`, "1:9: unclosed $"]
+  expect by_section(`\[\text{$a \item $b$}\]`).outcome()
+    == [`\text{$a \item $b$}`, "1:9: unclosed $"]
 }
 
 test "a heading releases no output" {
@@ -79,10 +80,9 @@ fn source_of(parts: [Part]) -> Text {
 
 // The formulas and problems of an article with one line, in the order of the source.
 fn found_in(article: Str) -> List<(Int, Text)> {
-  var given = List<Formula>()
-  problems = separate(article, formula => keep(formula, edit given)).problems
-  found = given.map(formula => (Int(formula.location.offset), formula.source))
-    + problems.map(problem => (Int(problem.location.offset), "{problem}"))
+  Published { formulas, output } = publish(article, :straight_through)
+  found = formulas.map(formula => (Int(formula.location.offset), formula.source))
+    + output.problems.map(problem => (Int(problem.location.offset), "{problem}"))
   found.sorted()
 }
 

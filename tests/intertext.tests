@@ -1,9 +1,10 @@
 // How `\intertext` and `\shortintertext` divide a display into rows.
 
 import /separator { Output, separate }
+import ./helpers { wrapped }
 
 // Shows each row of a sound article in «», and then its number if it has one.
-fn rows_in(article: Str) -> Text {
+fn draw_article(article: Str) -> Text {
   output = separate(article, formula => {
     rows = formula.rows.map(row => {
       number = if row.number is some(n) { "{n}" } else { "" }
@@ -19,40 +20,39 @@ fn rows_in(article: Str) -> Text {
   output.text
 }
 
-fn wrapped(name: Str, body: Str) -> Text { "\\begin\{{name}}{body}\\end\{{name}}" }
-
-fn rows_of(name: Str, body: Str) -> Text { rows_in(wrapped(name, body)) }
+fn draw_display(name: Str, body: Str) -> Text { draw_article(wrapped(name, body)) }
 
 test "the equation after the prose has its own number, and later ones follow it" {
   article =
     wrapped("align", ` a &= b \intertext{and so} c &= d `) + " " + wrapped("equation", " e ")
-  expect rows_in(article) == `« a &= b »1«\intertext{and so} c &= d »2 « e »3`
+  expect draw_article(article) == `« a &= b »1«\intertext{and so} c &= d »2 « e »3`
 }
 
 test "a mark counts on just its own side of the prose" {
-  expect rows_of("align", ` a \notag \intertext{if $x>0$} b `)
+  expect draw_display("align", ` a \notag \intertext{if $x>0$} b `)
     == `« a \notag »«\intertext{if $x>0$} b »1`
-  expect rows_of("gather", `a\shortintertext{or}b\tag{A}`) == `«a»1«\shortintertext{or}b\tag{A}»`
-  expect rows_of("flalign", `a\tag{A}\intertext {or}b\notag`)
+  expect draw_display("gather", `a\shortintertext{or}b\tag{A}`)
+    == `«a»1«\shortintertext{or}b\tag{A}»`
+  expect draw_display("flalign", `a\tag{A}\intertext {or}b\notag`)
     == `«a\tag{A}»«\intertext {or}b\notag»`
 }
 
 test "prose ends a row in a starred environment too" {
-  expect rows_of("align*", `a\intertext{so \\ then}b`) == `«a»«\intertext{so \\ then}b»`
+  expect draw_display("align*", `a\intertext{so \\ then}b`) == `«a»«\intertext{so \\ then}b»`
 }
 
 test "prose ends no row that's still empty" {
-  expect rows_of("align", ` a &= b \\ \intertext{and so} c &= d `)
+  expect draw_display("align", ` a &= b \\ \intertext{and so} c &= d `)
     == `« a &= b »1« \intertext{and so} c &= d »2`
-  expect rows_of("alignat", `{2}\intertext{First} a `) == `«{2}\intertext{First} a »1`
+  expect draw_display("alignat", `{2}\intertext{First} a `) == `«{2}\intertext{First} a »1`
 
   second = "*[2pt] % note\n" + ` \intertext{one} \intertext{two} b `
-  expect rows_of("align", ` a \\` + second) == "« a »1«{second}»2"
+  expect draw_display("align", ` a \\` + second) == "« a »1«{second}»2"
 }
 
 test "a comment or a longer command ends no row" {
   body = ` a % \intertext{no}` + "\n" + ` \intertextual b `
-  expect rows_of("align", body) == "«{body}»1"
+  expect draw_display("align", body) == "«{body}»1"
 }
 
 test "anything else in a row keeps it from being empty" {
@@ -84,7 +84,7 @@ test "anything else in a row keeps it from being empty" {
     `\noalign{x}[2pt]`,
     `\noaligned{x}`,
   )
-  expect rows_of("alignat", `{1}a\\` + row + `\intertext{or}b]`)
+  expect draw_display("alignat", `{1}a\\` + row + `\intertext{or}b]`)
     == `«{1}a»1«` + row + `»2«\intertext{or}b]»3`
 }
 
@@ -94,11 +94,11 @@ test "a loose brace in the spacing wastes no number" {
 }
 
 test "a row that holds just a mark isn't empty" {
-  expect rows_of("align", `a\\\notag\intertext{or}b`) == `«a»1«\notag»«\intertext{or}b»2`
+  expect draw_display("align", `a\\\notag\intertext{or}b`) == `«a»1«\notag»«\intertext{or}b»2`
 }
 
 test "a mark in the prose counts for the row that the prose leads into" {
-  expect rows_of("align", `a\intertext{\notag}\intertext{or}b`)
+  expect draw_display("align", `a\intertext{\notag}\intertext{or}b`)
     == `«a»1«\intertext{\notag}\intertext{or}b»`
 }
 
@@ -110,27 +110,27 @@ test "only the first argument of an alignat or xalignat is a column count" {
     ("xalignat", "22"),
     ("alignat", "x"),
   )
-  expect rows_of(name, row + `\intertext{or}b`) == "«{row}»1" + `«\intertext{or}b»2`
+  expect draw_display(name, row + `\intertext{or}b`) == "«{row}»1" + `«\intertext{or}b»2`
 }
 
 test "anywhere else the commands are ordinary text" {
   text = each(`a\intertext{or}b`, `a\shortintertext{or}b`)
-  for name in ["equation", "multline"] { expect rows_of(name, text) == "«{text}»1" }
+  for name in ["equation", "multline"] { expect draw_display(name, text) == "«{text}»1" }
   for group in ["\{{text}}", wrapped("aligned", text)] {
-    expect rows_of("align", group) == "«{group}»1"
+    expect draw_display("align", group) == "«{group}»1"
   }
 
-  expect rows_in("{text} \\[{text}\\] $${text}$$ ${text}$") == "{text} «{text}» «{text}» "
+  expect draw_article("{text} \\[{text}\\] $${text}$$ ${text}$") == "{text} «{text}» «{text}» "
 }
 
 test "spacing before the prose uses up no number" {
-  expect rows_of("align", `a \\ \noalign{\smallskip} \intertext{so} b`)
+  expect draw_display("align", `a \\ \noalign{\smallskip} \intertext{so} b`)
     == `«a »1« \noalign{\smallskip} \intertext{so} b»2`
-  expect rows_of("align", `a \\ \noalign{\smallskip} c \intertext{so} b`)
+  expect draw_display("align", `a \\ \noalign{\smallskip} c \intertext{so} b`)
     == `«a »1« \noalign{\smallskip} c »2«\intertext{so} b»3`
 }
 
 test "spacing never ends a row" {
-  expect rows_of("align", `a\noalign{x \\ y}b\noalign{z}\intertext{so}c`)
+  expect draw_display("align", `a\noalign{x \\ y}b\noalign{z}\intertext{so}c`)
     == `«a\noalign{x \\ y}b\noalign{z}»1«\intertext{so}c»2`
 }

@@ -1,8 +1,8 @@
 // Writes articles with sections, sets, tags and labels from generated outlines. A slow model works
 // out each answer from the ticket's words, by looking back and forth through the outline.
 
-import /separator { Formula, Numbering, separate_with_numbering }
-import ./helpers { expand, keep, show }
+import /separator { Numbering }
+import ./helpers { expand, publish, show }
 
 type LabelKey = a | b | c | d | e
 
@@ -286,13 +286,12 @@ fn Draft.answer(self) -> Answer {
 }
 
 test "an article has just the numbers, table and problems of its outline" (outline: List<Item>) {
-  var draft = Draft { scheme: each(Numbering.all) }, given = List<Formula>()
+  var draft = Draft { scheme: each(Numbering.all) }
   for item in outline { draft.add(item) }
-  output = separate_with_numbering(draft.source, draft.scheme, formula => keep(formula, edit given))
-  rows = given.flat_map(formula => formula.rows)
-  expect output.text == draft.source
+  published = publish(draft.source, draft.scheme)
+  output = published.output
   expect draft.answer() == Answer {
-    rows: rows.map(row => show(row.printed) + row.keys.join("")),
+    rows: published.rows().map(row => show(row.printed) + row.keys.join("")),
     labels: output.labels.map(label => "{label.location.offset} {label.key} {show(label.printed)}"),
     problems: output.problems.map(problem => "{problem.location.offset} {problem.flaw.name}"),
   }

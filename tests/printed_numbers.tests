@@ -1,64 +1,55 @@
 // The numbers that rows print.
 
-import /separator { Formula, Numbering, Row, separate, separate_with_numbering }
-import ./helpers { expand, keep, outcome, show }
-
-fn rows_in(article: Str, scheme: Numbering = :straight_through) -> List<Row> {
-  var given = List<Formula>()
-  output = separate_with_numbering(expand(article), scheme, formula => keep(formula, edit given))
-  expect output.text == expand(article)
-  given.flat_map(formula => formula.rows)
-}
-
-fn printed(article: Str, scheme: Numbering = :straight_through) -> Text {
-  rows_in(article, scheme).map(row => show(row.printed)).join(" ")
-}
-
-fn problems_in(article: Str) -> List<Text> {
-  separate(expand(article), formula => formula.source).problems.map(problem => "{problem}")
-}
+import /separator { separate }
+import ./helpers { by_section, expand, show, straight_through }
 
 test "a row prints its automatic number" {
-  expect printed(`EQ \[a\] $b$ ¶ \begin{align}c\\d\notag\\e\end{align}`) == "(1) - (2) - (3)"
+  expect straight_through(`EQ \[a\] $b$ ¶ \begin{align}c\\d\notag\\e\end{align}`).printed()
+    == "(1) - (2) - (3)"
 }
 
 test "a row prints its first tag, in any display" {
-  expect printed(`\[a\tag{$*_{1}$}\] $$b\tag*{[H]}\tag{2}$$ $c\tag{3}$ \tag{4}`) == `($*_{1}$) [H]`
-  expect printed(`\begin{align}a\\b\notag\tag{P}\\{\tag{Q}}\\c\end{align}`) == "(1) (P) (Q) (2)"
-  expect printed(`\begin{gather*}a\tag{A}\intertext{or}b\tag{B}\end{gather*}`) == "(A) (B)"
+  expect straight_through(`\[a\tag{$*_{1}$}\] $$b\tag*{[H]}\tag{2}$$ $c\tag{3}$ \tag{4}`).printed()
+    == `($*_{1}$) [H]`
+  expect straight_through(`\begin{align}a\\b\notag\tag{P}\\{\tag{Q}}\\c\end{align}`).printed()
+    == "(1) (P) (Q) (2)"
+  expect straight_through(`\begin{gather*}a\tag{A}\intertext{or}b\tag{B}\end{gather*}`).printed()
+    == "(A) (B)"
 }
 
 test "a tag prints as it was written" {
   text = each("", " é ", `\}`, `\{`, `a\\b`, `\tag{b}`, `\verb|}|`, "a%}\nb", `\begin{x}`)
-  expect printed(`\[\tag{` + text + `}\]`) == "({text})"
+  expect straight_through(`\[\tag{` + text + `}\]`).printed() == "({text})"
 }
 
 test "white space and comments may stand before a tag's star and braces" {
   gap = each(" ", "\r\n\t", "%*\{x}\n %\n")
-  expect printed("\\[\\tag{gap}\{a}\\] \\[\\tag{gap}*{gap}\{b}\\]") == "(a) b"
+  expect straight_through("\\[\\tag{gap}\{a}\\] \\[\\tag{gap}*{gap}\{b}\\]").printed() == "(a) b"
 }
 
 test "a tag with no braces prints nothing, and nor does a later one" {
   tag = each(`\tag`, `\tag 1`, `\tag*`, `\tag**{a}`, `\tag x{a}`, `\tag\tag{a}`, `\tag{a`)
-  expect printed(`{\begin{align}` + tag + `\\b\end{align}} $$` + tag + `$$`) == "- (1) -"
+  expect straight_through(`{\begin{align}` + tag + `\\b\end{align}} $$` + tag + `$$`).printed()
+    == "- (1) -"
 }
 
 test "a tag may have 200 bytes" {
   longest = each("é".repeat(100), `{}`.repeat(100))
-  expect printed(`\[\tag{` + longest + `}\]`) == "({longest})"
-  expect printed(`\begin{equation}\tag{x` + longest + `}\end{equation} EQ`) == "- (1)"
+  expect straight_through(`\[\tag{` + longest + `}\]`).printed() == "({longest})"
+  expect straight_through(`\begin{equation}\tag{x` + longest + `}\end{equation} EQ`).printed()
+    == "- (1)"
 }
 
 test "a tag doesn't count in a comment or in literal text" {
   hidden = each("%\\tag\{a}\n", `\verb|\tag{a}|`, `\url{\tag{a}}`, `\tagged{a}`)
-  expect printed(`\[` + hidden + `\tag{b}\]`) == "(b)"
+  expect straight_through(`\[` + hidden + `\tag{b}\]`).printed() == "(b)"
 }
 
 test "each section without a star restarts the count, if numbers run by section" {
   article = `EQ \section{A} EQ \section*{B}\subsection{C} ¶ EQ \section{D}\section[F]{F} EQ`
-  expect printed(article, :by_section) == "(0.1) (1.1) (1.2) (3.1)"
-  expect rows_in(article, :by_section).filter_map(row => row.number) == [1, 2, 3, 4]
-  expect printed(article) == "(1) (2) (3) (4)"
+  expect by_section(article).printed() == "(0.1) (1.1) (1.2) (3.1)"
+  expect by_section(article).automatic_numbers() == "1 2 3 4"
+  expect straight_through(article).printed() == "(1) (2) (3) (4)"
 }
 
 test "numbers run straight through unless the caller chooses" {
@@ -68,42 +59,44 @@ test "numbers run straight through unless the caller chooses" {
 
 test "the sections after the first appendix command are lettered" {
   article = `\section{F} EQ \appendix EQ ¶ \section{G} EQ \appendix\section{H} EQ`
-  expect printed(article, :by_section) == "(1.1) (1.2) (A.1) (B.1)"
-  expect printed(`\appendix` + `\section{A}`.repeat(26) + `EQ \section{B} EQ`, :by_section)
+  expect by_section(article).printed() == "(1.1) (1.2) (A.1) (B.1)"
+  expect by_section(`\appendix` + `\section{A}`.repeat(26) + `EQ \section{B} EQ`).printed()
     == "(Z.1) (AA.1)"
 }
 
 test "so are those after the start of an appendix environment, even once it has ended" {
-  expect outcome(`\section{A} EQ \begin{appendix}\section{B} EQ\end{appendix}`) == ["1.1", "A.1"]
+  expect by_section(`\section{A} EQ \begin{appendix}\section{B} EQ\end{appendix}`).outcome()
+    == ["1.1", "A.1"]
 
   article = `\section{A} EQ \begin{appendices}\section{B} EQ ¶ \section{C} EQ \end{appendices} `
     + `\begin{appendix}\section{D} EQ \end{appendix}`
-  expect outcome(article) == ["1.1", "A.1", "B.1", "C.1"]
-  expect outcome(article, :straight_through) == ["1", "2", "3", "4"]
+  expect by_section(article).outcome() == ["1.1", "A.1", "B.1", "C.1"]
+  expect straight_through(article).outcome() == ["1", "2", "3", "4"]
 }
 
 test "an appendix environment is still a group" {
-  expect outcome(`\begin{appendix}$a\end{appendix} $b$`) == ["b", "1:17: unclosed $"]
+  expect by_section(`\begin{appendix}$a\end{appendix} $b$`).outcome() == ["b", "1:17: unclosed $"]
 }
 
 test "white space and comments may stand before a section's star" {
   gap = each(" ", "\r\n\t", "%*\n %\n")
-  expect printed("\\section{gap}*\{A} EQ \\section{gap}\{B} EQ", :by_section) == "(0.1) (1.1)"
+  expect by_section("\\section{gap}*\{A} EQ \\section{gap}\{B} EQ").printed() == "(0.1) (1.1)"
 }
 
 test "a mention of the section command takes no number" {
-  expect outcome(`\section{A} EQ {\renewcommand{\section}[2]{}} \section{B} EQ`) == ["1.1", "2.1"]
+  expect by_section(`\section{A} EQ {\renewcommand{\section}[2]{}} \section{B} EQ`).outcome()
+    == ["1.1", "2.1"]
 }
 
 test "nor does it stop a set" {
   article = `\let\old\section⏎\section{A} « EQ {\renewcommand{\section}[2]{}} EQ » `
     + `\section %c⏎ [B]{B} EQ`
-  expect outcome(article) == ["1.1a", "1.1b", "2.1"]
-  expect outcome(article, :straight_through) == ["1a", "1b", "2"]
+  expect by_section(article).outcome() == ["1.1a", "1.1b", "2.1"]
+  expect straight_through(article).outcome() == ["1a", "1b", "2"]
 }
 
 test "a mention that a brace follows can't be told from a section" {
-  expect outcome(`\renewcommand\section{} \section{A} EQ`) == ["2.1"]
+  expect by_section(`\renewcommand\section{} \section{A} EQ`).outcome() == ["2.1"]
 }
 
 test "sections don't count in a comment, in literal text or in a display" {
@@ -116,45 +109,46 @@ test "sections don't count in a comment, in literal text or in a display" {
     (`\begin{align*}\text{$`, `$}\end{align*}`),
   )
   article = open + `\section{A}\appendix` + close + ` \section{B} EQ`
-  expect printed(article, :by_section).ends_with("(1.1)")
+  expect by_section(article).printed().ends_with("(1.1)")
 }
 
 test "sections count between dollar signs and inline delimiters, and in a broken display" {
   (open, close) =
     each(("$", "$"), ("$$", "$$"), (`\(`, `\)`), (`\begin{math}`, `\end{math}`), (`\[`, ""))
-  expect printed(open + `\appendix\section{A}` + close + " EQ", :by_section).ends_with("(A.1)")
+  expect by_section(open + `\appendix\section{A}` + close + " EQ").printed().ends_with("(A.1)")
 }
 
 test "an unclosed formula hides no section" {
   broken = `Let $x \section{A} and $y$. ¶ EQ`
-  expect printed(broken, :by_section) == "(1.1)"
-  expect printed(`Let $x$ \section{A} and $y$. ¶ EQ`, :by_section) == "(1.1)"
-  expect problems_in(broken) == ["1:5: unclosed $"]
+  expect by_section(broken).printed() == "(1.1)"
+  expect by_section(`Let $x$ \section{A} and $y$. ¶ EQ`).printed() == "(1.1)"
+  expect straight_through(broken).problems() == ["1:5: unclosed $"]
 }
 
 test "a set takes one number, and letters its rows" {
   article = `EQ \section{A} EQ \section*{B}\subsection{C} EQ \section{D}\section[F]{F} « EQ EQ » `
     + `\appendix EQ \section{G} EQ \appendix\section{H} EQ`
-  expect printed(article, :by_section) == "(0.1) (1.1) (1.2) (3.1a) (3.1b) (3.2) (A.1) (B.1)"
-  expect printed(article) == "(1) (2) (3) (4a) (4b) (5) (6) (7)"
-  expect problems_in(article).is_empty()
+  expect by_section(article).printed() == "(0.1) (1.1) (1.2) (3.1a) (3.1b) (3.2) (A.1) (B.1)"
+  expect straight_through(article).printed() == "(1) (2) (3) (4a) (4b) (5) (6) (7)"
+  expect straight_through(article).problems().is_empty()
 }
 
 test "a set's letters go on past z" {
   letters = "abcdefghijklmnopqrstuvwxyz".char_list().map(letter => "(1{letter}) ").join("")
   article = "«" + "EQ".repeat(28) + "»"
-  expect printed(article) == letters + "(1aa) (1ab)"
-  expect problems_in(article).is_empty()
+  expect straight_through(article).printed() == letters + "(1aa) (1ab)"
+  expect straight_through(article).problems().is_empty()
 }
 
 test "a set with no automatic number takes none" {
-  expect printed(`«» «\[a\tag{T}\]» «EQ ¶ \section*{A}\appendix EQ»«EQ»`) == "(T) (1a) (1b) (2a)"
+  expect straight_through(`«» «\[a\tag{T}\]» «EQ ¶ \section*{A}\appendix EQ»«EQ»`).printed()
+    == "(T) (1a) (1b) (2a)"
 }
 
 test "an open set stops at the next set, section or the article's end" {
   article = `« EQ ¶« EQ ¶\section{A} EQ ¶» ¶« EQ`
-  expect printed(article) == "(1a) (2a) (3) (4a)"
-  expect problems_in(article) == [
+  expect straight_through(article).printed() == "(1a) (2a) (3) (4a)"
+  expect straight_through(article).problems() == [
     `1:1: unclosed \begin{subequations}`,
     `3:1: unclosed \begin{subequations}`,
     `7:1: unopened \end{subequations}`,
@@ -163,10 +157,11 @@ test "an open set stops at the next set, section or the article's end" {
 }
 
 test "the ends of a set count between dollar signs, but not in a display" {
-  expect printed(`\[«\] EQ $«$ EQ \[»\] EQ $$»$$ EQ`) == "- (1) (2a) - (2b) - (3)"
+  expect straight_through(`\[«\] EQ $«$ EQ \[»\] EQ $$»$$ EQ`).printed()
+    == "- (1) (2a) - (2b) - (3)"
 }
 
 test "a broken set is reported after every other broken delimiter" {
-  expect problems_in(`»¶$¶\begin{verbatim}`)
+  expect straight_through(`»¶$¶\begin{verbatim}`).problems()
     == ["3:1: unclosed $", `5:1: unclosed \begin{verbatim}`, `1:1: unopened \end{subequations}`]
 }

@@ -1,67 +1,51 @@
 // How `\setcounter{section}` changes the numbers that rows print.
 
-import /separator { Formula, Numbering, Output, Row, separate_with_numbering }
-import ./helpers { expand, keep }
-
-fn publish(article: Str, scheme: Numbering = :by_section) -> (List<Row>, Output) {
-  var given = List<Formula>()
-  output = separate_with_numbering(expand(article), scheme, formula => keep(formula, edit given))
-  expect output.text == expand(article)
-  (given.flat_map(formula => formula.rows), output)
-}
-
-// The printed numbers, and then the problems.
-fn answer(article: Str, scheme: Numbering = :by_section) -> List<Text> {
-  (rows, output) = publish(article, scheme)
-  rows.filter_map(row => row.printed?.text) + output.problems.map(problem => "{problem}")
-}
-
-fn table_of(article: Str) -> List<Text> {
-  publish(article).1.labels.map(label => "{label.key} {label.printed.text}")
-}
+import ./helpers { by_section, straight_through, wrapped }
 
 test "an introduction may be Section 0" {
   article = `\setcounter{section}{-1}\section{A} \begin{equation}x\label{a}\end{equation} EQ ¶ `
     + `\section{B} EQ`
-  expect answer(article) == ["0.1", "0.2", "1.1"]
-  expect table_of(article) == ["a 0.1"]
-  expect answer(article, :straight_through) == ["1", "2", "3"]
+  expect by_section(article).outcome() == ["0.1", "0.2", "1.1"]
+  expect by_section(article).labels() == ["1:54: a (0.1)"]
+  expect straight_through(article).outcome() == ["1", "2", "3"]
 }
 
 test "the counter waits for the next section without a star, and stops no set" {
   article = `\section{A} « EQ \setcounter{section}{5} EQ » ¶ `
     + `\section*{B} EQ \section{C} EQ \section{D} EQ`
-  expect answer(article) == ["1.1a", "1.1b", "1.2", "6.1", "7.1"]
-  expect publish(article).0.filter_map(row => row.number) == [1, 2, 3, 4, 5]
+  expect by_section(article).outcome() == ["1.1a", "1.1b", "1.2", "6.1", "7.1"]
+  expect by_section(article).automatic_numbers() == "1 2 3 4 5"
 }
 
 test "the first appendix command starts at A, and then the counter counts letters" {
   article = `\setcounter{section}{7}\appendix\section{A} EQ `
     + `\setcounter{section}{25}\section{B} EQ \section{C} EQ`
-  expect answer(article) == ["A.1", "Z.1", "AA.1"]
-  expect answer(`\setcounter{section}{-1}\appendix\section{A} EQ`) == ["A.1"]
-  expect answer(`\appendix\setcounter{section}{2} EQ \appendix\section{A} EQ`) == ["0.1", "C.1"]
+  expect by_section(article).outcome() == ["A.1", "Z.1", "AA.1"]
+  expect by_section(`\setcounter{section}{-1}\appendix\section{A} EQ`).outcome() == ["A.1"]
+  expect by_section(`\appendix\setcounter{section}{2} EQ \appendix\section{A} EQ`).outcome()
+    == ["0.1", "C.1"]
 }
 
 test "the last command before a section wins" {
   article = `\setcounter{section}{3}\setcounter {section} %c` + "\n" + ` { 8 }\section{A} EQ`
-  expect answer(article) == ["9.1"]
+  expect by_section(article).outcome() == ["9.1"]
 }
 
 test "a value is -1 or up to three digits, with any spaces around it" {
   (value, printed) = each(("  -1 ", "0.1"), ("0", "1.1"), ("010", "11.1"), ("999", "1000.1"))
-  expect answer(`\setcounter{section}{` + value + `}\section{A} EQ`) == [printed]
+  expect by_section(`\setcounter{section}{` + value + `}\section{A} EQ`).outcome() == [printed]
 }
 
 test "white space and comments may stand before either pair of braces" {
   gap = each(" ", "\r\n\t", "%\{x}\n %\n")
-  expect answer(`\setcounter` + gap + `{section}` + gap + `{4}\section{A} EQ`) == ["5.1"]
+  expect by_section(`\setcounter` + gap + `{section}` + gap + `{4}\section{A} EQ`).outcome()
+    == ["5.1"]
 }
 
 test "other counters are passed over" {
   article = `\verb|\setcounter{section}{4}| \setcounter{subsection}{4}\section{A}`
     + `\setcounter{equation}{4} EQ %\setcounter{section}{x}`
-  expect answer(article) == ["1.1"]
+  expect by_section(article).outcome() == ["1.1"]
 }
 
 test "a command that doesn't name the section counter is passed over" {
@@ -74,58 +58,66 @@ test "a command that doesn't name the section counter is passed over" {
     `\\setcounter{section}`,
     `\addtocounter{section}`,
   )
-  expect answer(command + `{4}\section{A} EQ`) == ["1.1"]
+  expect by_section(command + `{4}\section{A} EQ`).outcome() == ["1.1"]
 }
 
-test "the command doesn't count in a comment, in literal text or in a display" {
-  (open, close) = each(
-    ("%", "\n"),
-    (`\url{`, `}`),
-    (`\begin{verbatim}¶`, `¶\end{verbatim}`),
-    (`\[`, `\]`),
-    (`\begin{align*}\text{$`, `$}\end{align*}`),
-  )
+test "the section counter isn't set in a comment or in literal text" {
+  (open, close) = each(("%", "\n"), (`\url{`, `}`), (`\begin{verbatim}¶`, `¶\end{verbatim}`))
   commands = `\setcounter{section}{4}\setcounter{section}{x}`
-  expect answer(open + commands + close + `\section{A} EQ`) == ["1.1"]
+  expect by_section(open + commands + close + `\section{A} EQ`).outcome() == ["1.1"]
 }
 
-test "the command counts between dollar signs and inline delimiters" {
+test "the section counter isn't set in a display" {
+  commands = `\setcounter{section}{4}\setcounter{section}{x}`
+  expect by_section(`\[` + commands + `\]\section{A} EQ`).outcome() == [commands, "1.1"]
+
+  body = `\text{$` + commands + `$}`
+  expect by_section(wrapped("align*", body) + `\section{A} EQ`).outcome() == [body, "1.1"]
+}
+
+test "the section counter is set between dollar signs and inline delimiters" {
   (open, close) = each(("$", "$"), ("$$", "$$"), (`\(`, `\)`), (`\begin{math}`, `\end{math}`))
-  expect answer(open + `\setcounter{section}{4}` + close + `\section{A} EQ`) == ["5.1"]
+  command = `\setcounter{section}{4}`
+  expect by_section(open + command + close + `\section{A} EQ`).outcome() == [command, "5.1"]
 }
 
 test "an unclosed formula doesn't hide the command" {
   open = each("$", `\(`, `\[`)
-  expect answer(open + `\setcounter{section}{4} ¶ \section{A} EQ`)
+  expect by_section(open + `\setcounter{section}{4} ¶ \section{A} EQ`).outcome()
     == ["5.1", "1:1: unclosed {open}"]
 }
 
 test "the counter may go back to a section that has no equations" {
-  expect answer(`\setcounter{section}{5}\section{A} EQ \setcounter{section}{1}\section{B} EQ`)
-    == ["6.1", "2.1"]
-  expect answer(`\section{A}\section{B} EQ \setcounter{section}{0}\section{C} EQ`) == ["2.1", "1.1"]
-  expect answer(`\section{A} EQ \setcounter{section}{0}\section{B}\section{C} EQ`) == ["1.1", "2.1"]
+  article = `\setcounter{section}{5}\section{A} EQ \setcounter{section}{1}\section{B} EQ`
+  expect by_section(article).outcome() == ["6.1", "2.1"]
+  expect by_section(`\section{A}\section{B} EQ \setcounter{section}{0}\section{C} EQ`).outcome()
+    == ["2.1", "1.1"]
+  expect by_section(`\section{A} EQ \setcounter{section}{0}\section{B}\section{C} EQ`).outcome()
+    == ["1.1", "2.1"]
 }
 
 test "a section whose number has had equations carries on from them, and is reported" {
-  expect answer(`\section{A} EQ \setcounter{section}{0}\section{B} EQ`)
+  expect by_section(`\section{A} EQ \setcounter{section}{0}\section{B} EQ`).outcome()
     == ["1.1", "1.2", `1:68: repeated \section`]
-  expect answer(`EQ \setcounter{section}{-1}\section{A} EQ \section{B} EQ`)
+  expect by_section(`EQ \setcounter{section}{-1}\section{A} EQ \section{B} EQ`).outcome()
     == ["0.1", "0.2", "1.1", `1:57: repeated \section`]
-  expect answer(`\section{A} EQ EQ \appendix\section{B} EQ \setcounter{section}{0}\section{C} EQ`)
-    == ["1.1", "1.2", "A.1", "A.2", `1:153: repeated \section`]
+
+  article = `\section{A} EQ EQ \appendix\section{B} EQ \setcounter{section}{0}\section{C} EQ`
+  expect by_section(article).outcome() == ["1.1", "1.2", "A.1", "A.2", `1:153: repeated \section`]
 }
 
 test "it's reported once, and only if it has an automatic number and numbers run by section" {
   article = `\section{A} EQ \setcounter{section}{0}\section{B} EQ EQ `
     + `\setcounter{section}{0}\section{C} \[y\]`
-  expect answer(article) == ["1.1", "1.2", "1.3", `1:68: repeated \section`]
-  expect answer(article, :straight_through) == ["1", "2", "3"]
-  expect answer(`\section{A}\section{B}\setcounter{section}{0}\section{C} EQ`) == ["1.1"]
+  expect by_section(article).outcome() == ["1.1", "1.2", "1.3", "y", `1:68: repeated \section`]
+  expect straight_through(article).outcome() == ["1", "2", "3", "y"]
+  expect by_section(`\section{A}\section{B}\setcounter{section}{0}\section{C} EQ`).outcome()
+    == ["1.1"]
 }
 
 test "it's reported after the broken delimiters, and among the sets and labels" {
-  expect answer(`EQ «\label{a}¶\setcounter{section}{-1}¶\section %⏎{A}¶\label{a}¶$¶EQ`) == [
+  article = `EQ «\label{a}¶\setcounter{section}{-1}¶\section %⏎{A}¶\label{a}¶$¶EQ`
+  expect by_section(article).outcome() == [
     "0.1",
     "0.2",
     "10:1: unclosed $",
@@ -139,21 +131,22 @@ test "it's reported after the broken delimiters, and among the sets and labels" 
 test "so does a later section that runs into such a number" {
   article = `\setcounter{section}{2}\section{A} EQ ¶ \setcounter{section}{1}`
     + `\section{B} EQ \section{C} EQ \section{D} EQ`
-  expect answer(article) == ["3.1", "2.1", "3.2", "4.1", `3:69: repeated \section`]
+  expect by_section(article).outcome() == ["3.1", "2.1", "3.2", "4.1", `3:69: repeated \section`]
 }
 
 test "sets in sections with the same number take different numbers" {
   article = `\section{A} «\label{a} EQ EQ» \setcounter{section}{0}\section{B} «\label{b} EQ» EQ`
-  expect answer(article) == ["1.1a", "1.1b", "1.2a", "1.3", `1:148: repeated \section`]
-  expect table_of(article) == ["a 1.1", "b 1.2"]
+  expect by_section(article).outcome()
+    == ["1.1a", "1.1b", "1.2a", "1.3", `1:148: repeated \section`]
+  expect by_section(article).labels() == ["1:33: a (1.1)", "1:180: b (1.2)"]
 }
 
 test "a command that can't be followed is reported, unless numbers run straight through" {
   article =
     `\setcounter{section}{\value{part}}\section{A} EQ ` + `\setcounter{section}{1000}\section{B} EQ`
-  expect answer(article)
+  expect by_section(article).outcome()
     == ["1.1", "2.1", `1:1: ignored \setcounter{section}`, `1:79: ignored \setcounter{section}`]
-  expect answer(article, :straight_through) == ["1", "2"]
+  expect straight_through(article).outcome() == ["1", "2"]
 }
 
 test "a command with any other value, or with none, leaves an earlier one in force" {
@@ -184,19 +177,21 @@ test "a command with any other value, or with none, leaves an earlier one in for
     "\{4%\n}",
     `{99999999999999999999}`,
   )
-  expect answer(`\setcounter{section}{7}\setcounter{section}` + value + `\section{A} EQ`)
-    == ["8.1", `1:24: ignored \setcounter{section}`]
+
+  article = `\setcounter{section}{7}\setcounter{section}` + value + `\section{A} EQ`
+  expect by_section(article).outcome() == ["8.1", `1:24: ignored \setcounter{section}`]
 }
 
 test "no letter comes before A" {
-  expect answer(`\label{k}\appendix\setcounter{section}{-1}\label{k}\section{A} EQ`)
+  expect by_section(`\label{k}\appendix\setcounter{section}{-1}\label{k}\section{A} EQ`).outcome()
     == ["A.1", `1:19: ignored \setcounter{section}`, `1:43: repeated \label{k}`]
-  expect answer(`\appendix\setcounter{section}{2}\setcounter{section}{-1}\section{A} EQ`)
-    == ["C.1", `1:33: ignored \setcounter{section}`]
+
+  article = `\appendix\setcounter{section}{2}\setcounter{section}{-1}\section{A} EQ`
+  expect by_section(article).outcome() == ["C.1", `1:33: ignored \setcounter{section}`]
 }
 
 test "an ignored command is reported after the broken delimiters, and among the sets" {
-  expect answer(`«¶\setcounter {section}¶$¶\section{A}¶»¶\setcounter{section}`) == [
+  expect by_section(`«¶\setcounter {section}¶$¶\section{A}¶»¶\setcounter{section}`).outcome() == [
     "5:1: unclosed $",
     `1:1: unclosed \begin{subequations}`,
     `3:1: ignored \setcounter {section}`,
@@ -206,6 +201,6 @@ test "an ignored command is reported after the broken delimiters, and among the 
 }
 
 test "an ignored command's value hides nothing" {
-  expect answer(`\setcounter{section}{\section{A} EQ}`)
+  expect by_section(`\setcounter{section}{\section{A} EQ}`).outcome()
     == ["1.1", `1:1: ignored \setcounter{section}`]
 }

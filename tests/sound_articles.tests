@@ -218,7 +218,7 @@ fn Draft.add(edit self, item: Item) {
   }
 }
 
-fn with_numbers(formula: Formula) -> Text {
+fn with_rows(formula: Formula) -> Text {
   rows = formula.rows.map(row => show_row(formula.body[row.start..row.end], row.number))
   "«{formula.body}»{rows.join("")}"
 }
@@ -226,13 +226,13 @@ fn with_numbers(formula: Formula) -> Text {
 test "a sound article has just the formulas and numbers of its outline" (outline: List<Item>) {
   var draft = Draft {}
   for item in outline { draft.add(item) }
-  expect separate(draft.source, with_numbers) == Output { text: draft.expected }
+  expect separate(draft.source, with_rows) == Output { text: draft.expected }
 }
 
 test "each equation has its own row and number, however they're parted" (displays: List<Display>) {
   var draft = Draft {}
   for display in displays { draft.add(:rows(display)) }
-  expect separate(draft.source, with_numbers) == Output { text: draft.expected }
+  expect separate(draft.source, with_rows) == Output { text: draft.expected }
 }
 
 fn with_gaps(text: Str, gap: Gap) -> Text {
@@ -243,7 +243,7 @@ test "white space and comments may come before any environment's name" (outline:
   gap = each(Gap.all)
   var draft = Draft {}
   for item in outline { draft.add(item) }
-  expect separate(with_gaps(draft.source, gap), with_numbers)
+  expect separate(with_gaps(draft.source, gap), with_rows)
     == Output { text: with_gaps(draft.expected, gap) }
 }
 
@@ -252,5 +252,5 @@ test "one more opener is reported, wherever it goes" (before: List<Item>, after:
   for item in before { draft.add(item) }
   draft.add_prose(each(" $ ", `\(`, `\[`, `\begin{align}`))
   for item in after { draft.add(item) }
-  expect not separate(draft.source, with_numbers).problems.is_empty()
+  expect not separate(draft.source, with_rows).problems.is_empty()
 }
