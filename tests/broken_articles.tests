@@ -1,7 +1,7 @@
 // The rules that hold for any source at all, tried on fragments that are joined at random.
 
 import /separator { Formula, Output, Separator, separate }
-import ./helpers { straight_through, wrapped }
+import ./helpers { check_location, separate_in_chunks, straight_through, wrapped }
 
 table Fragment      | source: Str {
   word              | "aé"
@@ -177,27 +177,13 @@ test "problems are in order, and point at their delimiters" (fragments: List<Fra
   article = joined(fragments)
   var previous = -1
   for problem in separate(article, in_full).problems {
-    location = problem.location
-    expect location.offset > previous
-    previous = location.offset
-
-    lines = article[..location.offset].split('\n').list()
-    expect article[location.offset..].starts_with(problem.delimiter)
-    expect (location.line, location.column) == (lines.size, lines[lines.size - 1].char_count() + 1)
+    check_location(article, problem.location, problem.delimiter)
+    expect problem.location.offset > previous
+    previous = problem.location.offset
   }
 }
 
-test "the cuts between chunks make no difference" (fragments: List<Fragment>, size: u8) {
+test "the cuts between chunks make no difference" (fragments: List<Fragment>, seed: u8) {
   article = joined(fragments)
-  var separator = Separator.new(), outputs = List<Output>(), rest: Str = article
-  while not rest.is_empty() {
-    chunk = rest.first_chars(Int(size) % 7 + 1)
-    outputs.push(separator.push(chunk, in_full))
-    rest = rest[chunk.size..]
-  }
-
-  outputs.push(separator.finish(in_full))
-  whole = separate(article, in_full)
-  expect outputs.map(output => output.text).join("") == whole.text
-  expect outputs.flat_map(output => output.problems) == whole.problems
+  expect separate_in_chunks(Separator.new(), article, seed, in_full) == separate(article, in_full)
 }

@@ -1,8 +1,8 @@
 // The rules on printed numbers and labels that hold for any source at all, tried on fragments that
 // are joined at random.
 
-import /separator { Formula, Numbering, Output, Problem, Separator }
-import ./helpers { Published, expand, keep, publish }
+import /separator { Formula, Numbering, Problem, Separator }
+import ./helpers { Published, check_location, expand, keep, publish, separate_in_chunks }
 
 table Fragment  | source: Str {
   word          | " é"
@@ -79,30 +79,17 @@ test "the table says of each display's labels just what the renderer was told" (
 test "labels and problems point at their source" (parts: List<Part>) {
   article = source_of(parts)
   output = publish(article, :by_section).output
-  places = output.problems.map(problem => (problem.location, problem.delimiter[..]))
-    + output.labels.map(label => (label.location, `\label`))
-  for (location, source) in places {
-    lines = article[..location.offset].split('\n').list()
-    expect article[location.offset..].starts_with(source)
-    expect (location.line, location.column) == (lines.size, lines[lines.size - 1].char_count() + 1)
-  }
+  for problem in output.problems { check_location(article, problem.location, problem.delimiter) }
+  for label in output.labels { check_location(article, label.location, `\label`) }
 }
 
-test "the cuts between chunks change no row, label or problem" (parts: List<Part>, size: u8) {
+test "the cuts between chunks change no row, label or problem" (parts: List<Part>, seed: u8) {
   article = source_of(parts)
   scheme = each(Numbering.all)
-  var separator = Separator.with_numbering(scheme), rest: Str = article
-  var given = List<Formula>(), outputs = List<Output>()
-  while not rest.is_empty() {
-    chunk = rest.first_chars(Int(size) % 7 + 1)
-    outputs.push(separator.push(chunk, formula => keep(formula, edit given)))
-    rest = rest[chunk.size..]
-  }
-
-  last = separator.finish(formula => keep(formula, edit given))
-  whole = publish(article, scheme)
-  expect given == whole.formulas and last.labels == whole.output.labels
-  expect outputs.flat_map(output => output.problems) + last.problems == whole.output.problems
+  separator = Separator.with_numbering(scheme)
+  var formulas = List<Formula>()
+  output = separate_in_chunks(separator, article, seed, formula => keep(formula, edit formulas))
+  expect Published { formulas, output } == publish(article, scheme)
 }
 
 test "an unclosed formula changes no row of another paragraph" (

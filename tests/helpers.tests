@@ -1,7 +1,9 @@
 // Runs articles through the library, and shows the answers in forms that are easy to compare. No
 // helper has a default numbering, so each case says which one it's about.
 
-import /separator { Formula, Numbering, Output, PrintedNumber, Row, separate_with_numbering }
+import /separator {
+  Formula, Location, Numbering, Output, PrintedNumber, Row, Separator, separate_with_numbering,
+}
 
 // Writes out an article in which `EQ` stands for an equation, `⏎` for the end of a line, `¶` for a
 // blank line, and `«` and `»` for the ends of a set.
@@ -70,4 +72,33 @@ pub fn Published.outcome(self) -> List<Text> {
 pub fn show(number: PrintedNumber?) -> Text {
   printed = number else return "-"
   if printed.is_bare { printed.text } else { "({printed.text})" }
+}
+
+// Pushes an article in chunks of one to seven characters, as `seed` chooses, and joins the outputs.
+pub fn separate_in_chunks(
+  take separator: Separator,
+  article: Str,
+  seed: u8,
+  render: fn(Formula) -> Text,
+) -> Output {
+  var outputs = List<Output>(), rest = article
+  while not rest.is_empty() {
+    chunk = rest.first_chars(Int(seed) % 7 + 1)
+    outputs.push(separator.push(chunk, render))
+    rest = rest[chunk.size..]
+  }
+
+  last = separator.finish(render)
+  Output {
+    text: outputs.map(output => output.text).join("") + last.text,
+    problems: outputs.flat_map(output => output.problems) + last.problems,
+    labels: last.labels,
+  }
+}
+
+// Checks that `source` stands at this location's offset, and that its line and column agree.
+pub fn check_location(article: Str, location: Location, source: Str) {
+  lines = article[..location.offset].split('\n').list()
+  expect article[location.offset..].starts_with(source)
+  expect (location.line, location.column) == (lines.size, lines[lines.size - 1].char_count() + 1)
 }
