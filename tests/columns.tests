@@ -11,19 +11,19 @@ test "a sound column description has no formula and no problem" {
   expect by_section(`\begin{tabular}{` + columns + `} a & $b$ \end{tabular}`).outcome() == ["b"]
 }
 
-test "it may stand in a formula" {
+test "a column description may stand in a formula" {
   (open, close) = each((`\[`, `\]`), ("$", "$"), ("$$", "$$"))
   array = `\begin{array}{>{$}l<{$}} a \end{array}`
   expect by_section(open + array + close).outcome() == [array]
 }
 
-test "a delimiter in it that has no partner is reported" {
+test "a delimiter with no partner in a column description is reported" {
   expect by_section(`\begin{tabular}{>{$}c>{$}c<{$}} a \end{tabular}`).outcome()
     == ["1:19: unclosed $"]
   expect by_section(`>{$}c<{$}<{$}`).outcome() == ["1:12: unclosed $"]
 }
 
-test "so are two that aren't partners" {
+test "two delimiters that don't make a column's pair are both reported" {
   description = each(
     `<{$}c>{$}`,
     `>{$}c<{\)}`,
@@ -46,7 +46,7 @@ test "so are two that aren't partners" {
   expect by_section(description).outcome().map(line => line.contains(": un")) == [true, true]
 }
 
-test "a group's delimiter has to be its only broken one" {
+test "a column group's delimiter has to be its only broken one" {
   expect by_section(`>{$\mbox{$}}c<{$}`).outcome()
     == ["1:3: unclosed $", "1:10: unclosed $", "1:16: unclosed $"]
   expect by_section(`>{$a$ $}c<{\mbox{$b$}$}`).outcome() == ["a", "b"]
@@ -57,13 +57,14 @@ test "a broken double dollar is reported, and doesn't stop a pair" {
   expect by_section(`>{$$ $}c<{$}`).outcome() == ["1:3: unclosed $$"]
 }
 
-test "a display is an environment of its own, and doesn't end the paragraph" {
+test "column groups pair across a whole display, but not into one" {
   expect by_section(`>{$}\[<{$}\]`).outcome() == [`<{$}`, "1:3: unclosed $", "1:9: unclosed $"]
   expect by_section(`>{$}{\[a\]}<{$}`).outcome() == ["a"]
 }
 
-// The rest writes descriptions from generated outlines. Without its `>` and `<`, a description
-// shows which delimiters are broken. A slow model then picks the pairs from the ticket's words.
+// The test below writes descriptions from generated outlines. Without its `>` and `<`, each
+// shows which delimiters are broken. A slow model then picks the pairs, by README.md's rule: the
+// only broken delimiter of a `>` group pairs with the only one of a `<` group that comes next.
 
 table Mark | source: Str {
   before   | ">"

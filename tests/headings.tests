@@ -19,7 +19,7 @@ test "an item in a formula's own group or in a comment doesn't end it" {
   expect by_section("${body}$").outcome() == [body]
 }
 
-test "nor does another command, or literal text" {
+test "a formula isn't ended by a lookalike of a heading, or by one in literal text" {
   body = each(`\items`, `\subparagraph{A}`, `\\item`, `\verb|\item|`, `\url{\section{A}}`)
   expect by_section("${body}$").outcome() == [body]
 }

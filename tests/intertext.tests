@@ -55,7 +55,7 @@ test "a comment or a longer command ends no row" {
   expect draw_display("align", body) == "«{body}»1"
 }
 
-test "anything else in a row keeps it from being empty" {
+test "a row isn't empty if it holds more than spacing, comments and prose" {
   row = each(
     " [0,1]",
     " *",
@@ -113,7 +113,7 @@ test "only the first argument of an alignat or xalignat is a column count" {
   expect draw_display(name, row + `\intertext{or}b`) == "«{row}»1" + `«\intertext{or}b»2`
 }
 
-test "anywhere else the commands are ordinary text" {
+test "an intertext ends no row in a group, or where there are no rows to end" {
   text = each(`a\intertext{or}b`, `a\shortintertext{or}b`)
   for name in ["equation", "multline"] { expect draw_display(name, text) == "«{text}»1" }
   for group in ["\{{text}}", wrapped("aligned", text)] {

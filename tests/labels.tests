@@ -35,7 +35,7 @@ test "a key is as it was written" {
   expect straight_through("\\[\\tag\{T}\\label{gap}\{{key}}\\]").printed() == "(T)<{key}>"
 }
 
-test "any other label is ignored" {
+test "a label that's malformed, in a comment or in literal text is ignored" {
   label = each(
     `\label a`,
     `\label*{a}`,
@@ -83,14 +83,14 @@ test "the problems of sets and labels are in the order of the source" {
   ]
 }
 
-test "a repeated label is otherwise treated as usual" {
+test "a repeated label is still listed, or reported as unnumbered" {
   article = `«¶\[\tag{T}\label{k}\]¶$\label{k}$¶$$\label {k}$$ EQ»`
   expect straight_through(article).labels() == ["3:10: k (T)", "5:2: k (1)"]
   expect straight_through(article).problems()
     == [`5:2: repeated \label{k}`, `7:3: unnumbered \label {k}`, `7:3: repeated \label {k}`]
 }
 
-test "the table and the new problems wait for the article's end" {
+test "the table and the problems of sets and labels wait for the article's end" {
   var separator = Separator.with_numbering(:by_section)
   pushed = separator.push(expand(`»«\label{a}EQ»\label{a}¶`), formula => formula.source)
   expect pushed.labels.is_empty() and pushed.problems.is_empty()

@@ -1,5 +1,5 @@
 // Writes articles with sections, sets, tags and labels from generated outlines. A slow model works
-// out each answer from the ticket's words, by looking back and forth through the outline.
+// out each answer from README.md's rules, by looking back and forth through the outline.
 
 import /separator { Numbering }
 import ./helpers { expand, publish, show }

@@ -64,7 +64,7 @@ test "the sections after the first appendix command are lettered" {
     == "(Z.1) (AA.1)"
 }
 
-test "so are those after the start of an appendix environment, even once it has ended" {
+test "sections are lettered after the start of an appendix environment, even once it has ended" {
   expect by_section(`\section{A} EQ \begin{appendix}\section{B} EQ\end{appendix}`).outcome()
     == ["1.1", "A.1"]
 
@@ -88,14 +88,14 @@ test "a mention of the section command takes no number" {
     == ["1.1", "2.1"]
 }
 
-test "nor does it stop a set" {
+test "a mention of the section command stops no set" {
   article = `\let\old\section⏎\section{A} « EQ {\renewcommand{\section}[2]{}} EQ » `
     + `\section %c⏎ [B]{B} EQ`
   expect by_section(article).outcome() == ["1.1a", "1.1b", "2.1"]
   expect straight_through(article).outcome() == ["1a", "1b", "2"]
 }
 
-test "a mention that a brace follows can't be told from a section" {
+test "a mention of the section command that a brace follows can't be told from a section" {
   expect by_section(`\renewcommand\section{} \section{A} EQ`).outcome() == ["2.1"]
 }
 

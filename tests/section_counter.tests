@@ -26,23 +26,23 @@ test "the first appendix command starts at A, and then the counter counts letter
     == ["0.1", "C.1"]
 }
 
-test "the last command before a section wins" {
+test "the last setting of the counter before a section wins" {
   article = `\setcounter{section}{3}\setcounter {section} %c` + "\n" + ` { 8 }\section{A} EQ`
   expect by_section(article).outcome() == ["9.1"]
 }
 
-test "a value is -1 or up to three digits, with any spaces around it" {
+test "a value of the counter is -1 or up to three digits, with any spaces around it" {
   (value, printed) = each(("  -1 ", "0.1"), ("0", "1.1"), ("010", "11.1"), ("999", "1000.1"))
   expect by_section(`\setcounter{section}{` + value + `}\section{A} EQ`).outcome() == [printed]
 }
 
-test "white space and comments may stand before either pair of braces" {
+test "white space and comments may stand before the counter's name and its value" {
   gap = each(" ", "\r\n\t", "%\{x}\n %\n")
   expect by_section(`\setcounter` + gap + `{section}` + gap + `{4}\section{A} EQ`).outcome()
     == ["5.1"]
 }
 
-test "other counters are passed over" {
+test "counters other than the section's are passed over" {
   article = `\verb|\setcounter{section}{4}| \setcounter{subsection}{4}\section{A}`
     + `\setcounter{equation}{4} EQ %\setcounter{section}{x}`
   expect by_section(article).outcome() == ["1.1"]
@@ -81,7 +81,7 @@ test "the section counter is set between dollar signs and inline delimiters" {
   expect by_section(open + command + close + `\section{A} EQ`).outcome() == [command, "5.1"]
 }
 
-test "an unclosed formula doesn't hide the command" {
+test "an unclosed formula doesn't hide a setting of the counter" {
   open = each("$", `\(`, `\[`)
   expect by_section(open + `\setcounter{section}{4} ¶ \section{A} EQ`).outcome()
     == ["5.1", "1:1: unclosed {open}"]
@@ -106,7 +106,7 @@ test "a section whose number has had equations carries on from them, and is repo
   expect by_section(article).outcome() == ["1.1", "1.2", "A.1", "A.2", `1:153: repeated \section`]
 }
 
-test "it's reported once, and only if it has an automatic number and numbers run by section" {
+test "a repeated section is reported once, and only by section and if it has an automatic number" {
   article = `\section{A} EQ \setcounter{section}{0}\section{B} EQ EQ `
     + `\setcounter{section}{0}\section{C} \[y\]`
   expect by_section(article).outcome() == ["1.1", "1.2", "1.3", "y", `1:68: repeated \section`]
@@ -115,7 +115,7 @@ test "it's reported once, and only if it has an automatic number and numbers run
     == ["1.1"]
 }
 
-test "it's reported after the broken delimiters, and among the sets and labels" {
+test "a repeated section is reported after the broken delimiters, and among the sets and labels" {
   article = `EQ «\label{a}¶\setcounter{section}{-1}¶\section %⏎{A}¶\label{a}¶$¶EQ`
   expect by_section(article).outcome() == [
     "0.1",
@@ -128,7 +128,7 @@ test "it's reported after the broken delimiters, and among the sets and labels" 
   ]
 }
 
-test "so does a later section that runs into such a number" {
+test "a section that counts up to a number with equations carries on from them, and is reported" {
   article = `\setcounter{section}{2}\section{A} EQ ¶ \setcounter{section}{1}`
     + `\section{B} EQ \section{C} EQ \section{D} EQ`
   expect by_section(article).outcome() == ["3.1", "2.1", "3.2", "4.1", `3:69: repeated \section`]
