@@ -10,7 +10,7 @@ import ./stream/buffer { Buffer }
 import ./stream/history { Paragraph }
 import ./stream/ledger { Ledger, lists_the_keys }
 import ./stream/locations { Locator }
-import ./stream/numbering { Counter }
+import ./stream/numbering { NumberQueue }
 import ./stream/printing { Printer, Serial }
 import ./stream/sequence { Sequence, replay }
 import ./stream/splicing
@@ -76,7 +76,8 @@ pub unique type Separator {
   buffer: Buffer,
   // Where that paragraph starts.
   location: Location,
-  counter: Counter,
+  // The latest automatic number that a row was given.
+  last_number: Size = 0,
   printer: Printer,
   ledger: Ledger,
   open_block: OpenBlock? = none,
@@ -94,7 +95,7 @@ pub unique type Separator {
   claim history.is_listed_in(@done, @ledger.row_labels())
   // These four are all that one paragraph passes on to the formulas of the next.
   claim @printer.has_reached(history.sequence_of(@done, @scheme))
-  claim @counter.last_number == history.last_number(@done)
+  claim @last_number == history.last_number(@done)
   claim @open_block?.name == history.open_block(@done)
   claim @location.offset == buffer.joined(history.sources(@done)).size
 
@@ -111,7 +112,6 @@ export fn Separator.with_numbering(scheme: Numbering) -> Separator {
   Separator {
     buffer: Buffer.new(),
     location: locations.article_start,
-    counter: Counter.new(),
     printer: Printer.new(scheme),
     ledger: Ledger.new(),
     scheme: proof_only(scheme),
@@ -236,8 +236,8 @@ fn Separator.add_paragraph(edit self, text: Str, render: fn(Formula) -> Text, ed
   spec given = replay(before, events_of(found.cues)).given
   serials =
     follow_cues(text, found.cues, @location, edit @printer, edit @ledger, proof_only(before))
-  prove before.given.size == @counter.last_number
-  number_before = @counter.last_number
+  prove before.given.size == @last_number
+  var numbers = NumberQueue.new(serials, @last_number)
 
   var replacements = List<Text>(), locator = Locator.new(text, @location)
   spec var formulas: List<Formula> = []
@@ -249,16 +249,16 @@ fn Separator.add_paragraph(edit self, text: Str, render: fn(Formula) -> Text, ed
 
     invariant every i in 0..index { replacements[i] == render(formulas[i]) }
     invariant locator.origin() == @location.offset
-    invariant @counter.last_number
-      == old @counter.last_number + findings.numbered_rows(found.spans[..index])
-    invariant history.has_its_rows(formulas, found.spans, old @counter.last_number)
+    invariant numbers.serials == serials and numbers.number_before == @last_number
+    invariant numbers.taken == findings.numbered_rows(found.spans[..index])
+    invariant history.has_its_rows(formulas, found.spans, @last_number)
     invariant every formula in formulas { numbering.are_printed_as(formula.rows, given) }
     invariant (old @ledger).row_labels().is_prefix_of(@ledger.row_labels())
     invariant every formula in formulas { lists_the_keys(@ledger.row_labels(), formula.rows) }
     invariant history.numbers_in(formulas)
-      == range_list(old @counter.last_number + 1, @counter.last_number + 1)
+      == range_list(@last_number + 1, numbers.last_number() + 1)
 
-    rows = @counter.number(span.rows, serials[@counter.last_number - number_before..])
+    rows = numbers.number_rows(span.rows)
     formula = formula_at(text, span, rows, locator.locate(span.open.start))
     spec formulas += [formula]
     @ledger.add_rows(span, formula)
@@ -290,6 +290,7 @@ fn Separator.add_paragraph(edit self, text: Str, render: fn(Formula) -> Text, ed
 
   @done = proof_only(@done + [record])
   output.problems.append(problems)
+  @last_number += numbers.taken
   @location = locator.locate(text.size)
 }
 

@@ -19,42 +19,72 @@ pub data Row {
   keys: List<Text>,
 }
 
-pub type Counter { pub readonly last_number: Size = 0 }
+// The numbers that are waiting for one paragraph's rows. A scan makes one `:equation` cue for each
+// automatically numbered row, in the same order, and each of those cues gives one serial. So each
+// such row just takes the next.
+pub type NumberQueue {
+  pub readonly serials: [Serial],
+  // The last automatic number of the earlier paragraphs.
+  pub readonly number_before: Size,
+  pub readonly taken: Size = 0,
+}
 
-pub fn Counter.new() -> Counter { Counter {} }
+pub fn NumberQueue.new(serials: [Serial], number_before: Size) -> NumberQueue {
+  NumberQueue { serials, number_before }
+}
 
-// Numbers the rows of the next formula. `serials` has what the next automatic numbers print as.
-pub fn Counter.number(edit self, spans: [RowSpan], serials: [Serial]) -> List<Row> {
+// Returns the next automatic number, and what it prints as.
+fn NumberQueue.take_next(edit self) -> (Int, PrintedNumber) {
+  proved require @taken < @serials.size
+
+  printed = PrintedNumber { text: @serials[@taken].spelled() }
+  @taken += 1
+  (@number_before + @taken, printed)
+}
+
+// Numbers the rows of the next formula.
+pub fn NumberQueue.number_rows(edit self, spans: [RowSpan]) -> List<Row> {
+  spec needed = spans.count(span => span.is_numbered)
+  proved require @taken + needed <= @serials.size
+
   // The numbers carry on from the last one, with no gap or repeat.
-  claim @last_number == old @last_number + spans.count(span => span.is_numbered)
-  claim result.filter_map(row => row.number) == range_list(old @last_number + 1, @last_number + 1)
+  claim @taken == old @taken + needed
+  claim @serials == old @serials and @number_before == old @number_before
+  claim result.filter_map(row => row.number)
+    == range_list((old self).last_number() + 1, @last_number() + 1)
 
   // They go to just the rows that should have one.
   claim result.size == spans.size
   claim every at in 0..spans.size { (result[at].number is not none) == spans[at].is_numbered }
-  claim are_numbered_after(old @last_number, result, spans)
-  claim every row in result {
-    if row.number is some(number) {
-      serials.get(number - old @last_number - 1) is some(serial) and row.prints(serial.parts())
-    }
-  }
+  claim are_numbered_after((old self).last_number(), result, spans)
+  claim print_the_serials(result, @serials, @number_before)
 
-  first_number = @last_number + 1
   var rows = List<Row>()
   for span in spans {
-    if span.is_numbered { @last_number += 1 }
-    number: Int? = if span.is_numbered { @last_number } else { none }
-    printed = if span.is_numbered {
-      some(PrintedNumber { text: serials[@last_number - first_number].spelled() })
-    } else {
-      span.tag
+    var row = Row { start: span.start, end: span.end, number: none, printed: span.tag, keys: [] }
+    if span.is_numbered {
+      (number, printed) = @take_next()
+      row.number = number
+      row.printed = printed
     }
 
-    keys: List<Text> = if printed is none { [] } else { span.labels.map(label => label.key) }
-    rows.push(Row { start: span.start, end: span.end, number, printed, keys })
+    if row.printed is not none { row.keys = span.labels.map(label => label.key) }
+    rows.push(row)
   }
 
   rows
+}
+
+pub spec fn NumberQueue.last_number(self) -> Int { @number_before + @taken }
+
+// Whether the row with the automatic number after `number_before` prints the first serial, and so
+// on.
+pub spec fn print_the_serials(rows: [Row], serials: [Serial], number_before: Int) -> Bool {
+  every row in rows {
+    if row.number is some(number) {
+      serials.get(number - number_before - 1) is some(serial) and row.prints(serial.parts())
+    }
+  }
 }
 
 // Whether these are the spans' rows, with numbers that carry on from `last_number`.
