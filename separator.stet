@@ -3,15 +3,16 @@
 
 import ./scan/cues { Cue }
 import ./scan/event_order { equation_count, events_of }
-import ./scan/findings { Fault, Span, unmatched }
+import ./scan/findings { Fault, unmatched }
 import ./scan/paragraph { Findings }
 import ./scan/source { scan_source }
 import ./stream/buffer { Buffer }
 import ./stream/history { Paragraph }
-import ./stream/ledger { Ledger, lists_the_keys }
+import ./stream/ledger { Ledger }
 import ./stream/locations { Locator }
 import ./stream/numbering { NumberQueue }
 import ./stream/printing { Printer, Serial }
+import ./stream/rendering { render_formulas }
 import ./stream/sequence { Sequence, replay }
 import ./stream/splicing
 
@@ -231,67 +232,37 @@ fn Separator.add_paragraph(edit self, text: Str, render: fn(Formula) -> Text, ed
     and output.problems == old output.problems + last.problems
   claim history.was_rendered_by(@done_since(old self), render)
 
-  found = scan_paragraph(text, @location, edit @open_block)
   spec before = history.sequence_of(@done, @scheme)
-  spec given = replay(before, events_of(found.cues)).given
+
+  found = scan_paragraph(text, @location, edit @open_block)
   serials =
     follow_cues(text, found.cues, @location, edit @printer, edit @ledger, proof_only(before))
-  prove before.given.size == @last_number
-  var numbers = NumberQueue.new(serials, @last_number)
+  var numbers = NumberQueue.new(serials, @last_number), locator = Locator.new(text, @location)
+  rendered = render_formulas(text, found.spans, edit locator, edit numbers, edit @ledger, render)
+  output.text.add(splicing.splice(text, found.spans, rendered.replacements))
+  output.problems.append(problems_in(text, found.faults, @location))
+  @last_number += numbers.taken
+  @location = locator.locate(text.size)
 
-  var replacements = List<Text>(), locator = Locator.new(text, @location)
-  spec var formulas: List<Formula> = []
-  for index, span in found.spans {
-    invariant formulas.size == index and replacements.size == index
-    invariant every i in 0..index {
-      history.describes(formulas[i], found.spans[i], text.bytes, @location.offset)
-    }
-
-    invariant every i in 0..index { replacements[i] == render(formulas[i]) }
-    invariant locator.origin() == @location.offset
-    invariant numbers.serials == serials and numbers.number_before == @last_number
-    invariant numbers.taken == findings.numbered_rows(found.spans[..index])
-    invariant history.has_its_rows(formulas, found.spans, @last_number)
-    invariant every formula in formulas { numbering.are_printed_as(formula.rows, given) }
-    invariant (old @ledger).row_labels().is_prefix_of(@ledger.row_labels())
-    invariant every formula in formulas { lists_the_keys(@ledger.row_labels(), formula.rows) }
-    invariant history.numbers_in(formulas)
-      == range_list(@last_number + 1, numbers.last_number() + 1)
-
-    rows = numbers.number_rows(span.rows)
-    formula = formula_at(text, span, rows, locator.locate(span.open.start))
-    spec formulas += [formula]
-    @ledger.add_rows(span, formula)
-    replacements.push(render(formula))
-  }
-
-  output.text.add(splicing.splice(text, found.spans, replacements))
-  proof splicing.only_formulas_are_cut(
-    text.bytes,
-    found.spans,
-    formulas.map(formula => formula.source),
-  )
-  problems = problems_in(text, found.faults, @location)
+  // Nothing below runs. It adds the paragraph to the history that the claims are about.
   spec record = Paragraph {
     source: text,
     block_before: (old @open_block)?.name,
     block_after: @open_block?.name,
     found,
-    formulas,
-    replacements,
-    problems,
+    formulas: rendered.formulas,
+    replacements: rendered.replacements,
+    problems: output.problems[(old output.problems).size..],
   }
 
-  // These two lemmas keep the search for the type's claims short.
+  // The last two lemmas keep the search for the type's claims short.
   proof {
+    splicing.only_formulas_are_cut(text.bytes, found.spans, record.formula_sources())
     history.one_more_is_printed(@done, record, @scheme)
     history.one_more_is_listed(@done, record, (old @ledger).row_labels(), @ledger.row_labels())
   }
 
   @done = proof_only(@done + [record])
-  output.problems.append(problems)
-  @last_number += numbers.taken
-  @location = locator.locate(text.size)
 }
 
 // Scans what follows any verbatim text that the paragraph starts with.
@@ -299,6 +270,8 @@ fn scan_paragraph(text: Str, start: Location, edit open_block: OpenBlock?) -> Fi
   claim result == history.findings_in(text, (old open_block)?.name)
   claim open_block?.name == history.block_left_by(text, (old open_block)?.name)
   claim history.follows_its_outline(text, (old open_block)?.name, result, open_block?.name)
+
+  // Each automatically numbered row has a cue, so the queue of numbers never runs out.
   claim equation_count(events_of(result.cues)) == findings.numbered_rows(result.spans)
 
   scanned = scan_source(text, open_block?.name) else return Findings {}
@@ -311,7 +284,8 @@ fn scan_paragraph(text: Str, start: Location, edit open_block: OpenBlock?) -> Fi
   scanned.found
 }
 
-// Returns the numbers that a paragraph's automatically numbered rows print.
+// Takes the printer and the ledger through a paragraph's cues. Returns what its automatically
+// numbered rows print, in order.
 fn follow_cues(
   text: Str,
   found: [Cue],
@@ -340,20 +314,6 @@ fn follow_cues(
   }
 
   serials
-}
-
-fn formula_at(text: Str, span: Span, take rows: List<Row>, location: Location) -> Formula {
-  claim history.describes(result, span, text.bytes, location.offset - span.open.start)
-  claim result.rows == rows
-
-  Formula {
-    source: text[span.open.start..span.close.end],
-    body: text[span.open.end..span.close.start],
-    style: span.style,
-    environment: span.environment(),
-    rows,
-    location,
-  }
 }
 
 fn problems_in(text: Str, faults: [Fault], start: Location) -> List<Problem> {

@@ -122,9 +122,10 @@ pub spec fn Paragraph.tells_what_was_found(self, offset: Int) -> Bool {
     and (every i, span in @found.spans { describes(@formulas[i], span, @source.bytes, offset) })
     and (every i, fault in @found.faults { reports(@problems[i], fault, @source.bytes, offset) })
     // The same prose, around the formulas as they were written, is the whole paragraph.
-    and spliced(@source.bytes, @found.spans, @formulas.map(formula => formula.source))
-      == @source.bytes
+    and spliced(@source.bytes, @found.spans, @formula_sources()) == @source.bytes
 }
+
+pub spec fn Paragraph.formula_sources(self) -> [Text] { @formulas.map(formula => formula.source) }
 
 pub spec fn describes(formula: Formula, span: Span, text: [u8], offset: Int) -> Bool {
   text.slice(span.open.start, span.close.end) == formula.source.bytes
