@@ -6,17 +6,30 @@ import ./groups { depth_change }
 import ./running_text { is_delimiter }
 import ./tokens { Kind, Token }
 
-// Braces, an environment or a display that's open. Its indexes are those of tokens.
+// What a scope holds by way of broken inline delimiters. Every index here is that of a token.
+type Broken =
+  | nothing
+  | only(Size)  // Just one, which stands directly in it.
+  | unpairable  // Several, or one that's in a nested scope.
+
+// Braces, an environment or a display that's open.
 data Scope {
   // This is none if it didn't open in this paragraph.
   start: Size? = none,
-  // How many broken inline delimiters came before it.
-  broken_before: Int = 0,
-  // The latest one that stands directly in it.
-  latest_broken: Size? = none,
-  // The only one of its latest `>` group, until its next `>` or `<` group ends.
+  // This leaves out the one that's waiting, which may yet turn out to be sound.
+  broken: Broken = :nothing,
+  // The only broken delimiter of its latest `>` group, until its next `>` or `<` group ends.
   waiting: Size? = none,
 }
+
+// The scopes that are open. `outer` starts with the outermost.
+data Scopes { innermost: Scope = Scope {}, outer: List<Scope> = [] }
+
+// A scope that has ended. `mark` is the `>` or `<` that makes it a column group, if it has one.
+data Ended { mark: u8?, broken: Broken }
+
+// The faults that a walk through the tokens hasn't reached yet.
+data FaultsAhead { rest: [Fault] }
 
 // Takes back the faults of the delimiters that pair in a description. `tokens` and `faults` are
 // those of a whole paragraph, in order.
@@ -38,50 +51,86 @@ fn find_pairs(text: [u8], tokens: [Token], faults: [Fault]) -> Set<Token> {
   claim never panics
   claim every token in result { is_in_a_pair(text, tokens, token) }
 
-  var paired = Set<Token>(), scope = Scope {}, outer_scopes = List<Scope>()
-  var faults_passed = 0
-  var broken = 0  // How many inline delimiters so far have no partner.
+  var paired = Set<Token>(), scopes = Scopes {}, ahead = FaultsAhead { rest: faults }
   for at, token in tokens {
-    invariant -2 * at <= broken <= at
-    invariant scope.is_open_at(text, tokens, at, level_at(tokens, at))
-    invariant every i, outer in outer_scopes {
-      outer.is_open_at(text, tokens, at, level_at(tokens, at) - outer_scopes.size + i)
-        and outer.waits_before(scope)
-        and every j in i + 1..outer_scopes.size { outer.waits_before(outer_scopes[j]) }
+    invariant scopes.are_open_at(text, tokens, at)
+
+    if ahead.take_at(token) is some(fault) and is_inline_delimiter(fault.token.kind) {
+      scopes.innermost.add_broken(at)
     }
 
-    if faults.get(faults_passed) is some(fault) and fault.token.start == token.start {
-      faults_passed += 1
-      if is_delimiter(token.kind) and fault.token.kind is not :double_dollar {
-        broken += 1
-        scope.latest_broken = at
-      }
-    }
-
-    if token.kind is :paragraph_break {
-      outer_scopes.clear()
-      scope = Scope {}
-    } else if level_change(token.kind) > 0 {
-      outer_scopes.push(replace(edit scope, Scope { start: at, broken_before: broken }))
-    } else if level_change(token.kind) < 0 {
-      ended = replace(edit scope, outer_scopes.pop() else Scope {})
-      start = ended.start else continue
-      has_only_one = token.kind is :close(:braces) and broken == ended.broken_before + 1
-      only = if has_only_one { ended.latest_broken } else { none }
-      if comes_after(text, '>', tokens[start]) {
-        scope.waiting = only
-      } else if comes_after(text, '<', tokens[start]) {
-        open = scope.waiting.take() else continue
-        close = only else continue
-        if not are_partners(tokens[open].kind, tokens[close].kind) { continue }
-        prove is_pair(text, tokens, open, close)
-        paired.extend([tokens[open], tokens[close]])
-        broken -= 2
-      }
+    ended = scopes.follow(text, tokens, at) else continue
+    if scopes.innermost.absorb(ended, tokens) is some((open, close)) {
+      prove is_pair(text, tokens, open, close)
+      paired.extend([tokens[open], tokens[close]])
     }
   }
 
   paired
+}
+
+// The fault that starts at this token, if one does. Each token has to be passed, in order.
+fn FaultsAhead.take_at(edit self, token: Token) -> read Fault? {
+  fault = try @rest.first()
+  if fault.token.start != token.start { return none }
+  @rest = @rest[1..]
+  fault
+}
+
+fn is_inline_delimiter(kind: Kind) -> Bool { is_delimiter(kind) and kind is not :double_dollar }
+
+// Opens or ends a scope, as the token at `at` asks. Returns the one that ended, if it opened in
+// this paragraph.
+//
+// Any end closes the innermost scope, whatever opened it. In sound source that's its own partner,
+// so only the depth has to be kept. In broken source, a loose opener and a loose end of another
+// kind cancel out, which can change the reports, but never a formula or a number.
+fn Scopes.follow(edit self, text: [u8], tokens: [Token], at: Size) -> Ended? {
+  kind = tokens[at].kind
+  if kind is :paragraph_break {
+    @outer.clear()
+    @innermost = Scope {}
+  } else if level_change(kind) > 0 {
+    @outer.push(replace(edit @innermost, Scope { start: at }))
+  } else if level_change(kind) < 0 {
+    scope = replace(edit @innermost, @outer.pop() else Scope {})
+    start = try scope.start
+    return Ended { mark: mark_before(text, tokens[start]), broken: scope.broken_at_end(kind) }
+  }
+
+  none
+}
+
+fn Scope.add_broken(edit self, at: Size) {
+  @broken = if @broken is :nothing { :only(at) } else { :unpairable }
+}
+
+// A delimiter that's still waiting is broken after all, and only a `}` can end a column group.
+fn Scope.broken_at_end(self, end: Kind) -> Broken {
+  if @waiting is not none { return :unpairable }
+  if @broken is :only(_) and end is not :close(:braces) { :unpairable } else { @broken }
+}
+
+// Takes in a scope that has ended directly inside this one. Returns the pair that it completes.
+fn Scope.absorb(edit self, inner: Ended, tokens: [Token]) -> (Size, Size)? {
+  if inner.mark is not none and @waiting.take() is some(open) {
+    if inner.partner_of(open, tokens) is some(close) { return (open, close) }
+    @broken = :unpairable
+  }
+
+  if inner.mark == '>' and inner.broken is :only(open) {
+    @waiting = open
+  } else if inner.broken is not :nothing {
+    @broken = :unpairable
+  }
+
+  none
+}
+
+// The delimiter that closes the one at `open`, if this is a `<` group that holds just that.
+fn Ended.partner_of(self, open: Size, tokens: [Token]) -> Size? {
+  :only(close) = @broken else return none
+  if @mark == '<' and are_partners(tokens[open].kind, tokens[close].kind) { close } else { none }
 }
 
 // How many more scopes are open after such a token than before it.
@@ -93,11 +142,15 @@ fn level_change(kind: Kind) -> Int {
   }
 }
 
-// Whether this token is a `{` that comes straight after `mark`. Commands such as `\>` don't count.
-fn comes_after(text: [u8], mark: u8, token: Token) -> Bool {
-  if token.kind is not :open(:braces) or text.get(token.start - 1) != mark { return false }
+// The `>` or `<` that comes straight before a `{`. Commands such as `\>` don't count.
+fn mark_before(text: [u8], token: Token) -> u8? {
+  if token.kind is not :open(:braces) { return none }
+  mark = try text.get(token.start - 1)
+  if mark is not '>' | '<' { return none }
+
   before = text[..token.start - 1]
-  (before.size - before.trim_end_chars("\\").size) % 2 == 0
+  backslashes = before.size - before.trim_end_chars("\\").size
+  if backslashes % 2 == 0 { mark } else { none }
 }
 
 table are_partners(open: Kind, close: Kind) -> Bool {
@@ -148,13 +201,21 @@ spec fn level_at(tokens: [Token], at: Int) -> Int {
   level_at(tokens, at - 1) + level_change(tokens[at - 1].kind)
 }
 
+spec fn Scopes.are_open_at(self, text: [u8], tokens: [Token], at: Int) -> Bool {
+  level = level_at(tokens, at)
+  @innermost.is_open_at(text, tokens, at, level) and every i, scope in @outer {
+    scope.is_open_at(text, tokens, at, level - @outer.size + i)
+      and scope.waits_before(@innermost)
+      and every j in i + 1..@outer.size { scope.waits_before(@outer[j]) }
+  }
+}
+
 spec fn Scope.is_open_at(self, text: [u8], tokens: [Token], at: Int, level: Int) -> Bool {
-  -2 * at <= @broken_before <= at
-    and (if @start is some(start) {
-      start < at and level_at(tokens, start + 1) == level and stays_open(tokens, start, at)
-    })
-    and (if @latest_broken is some(latest) {
-      (@start else -1) < latest < at and level_at(tokens, latest) == level
+  (if @start is some(start) {
+    start < at and level_at(tokens, start + 1) == level and stays_open(tokens, start, at)
+  })
+    and (if @broken is :only(only) {
+      (@start else -1) < only < at and level_at(tokens, only) == level
     })
     and if @waiting is some(open) {
       open < at
