@@ -27,54 +27,42 @@ pub fn scan_source(text: Str, open_block: Str?) -> Scanned? {
   claim (result is none) == (first is none)
 
   // A delimiter counts if, and only if, it isn't escaped, in a comment or in literal text.
-  claim if result is some(scanned) and first is some(start) {
-    opens_only_where_live(scanned.found, text.bytes, start)
+  claim if result is some(answer) and first is some(start) {
+    opens_only_where_live(answer.found, text.bytes, start)
       and tokens_after(text, open_block) is some(tokens)
-      and misses_no_delimiter(scanned, text.bytes, start, tokens)
-      and finds_plain_formulas(scanned, text.bytes, start)
+      and misses_no_delimiter(answer, text.bytes, start, tokens)
+      and finds_plain_formulas(answer, text.bytes, start)
   }
 
   // Just the marked rows go without a number, and inline delimiters don't affect how many get one,
   // or what those print.
-  claim if result is some(scanned) {
+  claim if result is some(answer) {
     tokens_after(text, open_block) is some(tokens)
-      and (every span in scanned.found.spans { skips_just_the_marked(span, tokens) })
-      and numbered_rows(scanned.found.spans) == numbers_used(text.bytes, tokens)
-      and events_of(scanned.found.cues) == events_in(text.bytes, tokens).all
-      and equation_count(events_of(scanned.found.cues)) == numbered_rows(scanned.found.spans)
-      and scanned.unfinished_block == unfinished_block(tokens)
+      and (every span in answer.found.spans { skips_just_the_marked(span, tokens) })
+      and numbered_rows(answer.found.spans) == numbers_used(text.bytes, tokens)
+      and events_of(answer.found.cues) == events_in(text.bytes, tokens).all
+      and equation_count(events_of(answer.found.cues)) == numbered_rows(answer.found.spans)
+      and answer.unfinished_block == unfinished_block(tokens)
   }
 
   tokens = try tokens_after(text, open_block)
-  var found = scan(text, tokens)
+  var scanned = Scanned { found: scan(text, tokens), unfinished_block: unfinished_block(tokens) }
 
   // The search for this is much shorter before the spans are edited.
-  prove first is some(start)
-    and finds_plain_formulas(
-      Scanned { found, unfinished_block: unfinished_block(tokens) },
-      text.bytes,
-      start,
-    )
+  prove first is some(start) and finds_plain_formulas(scanned, text.bytes, start)
+  annotate(edit scanned.found.spans, text, tokens)
 
-  annotate(edit found.spans, text, tokens)
-
-  // So far no delimiter is missed even without the pairs, and only theirs lose their reports.
-  spec faults = found.faults
-  prove first is some(start)
-    and misses_no_delimiter(
-      Scanned { found, unfinished_block: unfinished_block(tokens) },
-      text.bytes,
-      start,
-      [],
-    )
-  excuse_pairs(edit found.faults, text.bytes, tokens)
+  // So far each delimiter outside a formula is reported, and only those of pairs lose that.
+  spec faults = scanned.found.faults
+  prove first is some(start) and reports_all_outside_formulas(scanned, text.bytes, start)
+  excuse_pairs(edit scanned.found.faults, text.bytes, tokens)
   prove every at in 0..text.size {
     if has_fault_at(faults, at) {
-      has_fault_at(found.faults, at) or has_pair_at(text.bytes, tokens, at)
+      has_fault_at(scanned.found.faults, at) or has_pair_at(text.bytes, tokens, at)
     }
   }
 
-  Scanned { found, unfinished_block: unfinished_block(tokens) }
+  scanned
 }
 
 pub fn tokens_after(text: Str, open_block: Str?) -> List<Token>? {
@@ -102,11 +90,19 @@ spec fn opens_only_where_live(found: Findings, text: [u8], start: Int) -> Bool {
 // in a column description.
 spec fn misses_no_delimiter(scanned: Scanned, text: [u8], start: Int, tokens: [Token]) -> Bool {
   every at in 0..text.size {
-    if is_read(scanned, text, start, at)
-        and sign_at(text, at) is some(:dollar | :open(_) | :close(_)) {
+    if has_delimiter_at(scanned, text, start, at) {
       has_formula_at(scanned.found, at)
         or has_fault_at(scanned.found.faults, at)
         or has_pair_at(text, tokens, at)
+    }
+  }
+}
+
+// The same, before the pairs have been excused.
+spec fn reports_all_outside_formulas(scanned: Scanned, text: [u8], start: Int) -> Bool {
+  every at in 0..text.size {
+    if has_delimiter_at(scanned, text, start, at) {
+      has_formula_at(scanned.found, at) or has_fault_at(scanned.found.faults, at)
     }
   }
 }
@@ -135,6 +131,10 @@ spec fn is_plain_formula(text: [u8], open: Int, close: Int) -> Bool {
 
 spec fn is_read(scanned: Scanned, text: [u8], start: Int, at: Int) -> Bool {
   is_live(text, start, at) and if scanned.unfinished_block is some(block) { at < block.end }
+}
+
+spec fn has_delimiter_at(scanned: Scanned, text: [u8], start: Int, at: Int) -> Bool {
+  is_read(scanned, text, start, at) and sign_at(text, at) is some(:dollar | :open(_) | :close(_))
 }
 
 spec fn has_formula_at(found: Findings, at: Int) -> Bool {
