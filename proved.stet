@@ -3,7 +3,7 @@
 
 import ./scan/containment { intertext_displays, outline }
 import ./scan/cues { Event }
-import ./scan/event_order { equation_count, events_of, inline_delimiters_change_no_event }
+import ./scan/event_order { equation_count, events_of, the_outline_decides_the_events }
 import ./scan/findings { numbered_rows }
 import ./scan/source { tokens_after }
 import ./separator { Formula, Numbering }
@@ -13,8 +13,8 @@ import ./stream/numbering { are_printed_as }
 import ./stream/sequence { Sequence, replay }
 import ./stream/spelling { text_of }
 
-// Adding or leaving out inline delimiters in one paragraph changes nothing in any other, not even
-// an automatic number, a printed one or a key. Only the locations may move.
+// Adding or leaving out running-text delimiters in one paragraph changes nothing in any other, not
+// even an automatic number, a printed one or a key. Only the locations may move.
 pub proof fn an_unclosed_formula_is_contained(
   sound: [Paragraph],
   broken: [Paragraph],
@@ -34,7 +34,7 @@ pub proof fn an_unclosed_formula_is_contained(
     if last == changed
         and tokens_after(sound[last].source, block) is some(a)
         and tokens_after(broken[last].source, block) is some(b) {
-      inline_delimiters_change_no_event(sound[last].source.bytes, a, broken[last].source.bytes, b)
+      the_outline_decides_the_events(sound[last].source.bytes, a, broken[last].source.bytes, b)
     }
 
     prove events_of(sound[last].found.cues) == events_of(broken[last].found.cues)
@@ -153,16 +153,17 @@ spec fn is_cut(paragraphs: [Text], pending: Str) -> Bool {
 spec fn are_alike(sound: [Paragraph], broken: [Paragraph], changed: Int) -> Bool {
   sound.size == broken.size and every i in 0..sound.size {
     if i == changed {
-      differ_only_inline(sound[i].source, broken[i].source, sound[i].block_before)
+      share_an_outline(sound[i].source, broken[i].source, sound[i].block_before)
     } else {
       sound[i].source == broken[i].source
     }
   }
 }
 
-// Whether two paragraphs have the same kinds of token, apart from inline delimiters. Their words
-// may differ too, except in a display that has an `\intertext`, where just those delimiters may.
-spec fn differ_only_inline(a: Str, b: Str, block: Str?) -> Bool {
+// Whether two paragraphs have the same kinds of token, apart from running-text delimiters. Their
+// words may differ too, except in a display that has an `\intertext`, where just those delimiters
+// may.
+spec fn share_an_outline(a: Str, b: Str, block: Str?) -> Bool {
   tokens_after(a, block) is some(a_tokens)
     and tokens_after(b, block) is some(b_tokens)
     and outline(a_tokens) == outline(b_tokens)

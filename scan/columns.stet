@@ -3,8 +3,7 @@
 
 import ./findings { Fault }
 import ./groups { depth_change }
-import ./running_text { is_delimiter }
-import ./tokens { Kind, Token }
+import ./tokens { Kind, Token, is_inline_delimiter }
 
 // What a scope holds by way of broken inline delimiters. Every index here is that of a token.
 type Broken =
@@ -76,8 +75,6 @@ fn FaultsAhead.take_at(edit self, token: Token) -> read Fault? {
   @rest = @rest[1..]
   fault
 }
-
-fn is_inline_delimiter(kind: Kind) -> Bool { is_delimiter(kind) and kind is not :double_dollar }
 
 // Opens or ends a scope, as the token at `at` asks. Returns the one that ended, if it opened in
 // this paragraph.

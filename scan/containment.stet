@@ -1,13 +1,13 @@
 // Says for the claims how many equation numbers a paragraph uses up, in a way that can't see its
-// inline delimiters. A scan is proved to agree, so an unclosed formula shifts no later number.
+// running-text delimiters. A scan is proved to agree, so an unclosed formula shifts no later
+// number.
 
 import ./bare_display { bare_text, bare_tokens }
 import ./empty_rows { prose_that_ends_rows }
 import ./groups { depth_change, groups_in, is_group, kept, partners_of }
 import ./paragraph { cuts_off_a_display }
 import ./rows { are_tokens_of, numbers_its_rows }
-import ./running_text { is_delimiter }
-import ./tokens { Kind, Token, relative_to }
+import ./tokens { Kind, Token, is_running_text_delimiter, relative_to }
 
 pub spec fn numbers_used(text: [u8], tokens: [Token]) -> Int {
   opaque
@@ -17,7 +17,11 @@ pub spec fn numbers_used(text: [u8], tokens: [Token]) -> Int {
 
 // The kinds of the tokens, without `$`, `$$`, `\(`, `\)` and the ends of a `math` environment.
 pub spec fn outline(tokens: [Token]) -> [Kind] {
-  tokens.filter_map(token => if is_delimiter(token.kind) { none } else { some(token.kind) })
+  tokens.filter_map(token => if is_running_text_delimiter(token.kind) {
+    none
+  } else {
+    some(token.kind)
+  })
 }
 
 // The numbers used by the displays that have no `\intertext`, and the display that's still open.
@@ -76,7 +80,7 @@ spec fn kept_kinds(kinds: [Kind], has_partner: [Bool]) -> [Kind] {
 }
 
 // Whether an `\intertext` ends a row depends on the very text before it. So a display that has one
-// is described in full, though without its inline delimiters or its place in the paragraph.
+// is described in full, though without its running-text delimiters or its place in the paragraph.
 pub spec data Display { opener: Kind, outline: List<Kind>, body: List<u8>, tokens: List<Token> }
 
 pub spec fn intertext_displays(text: [u8], tokens: [Token]) -> [Display] {
@@ -159,17 +163,18 @@ pub proof fn one_more_token(text: [u8], tokens: [Token], at: Int) {
 
   the_same_display_is_open(tokens[..at])
   prove outline(tokens[..at + 1])
-    == outline(tokens[..at]) + if is_delimiter(tokens[at].kind) { [] } else { [tokens[at].kind] }
+    == outline(tokens[..at])
+      + if is_running_text_delimiter(tokens[at].kind) { [] } else { [tokens[at].kind] }
 }
 
-// The same ends of groups are loose, with or without the inline delimiters.
-pub proof fn balancing_ignores_delimiters(tokens: [Token], has_partner: [Bool]) {
+// The same ends of groups are loose, with or without the running-text delimiters.
+pub proof fn balancing_follows_the_outline(tokens: [Token], has_partner: [Bool]) {
   claim groups_in(tokens) == outline(tokens).filter(is_group)
   claim outline(kept(tokens, has_partner)).has(:intertext) == outline(tokens).has(:intertext)
   claim outline(kept(tokens, has_partner)) == kept_kinds(outline(tokens), has_partner)
 
   if tokens.size > 0 {
-    balancing_ignores_delimiters(tokens[..tokens.size - 1], has_partner)
+    balancing_follows_the_outline(tokens[..tokens.size - 1], has_partner)
   }
 }
 

@@ -1,13 +1,12 @@
-// Says for the claims which events a paragraph's printed numbers follow, and proves that its inline
-// delimiters can't change them. A scan is proved to agree.
+// Says for the claims which events a paragraph's printed numbers follow, and proves that its
+// running-text delimiters can't change them. A scan is proved to agree.
 
 import ./containment {
   intertext_displays, numbers_used, open_display, outline, the_same_display_is_open,
 }
 import ./cues { Cue, Event }
 import ./paragraph { cuts_off_a_display }
-import ./running_text { is_delimiter }
-import ./tokens { Kind, Token }
+import ./tokens { Kind, Token, is_running_text_delimiter }
 
 // The events of some cues, without the labels, which change no number.
 pub spec fn events_of(found: [Cue]) -> [Event] {
@@ -57,7 +56,7 @@ pub spec fn command(kind: Kind) -> [Event] {
   }
 }
 
-pub proof fn inline_delimiters_change_no_event(a_text: [u8], a: [Token], b_text: [u8], b: [Token]) {
+pub proof fn the_outline_decides_the_events(a_text: [u8], a: [Token], b_text: [u8], b: [Token]) {
   require outline(a) == outline(b)
   require intertext_displays(a_text, a) == intertext_displays(b_text, b)
   decreases a.size + b.size
@@ -67,15 +66,15 @@ pub proof fn inline_delimiters_change_no_event(a_text: [u8], a: [Token], b_text:
   b_earlier = b[..max(b.size - 1, 0)]
   the_same_display_is_open(a_earlier)
   the_same_display_is_open(b_earlier)
-  if a.last() is some(token) and is_delimiter(token.kind) {
-    inline_delimiters_change_no_event(a_text, a_earlier, b_text, b)
-  } else if b.last() is some(token) and is_delimiter(token.kind) {
-    inline_delimiters_change_no_event(a_text, a, b_text, b_earlier)
+  if a.last() is some(token) and is_running_text_delimiter(token.kind) {
+    the_outline_decides_the_events(a_text, a_earlier, b_text, b)
+  } else if b.last() is some(token) and is_running_text_delimiter(token.kind) {
+    the_outline_decides_the_events(a_text, a, b_text, b_earlier)
   } else if a.size > 0 and b.size > 0 {
     prove outline(a) == outline(a_earlier) + [a[a.size - 1].kind]
     prove outline(b) == outline(b_earlier) + [b[b.size - 1].kind]
     prove outline(a_earlier) == outline(b_earlier) and a[a.size - 1].kind == b[b.size - 1].kind
-    inline_delimiters_change_no_event(a_text, a_earlier, b_text, b_earlier)
+    the_outline_decides_the_events(a_text, a_earlier, b_text, b_earlier)
     prove numbers_used(a_text, a) == numbers_used(b_text, b)
     prove numbers_used(a_text, a_earlier) == numbers_used(b_text, b_earlier)
   }

@@ -8,8 +8,8 @@ import ./findings {
 }
 import ./groups { balance }
 import ./rows { find_rows, has_mark, numbers_its_rows }
-import ./running_text { is_closed_at_once, is_delimiter }
-import ./tokens { Kind, Token, is_as_read, move_origin, starts_a_token }
+import ./running_text { is_closed_at_once }
+import ./tokens { Kind, Token, is_as_read, is_running_text_delimiter, move_origin, starts_a_token }
 
 // Each list is in the order of the text.
 pub data Findings { spans: List<Span> = [], faults: List<Fault> = [], cues: List<Cue> = [] }
@@ -29,8 +29,8 @@ pub fn scan(text: Str, tokens: [Token]) -> Findings {
   // found.
   claim every token in tokens { result.accounts_for(token, tokens) }
 
-  // Each display that's closed is found, whatever inline delimiters are in it or around it. Any
-  // other delimiter of a display is reported.
+  // Each display that's closed is found, whatever running-text delimiters are in it or around it.
+  // Any other delimiter of a display is reported.
   claim every close in 0..tokens.size {
     every open in 0..close {
       if is_closed_display(tokens, open, close) {
@@ -41,7 +41,7 @@ pub fn scan(text: Str, tokens: [Token]) -> Findings {
 
   claim every token in tokens { result.pairs_or_reports(token) }
 
-  // How many numbers the paragraph uses doesn't depend on its inline delimiters.
+  // How many numbers the paragraph uses doesn't depend on its running-text delimiters.
   claim numbered_rows(result.spans) == containment.numbers_used(text.bytes, tokens)
 
   // Nor does the order of its equations, sections and sets.
@@ -146,7 +146,7 @@ fn read_display(
     == containment.numbers_of(text.bytes, open, body, close)
 
   spec has_partner = groups.partners_of(groups.groups_in(body))
-  proof containment.balancing_ignores_delimiters(body, has_partner)
+  proof containment.balancing_follows_the_outline(body, has_partner)
   proof containment.balancing_ignores_positions(body, has_partner, open.end)
   var balanced = balance(body)
 
@@ -169,7 +169,7 @@ pub spec fn skips_just_the_marked(span: Span, tokens: [Token]) -> Bool {
 }
 
 pub spec fn Findings.accounts_for(self, token: Token, tokens: [Token]) -> Bool {
-  not is_delimiter(token.kind)
+  not is_running_text_delimiter(token.kind)
     or is_in_a_formula(@spans, token)
     or (is_reported(@faults, token) and not is_closed_at_once(tokens, token))
 }

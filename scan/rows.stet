@@ -1,12 +1,11 @@
 // Splits a display into its equations, and decides which of them get an automatic number.
 
-import ./bare_display { without_delimiters }
+import ./bare_display { strip_display }
 import ./containment { RowCount, bare_form, count_rows, numbers_in_display, outline, unmarked_rows }
 import ./empty_rows { prose_that_ends_rows }
 import ./findings { RowSpan }
 import ./groups { depth_change }
-import ./running_text { is_delimiter }
-import ./tokens { Kind, Token, is_in_order, relative_to }
+import ./tokens { Kind, Token, is_in_order, is_running_text_delimiter, relative_to }
 
 // `tokens` are those of `body`, with positions from its start, and their groups have to be
 // balanced. So nothing outside a display can affect its rows.
@@ -23,7 +22,7 @@ pub fn find_rows(opener: Kind, body: [u8], tokens: [Token]) -> List<RowSpan> {
     row.is_numbered == (numbers_its_rows(opener) and not has_mark(tokens, row.start, row.end))
   }
 
-  // Every `\\` outside a group counts, and no inline delimiter does.
+  // Every `\\` outside a group counts, and no running-text delimiter does.
   claim result.count(row => row.is_numbered)
     == if outline(tokens).has(:intertext) {
       numbers_in_display(bare_form(opener, body, tokens))
@@ -36,16 +35,16 @@ pub fn find_rows(opener: Kind, body: [u8], tokens: [Token]) -> List<RowSpan> {
     else => (false, false)
   }
 
-  // Rows are judged without their inline delimiters. Otherwise an unclosed formula could fill an
-  // empty row, and shift every number after it.
+  // Rows are judged without their running-text delimiters. Otherwise an unclosed formula could fill
+  // an empty row, and shift every number after it.
   var prose_ends_row = List<Bool>()
   if tokens.any(token => token.kind is :intertext) {
-    bare = without_delimiters(body, tokens)
+    bare = strip_display(body, tokens)
     prose_ends_row = prose_that_ends_rows(opener, bare.text, bare.tokens)
   }
 
   var rows = List<RowSpan>(), start = 0, is_exempt = false, depth = 0
-  var bare_count = 0  // How many of the tokens so far aren't inline delimiters.
+  var bare_count = 0  // How many of the tokens so far aren't running-text delimiters.
   for at, token in tokens {
     // The open row starts before every token that's left.
     invariant start <= body.size and every i in at..tokens.size { start <= tokens[i].start }
@@ -59,7 +58,7 @@ pub fn find_rows(opener: Kind, body: [u8], tokens: [Token]) -> List<RowSpan> {
         == RowCount { unmarked: rows.count(row => row.is_numbered), is_marked: is_exempt, depth }
     }
 
-    if is_delimiter(token.kind) { continue }
+    if is_running_text_delimiter(token.kind) { continue }
     bare_count += 1
     depth += depth_change(token.kind)
     if token.kind is :no_number | :tag { is_exempt = true }

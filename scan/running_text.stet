@@ -1,8 +1,8 @@
-// Pairs the delimiters that may stand in running text: `$`, `$$`, `\(` and the `math` environment.
+// Pairs the running-text delimiters: `$`, `$$`, `\(` and the `math` environment.
 
 import ./findings { Fault, RowSpan, Span, is_in_a_formula, is_reported, unmatched }
 import ./groups { depth_after, is_balanced, is_group }
-import ./tokens { Kind, Token, is_as_read, starts_a_token }
+import ./tokens { Kind, Token, is_as_read, is_running_text_delimiter, starts_a_token }
 
 // Returns the outermost formulas in order, and adds the broken delimiters to `faults`. The
 // groups in `tokens` have to be balanced.
@@ -18,7 +18,9 @@ pub fn find_spans(tokens: [Token], edit faults: List<Fault>) -> List<Span> {
   // No delimiter is dropped in silence.
   claim every fault in old faults { faults.has(fault) }
   claim every token in tokens {
-    if is_delimiter(token.kind) { is_in_a_formula(result, token) or is_reported(faults, token) }
+    if is_running_text_delimiter(token.kind) {
+      is_in_a_formula(result, token) or is_reported(faults, token)
+    }
   }
 
   // Nor is a plain formula taken for a broken one.
@@ -39,7 +41,7 @@ pub fn find_spans(tokens: [Token], edit faults: List<Fault>) -> List<Span> {
     }
 
     invariant every i in 0..at {
-      if is_delimiter(tokens[i].kind) {
+      if is_running_text_delimiter(tokens[i].kind) {
         is_in_a_formula(spans, tokens[i])
           or is_reported(faults, tokens[i])
           or is_part_of(opener, tokens[i])
@@ -77,7 +79,7 @@ pub fn find_spans(tokens: [Token], edit faults: List<Fault>) -> List<Span> {
     } else if opener is some(open) and token.closes(open) {
       add_outermost(edit spans, open, token)
       opener = none
-    } else if is_delimiter(token.kind) {
+    } else if is_running_text_delimiter(token.kind) {
       // Formulas only nest by way of a group, so any other delimiter shows that this one is broken.
       abandon(edit opener, edit faults)
       if token.kind is :close(_) { faults.push(unmatched(token)) } else { opener = token }
@@ -99,14 +101,6 @@ fn read_token(tokens: [Token], at: Size, opener: Token?) -> Token {
   next = tokens.get(at + 1) else return token
   if next.kind is not :dollar or next.start != token.end { return token }
   Token { kind: :double_dollar, start: token.start, end: next.end }
-}
-
-pub fn is_delimiter(kind: Kind) -> Bool {
-  match kind {
-    :dollar | :double_dollar | :open(:parentheses) | :close(:parentheses) => true
-    :open(:math(environment)) | :close(:math(environment)) => not environment.family.is_display
-    else => false
-  }
 }
 
 fn abandon(edit opener: Token?, edit faults: List<Fault>) {
@@ -135,7 +129,7 @@ fn add_outermost(edit spans: List<Span>, open: Token, close: Token) {
 }
 
 pub spec fn is_unnumbered(span: Span) -> Bool {
-  is_delimiter(span.open.kind) and every row in span.rows { not row.is_numbered }
+  is_running_text_delimiter(span.open.kind) and every row in span.rows { not row.is_numbered }
 }
 
 spec fn is_part_of(opener: Token?, token: Token) -> Bool {
@@ -145,7 +139,7 @@ spec fn is_part_of(opener: Token?, token: Token) -> Bool {
 // Whether the next token closes this one, with some text between them, as in `$a + \pi$` or
 // `\(a\)`, and no dollar sign comes straight before it.
 pub spec fn is_closed_at_once(tokens: [Token], open: Token) -> Bool {
-  is_delimiter(open.kind)
+  is_running_text_delimiter(open.kind)
     and (every other in tokens { other.kind is not :dollar or other.end != open.start })
     and any close in tokens {
       close.closes(open)
@@ -156,7 +150,7 @@ pub spec fn is_closed_at_once(tokens: [Token], open: Token) -> Bool {
 
 spec fn is_earlier_delimiter(tokens: [Token], at: Int, open: Token) -> Bool {
   starts_a_token(tokens, open.start)
-    and is_delimiter(open.kind)
+    and is_running_text_delimiter(open.kind)
     and tokens.get(at - 1) is some(latest)
     and open.end <= latest.end
 }

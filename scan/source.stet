@@ -34,8 +34,8 @@ pub fn scan_source(text: Str, open_block: Str?) -> Scanned? {
       and finds_plain_formulas(answer, text.bytes, start)
   }
 
-  // Just the marked rows go without a number, and inline delimiters don't affect how many get one,
-  // or what those print.
+  // Just the marked rows go without a number, and running-text delimiters don't affect how many get
+  // one, or what those print.
   claim if result is some(answer) {
     tokens_after(text, open_block) is some(tokens)
       and (every span in answer.found.spans { skips_just_the_marked(span, tokens) })

@@ -43,6 +43,20 @@ pub type Kind =
 
 pub type CounterValue = Int where -1 <= it <= 999
 
+// Whether this opens or closes an inline formula: `$`, `\(`, `\)` or an end of `math`.
+pub fn is_inline_delimiter(kind: Kind) -> Bool {
+  match kind {
+    :dollar | :open(:parentheses) | :close(:parentheses) => true
+    :open(:math(environment)) | :close(:math(environment)) => not environment.family.is_display
+    else => false
+  }
+}
+
+// Whether this is paired in running text, after `\[` and the display environments have been.
+pub fn is_running_text_delimiter(kind: Kind) -> Bool {
+  is_inline_delimiter(kind) or kind is :double_dollar
+}
+
 // A mark, which takes up the bytes `start..end` of its paragraph.
 pub data Token { kind: Kind, start: Size, end: Size } where start < end
 
