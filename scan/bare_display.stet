@@ -2,8 +2,7 @@
 // them.
 
 import ./containment { outline }
-import ./rows { are_tokens_of }
-import ./tokens { Token, is_running_text_delimiter }
+import ./tokens { Token, are_tokens_of, is_running_text_delimiter }
 
 // What's left. The tokens' positions are in `text`.
 pub data BareDisplay { text: List<u8>, tokens: List<Token> }

@@ -3,13 +3,13 @@
 import ./annotations { read_label }
 import ./event_order { commands_in, equations, events_of }
 import ./findings { Span, span_around }
-import ./tokens { CounterValue, Kind, Token }
+import ./tokens { SectionCounterValue, Kind, Token }
 
 pub type Event =
   | equation  // A row that gets an automatic number.
   | section
   | appendix
-  | section_counter(CounterValue?)
+  | section_counter(SectionCounterValue?)
   // The two ends of a set, which is a `subequations` environment.
   | set_start
   | set_end

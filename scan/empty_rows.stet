@@ -1,8 +1,7 @@
 // Decides whether a row of a display is still empty.
 
 import ./groups { depth_change }
-import ./rows { are_tokens_of }
-import ./tokens { Kind, Token, is_in_order, letters, skip_blanks }
+import ./tokens { Kind, Token, are_tokens_of, is_in_order, letters, skip_blanks }
 
 // For each token, whether it's an `\intertext` that ends a row, which it does outside any group
 // unless the row is still empty. The groups have to be balanced.

@@ -5,7 +5,7 @@ import ./containment { RowCount, bare_form, count_rows, numbers_in_display, outl
 import ./empty_rows { prose_that_ends_rows }
 import ./findings { RowSpan }
 import ./groups { depth_change }
-import ./tokens { Kind, Token, is_in_order, is_running_text_delimiter, relative_to }
+import ./tokens { Kind, Token, are_tokens_of, is_running_text_delimiter, relative_to }
 
 // `tokens` are those of `body`, with positions from its start, and their groups have to be
 // balanced. So nothing outside a display can affect its rows.
@@ -75,10 +75,6 @@ pub fn find_rows(opener: Kind, body: [u8], tokens: [Token]) -> List<RowSpan> {
 
   rows.push(RowSpan { start, end: body.size, is_numbered: is_numbered and not is_exempt })
   rows
-}
-
-pub spec fn are_tokens_of(body: [u8], tokens: [Token]) -> Bool {
-  is_in_order(tokens) and every token in tokens { token.end <= body.size }
 }
 
 // Whether one row may stop at `end` and the next begin at `start`.

@@ -7,7 +7,7 @@ import ./tokens { Kind, Token, is_as_read, is_running_text_delimiter, starts_a_t
 // Returns the outermost formulas in order, and adds the broken delimiters to `faults`. The
 // groups in `tokens` have to be balanced.
 //
-// A formula has to close in the group that opened it, before that group's next heading or item.
+// A formula has to close in the group that opened it, before that group's next section or barrier.
 // Each group inside it starts afresh, which is how `$a \text{ if $b$}$` is one formula, whichever
 // macro it is that holds the prose.
 pub fn find_spans(tokens: [Token], edit faults: List<Fault>) -> List<Span> {
@@ -28,8 +28,8 @@ pub fn find_spans(tokens: [Token], edit faults: List<Fault>) -> List<Span> {
     if is_closed_at_once(tokens, token) { is_in_a_formula(result, token) }
   }
 
-  // A formula holds no heading or item, except in a group of its own.
-  claim every span in result { stops_at_headings(tokens, span) }
+  // A formula holds no section or barrier, such as an item, except in a group of its own.
+  claim every span in result { stops_at_barriers(tokens, span) }
 
   var spans = List<Span>(), at = 0
   var opener: Token? = none           // The formula that's open in the innermost group.
@@ -58,9 +58,9 @@ pub fn find_spans(tokens: [Token], edit faults: List<Fault>) -> List<Span> {
 
     invariant every span in spans { at > 0 and span.close.end <= tokens[at - 1].end }
 
-    invariant if opener is some(open) { passes_no_heading(tokens, open, at, outer_openers.size) }
+    invariant if opener is some(open) { passes_no_barrier(tokens, open, at, outer_openers.size) }
     invariant every depth, outer in outer_openers {
-      if outer is some(open) { passes_no_heading(tokens, open, at, depth) }
+      if outer is some(open) { passes_no_barrier(tokens, open, at, depth) }
     }
 
     token = read_token(tokens, at, opener)
@@ -83,7 +83,7 @@ pub fn find_spans(tokens: [Token], edit faults: List<Fault>) -> List<Span> {
       // Formulas only nest by way of a group, so any other delimiter shows that this one is broken.
       abandon(edit opener, edit faults)
       if token.kind is :close(_) { faults.push(unmatched(token)) } else { opener = token }
-    } else if token.kind is :section | :heading {
+    } else if token.kind is :section | :barrier {
       abandon(edit opener, edit faults)
     }
   }
@@ -155,29 +155,30 @@ spec fn is_earlier_delimiter(tokens: [Token], at: Int, open: Token) -> Bool {
     and open.end <= latest.end
 }
 
-spec fn stops_at_headings(tokens: [Token], span: Span) -> Bool {
+spec fn stops_at_barriers(tokens: [Token], span: Span) -> Bool {
   any close in 0..tokens.size {
     tokens[close].start == span.close.start and any open in 0..close {
       tokens[open].start == span.open.start
-        and has_no_heading(tokens, open, close, depth_after(tokens[..open]))
+        and has_no_barrier(tokens, open, close, depth_after(tokens[..open]))
     }
   }
 }
 
-// Whether `opener` is at this depth, and no heading has stood beside it before the index `at`.
-spec fn passes_no_heading(tokens: [Token], opener: Token, at: Int, depth: Int) -> Bool {
+// Whether `opener` is at this depth, and no section or barrier has stood beside it before the index
+// `at`.
+spec fn passes_no_barrier(tokens: [Token], opener: Token, at: Int, depth: Int) -> Bool {
   at <= tokens.size and any open in 0..at {
     tokens[open].start == opener.start
       and depth_after(tokens[..open]) == depth
-      and has_no_heading(tokens, open, at, depth)
+      and has_no_barrier(tokens, open, at, depth)
   }
 }
 
-// Whether each heading or item among the indexes `start..end` is deeper than `depth`.
-spec fn has_no_heading(tokens: [Token], start: Int, end: Int, depth: Int) -> Bool {
+// Whether each section or barrier among the indexes `start..end` is deeper than `depth`.
+spec fn has_no_barrier(tokens: [Token], start: Int, end: Int, depth: Int) -> Bool {
   require 0 <= start and end <= tokens.size
 
   every at in start..end {
-    if tokens[at].kind is :section | :heading { depth_after(tokens[..at]) > depth }
+    if tokens[at].kind is :section | :barrier { depth_after(tokens[..at]) > depth }
   }
 }

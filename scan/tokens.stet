@@ -33,15 +33,16 @@ pub type Kind =
   | intertext  // `\intertext` or `\shortintertext`, without the prose that follows it.
   // Each of these keeps its equation from getting an automatic number.
   | no_number  // `\notag` or `\nonumber`
-  | tag        // `\tag`, without its star or braces.
-  | section    // `\section`, if a title follows it, with no star.
-  | heading    // Any other `\section`, a lesser heading, `\item` or `\bibitem`.
+  | tag  // `\tag`, without its star or braces.
+  // Each of these ends the inline formula or `$$` display that's open beside it.
+  | section  // `\section`, if a title follows it, with no star.
+  | barrier  // Any other `\section`, even a mere mention, a lesser heading, `\item` or `\bibitem`.
   | appendix
   | label  // `\label`, without its key.
   // `\setcounter{section}`, with the value that follows it if that's well formed.
-  | section_counter(CounterValue?)
+  | section_counter(SectionCounterValue?)
 
-pub type CounterValue = Int where -1 <= it <= 999
+pub type SectionCounterValue = Int where -1 <= it <= 999
 
 // Whether this opens or closes an inline formula: `$`, `\(`, `\)` or an end of `math`.
 pub fn is_inline_delimiter(kind: Kind) -> Bool {
@@ -186,14 +187,14 @@ fn read_command(text: Str, at: Size) -> Step {
     "intertext" | "shortintertext" => Step { end, kind: :intertext }
     "section" => {
       has_title = text.get(skip_blanks(text.bytes, end)) is some('{' | '[')
-      Step { end, kind: if has_title { :section } else { :heading } }
+      Step { end, kind: if has_title { :section } else { :barrier } }
     }
     "subsection" | "subsubsection" | "paragraph" | "item" | "bibitem" => Step {
       end,
-      kind: :heading,
+      kind: :barrier,
     }
     "appendix" => Step { end, kind: :appendix }
-    "setcounter" => read_counter(text, end)
+    "setcounter" => read_section_counter(text, end)
     "label" => Step { end, kind: :label }
     "par" => Step { end, kind: :paragraph_break }
     "verb" | "url" | "href" | "nolinkurl" | "path" | "lstinline" => {
@@ -205,7 +206,7 @@ fn read_command(text: Str, at: Size) -> Step {
 
 // Reads the name after the `\setcounter` that ends at `at`. With any other counter than `section`,
 // the command is just another word.
-fn read_counter(text: Str, at: Size) -> Step {
+fn read_section_counter(text: Str, at: Size) -> Step {
   require at <= text.size
   claim at <= result.end <= text.size and is_skippable(text.bytes, at, result.end)
   claim if result.kind is some(kind) { kind is :section_counter(_) }
@@ -220,7 +221,7 @@ fn read_counter(text: Str, at: Size) -> Step {
 }
 
 // The value of the `{n}` that `text` starts with.
-fn counter_value(text: [u8]) -> CounterValue? {
+fn counter_value(text: [u8]) -> SectionCounterValue? {
   if text.first() != '{' { return none }
   start = text.skip(1, " ")
   end = text.skip(start, digits_and_minus)
@@ -229,7 +230,7 @@ fn counter_value(text: [u8]) -> CounterValue? {
   value = text[start..end]
   if value == "-1" { return -1 }
   if value.size > 3 { return none }
-  CounterValue.of(try value.parse_digits(10))
+  SectionCounterValue.of(try value.parse_digits(10))
 }
 
 // Passes over the literal text of the `command` that ends at `at`, if it has any.
@@ -296,6 +297,11 @@ pub spec fn starts_a_token(tokens: [Token], at: Int) -> Bool {
 // Whether the tokens are in order, and none was made by pairing.
 pub spec fn is_as_read(tokens: [Token]) -> Bool {
   is_in_order(tokens) and every token in tokens { token.kind is not :double_dollar }
+}
+
+// Whether the tokens are in order, and inside `text`.
+pub spec fn are_tokens_of(text: [u8], tokens: [Token]) -> Bool {
+  is_in_order(tokens) and every token in tokens { token.end <= text.size }
 }
 
 // Whether each token ends before any later one starts.

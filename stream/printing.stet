@@ -1,7 +1,7 @@
 // Works out what each automatically numbered row prints.
 
 import /scan/cues { Event }
-import /scan/tokens { CounterValue }
+import /scan/tokens { SectionCounterValue }
 import ./sequence { Number, Sequence, last_ordinal }
 import ./spelling
 
@@ -73,12 +73,12 @@ pub fn Printer.follow(edit self, event: Event) {
 pub fn Printer.carries_on(self) -> Bool { @last.section is not none and @last.ordinal > 0 }
 
 // Whether numbers run by section, and this value of the counter can't be followed.
-pub fn Printer.ignores(self, value: CounterValue?) -> Bool {
+pub fn Printer.ignores(self, value: SectionCounterValue?) -> Bool {
   @last.section is not none and @section_after(value) is none
 }
 
 // The section that follows this value of the counter, if there is one. No letter comes before A.
-fn Printer.section_after(self, value: CounterValue?) -> Section? {
+fn Printer.section_after(self, value: SectionCounterValue?) -> Section? {
   ordinal = 1 + try value
   if ordinal == 0 and @next_section.is_appendix { return none }
   Section { ..@next_section, ordinal }
