@@ -10,8 +10,8 @@ import ./stream/buffer { Buffer }
 import ./stream/history { Paragraph }
 import ./stream/ledger { Ledger }
 import ./stream/locations { Locator }
-import ./stream/numbering { NumberQueue }
-import ./stream/printing { Printer, Serial }
+import ./stream/numbering { NumberQueue, Serial }
+import ./stream/printing { Printer }
 import ./stream/rendering { render_formulas }
 import ./stream/sequence { Sequence, replay }
 import ./stream/splicing
@@ -19,7 +19,7 @@ import ./stream/splicing
 pub type Location = locations.Location
 pub type Row = numbering.Row
 pub type PrintedNumber = findings.PrintedNumber
-pub type Numbering = printing.Numbering
+pub type Numbering = numbering.Numbering
 pub type Style = findings.Style
 pub type Flaw = findings.Flaw
 

@@ -9,8 +9,7 @@ import /scan/source { scan_source, tokens_after }
 import /separator { Formula, Label, Output, Problem }
 import ./buffer
 import ./ledger { lists_the_keys }
-import ./numbering { are_numbered_after, are_printed_as }
-import ./printing { Numbering }
+import ./numbering { Numbering, are_numbered_after, are_printed_as }
 import ./sequence { Sequence, replay }
 import ./splicing { spliced }
 

@@ -5,8 +5,8 @@ import /scan/cues { Cue }
 import /scan/findings { LabelSpan, PrintedNumber, Span }
 import /separator { Formula, Label, Problem }
 import ./locations { Location, Locator }
-import ./numbering { Row }
-import ./printing { Printer, Serial }
+import ./numbering { Row, Serial }
+import ./printing { Printer }
 
 pub type Ledger {
   // A paragraph's labels in prose are added before those in its displays.

@@ -1,9 +1,41 @@
-// Hands out an article's equation numbers.
+// Says what an equation's numbers are, and hands them out to a paragraph's rows.
 
 import /scan/findings { PrintedNumber, RowSpan }
-import ./printing { Serial }
 import ./sequence { Number }
 import ./spelling
+
+// How an article's printed numbers run.
+pub type Numbering =
+  // 1, 2, 3.
+  | straight_through
+  // 1.1, 1.2, 2.1, and A.1 in an appendix.
+  | by_section
+
+pub data Section { is_appendix: Bool = false, ordinal: Size = 0 }
+
+// The parts of a printed number. It has no section if numbers run straight through, and its
+// letter counts from 1 in a set, and is otherwise 0.
+pub data Serial { section: Section?, ordinal: Size = 0, letter: Size = 0 }
+
+pub fn Serial.spelled(self) -> Text {
+  claim result.bytes == spelling.text_of(@parts())
+
+  number = "{@ordinal}{in_letters(@letter, 'a')}"
+  section = @section else return number
+  name = if section.is_appendix { in_letters(section.ordinal, 'A') } else { "{section.ordinal}" }
+  "{name}.{number}"
+}
+
+// Counts a, b, … z, aa, ab, in the alphabet that starts with `first`. Zero has no letters.
+fn in_letters(ordinal: Size, first: u8) -> Text {
+  require first is 'a' | 'A'
+  claim result.bytes == spelling.letters_of(ordinal, first)
+
+  if ordinal == 0 { return "" }
+  var letters = in_letters((ordinal - 1) / 26, first)
+  letters.push(first + u8((ordinal - 1) % 26))
+  letters
+}
 
 // One equation of a display.
 pub data Row {
@@ -73,6 +105,17 @@ pub fn NumberQueue.number_rows(edit self, spans: [RowSpan]) -> List<Row> {
   }
 
   rows
+}
+
+pub spec fn Serial.parts(self) -> Number {
+  section = @section else Section {}
+  Number {
+    has_section: @section is not none,
+    is_appendix: section.is_appendix,
+    section: section.ordinal,
+    ordinal: @ordinal,
+    letter: @letter,
+  }
 }
 
 pub spec fn NumberQueue.last_number(self) -> Int { @number_before + @taken }

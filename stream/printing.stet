@@ -2,41 +2,8 @@
 
 import /scan/cues { Event }
 import /scan/tokens { SectionCounterValue }
-import ./sequence { Number, Sequence, last_ordinal }
-import ./spelling
-
-// How an article's printed numbers run.
-pub type Numbering =
-  // 1, 2, 3.
-  | straight_through
-  // 1.1, 1.2, 2.1, and A.1 in an appendix.
-  | by_section
-
-pub data Section { is_appendix: Bool = false, ordinal: Size = 0 }
-
-// The parts of a printed number. It has no section if numbers run straight through, and its
-// letter counts from 1 in a set, and is otherwise 0.
-pub data Serial { section: Section?, ordinal: Size = 0, letter: Size = 0 }
-
-pub fn Serial.spelled(self) -> Text {
-  claim result.bytes == spelling.text_of(@parts())
-
-  number = "{@ordinal}{in_letters(@letter, 'a')}"
-  section = @section else return number
-  name = if section.is_appendix { in_letters(section.ordinal, 'A') } else { "{section.ordinal}" }
-  "{name}.{number}"
-}
-
-// Counts a, b, … z, aa, ab, in the alphabet that starts with `first`. Zero has no letters.
-fn in_letters(ordinal: Size, first: u8) -> Text {
-  require first is 'a' | 'A'
-  claim result.bytes == spelling.letters_of(ordinal, first)
-
-  if ordinal == 0 { return "" }
-  var letters = in_letters((ordinal - 1) / 26, first)
-  letters.push(first + u8((ordinal - 1) % 26))
-  letters
-}
+import ./numbering { Numbering, Section, Serial }
+import ./sequence { Sequence, last_ordinal }
 
 // A set takes its number at its first equation.
 pub type SetState = closed | empty | numbered
@@ -51,8 +18,8 @@ pub type Printer {
   set: SetState = :closed,
 }
 
-pub fn Printer.new(numbering: Numbering) -> Printer {
-  Printer { last: Serial { section: if numbering is :by_section { Section {} } else { none } } }
+pub fn Printer.new(scheme: Numbering) -> Printer {
+  Printer { last: Serial { section: if scheme is :by_section { Section {} } else { none } } }
 }
 
 pub fn Printer.follow(edit self, event: Event) {
@@ -101,17 +68,6 @@ fn Printer.start_section(edit self) {
   if @last.ordinal > 0 { @last_ordinals[previous] = @last.ordinal }
   @last = Serial { section: @next_section, ordinal: @last_ordinals.get(@next_section) else 0 }
   @next_section.ordinal += 1
-}
-
-pub spec fn Serial.parts(self) -> Number {
-  section = @section else Section {}
-  Number {
-    has_section: @section is not none,
-    is_appendix: section.is_appendix,
-    section: section.ordinal,
-    ordinal: @ordinal,
-    letter: @letter,
-  }
 }
 
 pub spec fn Printer.has_reached(self, state: Sequence) -> Bool {

@@ -3,7 +3,8 @@
 
 import /scan/cues { Event }
 import /scan/event_order { equation_count }
-import ./printing { Numbering, SetState }
+import ./numbering { Numbering }
+import ./printing { SetState }
 
 // The parts of a printed number. Its letter is 0 outside a set.
 pub spec data Number {
