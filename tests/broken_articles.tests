@@ -130,7 +130,7 @@ test "no formula opens at an escaped character, or holds a blank line" (fragment
   }
 }
 
-test "an inline delimiter changes nothing outside its paragraph" (
+test "a running-text delimiter changes nothing outside its paragraph" (
   before: List<Fragment>,
   after: List<Fragment>,
   later: List<Fragment>,

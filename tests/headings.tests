@@ -65,7 +65,7 @@ table Fragment | source: Str {
   display      | `\[z\]`
 }
 
-// Source whose groups are whole, however its inline delimiters fall.
+// Source whose groups are whole, however its running-text delimiters fall.
 type Part = fragment(Fragment) | heading(Heading) | group(Place, List<Part>)
 
 fn source_of(parts: [Part]) -> Text {

@@ -112,7 +112,7 @@ test "sections don't count in a comment, in literal text or in a display" {
   expect by_section(article).printed().ends_with("(1.1)")
 }
 
-test "sections count between dollar signs and inline delimiters, and in a broken display" {
+test "sections count between running-text delimiters, and in a broken display" {
   (open, close) =
     each(("$", "$"), ("$$", "$$"), (`\(`, `\)`), (`\begin{math}`, `\end{math}`), (`\[`, ""))
   expect by_section(open + `\appendix\section{A}` + close + " EQ").printed().ends_with("(A.1)")

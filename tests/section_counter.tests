@@ -75,7 +75,7 @@ test "the section counter isn't set in a display" {
   expect by_section(wrapped("align*", body) + `\section{A} EQ`).outcome() == [body, "1.1"]
 }
 
-test "the section counter is set between dollar signs and inline delimiters" {
+test "the section counter is set between running-text delimiters" {
   (open, close) = each(("$", "$"), ("$$", "$$"), (`\(`, `\)`), (`\begin{math}`, `\end{math}`))
   command = `\setcounter{section}{4}`
   expect by_section(open + command + close + `\section{A} EQ`).outcome() == [command, "5.1"]

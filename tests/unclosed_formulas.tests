@@ -115,7 +115,7 @@ table Stray   | source: Str {
 
 data Step { piece: Piece, stray: Stray? }
 
-test "a display has the numbers that it would have without its inline delimiters" (
+test "a display has the numbers that it would have without its running-text delimiters" (
   first: Stray?,
   steps: List<Step>,
 ) {
