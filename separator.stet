@@ -265,7 +265,7 @@ fn Separator.add_paragraph(edit self, text: Str, render: fn(Formula) -> Text, ed
   @done = proof_only(@done + [record])
 }
 
-// Scans what follows any verbatim text that the paragraph starts with.
+// Scans what follows any verbatim block that the paragraph starts in.
 fn scan_paragraph(text: Str, start: Location, edit open_block: OpenBlock?) -> Findings {
   claim result == history.findings_in(text, (old open_block)?.name)
   claim open_block?.name == history.block_left_by(text, (old open_block)?.name)

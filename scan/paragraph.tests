@@ -37,7 +37,7 @@ test "a loose brace is reported in a formula, but not in prose" {
   check(`} «$a$» \begin{proof} {`)
 }
 
-test "verbatim text holds no formulas or comments" {
+test "literal text holds no formulas or comments" {
   check(`\verb|$%\| «$a$» \verb*$\[$ \verbose «$b$»`)
   check(`\url{a%20$b} «$c$» \href{a%20b}{«$d$»}`)
   check(`✗$a \begin{verbatim} $ % \end{verbatim} «$b$»`)

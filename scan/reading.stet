@@ -60,12 +60,7 @@ pub spec fn literal_end(text: [u8], at: Int) -> Int? {
   }
 
   if opening_fence(text, end, word) is some(fence) { return fence_end(text, fence) }
-  takes_an_address = word == "url"
-    or word == "href"
-    or word == "nolinkurl"
-    or word == "lstinline"
-    or (word == "path" and text.get(end) == '{')
-  if takes_an_address { return address_end(text, end, word) }
+  if takes_an_address(text, end, word) { return address_end(text, end, word) }
 
   if word == "begin" { verbatim_end(text, end) } else { none }
 }
@@ -93,6 +88,15 @@ pub spec fn opening_fence(text: [u8], at: Int, command: [u8]) -> Int? {
   }
 
   if text.get(fence) is some('|' | '!') { fence } else { none }
+}
+
+// Whether the `command` that ends at `at` may have an address.
+pub spec fn takes_an_address(text: [u8], at: Int, command: [u8]) -> Bool {
+  command == "url"
+    or command == "href"
+    or command == "nolinkurl"
+    or command == "lstinline"
+    or (command == "path" and text.get(at) == '{')
 }
 
 // An address is the command's argument: a group in braces, after any white space and options.

@@ -9,7 +9,7 @@ import ./findings { Fault, numbered_rows }
 import ./paragraph { Findings, scan, skips_just_the_marked }
 import ./reading { is_live, sign_at }
 import ./tokens { Token, is_escaped, tokenize }
-import ./verbatim
+import ./literal
 
 pub data Scanned {
   found: Findings,
@@ -66,7 +66,7 @@ pub fn scan_source(text: Str, open_block: Str?) -> Scanned? {
 }
 
 pub fn tokens_after(text: Str, open_block: Str?) -> List<Token>? {
-  start = if open_block is some(name) { try verbatim.block_end(text, 0, name) } else { 0 }
+  start = if open_block is some(name) { try literal.block_end(text, 0, name) } else { 0 }
   tokenize(text, start)
 }
 

@@ -1,10 +1,10 @@
 // Finds the marks in a paragraph that matter to its formulas, and passes over escapes, comments and
-// verbatim text. It doesn't know whether it's in a formula, so a broken one can't change how the
+// literal text. It doesn't know whether it's in a formula, so a broken one can't change how the
 // rest is read.
 
 import ./environments { MathEnvironment }
 import ./reading { is_live, is_skippable, is_read_as, is_sign, sign_at }
-import ./verbatim
+import ./literal
 
 // Something that's opened by one mark and closed by another.
 pub type Pair =
@@ -197,10 +197,10 @@ fn read_command(text: Str, at: Size) -> Step {
     "setcounter" => read_section_counter(text, end)
     "label" => Step { end, kind: :label }
     "par" => Step { end, kind: :paragraph_break }
-    "verb" | "url" | "href" | "nolinkurl" | "path" | "lstinline" => {
-      read_literal(text, end, text[at..end])
+    else => {
+      command = literal.Command.from_name(text[at..end]) else return Step { end }
+      read_literal(text, end, command)
     }
-    else => Step { end }
   }
 }
 
@@ -234,17 +234,15 @@ fn counter_value(text: [u8]) -> SectionCounterValue? {
 }
 
 // Passes over the literal text of the `command` that ends at `at`, if it has any.
-fn read_literal(text: Str, at: Size, command: Str) -> Step {
+fn read_literal(text: Str, at: Size, command: literal.Command) -> Step {
   require at <= text.size
 
-  if verbatim.opening_fence(text, at, command) is some(fence) {
-    end = verbatim.fence_end(text, fence) else return Step { end: at, kind: :unclosed_fence }
+  if literal.opening_fence(text, at, command) is some(fence) {
+    end = literal.fence_end(text, fence) else return Step { end: at, kind: :unclosed_fence }
     return Step { end }
   }
 
-  // TikZ has a `\path` too, whose nodes hold real formulas.
-  if command == "path" and text.get(at) != '{' { return Step { end: at } }
-  Step { end: verbatim.address_end(text, at, command) else at }
+  Step { end: literal.address_end(text, at, command) else at }
 }
 
 table symbol_kind(symbol: u8) -> Kind? {
@@ -275,8 +273,8 @@ fn read_environment(text: Str, at: Size, is_opening: Bool) -> Step {
   name = text[brace + 1..name_end]
   end = name_end + 1
   proof reading.blanks_are_skippable(text.bytes, at, end)
-  if is_opening and verbatim.is_block(name) {
-    after = verbatim.block_end(text, end, name)
+  if is_opening and literal.is_block(name) {
+    after = literal.block_end(text, end, name)
       else return Step { end, kind: :unfinished_block(name) }
     return Step { end: after, kind: :paragraph_break }
   }
