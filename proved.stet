@@ -1,5 +1,7 @@
-// The rules that compare two articles. Each holds for any two faithful histories, and
-// separator.stet proves that its calls leave one.
+// The rules about whole articles, which no one call can claim. Each is about the history of an
+// article's paragraphs, and separator.stet proves that its calls leave a faithful one.
+//
+// The rules about one article come first, then those that compare two, and then their helpers.
 
 import ./scan/containment { intertext_displays, outline }
 import ./scan/cues { Event }
@@ -10,42 +12,8 @@ import ./separator { Formula, Numbering }
 import ./stream/buffer { has_no_blank_line, is_paragraph, joined }
 import ./stream/history { Paragraph, is_faithful, is_printed, last_number, open_block, sequence_of }
 import ./stream/numbering { are_printed_as }
-import ./stream/sequence { Sequence, replay }
+import ./stream/sequence { article_start, replay }
 import ./stream/spelling { text_of }
-
-// Adding or leaving out running-text delimiters in one paragraph changes nothing in any other, not
-// even an automatic number, a printed one or a key. Only the locations may move.
-pub proof fn an_unclosed_formula_is_contained(
-  sound: [Paragraph],
-  broken: [Paragraph],
-  changed: Int,
-  scheme: Numbering,
-) {
-  require is_printed(sound, scheme) and is_printed(broken, scheme)
-  require is_faithful(sound) and is_faithful(broken) and are_alike(sound, broken, changed)
-  claim every i in 0..sound.size { i == changed or reads_the_same(sound[i], broken[i]) }
-  claim last_number(sound) == last_number(broken) and open_block(sound) == open_block(broken)
-  claim sequence_of(sound, scheme) == sequence_of(broken, scheme)
-
-  if sound.size > 0 {
-    last = sound.size - 1
-    an_unclosed_formula_is_contained(sound[..last], broken[..last], changed, scheme)
-    block = sound[last].block_before
-    if last == changed
-        and tokens_after(sound[last].source, block) is some(a)
-        and tokens_after(broken[last].source, block) is some(b) {
-      the_outline_decides_the_events(sound[last].source.bytes, a, broken[last].source.bytes, b)
-    }
-
-    prove events_of(sound[last].found.cues) == events_of(broken[last].found.cues)
-    prove sequence_of(sound, scheme) == sequence_of(broken, scheme)
-    if last != changed {
-      prove every i in 0..sound[last].formulas.size {
-        sound[last].formulas[i].rows == broken[last].formulas[i].rows
-      }
-    }
-  }
-}
 
 // The rows with automatic numbers print one series, which has no gap, and no text twice.
 pub proof fn printed_numbers_have_no_gap_or_repeat(article: [Paragraph], scheme: Numbering) {
@@ -83,7 +51,7 @@ pub proof fn sections_are_in_order(
   after: [Event],
   scheme: Numbering,
 ) {
-  spec start = replay(Sequence { last: sequence.zero(scheme) }, before)
+  spec start = replay(article_start(scheme), before)
 
   require history.events(article) == before + stretch + after
   require sequence.never_lower_the_counter(start, stretch)
@@ -93,10 +61,9 @@ pub proof fn sections_are_in_order(
   claim given.slice(equation_count(before), equation_count(before + stretch)) is some(numbers)
     and sequence.keep_sections_in_order(numbers)
 
-  spec zero = Sequence { last: sequence.zero(scheme) }
   paragraphs_replay_as_one(article, scheme)
-  sequence.replay_in_two_parts(zero, before + stretch, after)
-  sequence.it_stays_sound(zero, before, scheme)
+  sequence.replay_in_two_parts(article_start(scheme), before + stretch, after)
+  sequence.it_stays_sound(article_start(scheme), before, scheme)
   sequence.it_goes_forward(start, stretch, scheme)
 }
 
@@ -107,7 +74,7 @@ pub proof fn a_whole_article_is_in_order(
   rest: [Event],
   scheme: Numbering,
 ) {
-  spec start = replay(Sequence { last: sequence.zero(scheme) }, opening)
+  spec start = replay(article_start(scheme), opening)
 
   require history.events(article) == opening + rest
   require opening.is_empty() or opening is [:section_counter(_)]
@@ -117,6 +84,40 @@ pub proof fn a_whole_article_is_in_order(
 
   paragraphs_replay_as_one(article, scheme)
   sections_are_in_order(article, opening, rest, [], scheme)
+}
+
+// Adding or leaving out running-text delimiters in one paragraph changes nothing in any other, not
+// even an automatic number, a printed one or a key. Only the locations may move.
+pub proof fn an_unclosed_formula_is_contained(
+  sound: [Paragraph],
+  broken: [Paragraph],
+  changed: Int,
+  scheme: Numbering,
+) {
+  require is_printed(sound, scheme) and is_printed(broken, scheme)
+  require is_faithful(sound) and is_faithful(broken) and are_alike(sound, broken, changed)
+  claim every i in 0..sound.size { i == changed or reads_the_same(sound[i], broken[i]) }
+  claim last_number(sound) == last_number(broken) and open_block(sound) == open_block(broken)
+  claim sequence_of(sound, scheme) == sequence_of(broken, scheme)
+
+  if sound.size > 0 {
+    last = sound.size - 1
+    an_unclosed_formula_is_contained(sound[..last], broken[..last], changed, scheme)
+    block = sound[last].block_before
+    if last == changed
+        and tokens_after(sound[last].source, block) is some(a)
+        and tokens_after(broken[last].source, block) is some(b) {
+      the_outline_decides_the_events(sound[last].source.bytes, a, broken[last].source.bytes, b)
+    }
+
+    prove events_of(sound[last].found.cues) == events_of(broken[last].found.cues)
+    prove sequence_of(sound, scheme) == sequence_of(broken, scheme)
+    if last != changed {
+      prove every i in 0..sound[last].formulas.size {
+        sound[last].formulas[i].rows == broken[last].formulas[i].rows
+      }
+    }
+  }
 }
 
 // However an article is chunked, `push` cuts it into the same paragraphs.
@@ -196,12 +197,15 @@ proof fn every_sequence_is_sound(article: [Paragraph], scheme: Numbering) {
 }
 
 proof fn paragraphs_replay_as_one(article: [Paragraph], scheme: Numbering) {
-  spec zero = Sequence { last: sequence.zero(scheme) }
-  claim sequence_of(article, scheme) == replay(zero, history.events(article))
+  claim sequence_of(article, scheme) == replay(article_start(scheme), history.events(article))
 
   if article.last() is some(last) {
     earlier = article[..article.size - 1]
     paragraphs_replay_as_one(earlier, scheme)
-    sequence.replay_in_two_parts(zero, history.events(earlier), events_of(last.found.cues))
+    sequence.replay_in_two_parts(
+      article_start(scheme),
+      history.events(earlier),
+      events_of(last.found.cues),
+    )
   }
 }

@@ -10,7 +10,7 @@ import /separator { Formula, Label, Output, Problem }
 import ./buffer
 import ./ledger { lists_the_keys }
 import ./numbering { Numbering, are_numbered_after, are_printed_as }
-import ./sequence { Sequence, replay }
+import ./sequence { Sequence, article_start, replay }
 import ./splicing { spliced }
 
 // A paragraph that has come out.
@@ -74,7 +74,7 @@ pub spec fn events(history: [Paragraph]) -> [Event] {
 pub spec fn sequence_of(history: [Paragraph], scheme: Numbering) -> Sequence {
   opaque
 
-  paragraph = history.last() else return Sequence { last: sequence.zero(scheme) }
+  paragraph = history.last() else return article_start(scheme)
   replay(sequence_of(history[..history.size - 1], scheme), events_of(paragraph.found.cues))
 }
 

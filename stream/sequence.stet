@@ -25,7 +25,9 @@ pub spec data Sequence {
   set: SetState = :closed,
 }
 
-pub spec fn zero(scheme: Numbering) -> Number { Number { has_section: scheme is :by_section } }
+spec fn zero(scheme: Numbering) -> Number { Number { has_section: scheme is :by_section } }
+
+pub spec fn article_start(scheme: Numbering) -> Sequence { Sequence { last: zero(scheme) } }
 
 pub spec fn Sequence.after(self, event: Event) -> Sequence {
   match event {
