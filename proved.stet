@@ -15,6 +15,17 @@ import ./stream/numbering { are_printed_as }
 import ./stream/sequence { article_start, replay }
 import ./stream/spelling { text_of }
 
+// Paragraphs come out just as they went in, if each of their formulas is replaced by its source.
+pub proof fn keeping_every_formula_changes_nothing(earlier: [Paragraph], latest: [Paragraph]) {
+  require is_faithful(earlier + latest)
+  require every paragraph in latest { paragraph.replacements == paragraph.formula_sources() }
+  claim history.page(latest) == joined(history.sources(latest))
+
+  if latest.size > 0 {
+    keeping_every_formula_changes_nothing(earlier, latest[..latest.size - 1])
+  }
+}
+
 // The rows with automatic numbers print one series, which has no gap, and no text twice.
 pub proof fn printed_numbers_have_no_gap_or_repeat(article: [Paragraph], scheme: Numbering) {
   require is_printed(article, scheme)

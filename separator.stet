@@ -122,12 +122,9 @@ export fn Separator.with_numbering(scheme: Numbering) -> Separator {
 // Takes the next chunk of source, which may be cut anywhere, and returns the paragraphs that it
 // completes. `render` is called once for each of their formulas, in order.
 export fn Separator.push(edit self, chunk: Str, render: fn(Formula) -> Text) -> Output {
-  // No prose is lost or changed: what hasn't come out yet is still waiting.
-  claim if keeps_formulas(render) {
-    result.text.bytes + @buffer.pending.bytes == (old @buffer.pending).bytes + chunk.bytes
-  }
-
-  // The same holds whatever the renderer returns, and its answers stand in place of the formulas.
+  // No prose is lost or changed, and what hasn't come out yet is still waiting. The renderer's
+  // answers stand in place of the formulas. A claim that names `render` isn't proved for one in
+  // Rust, so only the last of these does.
   claim (old @done).is_prefix_of(@done)
   claim buffer.joined(history.sources(@done_since(old self))) + @buffer.pending.bytes
     == (old @buffer.pending).bytes + chunk.bytes
@@ -138,7 +135,6 @@ export fn Separator.push(edit self, chunk: Str, render: fn(Formula) -> Text) -> 
   var output = Output {}
   paragraphs = @buffer.push(chunk)
   for index, paragraph in paragraphs {
-    invariant if keeps_formulas(render) { output.text.bytes == buffer.joined(paragraphs[..index]) }
     invariant (old @done).is_prefix_of(@done)
     invariant history.sources(@done_since(old self)) == paragraphs[..index]
     invariant output.is_made_from(@done_since(old self))
@@ -156,8 +152,6 @@ export fn Separator.push(edit self, chunk: Str, render: fn(Formula) -> Text) -> 
 
 // Ends the article, and returns its last paragraph and its table of labels.
 export fn Separator.finish(take self, render: fn(Formula) -> Text) -> Output {
-  claim if keeps_formulas(render) { result.text == old @buffer.pending }
-
   // The last paragraph is treated like the others.
   claim any last: Paragraph {
     @ends_with(last, result) and history.was_rendered_by([last], render)
@@ -182,7 +176,6 @@ export fn Separator.finish(take self, render: fn(Formula) -> Text) -> Output {
 
 // Does a whole article in one call. Its printed numbers run straight through.
 export fn separate(article: Str, render: fn(Formula) -> Text) -> Output {
-  claim if keeps_formulas(render) { result.text == article }
   claim any whole: history.Article {
     whole.turns(article, :straight_through, result)
       and history.was_rendered_by(whole.paragraphs, render)
@@ -197,8 +190,6 @@ export fn separate_with_numbering(
   scheme: Numbering,
   render: fn(Formula) -> Text,
 ) -> Output {
-  claim if keeps_formulas(render) { result.text == article }
-
   // The prose is kept whatever the renderer returns, and its answers stand in place of the
   // formulas.
   claim any whole: history.Article {
@@ -224,7 +215,6 @@ export fn separate_with_numbering(
 }
 
 fn Separator.add_paragraph(edit self, text: Str, render: fn(Formula) -> Text, edit output: Output) {
-  claim if keeps_formulas(render) { output.text.bytes == (old output.text).bytes + text.bytes }
   claim @done.last() is some(last)
     and @done == old @done + [last]
     and last.source == text
@@ -331,11 +321,6 @@ fn problems_in(text: Str, faults: [Fault], start: Location) -> List<Problem> {
 
 fn problem_at(text: Str, fault: Fault, location: Location) -> Problem {
   Problem { flaw: fault.flaw, delimiter: text[fault.token.start..fault.token.end], location }
-}
-
-// Whether the renderer returns every formula as it was written.
-spec fn keeps_formulas(render: fn(Formula) -> Text) -> Bool {
-  every formula: Formula { render(formula) == formula.source }
 }
 
 spec fn Separator.done_since(self, earlier: Separator) -> [Paragraph] {

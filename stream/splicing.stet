@@ -8,13 +8,6 @@ pub fn splice(paragraph: Str, spans: [Span], replacements: [Text]) -> Text {
   claim result.bytes == spliced(paragraph.bytes, spans, replacements)
   claim every i in 0..spans.size { end_of(spans[..i]) <= spans[i].open.start }
 
-  // A renderer that changes no formula changes nothing at all.
-  claim if every i in 0..spans.size {
-    is_source(replacements[i].bytes, paragraph.bytes, spans[i])
-  } {
-    result == paragraph
-  }
-
   var page = "", at = 0
   for index, span in spans {
     page.add(paragraph[at..span.open.start])
@@ -45,7 +38,7 @@ spec fn woven(paragraph: [u8], spans: [Span], replacements: [Text]) -> [u8] {
   woven(paragraph, earlier, replacements) + prose + replacements[earlier.size].bytes
 }
 
-pub spec fn is_source(replacement: [u8], paragraph: [u8], span: Span) -> Bool {
+spec fn is_source(replacement: [u8], paragraph: [u8], span: Span) -> Bool {
   span.open.start <= span.close.end <= paragraph.size
     and replacement == paragraph[span.open.start..span.close.end]
 }
