@@ -1,7 +1,7 @@
 // Takes the running-text delimiters out of a display's body, so that what reads it can't depend on
 // them.
 
-import ./containment { outline }
+import ./spec/containment { outline }
 import ./tokens { Token, are_tokens_of, is_running_text_delimiter }
 
 // What's left. The tokens' positions are in `text`.

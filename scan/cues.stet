@@ -1,7 +1,7 @@
 // The things in a paragraph that printed numbers and labels depend on.
 
 import ./annotations { read_label }
-import ./event_order { commands_in, equations, events_of }
+import ./spec/event_order { commands_in, equations, events_of }
 import ./findings { Span, span_around }
 import ./tokens { SectionCounterValue, Kind, Token }
 

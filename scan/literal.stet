@@ -1,7 +1,7 @@
 // Finds where literal text ends. In such text, `$`, `%` and `\` are ordinary characters. It has
 // three forms: fenced text, an address and a verbatim block.
 
-import ./reading
+import ./spec/reading
 import ./tokens { letters, skip_blanks, spaces }
 
 // The commands that take literal text. One that `cuts_off_others` is never part of an address or of

@@ -1,8 +1,8 @@
 // Finds the formulas and the broken delimiters of one paragraph.
 
-import ./containment
+import ./spec/containment
 import ./cues { Cue, add_commands, add_equations }
-import ./event_order { commands_in, equation_count, events_in, events_of }
+import ./spec/event_order { commands_in, equation_count, events_in, events_of }
 import ./findings {
   Fault, Span, is_in_a_formula, is_reported, numbered_rows, span_around, unmatched,
 }

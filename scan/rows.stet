@@ -1,7 +1,9 @@
 // Splits a display into its equations, and decides which of them get an automatic number.
 
 import ./bare_display { strip_display }
-import ./containment { RowCount, bare_form, count_rows, numbers_in_display, outline, unmarked_rows }
+import ./spec/containment {
+  RowCount, bare_form, count_rows, numbers_in_display, outline, unmarked_rows,
+}
 import ./empty_rows { prose_that_ends_rows }
 import ./findings { RowSpan }
 import ./groups { depth_change }

@@ -3,7 +3,7 @@
 // rest is read.
 
 import ./environments { MathEnvironment }
-import ./reading { is_live, is_skippable, is_read_as, is_sign, sign_at }
+import ./spec/reading { is_live, is_skippable, is_read_as, is_sign, sign_at }
 import ./literal
 
 // Something that's opened by one mark and closed by another.

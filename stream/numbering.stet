@@ -1,8 +1,8 @@
 // Says what an equation's numbers are, and hands them out to a paragraph's rows.
 
 import /scan/findings { PrintedNumber, RowSpan }
-import ./sequence { Number }
-import ./spelling
+import ./spec/sequence { Number }
+import ./spec/spelling
 
 // How an article's printed numbers run.
 pub type Numbering =

@@ -3,7 +3,7 @@
 import /scan/cues { Event }
 import /scan/tokens { SectionCounterValue }
 import ./numbering { Numbering, Section, Serial }
-import ./sequence { Sequence, last_ordinal }
+import ./spec/sequence { Sequence, last_ordinal }
 
 // A set takes its number at its first equation.
 pub type SetState = closed | empty | numbered

@@ -2,7 +2,7 @@
 
 import /scan/findings { Span, numbered_rows }
 import /separator { Formula }
-import ./history
+import ./spec/history
 import ./ledger { Ledger, lists_the_keys }
 import ./locations { Location, Locator }
 import ./numbering { NumberQueue, Row, print_the_serials }

@@ -2,12 +2,12 @@
 // running-text delimiters. A scan is proved to agree, so an unclosed formula shifts no later
 // number.
 
-import ./bare_display { bare_text, bare_tokens }
-import ./empty_rows { prose_that_ends_rows }
-import ./groups { depth_change, groups_in, is_group, kept, partners_of }
-import ./paragraph { cuts_off_a_display }
-import ./rows { numbers_its_rows }
-import ./tokens { Kind, Token, are_tokens_of, is_running_text_delimiter, relative_to }
+import ../bare_display { bare_text, bare_tokens }
+import ../empty_rows { prose_that_ends_rows }
+import ../groups { depth_change, groups_in, is_group, kept, partners_of }
+import ../paragraph { cuts_off_a_display }
+import ../rows { numbers_its_rows }
+import ../tokens { Kind, Token, are_tokens_of, is_running_text_delimiter, relative_to }
 
 pub spec fn numbers_used(text: [u8], tokens: [Token]) -> Int {
   opaque

@@ -1,7 +1,7 @@
 // Says for the claims, a character at a time, which parts of a paragraph count as source. It shares
 // no code with the tokenizer, which is proved against it.
 
-import ./tokens { Kind, is_escaped }
+import ../tokens { Kind, is_escaped }
 
 // Whether reading from `start` stops at `at`, which it does unless that's escaped, in a comment or
 // in literal text.

@@ -4,9 +4,9 @@
 import ./containment {
   intertext_displays, numbers_used, open_display, outline, the_same_display_is_open,
 }
-import ./cues { Cue, Event }
-import ./paragraph { cuts_off_a_display }
-import ./tokens { Kind, Token, is_running_text_delimiter }
+import ../cues { Cue, Event }
+import ../paragraph { cuts_off_a_display }
+import ../tokens { Kind, Token, is_running_text_delimiter }
 
 // The events of some cues, without the labels, which change no number.
 pub spec fn events_of(found: [Cue]) -> [Event] {

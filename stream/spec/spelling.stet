@@ -1,6 +1,6 @@
 // Says for the claims how a number is written, and proves that no two are written alike.
 
-import ./numbering { Numbering }
+import ../numbering { Numbering }
 import ./sequence { Number }
 
 pub spec fn text_of(number: Number) -> [u8] {

@@ -2,9 +2,9 @@
 // or repeat, and when their sections are in order. None of this is kept at run time.
 
 import /scan/cues { Event }
-import /scan/event_order { equation_count }
-import ./numbering { Numbering }
-import ./printing { SetState }
+import /scan/spec/event_order { equation_count }
+import ../numbering { Numbering }
+import ../printing { SetState }
 
 // The parts of a printed number. Its letter is 0 outside a set.
 pub spec data Number {
