@@ -40,7 +40,7 @@ fn is_empty_after(text: [u8], command: Kind, start: Size, tokens: [Token]) -> Bo
   arguments_end = match command {
     :row_break => spacing_end(text, tokens, start)
     :intertext => braces_end(tokens, skip_blanks(text, start)) else start
-    :open(:math(environment)) if environment.family.has_column_count => {
+    :open(:math(environment)) if environment.family.layout is :column_count => {
       column_count_end(text, tokens, skip_blanks(text, start)) else start
     }
     else => start

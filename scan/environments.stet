@@ -1,20 +1,23 @@
 // The named environments that open mathematics. To support another, add a row to the table.
 
-// In one that has rows, `\\` starts another equation, and so does prose that follows one.
-pub table Family | is_display: Bool | is_numbered: Bool | has_rows: Bool | has_column_count: Bool
-    | has_starred_form: Bool {
-  math        | false | false | false | false | true
-  displaymath | true  | false | false | false | true
-  equation    | true  | true  | false | false | true
-  multline    | true  | true  | false | false | true
-  align       | true  | true  | true  | false | true
-  alignat     | true  | true  | true  | true  | true
-  xalignat    | true  | true  | true  | true  | true
-  xxalignat   | true  | false | true  | true  | false
-  flalign     | true  | true  | true  | false | true
-  gather      | true  | true  | true  | false | true
-  eqnarray    | true  | true  | true  | false | true
+pub table Family | is_display: Bool | is_numbered: Bool | layout: Layout | has_starred_form: Bool {
+  math           | false            | false             | :single        | true
+  displaymath    | true             | false             | :single        | true
+  equation       | true             | true              | :single        | true
+  multline       | true             | true              | :single        | true
+  align          | true             | true              | :rows          | true
+  alignat        | true             | true              | :column_count  | true
+  xalignat       | true             | true              | :column_count  | true
+  xxalignat      | true             | false             | :column_count  | false
+  flalign        | true             | true              | :rows          | true
+  gather         | true             | true              | :rows          | true
+  eqnarray       | true             | true              | :rows          | true
 }
+
+pub type Layout =
+  | single        // The whole body is one formula.
+  | rows          // `\\` starts another equation, and so does prose that follows one.
+  | column_count  // It has rows, and a count of its columns comes before the first.
 
 pub data MathEnvironment { family: Family, is_starred: Bool }
 

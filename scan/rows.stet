@@ -33,7 +33,7 @@ pub fn find_rows(opener: Kind, body: [u8], tokens: [Token]) -> List<RowSpan> {
     }
 
   (is_numbered, has_rows) = match opener {
-    :open(:math(environment)) => (environment.is_numbered(), environment.family.has_rows)
+    :open(:math(environment)) => (environment.is_numbered(), environment.family.layout != :single)
     else => (false, false)
   }
 
