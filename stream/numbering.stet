@@ -65,13 +65,13 @@ pub fn NumberQueue.new(serials: [Serial], number_before: Size) -> NumberQueue {
   NumberQueue { serials, number_before }
 }
 
-// Returns the next automatic number, and what it prints as.
-fn NumberQueue.take_next(edit self) -> (Int, PrintedNumber) {
+// Uses up the next automatic number, and returns what it prints as.
+fn NumberQueue.take_next(edit self) -> PrintedNumber {
   proved require @taken < @serials.size
 
-  printed = PrintedNumber { text: @serials[@taken].spelled() }
+  serial = @serials[@taken]
   @taken += 1
-  (@number_before + @taken, printed)
+  PrintedNumber { text: serial.spelled() }
 }
 
 // Numbers the rows of the next formula.
@@ -93,15 +93,10 @@ pub fn NumberQueue.number_rows(edit self, spans: [RowSpan]) -> List<Row> {
 
   var rows = List<Row>()
   for span in spans {
-    var row = Row { start: span.start, end: span.end, number: none, printed: span.tag, keys: [] }
-    if span.is_numbered {
-      (number, printed) = @take_next()
-      row.number = number
-      row.printed = printed
-    }
-
-    if row.printed is not none { row.keys = span.labels.map(label => label.key) }
-    rows.push(row)
+    printed = if span.is_numbered { some(@take_next()) } else { span.tag }
+    number: Int? = if span.is_numbered { @number_before + @taken } else { none }
+    keys: List<Text> = if printed is none { [] } else { span.labels.map(label => label.key) }
+    rows.push(Row { start: span.start, end: span.end, number, printed, keys })
   }
 
   rows
