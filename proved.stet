@@ -3,17 +3,17 @@
 //
 // The rules about one article come first, then those that compare two, and then their helpers.
 
-import ./scan/spec/containment { intertext_displays, outline }
 import ./scan/cues { Event }
-import ./scan/spec/event_order { equation_count, events_of, the_outline_decides_the_events }
 import ./scan/findings { numbered_rows }
 import ./scan/source { tokens_after }
+import ./scan/spec/containment { intertext_displays, outline }
+import ./scan/spec/event_order { equation_count, events_of, the_outline_decides_the_events }
 import ./separator { Formula, Numbering }
 import ./stream/buffer { has_no_blank_line, is_paragraph, joined }
+import ./stream/numbering { are_printed_as }
 import ./stream/spec/history {
   Paragraph, is_faithful, is_printed, last_number, open_block, sequence_of,
 }
-import ./stream/numbering { are_printed_as }
 import ./stream/spec/sequence { article_start, replay }
 import ./stream/spec/spelling { text_of }
 

@@ -2,17 +2,17 @@
 // each formula to the caller's renderer, and splices the replacements back in.
 
 import ./scan/cues { Cue }
-import ./scan/spec/event_order { equation_count, events_of }
 import ./scan/findings { Fault, unmatched }
 import ./scan/paragraph { Findings }
 import ./scan/source { scan_source }
+import ./scan/spec/event_order { equation_count, events_of }
 import ./stream/buffer { Buffer }
-import ./stream/spec/history { Paragraph }
 import ./stream/ledger { Ledger }
 import ./stream/locations { Locator }
 import ./stream/numbering { NumberQueue, Serial }
 import ./stream/printing { Printer }
 import ./stream/rendering { render_formulas }
+import ./stream/spec/history { Paragraph }
 import ./stream/spec/sequence { Sequence, replay }
 import ./stream/splicing
 

@@ -1,8 +1,8 @@
 // The things in a paragraph that printed numbers and labels depend on.
 
 import ./annotations { read_label }
-import ./spec/event_order { commands_in, equations, events_of }
 import ./findings { Span, span_around }
+import ./spec/event_order { commands_in, equations, events_of }
 import ./tokens { SectionCounterValue, Kind, Token }
 
 pub type Event =

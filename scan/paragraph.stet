@@ -1,14 +1,14 @@
 // Finds the formulas and the broken delimiters of one paragraph.
 
-import ./spec/containment
 import ./cues { Cue, add_commands, add_equations }
-import ./spec/event_order { commands_in, equation_count, events_in, events_of }
 import ./findings {
   Fault, Span, is_in_a_formula, is_reported, numbered_rows, span_around, unmatched,
 }
 import ./groups { balance }
 import ./rows { find_rows, has_mark, numbers_its_rows }
 import ./running_text { is_closed_at_once }
+import ./spec/containment
+import ./spec/event_order { commands_in, equation_count, events_in, events_of }
 import ./tokens { Kind, Token, is_as_read, is_running_text_delimiter, move_origin, starts_a_token }
 
 // Each list is in the order of the text.

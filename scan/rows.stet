@@ -1,12 +1,12 @@
 // Splits a display into its equations, and decides which of them get an automatic number.
 
 import ./bare_display { strip_display }
-import ./spec/containment {
-  RowCount, bare_form, count_rows, numbers_in_display, outline, unmarked_rows,
-}
 import ./empty_rows { prose_that_ends_rows }
 import ./findings { RowSpan }
 import ./groups { depth_change }
+import ./spec/containment {
+  RowCount, bare_form, count_rows, numbers_in_display, outline, unmarked_rows,
+}
 import ./tokens { Kind, Token, are_tokens_of, is_running_text_delimiter, relative_to }
 
 // `tokens` are those of `body`, with positions from its start, and their groups have to be

@@ -3,13 +3,13 @@
 
 import ./annotations { annotate }
 import ./columns { excuse_pairs, is_in_a_pair }
+import ./findings { Fault, numbered_rows }
+import ./literal
+import ./paragraph { Findings, scan, skips_just_the_marked }
 import ./spec/containment { numbers_used }
 import ./spec/event_order { equation_count, events_in, events_of }
-import ./findings { Fault, numbered_rows }
-import ./paragraph { Findings, scan, skips_just_the_marked }
 import ./spec/reading { is_live, sign_at }
 import ./tokens { Token, is_escaped, tokenize }
-import ./literal
 
 pub data Scanned {
   found: Findings,

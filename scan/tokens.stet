@@ -3,8 +3,8 @@
 // rest is read.
 
 import ./environments { MathEnvironment }
-import ./spec/reading { is_live, is_skippable, is_read_as, is_sign, sign_at }
 import ./literal
+import ./spec/reading { is_live, is_skippable, is_read_as, is_sign, sign_at }
 
 // Something that's opened by one mark and closed by another.
 pub type Pair =

@@ -2,10 +2,10 @@
 
 import /scan/findings { Span, numbered_rows }
 import /separator { Formula }
-import ./spec/history
 import ./ledger { Ledger, lists_the_keys }
 import ./locations { Location, Locator }
 import ./numbering { NumberQueue, Row, print_the_serials }
+import ./spec/history
 
 // What the renderer was given for each span, and what it returned.
 pub data Rendered { formulas: ProofOnly<List<Formula>>, replacements: List<Text> }

@@ -1,12 +1,12 @@
 // Says for the claims which events a paragraph's printed numbers follow, and proves that its
 // running-text delimiters can't change them. A scan is proved to agree.
 
-import ./containment {
-  intertext_displays, numbers_used, open_display, outline, the_same_display_is_open,
-}
 import ../cues { Cue, Event }
 import ../paragraph { cuts_off_a_display }
 import ../tokens { Kind, Token, is_running_text_delimiter }
+import ./containment {
+  intertext_displays, numbers_used, open_display, outline, the_same_display_is_open,
+}
 
 // The events of some cues, without the labels, which change no number.
 pub spec fn events_of(found: [Cue]) -> [Event] {

@@ -1,17 +1,17 @@
 // What a Separator has done so far, for its claims. None of this is kept at run time.
 
-import /scan/spec/containment { numbers_used, outline }
 import /scan/cues { Event }
-import /scan/spec/event_order { events_in, events_of }
 import /scan/findings { Fault, Span, numbered_rows }
 import /scan/paragraph { Findings }
 import /scan/source { scan_source, tokens_after }
+import /scan/spec/containment { numbers_used, outline }
+import /scan/spec/event_order { events_in, events_of }
 import /separator { Formula, Label, Output, Problem }
 import ../buffer
 import ../ledger { lists_the_keys }
 import ../numbering { Numbering, are_numbered_after, are_printed_as }
-import ./sequence { Sequence, article_start, replay }
 import ../splicing { spliced }
+import ./sequence { Sequence, article_start, replay }
 
 // A paragraph that has come out.
 pub data Paragraph {
