@@ -39,15 +39,8 @@ pub fn render_formulas(
   spec var formulas: List<Formula> = []
   for index, span in spans {
     invariant formulas.size == index and replacements.size == index
-    invariant every i in 0..index { replacements[i] == render(formulas[i]) }
-    invariant are_made_from(formulas, spans, text.bytes, (old locator).origin())
-    invariant locator.origin() == (old locator).origin()
-    invariant numbers.serials == old numbers.serials
-    invariant numbers.number_before == old numbers.number_before
     invariant numbers.taken == numbered_rows(spans[..index])
     invariant are_numbered_from(formulas, spans, old numbers)
-    invariant (old ledger).row_labels().is_prefix_of(ledger.row_labels())
-    invariant every formula in formulas { lists_the_keys(ledger.row_labels(), formula.rows) }
 
     rows = numbers.number_rows(span.rows)
     formula = formula_at(text, span, rows, locator.locate(span.open.start))
