@@ -37,7 +37,7 @@
 
 ### Rows
 - A `\\` at the very end of an `align` starts one more numbered row, as in LaTeX.
-- `\intertext` and `\shortintertext` end the row before them only where a `\\` would, unless it's still empty. The next row starts at the command's backslash.
+- `\intertext` and `\shortintertext` end the row before them wherever a `\\` would, and nowhere else. They end no row that's still empty. The next row starts at the command's backslash.
 - A row is still empty if it holds only white space, comments, earlier such commands with any braced prose, `\noalign` with its group in braces, the `*` and `[…]` straight after the `\\` before it, or the column count of `alignat`, `xalignat` or `xxalignat`. Anything else counts as an equation, even a lone `\notag` or `\label`, or a `*` or `[…]` after a space or a comment.
 - Whether a row is empty is decided as if its `$`, `\(`, `\)`, `\begin{math}` and `\end{math}` weren't there.
 - White space and comments may stand between `\noalign` and its group. It never ends a row.
