@@ -57,9 +57,7 @@ pub spec fn bare_tokens(tokens: [Token]) -> [Token] {
 spec fn bytes_left_out(tokens: [Token]) -> Int {
   claim result >= 0
 
-  tokens.sum(token => if is_running_text_delimiter(token.kind) {
-    token.end - token.start
-  } else {
-    0
+  tokens.sum(token => {
+    if is_running_text_delimiter(token.kind) { token.end - token.start } else { 0 }
   })
 }

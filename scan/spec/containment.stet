@@ -17,10 +17,8 @@ pub spec fn numbers_used(text: [u8], tokens: [Token]) -> Int {
 
 // The kinds of the tokens, without `$`, `$$`, `\(`, `\)` and the ends of a `math` environment.
 pub spec fn outline(tokens: [Token]) -> [Kind] {
-  tokens.filter_map(token => if is_running_text_delimiter(token.kind) {
-    none
-  } else {
-    some(token.kind)
+  tokens.filter_map(token => {
+    if is_running_text_delimiter(token.kind) { none } else { some(token.kind) }
   })
 }
 
